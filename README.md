@@ -1,0 +1,3 @@
+# Fruit Cold Treatment Guide
+
+An HTTP service that leads export inspectors through probe checks, precooling and a required cold spell.

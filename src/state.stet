@@ -1,0 +1,24 @@
+// The stored data, and the rules that every change to it has to follow.
+import server/saved_state { Tx }
+import server/store
+import ./accounts { Role }
+import ./protocol { Protocol }
+
+pub data Destination { protocol: Protocol, set_by: Text, set_at: Moment }
+
+pub type State { pub destinations: store.Table<Text, Destination> = store.Table() }
+pub State is store.Tables
+
+pub const database = saved_state.Database<State>.new()
+
+pub State is saved_state.Stored {
+  keeps_members = true
+
+  fn rules(before: State, after: State, edit tx: Tx) {
+    State { destinations } = after
+
+    by_officer =
+      destinations.all_changes(before.destinations, (_, _, _) => tx.role >= Role.officer.rank)
+    tx.guard_rule("only an officer sets a destination's rules", by_officer)
+  }
+}
