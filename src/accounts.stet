@@ -1,5 +1,8 @@
 // Who may use the service. Nobody signs up by themselves.
-import server/http { Anyone, NoLimit, Request, Response, SignedIn }
+import error
+import json { Json }
+import server/account { Password }
+import server/http { Anyone, NoLimit, Request, Response, SignedIn, Staff }
 import server/members
 import server/saved_state { Tx }
 import server/verbs { Verbs }
@@ -13,9 +16,14 @@ pub table Role | rank: Int {
 
 pub fn add_routes(edit router: http.Router<Text>) {
   router.write("POST /logout", log_out)
+  router.write("DELETE /people/:name", close_account)
 
   // These hash a password, so they get a longer time limit.
-  router.with(members.slow, group => { group.write("POST /login", log_in) })
+  router.with(members.slow, group => {
+    group.write("POST /login", log_in)
+    group.write("POST /password", change_password)
+    group.write("POST /people", add_person)
+  })
 }
 
 // The first officer outranks the others, so that someone can close an officer's account.
@@ -35,4 +43,38 @@ fn log_in(_: Anyone<NoLimit>, request: Request) -> Response {
 
 fn log_out(caller: SignedIn<Text>, request: Request) -> Response {
   members.log_out(request, caller, database)
+}
+
+data NewPassword is Json { old_password: Password, new_password: Password }
+
+fn change_password(caller: SignedIn<Text>, request: Request, sent: NewPassword) -> Response {
+  members.new_password(
+    request,
+    caller,
+    sent.old_password,
+    sent.new_password,
+    database,
+    (_, member) => member.to_response(),
+  )
+}
+
+data NewPerson is Json { name: Text, password: Text, role: Role }
+data Person is Json { name: Text, role: Role }
+
+fn add_person(caller: Staff<Text>, request: Request, new: NewPerson) -> Response {
+  password = members.hash_password(new.password, database)
+  database.write(request, caller, (_, tx) => {
+    member = members.add_account(edit tx, new.name, password, database)
+    members.set_role(edit tx, member.id, new.role.rank, members.as_staff(caller), database)
+    http.json_of(201, Person { name: member.name, role: new.role })
+  })
+}
+
+// The account is kept, so that nobody else can take a name that's on a record.
+fn close_account(caller: Staff<Text>, request: Request, name: Str) -> Response {
+  database.write(request, caller, (_, tx) => {
+    member = error.found(tx.members.by_name(name))
+    members.disable(edit tx, member.id, members.as_staff(caller), database)
+    http.empty(204)
+  })
 }

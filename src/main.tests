@@ -1,5 +1,5 @@
 import server/scenarios { anonymous, kill, start }
-import ./scenes { first_officer, log_in, usa }
+import ./scenes { add_person, first_officer, log_in, usa }
 
 with scenarios
 
@@ -36,5 +36,41 @@ test "rules that make no sense are refused" {
     ] {
       expect olga.put("/destinations/usa", usa.replace(good, bad)).status() == 400
     }
+  })
+}
+
+test "an inspector can read a destination's rules, but not set them or add people" {
+  with_server(() => {
+    ines = add_person("ines")
+    expect add_person("omar", "officer").put("/destinations/usa", usa).status() == 201
+    expect ines.get("/destinations/usa").text_at("set_by") == "omar"
+    expect ines.get("/destinations").text_at("destinations.0.name") == "usa"
+    expect ines.get("/destinations/japan").status() == 404
+    expect ines.put("/destinations/usa", usa).status() == 403
+
+    eve = `{"name":"eve","password":"eve's password","role":"officer"}`
+    expect ines.post("/people", eve).status() == 403
+  })
+}
+
+test "a closed account is shut out, and its name isn't used again" {
+  with_server(() => {
+    (ines, omar) = (add_person("ines"), add_person("omar", "officer"))
+    expect omar.delete("/people/olga").status() == 403
+    expect omar.delete("/people/ines").status() == 204
+    expect ines.get("/destinations").status() == 401
+
+    again = `{"name":"ines","password":"another password","role":"inspector"}`
+    expect omar.post("/people", again).status() == 409
+    expect log_in("olga").delete("/people/omar").status() == 204
+  })
+}
+
+test "a person can replace the password that an officer gave them" {
+  with_server(() => {
+    change = `{"old_password":"ines's password","new_password":"only ines knows"}`
+    expect add_person("ines").post("/password", change).status() == 200
+    expect anonymous().post("/login", "name=ines&password=ines's+password", :form).status() == 401
+    expect anonymous().post("/login", "name=ines&password=only+ines+knows", :form).status() == 200
   })
 }

@@ -1,4 +1,5 @@
 // What the scenes share. A scene runs the real server on a simulated network, disk and clock.
+import json
 import server/scenarios { TestClient, anonymous, as_user }
 
 pub const first_officer = ["OFFICER_NAME=olga", "OFFICER_PASSWORD=olga's password"]
@@ -6,6 +7,12 @@ pub const first_officer = ["OFFICER_NAME=olga", "OFFICER_PASSWORD=olga's passwor
 pub fn log_in(name: Str) -> TestClient {
   as_user(name)
     .with_login(anonymous().post("/login", "name={name}&password={name}'s+password", :form))
+}
+
+pub fn add_person(name: Str, role: Str = "inspector") -> TestClient {
+  person = json.object().put("name", name).put("password", "{name}'s password").put("role", role)
+  expect log_in("olga").post("/people", person.finish()).status() == 201
+  log_in(name)
 }
 
 pub const usa = """
