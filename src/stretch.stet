@@ -40,8 +40,35 @@ pub fn Progress.qualifies(self, terms: Terms) -> Bool { @minutes >= terms.requir
 
 // Stops at the first stretch that qualifies, since the fruit is treated from then on.
 pub fn follow(samples: [Sample], terms: Terms) -> Progress {
+  // Credit is exactly the whole minutes of one unbroken stretch.
+  claim is_earned(result, samples, terms)
+
+  // No stretch that's long enough is overlooked.
+  claim if is_in_order(samples) and not result.qualifies(terms) {
+    none_qualifies(samples, samples.size, terms)
+  }
+
+  // A buyer is never told of cold that nobody measured.
+  claim if result.stretch is some(found) { is_vouched_for(samples, found, terms) }
+
   var progress = Progress {}
   for index, sample in samples {
+    invariant if progress.stretch is some(running) { is_vouched_for(samples, running, terms) }
+    invariant is_earned(progress, samples, terms) and progress.minutes < terms.days * 1_440
+    invariant if progress.stretch is some(running) {
+      running.last < index
+        and holds_until(samples, running.first, index, terms)
+        and last_complete_before(samples, index) == samples[running.last].at
+    }
+
+    invariant every first in 0..index {
+      if holds_until(samples, first, index, terms) {
+        progress.stretch is some(running) and running.first <= first
+      }
+    }
+
+    invariant if is_in_order(samples) { none_qualifies(samples, index, terms) }
+
     if progress.stretch is some(stretch) {
       if break_cause(sample, samples[stretch.last].at, terms) is some(cause) {
         progress = Progress { last_break: Break { cause, at: sample.at } }
@@ -71,5 +98,84 @@ fn break_cause(sample: Sample, last_complete: Moment, terms: Terms) -> Cause? {
     :invalid => :invalid_probe
     :complete(warmest) | :partial(some(warmest)) if warmest > terms.limit => :warm_spell
     :complete(_) | :partial(_) => none
+  }
+}
+
+// The rest of this file states the rules for the claims. It shares no code with the search.
+
+spec fn is_in_order(samples: [Sample]) -> Bool {
+  every later in 0..samples.size {
+    every earlier in 0..later { samples[earlier].at < samples[later].at }
+  }
+}
+
+spec fn is_valid_and_cold(sample: Sample, limit: Degrees) -> Bool {
+  match sample.evidence {
+    :complete(warmest) | :partial(some(warmest)) => warmest <= limit
+    :partial(none) => true
+    :invalid => false
+  }
+}
+
+spec fn last_complete_before(samples: [Sample], index: Int) -> Moment? {
+  if index <= 0 or index > samples.size { return none }
+  previous = samples[index - 1]
+  if previous.evidence is :complete(_) {
+    previous.at
+  } else {
+    last_complete_before(samples, index - 1)
+  }
+}
+
+spec fn keeps_stretch(samples: [Sample], index: Int, terms: Terms) -> Bool {
+  0 <= index < samples.size
+    and is_valid_and_cold(samples[index], terms.limit)
+    and last_complete_before(samples, index) is some(previous)
+    and samples[index].at.micros() - previous.micros() <= terms.max_gap_minutes * 60_000_000
+}
+
+// The fruit is precooled at `first`, and nothing before `end` breaks the stretch.
+spec fn holds_until(samples: [Sample], first: Int, end: Int, terms: Terms) -> Bool {
+  0 <= first < end <= samples.size
+    and samples[first].evidence is :complete(warmest)
+    and warmest <= terms.precool_to
+    and warmest <= terms.limit
+    and every index in first + 1..end { keeps_stretch(samples, index, terms) }
+}
+
+spec fn is_unbroken(samples: [Sample], first: Int, last: Int, terms: Terms) -> Bool {
+  holds_until(samples, first, last + 1, terms) and samples[last].evidence is :complete(_)
+}
+
+spec fn whole_minutes(from: Moment, through: Moment) -> Int {
+  (through.micros() - from.micros()) / 60_000_000
+}
+
+pub spec fn is_earned(progress: Progress, samples: [Sample], terms: Terms) -> Bool {
+  Stretch { first, last } = progress.stretch else return progress.minutes == 0
+  is_unbroken(samples, first, last, terms)
+    and progress.minutes == whole_minutes(samples[first].at, samples[last].at)
+}
+
+spec fn none_qualifies(samples: [Sample], end: Int, terms: Terms) -> Bool {
+  every last in 0..end {
+    every first in 0..last {
+      if is_unbroken(samples, first, last, terms) {
+        whole_minutes(samples[first].at, samples[last].at) < terms.days * 1_440
+      }
+    }
+  }
+}
+
+// At any moment of the stretch, every probe had been seen cold no more than one gap earlier.
+pub spec fn is_vouched_for(samples: [Sample], found: Stretch, terms: Terms) -> Bool {
+  found.first <= found.last < samples.size and every moment: Moment {
+    if samples[found.first].at <= moment <= samples[found.last].at {
+      any index in found.first..=found.last {
+        samples[index].evidence is :complete(warmest)
+          and warmest <= terms.limit
+          and 0s <= moment - samples[index].at <= terms.max_gap_minutes * 1m
+      }
+    }
   }
 }
