@@ -6,6 +6,7 @@ import server/http { Anyone, NoLimit, Request, Response, SignedIn, Staff }
 import server/members
 import server/saved_state { Tx }
 import server/verbs { Verbs }
+import ./signature { Signature }
 import ./state { database }
 
 // An officer may also do all that an inspector may.
@@ -31,9 +32,10 @@ pub fn add_first_officer() {
   members.add_admin_from_env("OFFICER_NAME", "OFFICER_PASSWORD", database, Role.officer.rank + 1)
 }
 
-// The name that a change is signed with. Names are never changed or used again.
-pub fn signer(tx: Tx) -> Text {
-  tx.members.get(tx.user_id)?.name else panic("only members make signed changes")
+// A name is enough to tell who it was, since names are never changed or used again.
+pub fn sign(tx: Tx) -> Signature {
+  member = tx.members.get(tx.user_id) else panic("only members make signed changes")
+  Signature { by: member.name, at: tx.now }
 }
 
 // server/members limits the rate of this itself.

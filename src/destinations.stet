@@ -6,6 +6,7 @@ import server/verbs { Verbs }
 import ./accounts
 import ./paging
 import ./protocol { Name, Protocol }
+import ./signature { Signature }
 import ./state { database, Destination }
 
 pub fn add_routes(edit router: http.Router<Text>) {
@@ -14,11 +15,10 @@ pub fn add_routes(edit router: http.Router<Text>) {
   router.write("PUT /destinations/:name", set)
 }
 
-data DestinationView is Json { name: Text, protocol: Protocol, set_by: Text, set_at: Moment }
+data DestinationView is Json { name: Text, protocol: Protocol, entered: Signature }
 
 fn view(name: Str, destination: Destination) -> DestinationView {
-  Destination { protocol, set_by, set_at } = destination
-  DestinationView { name, protocol, set_by, set_at }
+  DestinationView { name, protocol: destination.protocol, entered: destination.entered }
 }
 
 data Destinations is Json { destinations: List<DestinationView>, next: Text? }
@@ -36,7 +36,7 @@ fn show(_: SignedIn<Text>, request: Request, name: Name) -> DestinationView {
 
 fn set(caller: Staff<Text>, request: Request, name: Name, protocol: Protocol) -> Response {
   database.write(request, caller, (state, tx) => {
-    destination = Destination { protocol, set_by: accounts.signer(tx), set_at: tx.now }
+    destination = Destination { protocol, entered: accounts.sign(tx) }
     status: u16 = if state.destinations.has(name) { 200 } else { 201 }
     state.destinations.put(name, destination)
     http.json_of(status, view(name, destination))

@@ -12,10 +12,12 @@ import server/saved_state
 import ./accounts { Role }
 import ./destinations
 import ./state { database }
+import ./treatments
 
 fn add_routes(edit router: http.Router<Text>) {
   accounts.add_routes(edit router)
   destinations.add_routes(edit router)
+  treatments.add_routes(edit router)
   router.health("/healthz", () => true)
 }
 

@@ -1,5 +1,6 @@
 import server/scenarios { anonymous, kill, start }
-import ./scenes { add_person, first_officer, log_in, usa }
+import ./examples { usa }
+import ./scenes { add_person, first_officer, grapes, log_in, open_job }
 
 with scenarios
 
@@ -10,7 +11,7 @@ test "an officer sets a destination's rules, and they survive a crash" {
     olga = log_in("olga")
     expect anonymous().put("/destinations/usa", usa).status() == 401
     added = olga.put("/destinations/usa", usa)
-    expect added.status() == 201 and added.text_at("set_by") == "olga"
+    expect added.status() == 201 and added.text_at("entered.by") == "olga"
     expect added.json_at("protocol.schedules.0") == `{"name":"cold","limit":1.11,"days":14}`
 
     kill()
@@ -43,7 +44,7 @@ test "an inspector can read a destination's rules, but not set them or add peopl
   with_server(() => {
     ines = add_person("ines")
     expect add_person("omar", "officer").put("/destinations/usa", usa).status() == 201
-    expect ines.get("/destinations/usa").text_at("set_by") == "omar"
+    expect ines.get("/destinations/usa").text_at("entered.by") == "omar"
     expect ines.get("/destinations").text_at("destinations.0.name") == "usa"
     expect ines.get("/destinations/japan").status() == 404
     expect ines.put("/destinations/usa", usa).status() == 403
@@ -72,5 +73,25 @@ test "a person can replace the password that an officer gave them" {
     expect add_person("ines").post("/password", change).status() == 200
     expect anonymous().post("/login", "name=ines&password=ines's+password", :form).status() == 401
     expect anonymous().post("/login", "name=ines&password=only+ines+knows", :form).status() == 200
+  })
+}
+
+test "a treatment needs a known destination and one of its schedules" {
+  with_server(() => {
+    job = open_job()
+    expect job.guide().text_at("stage") == "test_probes"
+    for (good, bad, field) in [("usa", "japan", "destination"), ("cold", "icy", "schedule")] {
+      refused = job.inspector.post("/treatments", grapes.replace(good, bad))
+      expect refused.status() == 400 and refused.text_at("field") == field
+    }
+  })
+}
+
+test "a destination's new rules only reach new treatments" {
+  with_server(() => {
+    job = open_job()
+    expect log_in("olga").put("/destinations/usa", usa.replace("14", "15")).status() == 200
+    expect job.guide().int_at("schedule.days") == 14
+    expect job.inspector.post("/treatments", grapes).int_at("schedule.days") == 15
   })
 }

@@ -1,6 +1,7 @@
 // What the scenes share. A scene runs the real server on a simulated network, disk and clock.
 import json
-import server/scenarios { TestClient, anonymous, as_user }
+import server/scenarios { Reply, TestClient, anonymous, as_user }
+import ./examples { usa }
 
 pub const first_officer = ["OFFICER_NAME=olga", "OFFICER_PASSWORD=olga's password"]
 
@@ -15,10 +16,17 @@ pub fn add_person(name: Str, role: Str = "inspector") -> TestClient {
   log_in(name)
 }
 
-pub const usa = """
-  \{"positions": ["front", "back"], "max_probe_error": 0.3, "lowest_plausible": -3,
-   "precool_to": 0.5, "max_gap_minutes": 120, "schedules": [
-     \{"name": "cold", "limit": 1.11, "days": 14},
-     \{"name": "mild", "limit": 1.67, "days": 16},
-     \{"name": "warm", "limit": 2.22, "days": 18}]}
-  """
+// An inspector at work on one treatment.
+pub data Job { inspector: TestClient, path: Text }
+
+pub fn open_job() -> Job {
+  inspector = add_person("ines")
+  expect log_in("olga").put("/destinations/usa", usa).status() == 201
+  opened = inspector.post("/treatments", grapes)
+  expect opened.status() == 201
+  Job { inspector, path: "/treatments/{opened.text_at("id")}" }
+}
+
+pub const grapes = `{"lot":"MSCU-1","fruit":"grapes","destination":"usa","schedule":"cold"}`
+
+pub fn Job.guide(self) -> Reply { @inspector.get(@path) }

@@ -3,10 +3,16 @@ import server/saved_state { Tx }
 import server/store
 import ./accounts { Role }
 import ./protocol { Protocol }
+import ./signature { Signature }
+import ./treatment { Treatment }
 
-pub data Destination { protocol: Protocol, set_by: Text, set_at: Moment }
+pub data Destination { protocol: Protocol, entered: Signature }
 
-pub type State { pub destinations: store.Table<Text, Destination> = store.Table() }
+pub type State {
+  pub destinations: store.Table<Text, Destination> = store.Table(),
+  pub treatments: store.Table<Text, Treatment> = store.Table(),
+}
+
 pub State is store.Tables
 
 pub const database = saved_state.Database<State>.new()
@@ -15,10 +21,16 @@ pub State is saved_state.Stored {
   keeps_members = true
 
   fn rules(before: State, after: State, edit tx: Tx) {
-    State { destinations } = after
+    State { destinations, treatments } = after
 
     by_officer =
       destinations.all_changes(before.destinations, (_, _, _) => tx.role >= Role.officer.rank)
     tx.guard_rule("only an officer sets a destination's rules", by_officer)
+
+    same_plan = treatments.all_changes(before.treatments, (_, earlier, later) => {
+      earlier is none or later?.plan == earlier?.plan
+    })
+
+    tx.guard_rule("a treatment keeps the rules that it began with", same_plan)
   }
 }

@@ -1,0 +1,41 @@
+// The routes that take an inspector through a treatment.
+import error
+import json { Json }
+import server/http { Request, Response, SignedIn }
+import server/verbs { Verbs }
+import ./accounts
+import ./guide { Guide }
+import ./protocol { Name }
+import ./state { database }
+import ./treatment { Label, Plan, Treatment }
+
+pub fn add_routes(edit router: http.Router<Text>) {
+  router.write("POST /treatments", open)
+  router.read("GET /treatments/:id", show)
+}
+
+data NewTreatment is Json { lot: Label, fruit: Label, destination: Name, schedule: Name }
+
+fn open(caller: SignedIn<Text>, request: Request, new: NewTreatment) -> Response {
+  database.write(request, caller, (state, tx) => {
+    found = state.destinations.get(new.destination)
+    protocol = error.check_field("destination", found, "isn't a known destination").protocol
+    schedule = protocol.schedules.first_where(schedule => schedule.name == new.schedule)
+    plan = Plan {
+      lot: new.lot,
+      fruit: new.fruit,
+      destination: new.destination,
+      protocol,
+      first_schedule: error.check_field("schedule", schedule, "isn't one of the destination's"),
+      opened: accounts.sign(tx),
+    }
+
+    (id, treatment) = (tx.new_id(), Treatment { plan })
+    state.treatments.insert(id, treatment)
+    http.json_of(201, guide.describe(id, treatment))
+  })
+}
+
+fn show(_: SignedIn<Text>, request: Request, id: Str) -> Guide {
+  database.read(request, state => guide.describe(id, error.found(state.treatments.get(id))))
+}
