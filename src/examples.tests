@@ -14,6 +14,8 @@ pub const usa = """
 
 pub const ines = Signature { by: "ines", at: Moment.epoch() + 10_000h }
 
+pub fn hour(count: Int) -> Moment { Moment.epoch() + count * 1h }
+
 pub fn usa_protocol() -> Protocol { json.decode<Protocol>(usa) }
 
 pub fn new_treatment() -> Treatment {

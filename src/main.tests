@@ -95,3 +95,21 @@ test "a destination's new rules only reach new treatments" {
     expect job.inspector.post("/treatments", grapes).int_at("schedule.days") == 15
   })
 }
+
+test "the guide leads through testing and placing the probes" {
+  with_server(() => {
+    job = open_job()
+    expect job.test_probe("a", 0.2).text_at("instruction").starts_with("Test 1 probe in ice water")
+    failed = job.test_probe("b", 0.4)
+    expect failed.json_at("ice_tests.1.correction") == "null"
+    expect failed.text_at("stage") == "test_probes" and job.place("back", "b").status() == 409
+    expect job.test_probe("c", -0.1).text_at("stage") == "place_probes"
+    expect job.place("front", "a").text_at("instruction") == "Place a probe at back. Ready: c."
+
+    // Without a time, a step is taken to have happened now.
+    placed = job.post("placements", `{"position":"back","probe":"c"}`)
+    expect placed.text_at("placements.1.at") == placed.text_at("placements.1.entered.at")
+    expect placed.json_at("placements.1.correction") == "0.10"
+    expect placed.text_at("stage") == "precool"
+  })
+}

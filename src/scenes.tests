@@ -1,7 +1,9 @@
 // What the scenes share. A scene runs the real server on a simulated network, disk and clock.
 import json
+import time
 import server/scenarios { Reply, TestClient, anonymous, as_user }
 import ./examples { usa }
+import ./protocol { Celsius }
 
 pub const first_officer = ["OFFICER_NAME=olga", "OFFICER_PASSWORD=olga's password"]
 
@@ -30,3 +32,22 @@ pub fn open_job() -> Job {
 pub const grapes = `{"lot":"MSCU-1","fruit":"grapes","destination":"usa","schedule":"cold"}`
 
 pub fn Job.guide(self) -> Reply { @inspector.get(@path) }
+
+pub fn Job.post(self, step: Str, body: Str = "") -> Reply {
+  @inspector.post("{@path}/{step}", body)
+}
+
+// Scenes count hours from two months before the server starts.
+pub fn time_at(hour: Int) -> Moment {
+  (time.parse("2027-01-01T00:00:00Z") else panic("that's a time")) + hour * 1h
+}
+
+pub fn Job.test_probe(self, probe: Str, reads: Celsius, hour: Int = 0) -> Reply {
+  test = json.object().put("probe", probe).put("readings", [reads, reads]).put("at", time_at(hour))
+  @post("ice-tests", test.finish())
+}
+
+pub fn Job.place(self, position: Str, probe: Str, hour: Int = 0) -> Reply {
+  placement = json.object().put("position", position).put("probe", probe).put("at", time_at(hour))
+  @post("placements", placement.finish())
+}

@@ -1,4 +1,5 @@
 // One lot of fruit's way through a destination's protocol.
+import ./probes { Probes }
 import ./protocol { Name, Protocol, Schedule }
 import ./signature { Signature }
 
@@ -15,6 +16,6 @@ pub data Plan {
   opened: Signature,
 }
 
-pub data Treatment { plan: Plan }
+pub data Treatment { plan: Plan, probes: Probes = Probes() }
 
 pub fn Treatment.schedule(self) -> Schedule { @plan.first_schedule }

@@ -5,13 +5,17 @@ import server/http { Request, Response, SignedIn }
 import server/verbs { Verbs }
 import ./accounts
 import ./guide { Guide }
+import ./probes { IceReadings }
 import ./protocol { Name }
+import ./signature { Signature }
 import ./state { database }
 import ./treatment { Label, Plan, Treatment }
 
 pub fn add_routes(edit router: http.Router<Text>) {
   router.write("POST /treatments", open)
   router.read("GET /treatments/:id", show)
+  router.write("POST /treatments/:id/ice-tests", test_probe)
+  router.write("POST /treatments/:id/placements", place_probe)
 }
 
 data NewTreatment is Json { lot: Label, fruit: Label, destination: Name, schedule: Name }
@@ -38,4 +42,37 @@ fn open(caller: SignedIn<Text>, request: Request, new: NewTreatment) -> Response
 
 fn show(_: SignedIn<Text>, request: Request, id: Str) -> Guide {
   database.read(request, state => guide.describe(id, error.found(state.treatments.get(id))))
+}
+
+// Takes one step of a treatment, and responds with what to do next.
+fn take_step(
+  caller: SignedIn<Text>,
+  request: Request,
+  id: Str,
+  step: fn(edit Treatment, Signature) fails error.Error,
+) -> Response {
+  database.write(request, caller, (state, tx) => {
+    var treatment = error.found(state.treatments.get(id))
+    step(edit treatment, accounts.sign(tx))
+    state.treatments.put(id, treatment)
+    http.json_of(200, guide.describe(id, treatment))
+  })
+}
+
+data NewIceTest is Json { probe: Name, readings: IceReadings, at: Moment? }
+
+fn test_probe(caller: SignedIn<Text>, request: Request, id: Str, new: NewIceTest) -> Response {
+  take_step(caller, request, id, (treatment, entered) => {
+    at = new.at else entered.at
+    treatment.probes.add_test(treatment.plan.protocol, new.probe, new.readings, at, entered)
+  })
+}
+
+data NewPlacement is Json { position: Name, probe: Name, at: Moment? }
+
+fn place_probe(caller: SignedIn<Text>, request: Request, id: Str, new: NewPlacement) -> Response {
+  take_step(caller, request, id, (treatment, entered) => {
+    at = new.at else entered.at
+    treatment.probes.place(treatment.plan.protocol, new.position, new.probe, at, entered)
+  })
 }
