@@ -1,5 +1,6 @@
 // Values that the tests share.
 import json
+import ./probes { Reading, Values }
 import ./protocol { Protocol }
 import ./signature { Signature }
 import ./treatment { Plan, Treatment }
@@ -15,6 +16,10 @@ pub const usa = """
 pub const ines = Signature { by: "ines", at: Moment.epoch() + 10_000h }
 
 pub fn hour(count: Int) -> Moment { Moment.epoch() + count * 1h }
+
+pub fn reading(at: Int, values: Str) -> Reading {
+  Reading { at: hour(at), values: json.decode<Values>(values) }
+}
 
 pub fn usa_protocol() -> Protocol { json.decode<Protocol>(usa) }
 

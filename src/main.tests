@@ -1,6 +1,6 @@
 import server/scenarios { anonymous, kill, start }
 import ./examples { usa }
-import ./scenes { add_person, first_officer, grapes, log_in, open_job }
+import ./scenes { add_person, cold, job_with_probes, first_officer, grapes, log_in, open_job }
 
 with scenarios
 
@@ -111,5 +111,34 @@ test "the guide leads through testing and placing the probes" {
     expect placed.text_at("placements.1.at") == placed.text_at("placements.1.entered.at")
     expect placed.json_at("placements.1.correction") == "0.10"
     expect placed.text_at("stage") == "precool"
+  })
+}
+
+test "readings are kept as they were sent, and shown with their corrections" {
+  with_server(() => {
+    job = job_with_probes()
+    expect job.submit(2, 2, `{"a":null,"b":0.5}`).status() == 200
+    expect job.submit(1, 1, cold).status() == 200
+    saved = job.readings()
+    expect saved.json_at("readings.0.corrected") == `{"front":0.00,"back":0.10}`
+    expect saved.json_at("readings.1.values") == `{"a":null,"b":0.50}`
+    expect saved.json_at("readings.1.corrected") == `{"front":null,"back":0.60}`
+
+    page = job.inspector.get("{job.path}/readings?limit=1")
+    next = job.inspector.get("{job.path}/readings?limit=1&from={page.text_at("next")}")
+    expect next.json_at("readings.0") == saved.json_at("readings.1")
+  })
+}
+
+test "a reading may be sent again, but a batch that changes one saves nothing" {
+  with_server(() => {
+    job = job_with_probes()
+    expect job.submit(3, 4, cold).status() == 200
+    expect job.submit(3, 5, `{"b":0.00,"a":0.20}`).status() == 200
+    before = job.readings()
+    expect before.int_at("readings.size") == 3
+    expect job.submit(1, 3, `{"a":0.2,"b":0.01}`).text_at("error") == "differs"
+    expect job.submit(6, 6, each(`{"a":9,"a":0,"b":0}`, `{"a":0.001}`, `{}`)).status() == 400
+    expect job.readings().body == before.body
   })
 }

@@ -34,9 +34,16 @@ pub data Placement {
 
 pub Placement is Json
 
+// What each probe reported, before correction. A probe that gave no value is none or left out.
+pub type Values = Map<Name, Celsius?> where 1 <= it.size <= 24, "must name 1 to 24 probes"
+
+pub data Reading { at: Moment, values: Values }
+pub Reading is Json
+
 pub type Probes {
   pub readonly tests: List<IceTest> = [],
   pub readonly placements: List<Placement> = [],
+  pub readonly last_reading_at: Moment? = none,
 }
 
 pub Probes is store.Row
@@ -115,6 +122,11 @@ fn Probes.check_time(self, at: Moment, now: Moment) {
   if @tests.any(test => test.at > at) or @placements.any(placement => placement.at > at) {
     fail error.conflict("tests and placements have to be entered in order", code: "out_of_order")
   }
+
+  // Otherwise a warm reading could be explained away by a swap or a kinder correction.
+  if @last_reading_at is some(latest) and at <= latest {
+    fail error.conflict("it has to come after the reading at {latest}", code: "out_of_order")
+  }
 }
 
 // The probes that are ready to be placed.
@@ -129,4 +141,53 @@ pub fn Probes.vacancies(self, protocol: Protocol) -> List<Name> {
       and placement.removed_at is none
       and placement.faulty_from is none
   }))
+}
+
+// Checks a new reading. A probe that reports an implausible value is faulty from then on.
+pub fn Probes.note_reading(edit self, protocol: Protocol, reading: Reading, now: Moment) {
+  at = reading.at
+  if at > now {
+    fail error.bad_request("the reading at {at} is in the future")
+  }
+
+  for probe, _ in reading.values {
+    if not @placements.any(placement => placement.at <= at and placement.probe == probe) {
+      fail error.conflict(
+        "the reading at {at} names a probe that hadn't been placed",
+        code: "not_placed",
+      )
+    }
+  }
+
+  @last_reading_at = max(@last_reading_at else at, at)
+  for edit placement in @placements {
+    if placement.covers(at) and placement.observe(protocol, reading) is :invalid {
+      placement.faulty_from = min(placement.faulty_from else at, at)
+    }
+  }
+}
+
+// What a reading shows of one position.
+pub type Observation = measured(Degrees) | silent | invalid
+
+pub fn Observation.temperature(self) -> Degrees? {
+  if self is :measured(corrected) { corrected } else { none }
+}
+
+pub fn Probes.observe(self, protocol: Protocol, position: Str, reading: Reading) -> Observation {
+  found = @placements.last_where(
+    placement => placement.covers(reading.at) and placement.position == position
+  )
+  (found else return :invalid).observe(protocol, reading)
+}
+
+fn Placement.covers(self, at: Moment) -> Bool {
+  @at <= at and not (@removed_at is some(removed) and removed <= at)
+}
+
+fn Placement.observe(self, protocol: Protocol, reading: Reading) -> Observation {
+  if @faulty_from is some(fault) and fault <= reading.at { return :invalid }
+  some(some(reported)) = reading.values.get(@probe) else return :silent
+  corrected = reported + @correction
+  if corrected < protocol.lowest_plausible { :invalid } else { :measured(corrected) }
 }

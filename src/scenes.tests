@@ -51,3 +51,26 @@ pub fn Job.place(self, position: Str, probe: Str, hour: Int = 0) -> Reply {
   placement = json.object().put("position", position).put("probe", probe).put("at", time_at(hour))
   @post("placements", placement.finish())
 }
+
+// Probe a reads 0.2 °C too warm, and b reads 0.1 °C too cold.
+pub fn job_with_probes() -> Job {
+  job = open_job()
+  _ = (job.test_probe("a", 0.2), job.test_probe("b", -0.1), job.place("front", "a"))
+  expect job.place("back", "b").text_at("stage") == "precool"
+  job
+}
+
+pub const cold = `{"a":0.2,"b":0}`
+
+// A reading every hour, including the last.
+pub fn hourly(first: Int, last: Int, values: Str) -> Text {
+  readings =
+    List.filled_by(last - first + 1, i => "\{\"at\":\"{time_at(first + i)}\",\"values\":{values}}")
+  "\{\"readings\":[{readings.join(",")}]}"
+}
+
+pub fn Job.submit(self, first: Int, last: Int, values: Str) -> Reply {
+  @post("readings", hourly(first, last, values))
+}
+
+pub fn Job.readings(self) -> Reply { @inspector.get("{@path}/readings?limit=1000") }

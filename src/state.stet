@@ -2,15 +2,20 @@
 import server/saved_state { Tx }
 import server/store
 import ./accounts { Role }
+import ./probes { Values }
 import ./protocol { Protocol }
 import ./signature { Signature }
 import ./treatment { Treatment }
 
 pub data Destination { protocol: Protocol, entered: Signature }
 
+pub data SavedReading { values: Values, entered: Signature }
+
 pub type State {
   pub destinations: store.Table<Text, Destination> = store.Table(),
   pub treatments: store.Table<Text, Treatment> = store.Table(),
+  // By treatment and time.
+  pub readings: store.Table<(Text, Moment), SavedReading, store.OnDisk> = store.Table(),
 }
 
 pub State is store.Tables
@@ -21,7 +26,7 @@ pub State is saved_state.Stored {
   keeps_members = true
 
   fn rules(before: State, after: State, edit tx: Tx) {
-    State { destinations, treatments } = after
+    State { destinations, treatments, readings } = after
 
     by_officer =
       destinations.all_changes(before.destinations, (_, _, _) => tx.role >= Role.officer.rank)
@@ -32,5 +37,8 @@ pub State is saved_state.Stored {
     })
 
     tx.guard_rule("a treatment keeps the rules that it began with", same_plan)
+
+    readings_stay = readings.all_old_rows(before.readings, _ => false)
+    tx.guard_rule("a reading is never changed or removed", readings_stay)
   }
 }

@@ -1,6 +1,6 @@
 // These tests break each rule in `State.rules` on purpose. The routes never do, so nothing else
 // would notice if a rule were weakened or removed.
-import ./examples { ines, new_treatment, usa_protocol }
+import ./examples { ines, new_treatment, hour, reading, usa_protocol }
 
 fn is_allowed(role: Role, before: State, make_edit: fn(edit State)) -> Bool {
   var after = copy before, tx = saved_state.fake_tx("ann", Moment.epoch(), role.rank)
@@ -15,9 +15,15 @@ test "only an officer sets a destination's rules" {
   expect not is_allowed(:inspector, State {}, state => state.destinations.put("usa", usa_rules))
 }
 
+fn put_reading(edit state: State, at: Int, values: Str) {
+  saved = SavedReading { values: reading(at, values).values, entered: ines }
+  state.readings.put(("t", hour(at)), saved)
+}
+
 fn with_treatment() -> State {
   var state = State {}
   state.treatments.insert("t", new_treatment())
+  put_reading(edit state, 1, `{"a":4}`)
   state
 }
 
@@ -26,4 +32,10 @@ test "a treatment keeps the rules that it began with" {
   expect not is_allowed(:officer, with_treatment(), state => {
     _ = state.treatments.update("t", treatment => { treatment.plan.protocol.max_gap_minutes = 999 })
   })
+}
+
+test "a reading is never changed or removed" {
+  expect is_allowed(:inspector, with_treatment(), state => put_reading(edit state, 2, `{"a":0}`))
+  expect not is_allowed(:officer, with_treatment(), state => put_reading(edit state, 1, `{"a":0}`))
+  expect not is_allowed(:officer, with_treatment(), state => state.readings.remove(("t", hour(1))))
 }

@@ -1,0 +1,79 @@
+// The routes for a treatment's readings.
+import error
+import json { Json }
+import server/http { Request, Response, SignedIn }
+import server/verbs { Verbs }
+import ./accounts
+import ./guide
+import ./paging
+import ./probes { Reading, Values }
+import ./protocol { Degrees }
+import ./signature { Signature }
+import ./state { database, SavedReading, State }
+import ./treatment { Treatment }
+
+const max_batch = 5_000
+const max_readings = 100_000  // One a minute for 69 days.
+
+pub fn add_routes(edit router: http.Router<Text>) {
+  router.read("GET /treatments/:id/readings", list)
+  router.with(http.Options { max_body: 4 << 20 }, group => {
+    group.write("POST /treatments/:id/readings", submit)
+  })
+}
+
+type Batch = List<Reading> where 1 <= it.size <= max_batch, "must be 1 to 5000 readings"
+data NewReadings is Json { readings: Batch }
+
+fn submit(caller: SignedIn<Text>, request: Request, id: Str, new: NewReadings) -> Response {
+  database.write(request, caller, (state, tx) => {
+    var treatment = error.found(state.treatments.get(id))
+    entered = accounts.sign(tx)
+    for reading in new.readings {
+      if is_repeat(state, id, reading) { continue }
+      treatment.probes.note_reading(treatment.plan.protocol, reading, tx.now)
+      state.readings.insert((id, reading.at), SavedReading { values: reading.values, entered })
+    }
+
+    if state.readings.count_under(id) > max_readings {
+      fail error.conflict("a treatment has at most {max_readings} readings", code: "too_many")
+    }
+
+    state.treatments.put(id, treatment)
+    http.json_of(200, guide.describe(id, treatment))
+  })
+}
+
+// A logger's whole history may be sent again, as long as it says the same.
+fn is_repeat(state: State, id: Str, reading: Reading) -> Bool {
+  saved = state.readings.get((id, reading.at)) else return false
+  if saved.values != reading.values {
+    fail error.conflict("there's already a different reading at {reading.at}", code: "differs")
+  }
+
+  true
+}
+
+// `values` is by probe, as it was sent. `corrected` is by position, and is null if that had no
+// valid probe or no value.
+data ReadingView { at: Moment, values: Values, corrected: Map<Text, Degrees?>, entered: Signature }
+data Readings is Json { readings: List<ReadingView>, next: Text? }
+
+fn list(_: SignedIn<Text>, request: Request, id: Str, wanted: paging.Wanted) -> Readings {
+  database.read(request, state => {
+    treatment = error.found(state.treatments.get(id))
+    rows = state.readings.all().under(id)
+    page = rows.page(wanted.from, wanted.limit, ((_, at), saved) => view(treatment, at, saved))
+    Readings { readings: page.items, next: page.next }
+  })
+}
+
+fn view(treatment: Treatment, at: Moment, saved: SavedReading) -> ReadingView {
+  (protocol, reading) = (treatment.plan.protocol, Reading { at, values: saved.values })
+  var corrected = Map<Text, Degrees?>()
+  for position in protocol.positions {
+    corrected[position] = treatment.probes.observe(protocol, position, reading).temperature()
+  }
+
+  ReadingView { at, values: saved.values, corrected, entered: saved.entered }
+}
