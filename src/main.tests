@@ -1,6 +1,8 @@
-import server/scenarios { anonymous, kill, start }
+import server/scenarios { anonymous, day, kill, start, wait }
 import ./examples { usa }
-import ./scenes { add_person, cold, job_with_probes, first_officer, grapes, log_in, open_job }
+import ./scenes {
+  add_person, cold, job_with_probes, first_officer, grapes, log_in, open_job, time_at,
+}
 
 with scenarios
 
@@ -140,5 +142,52 @@ test "a reading may be sent again, but a batch that changes one saves nothing" {
     expect job.submit(1, 3, `{"a":0.2,"b":0.01}`).text_at("error") == "differs"
     expect job.submit(6, 6, each(`{"a":9,"a":0,"b":0}`, `{"a":0.001}`, `{}`)).status() == 400
     expect job.readings().body == before.body
+  })
+}
+
+test "credit runs from precooling until the schedule is met" {
+  with_server(() => {
+    job = job_with_probes()
+    expect job.submit(0, 9, `{"a":0.2,"b":0.41}`).text_at("stage") == "precool"
+    holding = job.submit(10, 11, `{"a":0.7,"b":0.4}`)
+    expect holding.text_at("stage") == "hold_cold" and holding.int_at("credit.minutes") == 60
+    expect holding.text_at("credit.from") == "{time_at(10)}"
+    expect holding.text_at("instruction").contains("1.11 °C for another 13 d 23 h 0 min")
+
+    // Time that passes without readings earns nothing.
+    wait(day)
+    expect job.guide().body == holding.body
+
+    // Probe a reports more than the limit, but is within it once it's corrected.
+    expect job.submit(12, 345, `{"a":1.31,"b":0}`).int_at("credit.remaining_minutes") == 60
+    expect job.submit(346, 346, cold).text_at("stage") == "issue_record"
+  })
+}
+
+test "a probe that reads too cold can't hide warm fruit" {
+  with_server(() => {
+    job = job_with_probes()
+    expect job.submit(0, 9, cold).int_at("credit.minutes") == 540
+    expect job.submit(10, 10, `{"a":0,"b":1.02}`).int_at("credit.minutes") == 0
+  })
+}
+
+test "a swap keeps the credit, but time without a probe doesn't, even between readings" {
+  with_server(() => {
+    job = job_with_probes()
+    _ = (job.submit(0, 9, cold), job.test_probe("c", 0, 10), job.place("front", "c", 10))
+    expect job.submit(10, 11, `{"c":0,"b":0}`).int_at("credit.minutes") == 660
+    _ = (job.test_probe("c", 0, 12), job.place("front", "c", 13))
+    expect job.submit(13, 14, `{"c":0,"b":0}`).int_at("credit.minutes") == 60
+  })
+}
+
+test "a probe that fails a retest takes its credit with it" {
+  with_server(() => {
+    job = job_with_probes()
+    expect job.submit(0, 336, cold).text_at("stage") == "issue_record"
+    expect job.test_probe("a", 0.3, 337).text_at("stage") == "issue_record"
+    failed = job.test_probe("b", -0.9, 337)
+    expect failed.text_at("stage") == "test_probes" and failed.int_at("credit.minutes") == 0
   })
 }

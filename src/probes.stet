@@ -161,8 +161,8 @@ pub fn Probes.note_reading(edit self, protocol: Protocol, reading: Reading, now:
 
   @last_reading_at = max(@last_reading_at else at, at)
   for edit placement in @placements {
-    if placement.covers(at) and placement.observe(protocol, reading) is :invalid {
-      placement.faulty_from = min(placement.faulty_from else at, at)
+    if placement.is_valid(at) and placement.observe(protocol, reading) is :invalid {
+      placement.faulty_from = at
     }
   }
 }
@@ -175,18 +175,28 @@ pub fn Observation.temperature(self) -> Degrees? {
 }
 
 pub fn Probes.observe(self, protocol: Protocol, position: Str, reading: Reading) -> Observation {
-  found = @placements.last_where(
-    placement => placement.covers(reading.at) and placement.position == position
-  )
-  (found else return :invalid).observe(protocol, reading)
+  placement = @valid_placement(position, reading.at) else return :invalid
+  placement.observe(protocol, reading)
 }
 
-fn Placement.covers(self, at: Moment) -> Bool {
-  @at <= at and not (@removed_at is some(removed) and removed <= at)
+// The times at which a position was left without a valid probe.
+pub fn Probes.lapses(self, protocol: Protocol) -> List<Moment> {
+  ends = @placements.filter_map(placement => placement.removed_at)
+    + @placements.filter_map(placement => placement.faulty_from)
+  ends.filter(at => protocol.positions.any(position => @valid_placement(position, at) is none))
+}
+
+fn Probes.valid_placement(self, position: Str, at: Moment) -> read Placement? {
+  @placements.last_where(placement => placement.is_valid(at) and placement.position == position)
+}
+
+fn Placement.is_valid(self, at: Moment) -> Bool {
+  @at <= at
+    and not (@removed_at is some(removed) and removed <= at)
+    and not (@faulty_from is some(fault) and fault <= at)
 }
 
 fn Placement.observe(self, protocol: Protocol, reading: Reading) -> Observation {
-  if @faulty_from is some(fault) and fault <= reading.at { return :invalid }
   some(some(reported)) = reading.values.get(@probe) else return :silent
   corrected = reported + @correction
   if corrected < protocol.lowest_plausible { :invalid } else { :measured(corrected) }

@@ -40,7 +40,7 @@ fn submit(caller: SignedIn<Text>, request: Request, id: Str, new: NewReadings) -
     }
 
     state.treatments.put(id, treatment)
-    http.json_of(200, guide.describe(id, treatment))
+    http.json_of(200, guide.describe(id, treatment, state.samples(id, treatment)))
   })
 }
 

@@ -2,9 +2,11 @@
 import server/saved_state { Tx }
 import server/store
 import ./accounts { Role }
-import ./probes { Values }
+import ./probes { Reading, Values }
 import ./protocol { Protocol }
+import ./samples
 import ./signature { Signature }
+import ./stretch { Sample }
 import ./treatment { Treatment }
 
 pub data Destination { protocol: Protocol, entered: Signature }
@@ -21,6 +23,18 @@ pub type State {
 pub State is store.Tables
 
 pub const database = saved_state.Database<State>.new()
+
+// Always works from the original readings, so a late one or a failed retest is never overlooked.
+pub fn State.samples(self, id: Str, treatment: Treatment) -> List<Sample> {
+  (protocol, probes) = (treatment.plan.protocol, treatment.probes)
+  var found = List<Sample>()
+  for row in @readings.all().under(id) {
+    reading = Reading { at: row.key().1, values: row.value().values }
+    found.push(samples.of_reading(protocol, probes, reading))
+  }
+
+  samples.with_lapses(protocol, probes, found)
+}
 
 pub State is saved_state.Stored {
   keeps_members = true

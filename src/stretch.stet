@@ -27,7 +27,7 @@ pub data Stretch { first: Size, last: Size }
 
 pub type Cause = warm_spell | missing_data | invalid_probe
 
-// `at` is the time of the reading that showed the break.
+// `at` is the time of the sample that showed the break.
 pub data Break { cause: Cause, at: Moment }
 
 pub data Progress {

@@ -36,12 +36,15 @@ fn open(caller: SignedIn<Text>, request: Request, new: NewTreatment) -> Response
 
     (id, treatment) = (tx.new_id(), Treatment { plan })
     state.treatments.insert(id, treatment)
-    http.json_of(201, guide.describe(id, treatment))
+    http.json_of(201, guide.describe(id, treatment, state.samples(id, treatment)))
   })
 }
 
 fn show(_: SignedIn<Text>, request: Request, id: Str) -> Guide {
-  database.read(request, state => guide.describe(id, error.found(state.treatments.get(id))))
+  database.read(request, state => {
+    treatment = error.found(state.treatments.get(id))
+    guide.describe(id, treatment, state.samples(id, treatment))
+  })
 }
 
 // Takes one step of a treatment, and responds with what to do next.
@@ -55,7 +58,7 @@ fn take_step(
     var treatment = error.found(state.treatments.get(id))
     step(edit treatment, accounts.sign(tx))
     state.treatments.put(id, treatment)
-    http.json_of(200, guide.describe(id, treatment))
+    http.json_of(200, guide.describe(id, treatment, state.samples(id, treatment)))
   })
 }
 

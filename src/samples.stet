@@ -1,0 +1,36 @@
+// Turns readings, and what's known of the probes, into the samples that a schedule is checked on.
+// Samples don't depend on the schedule, and aren't stored.
+import ./probes { Probes, Reading }
+import ./protocol { Degrees, Protocol }
+import ./stretch { Sample }
+
+pub fn of_reading(protocol: Protocol, probes: Probes, reading: Reading) -> Sample {
+  var warmest: Degrees? = none, is_complete = true
+  for position in protocol.positions {
+    match probes.observe(protocol, position, reading) {
+      :invalid => return Sample { at: reading.at, evidence: :invalid }
+      :silent => is_complete = false
+      :measured(corrected) => warmest = max(warmest else corrected, corrected)
+    }
+  }
+
+  if is_complete and warmest is some(value) {
+    return Sample { at: reading.at, evidence: :complete(value) }
+  }
+
+  Sample { at: reading.at, evidence: :partial(warmest) }
+}
+
+// A position may lose its valid probe and get another between two readings. That time mustn't earn
+// credit, so it gets a sample of its own. The result is in order of time.
+pub fn with_lapses(
+  protocol: Protocol,
+  probes: Probes,
+  take of_readings: List<Sample>,
+) -> List<Sample> {
+  var samples = probes.lapses(protocol).map(at => Sample { at, evidence: :invalid })
+  samples.append(of_readings)
+  samples.sort_by(sample => sample.at)
+  samples.dedup_by(sample => sample.at)
+  samples
+}
