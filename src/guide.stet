@@ -2,16 +2,21 @@
 import json { Json }
 import ./probes { IceTest, Placement }
 import ./protocol { Protocol, Schedule }
-import ./stretch { Progress, Sample }
-import ./treatment { Credit, Treatment }
+import ./stretch { Break, Cause, Progress, Sample, Terms }
+import ./treatment { Choice, Credit, Decision, Treatment }
 
-pub type Stage = test_probes | place_probes | precool | hold_cold | issue_record
+pub type Stage = test_probes | place_probes | precool | hold_cold | decide | issue_record
+
+// One way to go on after a break, with the credit that it keeps and the steps that it leaves.
+pub data Offer { choice: Choice, schedule: Schedule, credit: Credit, steps_left: List<Stage> }
 
 pub data Guide {
   id: Text,
   stage: Stage,
   instruction: Text,
   credit: Credit,
+  open_break: Break?,
+  offers: List<Offer>,
   lot: Text,
   fruit: Text,
   destination: Text,
@@ -19,20 +24,29 @@ pub data Guide {
   protocol: Protocol,
   ice_tests: List<IceTest>,
   placements: List<Placement>,
+  decisions: List<Decision>,
 }
 
 pub Guide is Json
 
 pub fn describe(id: Str, current: Treatment, samples: [Sample]) -> Guide {
   plan = current.plan
-  progress = stretch.follow(samples, current.terms())
+  progress = current.progress(samples)
   credit = treatment.credit(progress, samples, current.terms())
-  stage = stage_of(current, progress)
+  open_break = current.open_break(progress)
+  stage: Stage = if open_break is none {
+    steps_left(current, progress, current.terms())[0]
+  } else {
+    :decide
+  }
+
   Guide {
     id,
     stage,
-    instruction: instruction(stage, current, credit),
+    instruction: instruction(stage, current, credit, open_break),
     credit,
+    open_break,
+    offers: if stage is :decide { offers(current, progress, samples) } else { [] },
     lot: plan.lot,
     fruit: plan.fruit,
     destination: plan.destination,
@@ -40,18 +54,37 @@ pub fn describe(id: Str, current: Treatment, samples: [Sample]) -> Guide {
     protocol: plan.protocol,
     ice_tests: current.probes.tests,
     placements: current.probes.placements,
+    decisions: current.decisions,
   }
 }
 
-fn stage_of(current: Treatment, progress: Progress) -> Stage {
-  if progress.qualifies(current.terms()) { return :issue_record }
+fn steps_left(current: Treatment, progress: Progress, terms: Terms) -> List<Stage> {
+  if progress.qualifies(terms) { return [:issue_record] }
   vacancies = current.probes.vacancies(current.plan.protocol)
-  if vacancies.size > current.probes.spares().size { return :test_probes }
-  if not vacancies.is_empty() { return :place_probes }
-  if progress.stretch is none { :precool } else { :hold_cold }
+  var steps = List<Stage>()
+  if vacancies.size > current.probes.spares().size { steps.push(:test_probes) }
+  if not vacancies.is_empty() { steps.push(:place_probes) }
+  if progress.stretch is none { steps.push(:precool) }
+  steps + [:hold_cold, :issue_record]
 }
 
-fn instruction(stage: Stage, current: Treatment, credit: Credit) -> Text {
+fn offers(current: Treatment, progress: Progress, samples: [Sample]) -> List<Offer> {
+  [offer(current, :restart, current.schedule(), samples)]
+    + current.alternatives(progress).map(schedule => offer(current, :switch, schedule, samples))
+}
+
+fn offer(current: Treatment, choice: Choice, schedule: Schedule, samples: [Sample]) -> Offer {
+  terms = stretch.terms(current.plan.protocol, schedule)
+  progress = stretch.follow(samples, terms)
+  Offer {
+    choice,
+    schedule,
+    credit: treatment.credit(progress, samples, terms),
+    steps_left: steps_left(current, progress, terms),
+  }
+}
+
+fn instruction(stage: Stage, current: Treatment, credit: Credit, open_break: Break?) -> Text {
   (protocol, schedule) = (current.plan.protocol, current.schedule())
   (vacancies, spares) = (current.probes.vacancies(protocol), current.probes.spares())
   match stage {
@@ -64,8 +97,18 @@ fn instruction(stage: Stage, current: Treatment, credit: Credit) -> Text {
       + "below {min(protocol.precool_to, schedule.limit)} °C."
     :hold_cold => "Keep every probe at or below {schedule.limit} °C for another {spell_out(credit.remaining_minutes)}. "
       + "Readings have to be at most {protocol.max_gap_minutes} min apart."
+    :decide => {
+      Break { cause, at } = open_break else panic("there's only a break to decide about")
+      "The stretch was broken at {at}, because {explain(cause)}. Choose one of the offers."
+    }
     :issue_record => "The cold spell is complete. Issue the treatment record."
   }
+}
+
+table explain(cause: Cause) -> Str {
+  :warm_spell    => "the fruit was warmer than the limit"
+  :missing_data  => "complete readings were too far apart"
+  :invalid_probe => "a position had no valid probe"
 }
 
 fn spell_out(minutes: Int) -> Text {

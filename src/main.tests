@@ -191,3 +191,79 @@ test "a probe that fails a retest takes its credit with it" {
     expect failed.text_at("stage") == "test_probes" and failed.int_at("credit.minutes") == 0
   })
 }
+
+// This is 1.5 °C once it's corrected, which only breaks the coldest schedule.
+const mild = `{"a":1.7,"b":0}`
+
+test "after a warm spell, a switch rechecks the readings and leaves them as they were" {
+  with_server(() => {
+    job = job_with_probes()
+    _ = job.submit(0, 99, cold)
+    broken = job.submit(100, 101, mild)
+    expect broken.text_at("stage") == "decide" and broken.int_at("offers.size") == 3
+    expect broken.text_at("open_break.cause") == "warm_spell"
+    expect broken.text_at("open_break.at") == "{time_at(100)}"
+    expect broken.json_at("offers.0.steps_left") == `["precool","hold_cold","issue_record"]`
+    expect broken.int_at("offers.0.credit.remaining_minutes") == 14 * 1_440
+    expect broken.json_at("offers.1.steps_left") == `["hold_cold","issue_record"]`
+    expect broken.int_at("offers.1.credit.minutes") == 101 * 60
+
+    readings = job.readings().body
+    switched = job.switch_to("mild")
+    expect switched.text_at("stage") == "hold_cold" and job.readings().body == readings
+    expect switched.json_at("credit") == broken.json_at("offers.1.credit")
+    expect job.switch_to(each("cold", "mild", "icy")).text_at("error") == "not_offered"
+    expect job.submit(102, 383, mild).text_at("stage") == "hold_cold"
+    expect job.submit(384, 384, mild).text_at("stage") == "issue_record"
+    expect job.switch_to("warm").text_at("error") == "not_offered"
+  })
+}
+
+test "a restart repeats precooling, and each later break needs its own decision" {
+  with_server(() => {
+    job = job_with_probes()
+    _ = job.submit(0, 9, cold)
+    expect job.post("restart").text_at("error") == "no_break"
+    _ = job.submit(10, 10, mild)
+    expect job.post("restart").text_at("stage") == "precool"
+    expect job.submit(11, 12, `{"a":1,"b":0}`).text_at("stage") == "precool"
+    expect job.submit(13, 14, cold).int_at("credit.minutes") == 60
+    expect job.submit(15, 15, mild).text_at("stage") == "decide"
+  })
+}
+
+test "no schedule bridges missing data, but the missing readings do" {
+  with_server(() => {
+    job = job_with_probes()
+    _ = job.submit(0, 9, cold)
+    broken = job.submit(12, 13, cold)
+    expect broken.text_at("open_break.cause") == "missing_data"
+    for i in 0..3 { expect broken.int_at("offers.{i}.credit.minutes") == 60 }
+    expect job.switch_to("warm").text_at("stage") == "hold_cold"
+    expect job.submit(10, 10, cold).int_at("credit.minutes") == 13 * 60
+  })
+}
+
+test "a late warm reading takes back the credit that it spoils" {
+  with_server(() => {
+    job = job_with_probes()
+    _ = job.submit(0, 99, cold)
+    expect job.submit(101, 336, cold).text_at("stage") == "issue_record"
+    late = job.submit(100, 100, mild)
+    expect late.text_at("stage") == "decide" and late.int_at("credit.minutes") == 235 * 60
+  })
+}
+
+test "a faulty probe has to be tested and placed again" {
+  with_server(() => {
+    job = job_with_probes()
+    _ = (job.submit(0, 9, cold), job.submit(10, 10, `{"a":-127,"b":0}`))
+    broken = job.submit(11, 12, cold)
+    expect broken.text_at("open_break.cause") == "invalid_probe"
+    expect broken.json_at("offers.0.steps_left")
+      == `["test_probes","place_probes","precool","hold_cold","issue_record"]`
+    expect job.post("restart").text_at("stage") == "test_probes"
+    _ = (job.test_probe("a", 0.2, 13), job.place("front", "a", 13))
+    expect job.submit(13, 14, cold).int_at("credit.minutes") == 60
+  })
+}

@@ -74,3 +74,7 @@ pub fn Job.submit(self, first: Int, last: Int, values: Str) -> Reply {
 }
 
 pub fn Job.readings(self) -> Reply { @inspector.get("{@path}/readings?limit=1000") }
+
+pub fn Job.switch_to(self, schedule: Str) -> Reply {
+  @post("switch", json.object().put("schedule", schedule).finish())
+}

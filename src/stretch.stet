@@ -1,4 +1,5 @@
 // Finds the stretch of readings that earns credit under a schedule.
+import json { Json }
 import ./protocol { Days, Degrees, GapMinutes, Protocol, Schedule }
 
 // What one reading shows. Each temperature is the warmest probe's, after correction.
@@ -29,6 +30,7 @@ pub type Cause = warm_spell | missing_data | invalid_probe
 
 // `at` is the time of the sample that showed the break.
 pub data Break { cause: Cause, at: Moment }
+pub Break is Json
 
 pub data Progress {
   stretch: Stretch? = none,   // The first that's long enough, or else the one that's running.

@@ -1,9 +1,12 @@
 // One lot of fruit's way through a destination's protocol.
+import error
 import json { Json }
 import ./probes { Probes }
 import ./protocol { Name, Protocol, Schedule }
 import ./signature { Signature }
-import ./stretch { Progress, Sample, Terms }
+import ./stretch { Break, Progress, Sample, Terms }
+
+const max_decisions = 1_000
 
 pub type Label = Text
   where not it.is_blank() and it.size <= 200, "must be 1 to 200 bytes, and not blank"
@@ -18,11 +21,76 @@ pub data Plan {
   opened: Signature,
 }
 
-pub data Treatment { plan: Plan, probes: Probes = Probes() }
+pub type Choice = restart | switch
 
-pub fn Treatment.schedule(self) -> Schedule { @plan.first_schedule }
+pub data Decision {
+  choice: Choice,
+  schedule: Schedule,  // The one that applies from then on.
+  prompted_by: Break?,
+  accepts: Break?,  // The latest break under that schedule, whose lost credit is given up.
+  entered: Signature,
+}
+
+pub Decision is Json
+
+pub data Treatment { plan: Plan, probes: Probes = Probes(), decisions: List<Decision> = [] }
+
+pub fn Treatment.schedule(self) -> Schedule {
+  @decisions.last()?.schedule else @plan.first_schedule
+}
 
 pub fn Treatment.terms(self) -> Terms { stretch.terms(@plan.protocol, @schedule()) }
+
+pub fn Treatment.progress(self, samples: [Sample]) -> Progress { stretch.follow(samples, @terms()) }
+
+// The break that an inspector still has to decide about. This compares the whole break, and not
+// just its time, since a late reading can add one before another that was accepted.
+pub fn Treatment.open_break(self, progress: Progress) -> Break? {
+  latest = try progress.last_break
+  if @decisions.any(decision => decision.accepts == latest) { none } else { latest }
+}
+
+// The longer, warmer schedules. There's none once the fruit has met its own, since a switch
+// couldn't be taken back.
+pub fn Treatment.alternatives(self, progress: Progress) -> List<Schedule> {
+  if progress.qualifies(@terms()) { return [] }
+  current = @schedule()
+  @plan.protocol.schedules.filter(
+    other => other.limit > current.limit and other.days > current.days
+  )
+}
+
+pub fn Treatment.restart(edit self, samples: [Sample], entered: Signature) {
+  prompted_by = @open_break(@progress(samples))
+    else fail error.conflict("there's no break to restart after", code: "no_break")
+  @decide(:restart, @schedule(), prompted_by, samples, entered)
+}
+
+pub fn Treatment.switch_to(edit self, name: Str, samples: [Sample], entered: Signature) {
+  progress = @progress(samples)
+  schedule = @alternatives(progress).first_where(schedule => schedule.name == name)
+    else fail error.conflict(
+      "an unfinished treatment can only switch to a longer, warmer schedule",
+      code: "not_offered",
+    )
+  @decide(:switch, schedule, @open_break(progress), samples, entered)
+}
+
+fn Treatment.decide(
+  edit self,
+  choice: Choice,
+  schedule: Schedule,
+  prompted_by: Break?,
+  samples: [Sample],
+  entered: Signature,
+) {
+  if @decisions.size >= max_decisions {
+    fail error.conflict("a treatment has at most {max_decisions} decisions", code: "too_many")
+  }
+
+  accepts = stretch.follow(samples, stretch.terms(@plan.protocol, schedule)).last_break
+  @decisions.push(Decision { choice, schedule, prompted_by, accepts, entered })
+}
 
 // What a stretch has earned toward a schedule.
 pub data Credit { from: Moment?, through: Moment?, minutes: Int, remaining_minutes: Int }

@@ -8,7 +8,7 @@ import ./guide { Guide }
 import ./probes { IceReadings }
 import ./protocol { Name }
 import ./signature { Signature }
-import ./state { database }
+import ./state { database, State }
 import ./treatment { Label, Plan, Treatment }
 
 pub fn add_routes(edit router: http.Router<Text>) {
@@ -16,6 +16,8 @@ pub fn add_routes(edit router: http.Router<Text>) {
   router.read("GET /treatments/:id", show)
   router.write("POST /treatments/:id/ice-tests", test_probe)
   router.write("POST /treatments/:id/placements", place_probe)
+  router.write("POST /treatments/:id/restart", restart)
+  router.write("POST /treatments/:id/switch", switch_schedule)
 }
 
 data NewTreatment is Json { lot: Label, fruit: Label, destination: Name, schedule: Name }
@@ -52,11 +54,11 @@ fn take_step(
   caller: SignedIn<Text>,
   request: Request,
   id: Str,
-  step: fn(edit Treatment, Signature) fails error.Error,
+  step: fn(edit Treatment, State, Signature) fails error.Error,
 ) -> Response {
   database.write(request, caller, (state, tx) => {
     var treatment = error.found(state.treatments.get(id))
-    step(edit treatment, accounts.sign(tx))
+    step(edit treatment, state, accounts.sign(tx))
     state.treatments.put(id, treatment)
     http.json_of(200, guide.describe(id, treatment, state.samples(id, treatment)))
   })
@@ -65,7 +67,7 @@ fn take_step(
 data NewIceTest is Json { probe: Name, readings: IceReadings, at: Moment? }
 
 fn test_probe(caller: SignedIn<Text>, request: Request, id: Str, new: NewIceTest) -> Response {
-  take_step(caller, request, id, (treatment, entered) => {
+  take_step(caller, request, id, (treatment, _, entered) => {
     at = new.at else entered.at
     treatment.probes.add_test(treatment.plan.protocol, new.probe, new.readings, at, entered)
   })
@@ -74,8 +76,22 @@ fn test_probe(caller: SignedIn<Text>, request: Request, id: Str, new: NewIceTest
 data NewPlacement is Json { position: Name, probe: Name, at: Moment? }
 
 fn place_probe(caller: SignedIn<Text>, request: Request, id: Str, new: NewPlacement) -> Response {
-  take_step(caller, request, id, (treatment, entered) => {
+  take_step(caller, request, id, (treatment, _, entered) => {
     at = new.at else entered.at
     treatment.probes.place(treatment.plan.protocol, new.position, new.probe, at, entered)
+  })
+}
+
+fn restart(caller: SignedIn<Text>, request: Request, id: Str) -> Response {
+  take_step(caller, request, id, (treatment, state, entered) => {
+    treatment.restart(state.samples(id, treatment), entered)
+  })
+}
+
+data Switch is Json { schedule: Name }
+
+fn switch_schedule(caller: SignedIn<Text>, request: Request, id: Str, to: Switch) -> Response {
+  take_step(caller, request, id, (treatment, state, entered) => {
+    treatment.switch_to(to.schedule, state.samples(id, treatment), entered)
   })
 }
