@@ -5,7 +5,7 @@ import ./protocol { Protocol, Schedule }
 import ./stretch { Break, Cause, Progress, Sample, Terms }
 import ./treatment { Choice, Credit, Decision, Treatment }
 
-pub type Stage = test_probes | place_probes | precool | hold_cold | decide | issue_record
+pub type Stage = test_probes | place_probes | precool | hold_cold | decide | issue_record | recorded
 
 // One way to go on after a break, with the credit that it keeps and the steps that it leaves.
 pub data Offer { choice: Choice, schedule: Schedule, credit: Credit, steps_left: List<Stage> }
@@ -34,10 +34,10 @@ pub fn describe(id: Str, current: Treatment, samples: [Sample]) -> Guide {
   progress = current.progress(samples)
   credit = treatment.credit(progress, samples, current.terms())
   open_break = current.open_break(progress)
-  stage: Stage = if open_break is none {
-    steps_left(current, progress, current.terms())[0]
-  } else {
-    :decide
+  stage: Stage = match current.status {
+    :recorded => :recorded
+    :open if open_break is not none => :decide
+    :open => steps_left(current, progress, current.terms())[0]
   }
 
   Guide {
@@ -102,6 +102,7 @@ fn instruction(stage: Stage, current: Treatment, credit: Credit, open_break: Bre
       "The stretch was broken at {at}, because {explain(cause)}. Choose one of the offers."
     }
     :issue_record => "The cold spell is complete. Issue the treatment record."
+    :recorded => "The treatment record has been issued."
   }
 }
 

@@ -267,3 +267,47 @@ test "a faulty probe has to be tested and placed again" {
     expect job.submit(13, 14, cold).int_at("credit.minutes") == 60
   })
 }
+
+test "a record is issued once the schedule is met, and then nothing changes" {
+  with_server(() => {
+    job = job_with_probes()
+    _ = (job.submit(0, 99, cold), job.submit(100, 100, `{"a":1.2}`), job.submit(101, 335, cold))
+    expect job.post("record").text_at("error") == "not_complete" and job.record().status() == 404
+    _ = (job.submit(336, 340, cold), job.submit(341, 341, mild))
+    issued = job.post("record")
+    expect issued.status() == 201 and issued.int_at("minutes") == 14 * 1_440
+    expect (issued.text_at("from"), issued.text_at("through")) == ("{time_at(0)}", "{time_at(336)}")
+    expect issued.json_at("warmest") == "1.00" and issued.text_at("issued.by") == "ines"
+
+    kill()
+    start([])
+    expect job.guide().text_at("stage") == "recorded"
+    for refused in [
+      job.post("record"),
+      job.post("restart"),
+      job.switch_to("mild"),
+      job.submit(342, 342, cold),
+      job.test_probe("a", 2, 342),
+      job.place("front", "a", 342),
+    ] {
+      expect refused.status() == 409 and refused.text_at("error") == "closed"
+    }
+
+    expect job.record().body == issued.body
+  })
+}
+
+test "a stretch after a break is found, but the break needs a decision before the record" {
+  with_server(() => {
+    job = job_with_probes()
+    _ = (job.submit(0, 9, cold), job.submit(10, 10, mild))
+    found = job.submit(11, 400, cold)
+    expect found.int_at("offers.size") == 1
+    expect found.json_at("offers.0.steps_left") == `["issue_record"]`
+    expect job.post("record").text_at("error") == "undecided"
+    expect job.post("restart").text_at("stage") == "issue_record"
+    issued = job.post("record")
+    expect issued.text_at("from") == "{time_at(11)}"
+    expect issued.text_at("decisions.0.prompted_by.cause") == "warm_spell"
+  })
+}

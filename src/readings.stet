@@ -27,7 +27,7 @@ data NewReadings is Json { readings: Batch }
 
 fn submit(caller: SignedIn<Text>, request: Request, id: Str, new: NewReadings) -> Response {
   database.write(request, caller, (state, tx) => {
-    var treatment = error.found(state.treatments.get(id))
+    var treatment = state.open_treatment(id)
     entered = accounts.sign(tx)
     for reading in new.readings {
       if is_repeat(state, id, reading) { continue }

@@ -78,3 +78,5 @@ pub fn Job.readings(self) -> Reply { @inspector.get("{@path}/readings?limit=1000
 pub fn Job.switch_to(self, schedule: Str) -> Reply {
   @post("switch", json.object().put("schedule", schedule).finish())
 }
+
+pub fn Job.record(self) -> Reply { @inspector.get("{@path}/record") }

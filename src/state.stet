@@ -1,9 +1,11 @@
 // The stored data, and the rules that every change to it has to follow.
+import error
 import server/saved_state { Tx }
 import server/store
 import ./accounts { Role }
 import ./probes { Reading, Values }
 import ./protocol { Protocol }
+import ./record { Record }
 import ./samples
 import ./signature { Signature }
 import ./stretch { Sample }
@@ -18,11 +20,23 @@ pub type State {
   pub treatments: store.Table<Text, Treatment> = store.Table(),
   // By treatment and time.
   pub readings: store.Table<(Text, Moment), SavedReading, store.OnDisk> = store.Table(),
+  // By treatment.
+  pub records: store.Table<Text, Record, store.OnDisk> = store.Table(),
 }
 
 pub State is store.Tables
 
 pub const database = saved_state.Database<State>.new()
+
+// Returns a treatment that may still be changed.
+pub fn State.open_treatment(self, id: Str) -> Treatment {
+  treatment = error.found(@treatments.get(id))
+  if treatment.status is not :open {
+    fail error.conflict("the treatment has been {treatment.status}", code: "closed")
+  }
+
+  treatment
+}
 
 // Always works from the original readings, so a late one or a failed retest is never overlooked.
 pub fn State.samples(self, id: Str, treatment: Treatment) -> List<Sample> {
@@ -40,7 +54,7 @@ pub State is saved_state.Stored {
   keeps_members = true
 
   fn rules(before: State, after: State, edit tx: Tx) {
-    State { destinations, treatments, readings } = after
+    State { destinations, treatments, readings, records } = after
 
     by_officer =
       destinations.all_changes(before.destinations, (_, _, _) => tx.role >= Role.officer.rank)
@@ -54,5 +68,23 @@ pub State is saved_state.Stored {
 
     readings_stay = readings.all_old_rows(before.readings, _ => false)
     tx.guard_rule("a reading is never changed or removed", readings_stay)
+
+    records_stay = records.all_old_rows(before.records, _ => false)
+    tx.guard_rule("a record is never changed or removed", records_stay)
+
+    closed_stay = treatments.all_old_rows(before.treatments, earlier => earlier.status is :open)
+    tx.guard_rule("a closed treatment never changes", closed_stay)
+
+    read_while_open = readings.all_changes(before.readings, ((id, _), _, _) => {
+      before.treatments.get(id)?.status == :open
+    })
+
+    tx.guard_rule("only an open treatment takes readings", read_while_open)
+
+    record_closes = records.all_changes(before.records, (id, _, _) => {
+      before.treatments.get(id)?.status == :open and treatments.get(id)?.status == :recorded
+    })
+
+    tx.guard_rule("a record closes its treatment", record_closes)
   }
 }

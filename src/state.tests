@@ -39,3 +39,33 @@ test "a reading is never changed or removed" {
   expect not is_allowed(:officer, with_treatment(), state => put_reading(edit state, 1, `{"a":0}`))
   expect not is_allowed(:officer, with_treatment(), state => state.readings.remove(("t", hour(1))))
 }
+
+fn record_of(state: State) -> Record {
+  treatment = state.treatments.get("t") else panic("it was added")
+  cold = List.filled_by(337, i => Sample { at: hour(i), evidence: :complete(0) })
+  record.issue("t", treatment, cold, ines)
+}
+
+fn close(edit state: State) {
+  state.records.put("t", record_of(state))
+  _ = state.treatments.update("t", treatment => { treatment.status = :recorded })
+}
+
+test "a record closes its treatment" {
+  expect is_allowed(:inspector, with_treatment(), state => close(edit state))
+  expect not is_allowed(
+    :inspector,
+    with_treatment(),
+    state => state.records.put("t", record_of(state)),
+  )
+}
+
+test "a record never changes, and nor does the treatment behind it" {
+  var closed = with_treatment()
+  close(edit closed)
+  expect not is_allowed(:officer, closed, state => state.records.remove("t"))
+  expect not is_allowed(:officer, closed, state => put_reading(edit state, 2, `{"a":0}`))
+  expect not is_allowed(:officer, closed, state => {
+    _ = state.treatments.update("t", treatment => { treatment.status = :open })
+  })
+}

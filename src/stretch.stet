@@ -10,6 +10,14 @@ pub type Evidence =
 
 pub data Sample { at: Moment, evidence: Evidence }
 
+pub fn Sample.warmest(self) -> Degrees? {
+  match @evidence {
+    :complete(warmest) => warmest
+    :partial(warmest) => warmest
+    :invalid => none
+  }
+}
+
 pub data Terms { limit: Degrees, days: Days, precool_to: Degrees, max_gap_minutes: GapMinutes }
 
 pub fn terms(protocol: Protocol, schedule: Schedule) -> Terms {

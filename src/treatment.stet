@@ -33,7 +33,14 @@ pub data Decision {
 
 pub Decision is Json
 
-pub data Treatment { plan: Plan, probes: Probes = Probes(), decisions: List<Decision> = [] }
+pub type Status = open | recorded
+
+pub data Treatment {
+  plan: Plan,
+  probes: Probes = Probes(),
+  decisions: List<Decision> = [],
+  status: Status = :open,
+}
 
 pub fn Treatment.schedule(self) -> Schedule {
   @decisions.last()?.schedule else @plan.first_schedule

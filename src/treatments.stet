@@ -7,6 +7,7 @@ import ./accounts
 import ./guide { Guide }
 import ./probes { IceReadings }
 import ./protocol { Name }
+import ./record { Record }
 import ./signature { Signature }
 import ./state { database, State }
 import ./treatment { Label, Plan, Treatment }
@@ -18,6 +19,8 @@ pub fn add_routes(edit router: http.Router<Text>) {
   router.write("POST /treatments/:id/placements", place_probe)
   router.write("POST /treatments/:id/restart", restart)
   router.write("POST /treatments/:id/switch", switch_schedule)
+  router.write("POST /treatments/:id/record", issue_record)
+  router.read("GET /treatments/:id/record", show_record)
 }
 
 data NewTreatment is Json { lot: Label, fruit: Label, destination: Name, schedule: Name }
@@ -57,7 +60,7 @@ fn take_step(
   step: fn(edit Treatment, State, Signature) fails error.Error,
 ) -> Response {
   database.write(request, caller, (state, tx) => {
-    var treatment = error.found(state.treatments.get(id))
+    var treatment = state.open_treatment(id)
     step(edit treatment, state, accounts.sign(tx))
     state.treatments.put(id, treatment)
     http.json_of(200, guide.describe(id, treatment, state.samples(id, treatment)))
@@ -94,4 +97,19 @@ fn switch_schedule(caller: SignedIn<Text>, request: Request, id: Str, to: Switch
   take_step(caller, request, id, (treatment, state, entered) => {
     treatment.switch_to(to.schedule, state.samples(id, treatment), entered)
   })
+}
+
+fn issue_record(caller: SignedIn<Text>, request: Request, id: Str) -> Response {
+  database.write(request, caller, (state, tx) => {
+    var treatment = state.open_treatment(id)
+    issued = record.issue(id, treatment, state.samples(id, treatment), accounts.sign(tx))
+    treatment.status = :recorded
+    state.treatments.put(id, treatment)
+    state.records.insert(id, issued)
+    http.json_of(201, issued)
+  })
+}
+
+fn show_record(_: SignedIn<Text>, request: Request, id: Str) -> Record {
+  database.read(request, state => error.found(state.records.get(id)))
 }

@@ -1,0 +1,59 @@
+// The treatment record, which says that a lot has met its destination's schedule.
+import error
+import json { Json }
+import ./probes { IceTest, Placement }
+import ./protocol { Degrees, Protocol, Schedule }
+import ./signature { Signature }
+import ./stretch { Sample }
+import ./treatment { Decision, Treatment }
+
+// This is stored whole, so that no later change to the program can alter what was certified.
+pub data Record {
+  treatment: Text,
+  lot: Text,
+  fruit: Text,
+  destination: Text,
+  schedule: Schedule,
+  from: Moment,
+  through: Moment,
+  minutes: Int,
+  warmest: Degrees,  // Of any probe during the stretch, after correction.
+  issued: Signature,
+  protocol: Protocol,
+  ice_tests: List<IceTest>,
+  placements: List<Placement>,
+  decisions: List<Decision>,
+}
+
+pub Record is Json
+
+pub fn issue(id: Str, current: Treatment, samples: [Sample], issued: Signature) -> Record {
+  progress = current.progress(samples)
+  if not progress.qualifies(current.terms()) {
+    fail error.conflict("the cold spell isn't complete", code: "not_complete")
+  }
+
+  if current.open_break(progress) is not none {
+    fail error.conflict("an earlier break still needs a decision", code: "undecided")
+  }
+
+  found = progress.stretch else panic("only a stretch earns credit")
+  during = samples[found.first..found.last + 1]
+  Record {
+    treatment: id,
+    lot: current.plan.lot,
+    fruit: current.plan.fruit,
+    destination: current.plan.destination,
+    schedule: current.schedule(),
+    from: samples[found.first].at,
+    through: samples[found.last].at,
+    minutes: progress.minutes,
+    warmest: during.filter_map(sample => sample.warmest()).max()
+      else panic("its ends are complete"),
+    issued,
+    protocol: current.plan.protocol,
+    ice_tests: current.probes.tests,
+    placements: current.probes.placements,
+    decisions: current.decisions,
+  }
+}
