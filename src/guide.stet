@@ -3,9 +3,17 @@ import json { Json }
 import ./probes { IceTest, Placement }
 import ./protocol { Protocol, Schedule }
 import ./stretch { Break, Cause, Progress, Sample, Terms }
-import ./treatment { Choice, Credit, Decision, Treatment }
+import ./treatment { Abandonment, Choice, Credit, Decision, Treatment }
 
-pub type Stage = test_probes | place_probes | precool | hold_cold | decide | issue_record | recorded
+pub type Stage =
+  | test_probes
+  | place_probes
+  | precool
+  | hold_cold
+  | decide
+  | issue_record
+  | recorded
+  | abandoned
 
 // One way to go on after a break, with the credit that it keeps and the steps that it leaves.
 pub data Offer { choice: Choice, schedule: Schedule, credit: Credit, steps_left: List<Stage> }
@@ -25,6 +33,7 @@ pub data Guide {
   ice_tests: List<IceTest>,
   placements: List<Placement>,
   decisions: List<Decision>,
+  abandonment: Abandonment?,
 }
 
 pub Guide is Json
@@ -36,6 +45,7 @@ pub fn describe(id: Str, current: Treatment, samples: [Sample]) -> Guide {
   open_break = current.open_break(progress)
   stage: Stage = match current.status {
     :recorded => :recorded
+    :abandoned => :abandoned
     :open if open_break is not none => :decide
     :open => steps_left(current, progress, current.terms())[0]
   }
@@ -55,6 +65,7 @@ pub fn describe(id: Str, current: Treatment, samples: [Sample]) -> Guide {
     ice_tests: current.probes.tests,
     placements: current.probes.placements,
     decisions: current.decisions,
+    abandonment: current.abandonment,
   }
 }
 
@@ -103,6 +114,7 @@ fn instruction(stage: Stage, current: Treatment, credit: Credit, open_break: Bre
     }
     :issue_record => "The cold spell is complete. Issue the treatment record."
     :recorded => "The treatment record has been issued."
+    :abandoned => "The treatment was abandoned, and has no record."
   }
 }
 

@@ -311,3 +311,20 @@ test "a stretch after a break is found, but the break needs a decision before th
     expect issued.text_at("decisions.0.prompted_by.cause") == "warm_spell"
   })
 }
+
+test "an abandoned treatment leaves the open list, keeps its readings and gets no record" {
+  with_server(() => {
+    job = job_with_probes()
+    _ = (job.submit(0, 336, cold), job.inspector.post("/treatments", grapes.replace("-1", "-2")))
+    expect job.inspector.get("/treatments").text_at("treatments.0.lot") == "MSCU-2"
+    expect job.inspector.get("/treatments").int_at("treatments.size") == 2
+
+    abandoned = job.post("abandon", `{"reason":"sold at home"}`)
+    expect abandoned.text_at("stage") == "abandoned"
+    expect abandoned.text_at("abandonment.reason") == "sold at home"
+    expect job.inspector.get("/treatments").int_at("treatments.size") == 1
+    expect job.inspector.get("/treatments?status=abandoned").text_at("treatments.0.lot") == "MSCU-1"
+    expect job.readings().int_at("readings.size") == 337
+    expect job.post("record").text_at("error") == "closed"
+  })
+}

@@ -15,9 +15,15 @@ pub data Destination { protocol: Protocol, entered: Signature }
 
 pub data SavedReading { values: Values, entered: Signature }
 
+pub data TreatmentIndexes { status: store.Index<Text> }
+
+pub TreatmentIndexes is store.Indexes<Text, Treatment> {
+  fn add_keys(edit self, _id: Text, treatment: Treatment) { @status.add(treatment.status.name) }
+}
+
 pub type State {
   pub destinations: store.Table<Text, Destination> = store.Table(),
-  pub treatments: store.Table<Text, Treatment> = store.Table(),
+  pub treatments: store.Table<Text, Treatment, store.InMemory, TreatmentIndexes> = store.Table(),
   // By treatment and time.
   pub readings: store.Table<(Text, Moment), SavedReading, store.OnDisk> = store.Table(),
   // By treatment.

@@ -33,14 +33,17 @@ pub data Decision {
 
 pub Decision is Json
 
-pub type Status = open | recorded
+pub type Status = open | recorded | abandoned
+pub data Abandonment { reason: Label, entered: Signature }
+pub Abandonment is Json
 
 pub data Treatment {
   plan: Plan,
   probes: Probes = Probes(),
   decisions: List<Decision> = [],
   status: Status = :open,
-}
+  abandonment: Abandonment? = none,
+} where (status is :abandoned) == (abandonment is not none)
 
 pub fn Treatment.schedule(self) -> Schedule {
   @decisions.last()?.schedule else @plan.first_schedule
@@ -97,6 +100,10 @@ fn Treatment.decide(
 
   accepts = stretch.follow(samples, stretch.terms(@plan.protocol, schedule)).last_break
   @decisions.push(Decision { choice, schedule, prompted_by, accepts, entered })
+}
+
+pub fn Treatment.abandon(edit self, reason: Label, entered: Signature) {
+  self = Treatment { ..self, status: :abandoned, abandonment: Abandonment { reason, entered } }
 }
 
 // What a stretch has earned toward a schedule.

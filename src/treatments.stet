@@ -5,20 +5,23 @@ import server/http { Request, Response, SignedIn }
 import server/verbs { Verbs }
 import ./accounts
 import ./guide { Guide }
+import ./paging
 import ./probes { IceReadings }
 import ./protocol { Name }
 import ./record { Record }
 import ./signature { Signature }
 import ./state { database, State }
-import ./treatment { Label, Plan, Treatment }
+import ./treatment { Label, Plan, Status, Treatment }
 
 pub fn add_routes(edit router: http.Router<Text>) {
   router.write("POST /treatments", open)
+  router.read("GET /treatments", list)
   router.read("GET /treatments/:id", show)
   router.write("POST /treatments/:id/ice-tests", test_probe)
   router.write("POST /treatments/:id/placements", place_probe)
   router.write("POST /treatments/:id/restart", restart)
   router.write("POST /treatments/:id/switch", switch_schedule)
+  router.write("POST /treatments/:id/abandon", abandon)
   router.write("POST /treatments/:id/record", issue_record)
   router.read("GET /treatments/:id/record", show_record)
 }
@@ -42,6 +45,22 @@ fn open(caller: SignedIn<Text>, request: Request, new: NewTreatment) -> Response
     (id, treatment) = (tx.new_id(), Treatment { plan })
     state.treatments.insert(id, treatment)
     http.json_of(201, guide.describe(id, treatment, state.samples(id, treatment)))
+  })
+}
+
+data Filter is http.Query { status: Status = :open }
+data Summary { id: Text, lot: Text, fruit: Text, destination: Text, opened: Signature }
+data Treatments is Json { treatments: List<Summary>, next: Text? }
+
+fn list(_: SignedIn<Text>, request: Request, filter: Filter, wanted: paging.Wanted) -> Treatments {
+  database.read(request, state => {
+    newest_first = state.treatments.all_with_key(it => it.status, filter.status.name).reversed()
+    page = newest_first.page(wanted.from, wanted.limit, (id, treatment) => {
+      Plan { lot, fruit, destination, opened, .. } = treatment.plan
+      Summary { id, lot, fruit, destination, opened }
+    })
+
+    Treatments { treatments: page.items, next: page.next }
   })
 }
 
@@ -97,6 +116,12 @@ fn switch_schedule(caller: SignedIn<Text>, request: Request, id: Str, to: Switch
   take_step(caller, request, id, (treatment, state, entered) => {
     treatment.switch_to(to.schedule, state.samples(id, treatment), entered)
   })
+}
+
+data Abandon is Json { reason: Label }
+
+fn abandon(caller: SignedIn<Text>, request: Request, id: Str, why: Abandon) -> Response {
+  take_step(caller, request, id, (treatment, _, entered) => treatment.abandon(why.reason, entered))
 }
 
 fn issue_record(caller: SignedIn<Text>, request: Request, id: Str) -> Response {
