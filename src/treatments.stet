@@ -10,7 +10,8 @@ import ./probes { IceReadings }
 import ./protocol { Name }
 import ./record { Record }
 import ./signature { Signature }
-import ./state { database, State }
+import ./state { database }
+import ./stretch { Sample }
 import ./treatment { Label, Plan, Status, Treatment }
 
 pub fn add_routes(edit router: http.Router<Text>) {
@@ -76,11 +77,11 @@ fn take_step(
   caller: SignedIn<Text>,
   request: Request,
   id: Str,
-  step: fn(edit Treatment, State, Signature) fails error.Error,
+  step: fn(edit Treatment, Signature) fails error.Error,
 ) -> Response {
   database.write(request, caller, (state, tx) => {
     var treatment = state.open_treatment(id)
-    step(edit treatment, state, accounts.sign(tx))
+    step(edit treatment, accounts.sign(tx))
     state.treatments.put(id, treatment)
     http.json_of(200, guide.describe(id, treatment, state.samples(id, treatment)))
   })
@@ -89,7 +90,7 @@ fn take_step(
 data NewIceTest is Json { probe: Name, readings: IceReadings, at: Moment? }
 
 fn test_probe(caller: SignedIn<Text>, request: Request, id: Str, new: NewIceTest) -> Response {
-  take_step(caller, request, id, (treatment, _, entered) => {
+  take_step(caller, request, id, (treatment, entered) => {
     at = new.at else entered.at
     treatment.probes.add_test(treatment.plan.protocol, new.probe, new.readings, at, entered)
   })
@@ -98,30 +99,44 @@ fn test_probe(caller: SignedIn<Text>, request: Request, id: Str, new: NewIceTest
 data NewPlacement is Json { position: Name, probe: Name, at: Moment? }
 
 fn place_probe(caller: SignedIn<Text>, request: Request, id: Str, new: NewPlacement) -> Response {
-  take_step(caller, request, id, (treatment, _, entered) => {
+  take_step(caller, request, id, (treatment, entered) => {
     at = new.at else entered.at
     treatment.probes.place(treatment.plan.protocol, new.position, new.probe, at, entered)
   })
 }
 
-fn restart(caller: SignedIn<Text>, request: Request, id: Str) -> Response {
-  take_step(caller, request, id, (treatment, state, entered) => {
-    treatment.restart(state.samples(id, treatment), entered)
+// Like `take_step`. A decision doesn't alter the samples, so they're only worked out once.
+fn decide(
+  caller: SignedIn<Text>,
+  request: Request,
+  id: Str,
+  choose: fn(edit Treatment, [Sample], Signature) fails error.Error,
+) -> Response {
+  database.write(request, caller, (state, tx) => {
+    var treatment = state.open_treatment(id)
+    samples = state.samples(id, treatment)
+    choose(edit treatment, samples, accounts.sign(tx))
+    state.treatments.put(id, treatment)
+    http.json_of(200, guide.describe(id, treatment, samples))
   })
+}
+
+fn restart(caller: SignedIn<Text>, request: Request, id: Str) -> Response {
+  decide(caller, request, id, (treatment, samples, entered) => treatment.restart(samples, entered))
 }
 
 data Switch is Json { schedule: Name }
 
 fn switch_schedule(caller: SignedIn<Text>, request: Request, id: Str, to: Switch) -> Response {
-  take_step(caller, request, id, (treatment, state, entered) => {
-    treatment.switch_to(to.schedule, state.samples(id, treatment), entered)
+  decide(caller, request, id, (treatment, samples, entered) => {
+    treatment.switch_to(to.schedule, samples, entered)
   })
 }
 
 data Abandon is Json { reason: Label }
 
 fn abandon(caller: SignedIn<Text>, request: Request, id: Str, why: Abandon) -> Response {
-  take_step(caller, request, id, (treatment, _, entered) => treatment.abandon(why.reason, entered))
+  take_step(caller, request, id, (treatment, entered) => treatment.abandon(why.reason, entered))
 }
 
 fn issue_record(caller: SignedIn<Text>, request: Request, id: Str) -> Response {

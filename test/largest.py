@@ -1,0 +1,118 @@
+#!/usr/bin/env python3
+"""Takes the largest treatment that the limits allow through the built server, and kills it twice."""
+import json
+import os
+import subprocess
+import time
+import urllib.error
+import urllib.request
+from datetime import datetime, timedelta, timezone
+
+READINGS, BATCH, ICE_TESTS = 100_000, 5_000, 100
+BEGAN = datetime.now(timezone.utc).replace(microsecond=0) - timedelta(days=80)
+OFFICER = {"name": "olga", "password": "a long password"}
+token = None
+slowest = {}
+
+
+def start():
+    settings = {"OFFICER_NAME": OFFICER["name"], "OFFICER_PASSWORD": OFFICER["password"]}
+    started = subprocess.Popen(
+        [os.environ["PROGRAM"]], env=os.environ | settings, stdout=subprocess.PIPE
+    )
+    assert started.stdout.readline(), "the server didn't start"
+    return started
+
+
+def restart(running):
+    running.kill()
+    running.wait()
+    return start()
+
+
+def call(method, path, body=None, status=200):
+    headers = {"content-type": "application/json"}
+    if token:
+        headers["authorization"] = f"Bearer {token}"
+    data = None if body is None else json.dumps(body).encode()
+    request = urllib.request.Request(os.environ["URL"] + path, data, headers, method=method)
+    sent = time.monotonic()
+    try:
+        reply = urllib.request.urlopen(request, timeout=60)
+    except urllib.error.HTTPError as refusal:
+        reply = refusal
+    answer = json.load(reply)
+    route = f"{method} {path.split('?')[0].rsplit('/', 1)[1]}"
+    slowest[route] = max(slowest.get(route, 0), time.monotonic() - sent)
+    assert reply.status == status, (method, path, reply.status, answer)
+    return answer
+
+
+def name(kind, number):
+    return f"{kind}{number}".rjust(40, "x")
+
+
+def at(minute):
+    return (BEGAN + timedelta(minutes=minute)).isoformat()
+
+
+server = start()
+try:
+    token = call("POST", "/login", OFFICER)["token"]
+    positions = [name("position", i) for i in range(12)]
+    protocol = {
+        "positions": positions,
+        "max_probe_error": 0.3,
+        "lowest_plausible": -3,
+        "precool_to": 0.5,
+        "max_gap_minutes": 1,
+        "schedules": [{"name": f"s{i}", "limit": 1 + i, "days": 60 + i} for i in range(10)],
+    }
+    call("PUT", "/destinations/far", protocol, 201)
+    lot = {"lot": "L" * 200, "fruit": "grapes", "destination": "far", "schedule": "s0"}
+    path = "/treatments/" + call("POST", "/treatments", lot, 201)["id"]
+
+    # The last position's probe is replaced again and again, so the others are slowest to find.
+    for i in range(ICE_TESTS):
+        probe = name("probe", i)
+        call("POST", f"{path}/ice-tests", {"probe": probe, "readings": [0.1] * 10, "at": at(0)})
+        placement = {"position": positions[min(i, 11)], "probe": probe, "at": at(0)}
+        call("POST", f"{path}/placements", placement)
+    probes = [name("probe", i) for i in [*range(11), ICE_TESTS - 1]]
+
+    def reading(minute):
+        celsius = 1.5 if minute == 50_000 else 0.5
+        return {"at": at(minute), "values": {probe: celsius for probe in probes}}
+
+    for first in range(0, READINGS, BATCH):
+        batch = [reading(minute) for minute in range(first, first + BATCH)]
+        call("POST", f"{path}/readings", {"readings": batch})
+    refusal = call("POST", f"{path}/readings", {"readings": [reading(READINGS)]}, 409)
+    assert refusal["error"] == "too_many"
+
+    server = restart(server)
+    guide = call("GET", path)
+    assert guide["stage"] == "decide" and len(guide["offers"]) == 10
+    assert call("POST", f"{path}/restart")["credit"]["minutes"] == READINGS - 50_002
+    assert call("POST", f"{path}/switch", {"schedule": "s9"})["stage"] == "issue_record"
+
+    cursor, minute = "", 0
+    while cursor is not None:
+        page = call("GET", f"{path}/readings?limit=1000&from={cursor}")
+        for saved in page["readings"]:
+            assert saved["values"] == reading(minute)["values"]
+            minute += 1
+        cursor = page.get("next")
+    assert minute == READINGS
+
+    record = call("POST", f"{path}/record", status=201)
+    assert record["minutes"] == 69 * 1440 and record["warmest"] == 1.4
+
+    server = restart(server)
+    assert call("GET", f"{path}/record") == record
+    server.terminate()
+    assert server.wait(30) == 0, "the server didn't stop cleanly"
+finally:
+    server.kill()
+    for route, seconds in slowest.items():
+        print(f"{seconds:6.2f} s  {route}")
