@@ -45,6 +45,12 @@ pub type Probes {
   pub readonly placements: List<Placement> = [],
   pub readonly last_reading_at: Moment? = none,
 }
+  // A probe is only placed after passing a test, and is corrected as that test found.
+  claim every placement in @placements {
+    placement.test < @tests.size
+      and @tests[placement.test].probe == placement.probe
+      and @tests[placement.test].correction == placement.correction
+  }
 
 pub Probes is store.Row
 
@@ -53,6 +59,13 @@ pub fn Probes.new() -> Probes { Probes {} }
 // Ice water is at 0 °C. The lowest reading sets the correction, since that makes the fruit look
 // warmest.
 fn correction_from(readings: IceReadings, tolerance: Tolerance) -> Degrees? {
+  claim (result is not none) == every reading in readings { -tolerance <= reading <= tolerance }
+
+  // A correction never makes the fruit look colder than any of the ice readings would.
+  claim if result is some(correction) {
+    readings.has(-correction) and every reading in readings { reading + correction >= 0 }
+  }
+
   if readings.any(reading => reading < -tolerance or reading > tolerance) { return none }
   -(readings.min() else panic("a test has readings"))
 }
@@ -67,6 +80,16 @@ pub fn Probes.add_test(
   at: Moment,
   entered: Signature,
 ) {
+  claim if succeeds {
+    @tests.last()?.correction == correction_from(readings, protocol.max_probe_error)
+  }
+
+  claim if succeeds and correction_from(readings, protocol.max_probe_error) is none {
+    every placement in @placements {
+      if placement.probe == probe { placement.faulty_from == placement.at }
+    }
+  }
+
   @check_time(at, entered.at)
   if @tests.size >= max_tests {
     fail error.conflict("a treatment has at most {max_tests} ice tests", code: "too_many")
@@ -175,6 +198,21 @@ pub fn Observation.temperature(self) -> Degrees? {
 }
 
 pub fn Probes.observe(self, protocol: Protocol, position: Str, reading: Reading) -> Observation {
+  claim if result is :measured(corrected) {
+    corrected >= protocol.lowest_plausible and any placement in @placements {
+      vouches(placement, position, reading.at)
+        and reading.values.get(placement.probe) is some(some(reported))
+        and corrected == reported + placement.correction
+    }
+  }
+
+  claim if result is :silent {
+    any placement in @placements {
+      vouches(placement, position, reading.at)
+        and reading.values.get(placement.probe) is not some(some(_))
+    }
+  }
+
   placement = @valid_placement(position, reading.at) else return :invalid
   placement.observe(protocol, reading)
 }
@@ -200,4 +238,12 @@ fn Placement.observe(self, protocol: Protocol, reading: Reading) -> Observation 
   some(some(reported)) = reading.values.get(@probe) else return :silent
   corrected = reported + @correction
   if corrected < protocol.lowest_plausible { :invalid } else { :measured(corrected) }
+}
+
+// The probe was in that position then, and hasn't been found faulty as of that time.
+spec fn vouches(placement: Placement, position: Str, at: Moment) -> Bool {
+  placement.position == position
+    and placement.at <= at
+    and (if placement.removed_at is some(removed) { at < removed } else { true })
+    and (if placement.faulty_from is some(fault) { at < fault } else { true })
 }

@@ -9,7 +9,7 @@ import ./paging
 import ./probes { Reading, Values }
 import ./protocol { Degrees }
 import ./signature { Signature }
-import ./state { database, SavedReading, State }
+import ./state { database, ReadingTable, SavedReading }
 import ./treatment { Treatment }
 
 const max_batch = 5_000
@@ -28,13 +28,7 @@ data NewReadings is Json { readings: Batch }
 fn submit(caller: SignedIn<Text>, request: Request, id: Str, new: NewReadings) -> Response {
   database.write(request, caller, (state, tx) => {
     var treatment = state.open_treatment(id)
-    entered = accounts.sign(tx)
-    for reading in new.readings {
-      if is_repeat(state, id, reading) { continue }
-      treatment.probes.note_reading(treatment.plan.protocol, reading, tx.now)
-      state.readings.insert((id, reading.at), SavedReading { values: reading.values, entered })
-    }
-
+    add_batch(edit state.readings, edit treatment, id, new.readings, accounts.sign(tx))
     if state.readings.count_under(id) > max_readings {
       fail error.conflict("a treatment has at most {max_readings} readings", code: "too_many")
     }
@@ -44,9 +38,39 @@ fn submit(caller: SignedIn<Text>, request: Request, id: Str, new: NewReadings) -
   })
 }
 
+fn add_batch(
+  edit rows: ReadingTable,
+  edit treatment: Treatment,
+  id: Str,
+  batch: Batch,
+  entered: Signature,
+) {
+  claim only_adds(old rows, rows, id)
+  claim if succeeds {
+    every reading in batch { rows.row((id, reading.at))?.values == reading.values }
+  }
+
+  for done, reading in batch {
+    invariant only_adds(old rows, rows, id)
+    invariant every earlier in batch[..done] {
+      rows.row((id, earlier.at))?.values == earlier.values
+    }
+
+    if is_repeat(rows, id, reading) { continue }
+    treatment.probes.note_reading(treatment.plan.protocol, reading, entered.at)
+    rows.insert((id, reading.at), SavedReading { values: reading.values, entered })
+  }
+}
+
+spec fn only_adds(before: ReadingTable, after: ReadingTable, id: Str) -> Bool {
+  every key: (Text, Moment) {
+    identical(after.row(key), before.row(key)) or (key.0 == id and before.row(key) is none)
+  }
+}
+
 // A logger's whole history may be sent again, as long as it says the same.
-fn is_repeat(state: State, id: Str, reading: Reading) -> Bool {
-  saved = state.readings.get((id, reading.at)) else return false
+fn is_repeat(rows: ReadingTable, id: Str, reading: Reading) -> Bool {
+  saved = rows.get((id, reading.at)) else return false
   if saved.values != reading.values {
     fail error.conflict("there's already a different reading at {reading.at}", code: "differs")
   }

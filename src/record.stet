@@ -4,7 +4,7 @@ import json { Json }
 import ./probes { IceTest, Placement }
 import ./protocol { Degrees, Protocol, Schedule }
 import ./signature { Signature }
-import ./stretch { Sample }
+import ./stretch { Sample, Terms }
 import ./treatment { Decision, Treatment }
 
 // This is stored whole, so that no later change to the program can alter what was certified.
@@ -28,6 +28,18 @@ pub data Record {
 pub Record is Json
 
 pub fn issue(id: Str, current: Treatment, samples: [Sample], issued: Signature) -> Record {
+  claim if succeeds {
+    result.schedule == current.schedule() and result.protocol == current.plan.protocol
+  }
+
+  // What the record says of the cold spell is true of the samples, by the rules that it quotes.
+  claim if succeeds { is_borne_out(result, samples) }
+
+  // Fruit that has met its schedule gets its record, once any break has been decided.
+  claim succeeds
+    == (current.progress(samples).minutes >= current.schedule().days * 1_440
+      and current.open_break(current.progress(samples)) is none)
+
   progress = current.progress(samples)
   if not progress.qualifies(current.terms()) {
     fail error.conflict("the cold spell isn't complete", code: "not_complete")
@@ -56,4 +68,23 @@ pub fn issue(id: Str, current: Treatment, samples: [Sample], issued: Signature) 
     placements: current.probes.placements,
     decisions: current.decisions,
   }
+}
+
+spec fn is_borne_out(issued: Record, samples: [Sample]) -> Bool {
+  terms = Terms {
+    limit: issued.schedule.limit,
+    days: issued.schedule.days,
+    precool_to: issued.protocol.precool_to,
+    max_gap_minutes: issued.protocol.max_gap_minutes,
+  }
+
+  issued.through - issued.from >= issued.schedule.days * 24h
+    and issued.minutes == (issued.through - issued.from) / 1m
+    and any last in 0..samples.size {
+      any first in 0..last {
+        samples[first].at == issued.from
+          and samples[last].at == issued.through
+          and stretch.is_unbroken(samples, first, last, terms)
+      }
+    }
 }

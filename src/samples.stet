@@ -5,6 +5,22 @@ import ./protocol { Degrees, Protocol }
 import ./stretch { Sample }
 
 pub fn of_reading(protocol: Protocol, probes: Probes, reading: Reading) -> Sample {
+  claim result.at == reading.at
+  claim (result.evidence is :invalid) == any position in protocol.positions {
+    probes.observe(protocol, position, reading) is :invalid
+  }
+
+  claim (result.evidence is :complete(_)) == every position in protocol.positions {
+    probes.observe(protocol, position, reading) is :measured(_)
+  }
+
+  // One warm probe is never hidden by the others.
+  claim every position in protocol.positions {
+    if probes.observe(protocol, position, reading) is :measured(corrected) {
+      result.evidence is :invalid or (result.warmest() is some(top) and corrected <= top)
+    }
+  }
+
   var warmest: Degrees? = none, is_complete = true
   for position in protocol.positions {
     match probes.observe(protocol, position, reading) {

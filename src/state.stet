@@ -15,6 +15,9 @@ pub data Destination { protocol: Protocol, entered: Signature }
 
 pub data SavedReading { values: Values, entered: Signature }
 
+// By treatment and time.
+pub type ReadingTable = store.Table<(Text, Moment), SavedReading, store.OnDisk>
+
 pub data TreatmentIndexes { status: store.Index<Text> }
 
 pub TreatmentIndexes is store.Indexes<Text, Treatment> {
@@ -24,8 +27,7 @@ pub TreatmentIndexes is store.Indexes<Text, Treatment> {
 pub type State {
   pub destinations: store.Table<Text, Destination> = store.Table(),
   pub treatments: store.Table<Text, Treatment, store.InMemory, TreatmentIndexes> = store.Table(),
-  // By treatment and time.
-  pub readings: store.Table<(Text, Moment), SavedReading, store.OnDisk> = store.Table(),
+  pub readings: ReadingTable = store.Table(),
   // By treatment.
   pub records: store.Table<Text, Record, store.OnDisk> = store.Table(),
 }
@@ -64,33 +66,40 @@ pub State is saved_state.Stored {
 
     by_officer =
       destinations.all_changes(before.destinations, (_, _, _) => tx.role >= Role.officer.rank)
-    tx.guard_rule("only an officer sets a destination's rules", by_officer)
+    kept_by_officer = tx.keeps_rule("only an officer sets a destination's rules", by_officer)
+    proved require kept_by_officer
 
     same_plan = treatments.all_changes(before.treatments, (_, earlier, later) => {
       earlier is none or later?.plan == earlier?.plan
     })
 
-    tx.guard_rule("a treatment keeps the rules that it began with", same_plan)
+    kept_same_plan = tx.keeps_rule("a treatment keeps the rules that it began with", same_plan)
+    proved require kept_same_plan
 
     readings_stay = readings.all_old_rows(before.readings, _ => false)
-    tx.guard_rule("a reading is never changed or removed", readings_stay)
+    kept_readings_stay = tx.keeps_rule("a reading is never changed or removed", readings_stay)
+    proved require kept_readings_stay
 
     records_stay = records.all_old_rows(before.records, _ => false)
-    tx.guard_rule("a record is never changed or removed", records_stay)
+    kept_records_stay = tx.keeps_rule("a record is never changed or removed", records_stay)
+    proved require kept_records_stay
 
     closed_stay = treatments.all_old_rows(before.treatments, earlier => earlier.status is :open)
-    tx.guard_rule("a closed treatment never changes", closed_stay)
+    kept_closed_stay = tx.keeps_rule("a closed treatment never changes", closed_stay)
+    proved require kept_closed_stay
 
     read_while_open = readings.all_changes(before.readings, ((id, _), _, _) => {
       before.treatments.get(id)?.status == :open
     })
 
-    tx.guard_rule("only an open treatment takes readings", read_while_open)
+    kept_read_while_open = tx.keeps_rule("only an open treatment takes readings", read_while_open)
+    proved require kept_read_while_open
 
     record_closes = records.all_changes(before.records, (id, _, _) => {
       before.treatments.get(id)?.status == :open and treatments.get(id)?.status == :recorded
     })
 
-    tx.guard_rule("a record closes its treatment", record_closes)
+    kept_record_closes = tx.keeps_rule("a record closes its treatment", record_closes)
+    proved require kept_record_closes
   }
 }

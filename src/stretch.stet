@@ -153,7 +153,7 @@ spec fn holds_until(samples: [Sample], first: Int, end: Int, terms: Terms) -> Bo
     and every index in first + 1..end { keeps_stretch(samples, index, terms) }
 }
 
-spec fn is_unbroken(samples: [Sample], first: Int, last: Int, terms: Terms) -> Bool {
+pub spec fn is_unbroken(samples: [Sample], first: Int, last: Int, terms: Terms) -> Bool {
   holds_until(samples, first, last + 1, terms) and samples[last].evidence is :complete(_)
 }
 
@@ -161,7 +161,7 @@ spec fn whole_minutes(from: Moment, through: Moment) -> Int {
   (through.micros() - from.micros()) / 60_000_000
 }
 
-pub spec fn is_earned(progress: Progress, samples: [Sample], terms: Terms) -> Bool {
+spec fn is_earned(progress: Progress, samples: [Sample], terms: Terms) -> Bool {
   Stretch { first, last } = progress.stretch else return progress.minutes == 0
   is_unbroken(samples, first, last, terms)
     and progress.minutes == whole_minutes(samples[first].at, samples[last].at)
@@ -178,7 +178,7 @@ spec fn none_qualifies(samples: [Sample], end: Int, terms: Terms) -> Bool {
 }
 
 // At any moment of the stretch, every probe had been seen cold no more than one gap earlier.
-pub spec fn is_vouched_for(samples: [Sample], found: Stretch, terms: Terms) -> Bool {
+spec fn is_vouched_for(samples: [Sample], found: Stretch, terms: Terms) -> Bool {
   found.first <= found.last < samples.size and every moment: Moment {
     if samples[found.first].at <= moment <= samples[found.last].at {
       any index in found.first..=found.last {
