@@ -1,7 +1,11 @@
-import server/scenarios { anonymous, day, kill, start, wait }
+import json
+import tasks
+import server/access_test { Customer }
+import server/request_search
+import server/scenarios { anonymous, as_user, day, kill, start, wait }
 import ./examples { usa }
 import ./scenes {
-  add_person, cold, job_with_probes, first_officer, grapes, log_in, open_job, time_at,
+  Job, add_person, cold, job_with_probes, first_officer, grapes, log_in, open_job, time_at,
 }
 
 with scenarios
@@ -327,4 +331,100 @@ test "an abandoned treatment leaves the open list, keeps its readings and gets n
     expect job.readings().int_at("readings.size") == 337
     expect job.post("record").text_at("error") == "closed"
   })
+}
+
+test "when a record races with a late warm reading, exactly one of them gets in" {
+  with_server(() => {
+    job = job_with_probes()
+    _ = (job.submit(0, 99, cold), job.submit(101, 336, cold))
+    colleague = Job { ..job, inspector: add_person("ivan") }
+    statuses = simulate(only: [], () => tasks.map_index(3, i => match i {
+      0 => job.post("record").status()
+      1 => colleague.submit(100, 100, mild).status()
+      else => colleague.post("record").status()
+    }))
+
+    expect statuses.count(status => status == 409) == 2
+    expect (job.record().status() == 200) == (statuses[1] == 409)
+  })
+}
+
+test "of two different readings for one time, only the acknowledged one is kept" {
+  with_server(() => {
+    job = job_with_probes()
+    sent = [`{"a":0.10}`, `{"a":0.20}`]
+    statuses = simulate(only: [], () => tasks.map_index(2, i => job.submit(1, 1, sent[i]).status()))
+    expect statuses.sorted() == [200, 409]
+    expect job.readings().json_at("readings.0.values")
+      == sent[if statuses[0] == 200 { 0 } else { 1 }]
+  })
+}
+
+test "whatever fails, a batch is saved whole or not at all, and can be sent again" {
+  with_server(() => {
+    job = job_with_probes()
+    reply = simulate(() => job.submit(0, 2, cold))
+    count = job.readings().int_at("readings.size")
+    expect count == 3 or (count == 0 and reply.end is not :status(200))
+    expect job.submit(0, 2, cold).int_at("credit.minutes") == 120
+    expect job.readings().int_at("readings.size") == 3
+  })
+}
+
+// A day's schedule, which two readings can meet.
+fn quick_rules() -> Text { usa.replace("14", "1").replace("120", "1440") }
+
+test "whatever fails, an acknowledged record is kept, and a retry gets the same one" {
+  with_server(() => {
+    job = job_with_probes(quick_rules())
+    _ = (job.submit(0, 0, cold), job.submit(24, 24, cold))
+    keyed = Job { ..job, inspector: job.inspector.with_header("idempotency-key", "k") }
+    reply = simulate(() => keyed.post("record"))
+    if reply.end is :status(201) { expect job.record().body == reply.body }
+    expect (job.record().status() == 200) == (job.guide().text_at("stage") == "recorded")
+    retry = keyed.post("record")
+    expect retry.status() == 201 and job.record().body == retry.body
+  })
+}
+
+// Everyone works for one agency, so a customer here is just one inspector and their work. This
+// sends each route a request that works, for the next two tests to start from.
+fn set_up_inspector(name: Str) -> Customer {
+  (officer, inspector) = (log_in("olga"), add_person(name))
+  _ = add_person("{name}-temp")
+  _ = officer.delete("/people/{name}-temp")
+  password =
+    json.object().put("old_password", "{name}'s password").put("new_password", "{name}'s password")
+  renewed = as_user(name).with_login(inspector.post("/password", password.finish()))
+  _ = officer.put("/destinations/usa", quick_rules())
+
+  for ending in ["record", "abandon", ""] {
+    opened = renewed.post("/treatments", grapes.replace("MSCU", name))
+    job = Job { inspector: renewed, path: "/treatments/{opened.text_at("id")}" }
+    job.set_up_probes()
+    _ = (job.submit(0, 0, cold), job.submit(1, 1, mild), job.post("restart"))
+    _ = (job.submit(2, 2, cold), job.submit(3, 3, mild))
+    if ending == "record" {
+      _ = (job.submit(4, 4, cold), job.submit(28, 28, cold), job.post("restart"))
+      expect job.post("record").status() == 201
+    } else if ending == "abandon" {
+      expect job.switch_to("mild").status() == 200
+      expect job.post("abandon", `{"reason":"sold at home"}`).status() == 200
+    }
+  }
+
+  Customer {
+    people: [renewed],
+    staff: [officer],
+    staff_only: ["PUT /destinations/:name", "/people/*"],
+  }
+}
+
+test "a stranger sees nothing, and an inspector can't use an officer's routes" {
+  set_time_limit(5m)
+  access_test.run(with_server, set_up_inspector, [:shared("/*")])
+}
+
+test "no sequence of requests breaks a rule or causes a panic" (seed: request_search.Seed) {
+  request_search.run(with_server, seed, set_up_inspector)
 }

@@ -21,9 +21,9 @@ pub fn add_person(name: Str, role: Str = "inspector") -> TestClient {
 // An inspector at work on one treatment.
 pub data Job { inspector: TestClient, path: Text }
 
-pub fn open_job() -> Job {
+pub fn open_job(rules: Str = usa) -> Job {
   inspector = add_person("ines")
-  expect log_in("olga").put("/destinations/usa", usa).status() == 201
+  expect log_in("olga").put("/destinations/usa", rules).status() == 201
   opened = inspector.post("/treatments", grapes)
   expect opened.status() == 201
   Job { inspector, path: "/treatments/{opened.text_at("id")}" }
@@ -53,10 +53,14 @@ pub fn Job.place(self, position: Str, probe: Str, hour: Int = 0) -> Reply {
 }
 
 // Probe a reads 0.2 °C too warm, and b reads 0.1 °C too cold.
-pub fn job_with_probes() -> Job {
-  job = open_job()
-  _ = (job.test_probe("a", 0.2), job.test_probe("b", -0.1), job.place("front", "a"))
-  expect job.place("back", "b").text_at("stage") == "precool"
+pub fn Job.set_up_probes(self) {
+  _ = (@test_probe("a", 0.2), @test_probe("b", -0.1), @place("front", "a"))
+  expect @place("back", "b").text_at("stage") == "precool"
+}
+
+pub fn job_with_probes(rules: Str = usa) -> Job {
+  job = open_job(rules)
+  job.set_up_probes()
   job
 }
 
