@@ -99,10 +99,10 @@ fn instruction(stage: Stage, current: Treatment, credit: Credit, open_break: Bre
   (protocol, schedule) = (current.plan.protocol, current.schedule())
   (vacancies, spares) = (current.probes.vacancies(protocol), current.probes.spares())
   match stage {
-    :test_probes =>
-      "Test {(vacancies.size - spares.size).with_noun("probe", "probes")} in ice water, "
-        + "for {vacancies.join(", ")}. Take at least two readings of each, which all have to be "
-        + "within {protocol.max_probe_error} °C of zero."
+    :test_probes => failure_notice(current)
+      + "Test {(vacancies.size - spares.size).with_noun("probe", "probes")} in ice water, "
+      + "for {vacancies.join(", ")}. Take at least two readings of each, which all have to be "
+      + "within {protocol.max_probe_error} °C of zero."
     :place_probes => "Place a probe at {vacancies.join(", ")}. Ready: {spares.join(", ")}."
     :precool => "Precool the fruit, and submit readings. Credit begins once every probe is at or "
       + "below {min(protocol.precool_to, schedule.limit)} °C."
@@ -116,6 +116,13 @@ fn instruction(stage: Stage, current: Treatment, credit: Credit, open_break: Bre
     :recorded => "The treatment record has been issued."
     :abandoned => "The treatment was abandoned, and has no record."
   }
+}
+
+// A failed retest can wipe out a stretch from its start, which leaves no break to show for it.
+fn failure_notice(current: Treatment) -> Text {
+  latest = current.probes.tests.last() else return ""
+  if latest.correction is not none { return "" }
+  "Probe {latest.probe} failed its test, so it earns no credit, even for earlier readings. "
 }
 
 table explain(cause: Cause) -> Str {

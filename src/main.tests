@@ -193,6 +193,7 @@ test "a probe that fails a retest takes its credit with it" {
     expect job.test_probe("a", 0.3, 337).text_at("stage") == "issue_record"
     failed = job.test_probe("b", -0.9, 337)
     expect failed.text_at("stage") == "test_probes" and failed.int_at("credit.minutes") == 0
+    expect failed.text_at("instruction").starts_with("Probe b failed its test")
   })
 }
 
