@@ -15,7 +15,26 @@
 1. No record is issued unless the fruit stayed cold for the schedule's whole time, in one unbroken stretch after precooling.
 2. A minute earns credit only while every required probe is valid and, once corrected for its error, within the limit. Part of a minute earns nothing.
 3. A gap longer than the destination allows breaks the stretch.
-4. Fruit that has had its full cold spell is never made to repeat it.
+4. Fruit that has had its schedule's full cold spell is never made to repeat it.
 5. A submitted reading is never changed or removed. Switching schedules only rechecks it.
 6. An issued record never changes, and nor does the treatment behind it.
 7. Only a compliance officer sets a destination's rules, and a treatment keeps the rules that it began with.
+
+## Other rules
+
+- The service is for one agency. Any inspector may see and carry on any treatment, since one spans many shifts. An officer may also do all that an inspector may.
+- Only the first officer can close another officer's account. A closed account's name isn't used again. A forgotten password takes a new account.
+- An officer chooses a new person's first password, so could act as them until they change it.
+- An ice test takes 2 to 10 readings, and all have to be within `max_probe_error` of zero. The lowest sets the correction, since that makes the fruit look warmest.
+- Ice tests belong to one treatment, and each placement needs a new one.
+- Retesting a probe takes it out of the fruit, which breaks the stretch unless its position is filled at that same time. Placing a tested spare over a valid probe doesn't break it.
+- A failed retest takes back all of that probe's credit, even a finished cold spell's, until the record is issued. A passed one leaves the earlier readings' correction as it was.
+- A corrected value below `lowest_plausible` makes its probe faulty from then on, until it's tested and placed again.
+- Tests and placements are entered in order of time, and have to be later than every reading that's already in. Nothing may be dated in the future.
+- Readings may arrive in any order. One that's sent again is ignored if it says the same, and refused if it differs.
+- A reading may only name probes that had been placed by its time. A value from one that had been taken out is kept, but ignored.
+- Credit runs from one complete reading to another. Silence since the last one earns nothing, and isn't a break until something later is entered.
+- The record covers the first stretch that qualifies. Warmth after that doesn't undo it.
+- The latest break before that stretch needs a decision before the record is issued. After a restart, readings since the break still count.
+- An unfinished treatment may switch at any time, but only to a schedule that's both longer and warmer, so never back. All of its readings are rechecked, including those from before a restart.
+- A lot's name is free text, and several treatments may share one.

@@ -1,3 +1,90 @@
 # Fruit Cold Treatment Guide
 
-An HTTP service that leads export inspectors through probe checks, precooling and a required cold spell.
+An HTTP service that leads export inspectors through probe checks, precooling and a required cold spell. It corrects each reading for its probe's error and finds the stretch that qualifies. After a warm spell, missing data or a faulty probe it offers a restart or a longer, warmer schedule, and at the end it issues a treatment record. [NOTES.md](NOTES.md) has the open questions and the finer rules.
+
+## Running it
+
+    stet build
+    OFFICER_NAME=olga OFFICER_PASSWORD='a long password' tmp/main
+
+It listens on `HOST`:`PORT` (127.0.0.1:8080), and keeps its data in the folder `DATA` (data). The first start makes that officer's account. When you deploy it, set `HOSTS` to the names that it answers to.
+
+## A whole treatment
+
+This needs bash, curl and jq. The schedules are a day or two long, to keep it short.
+
+```bash
+api() { curl -s -X "$1" "127.0.0.1:${PORT:-8080}$2" -H "Authorization: Bearer $token" ${3:+--json "$3"}; }
+log_in() { curl -s "127.0.0.1:${PORT:-8080}/login" --json "$1" | jq -r .token; }
+
+# The officer enters a destination's schedules, and adds an inspector.
+token=$(log_in '{"name": "olga", "password": "a long password"}')
+api PUT /destinations/demo '{
+  "positions": ["front", "back"], "max_probe_error": 0.3, "lowest_plausible": -3,
+  "precool_to": 0.5, "max_gap_minutes": 1440,
+  "schedules": [{"name": "cold", "limit": 1.11, "days": 1}, {"name": "mild", "limit": 1.67, "days": 2}]
+}' | jq .name
+api POST /people '{"name": "ines", "password": "another long one", "role": "inspector"}' | jq .name
+
+# The inspector opens a treatment, tests two probes in ice water and places them.
+token=$(log_in '{"name": "ines", "password": "another long one"}')
+t=/treatments/$(api POST /treatments '{"lot": "MSCU-1", "fruit": "grapes", "destination": "demo", "schedule": "cold"}' | jq -r .id)
+api POST $t/ice-tests '{"probe": "a", "readings": [0.2, 0.2], "at": "2025-01-01T08:00:00Z"}' | jq .instruction
+api POST $t/ice-tests '{"probe": "b", "readings": [-0.1, 0], "at": "2025-01-01T08:00:00Z"}' | jq .instruction
+api POST $t/placements '{"position": "front", "probe": "a", "at": "2025-01-01T09:00:00Z"}' | jq .instruction
+api POST $t/placements '{"position": "back", "probe": "b", "at": "2025-01-01T09:00:00Z"}' | jq .instruction
+
+# Probe b's 1.1 °C is really 1.2 °C, which is too warm. The milder schedule keeps the credit.
+api POST $t/readings '{"readings": [
+  {"at": "2025-01-01T12:00:00Z", "values": {"a": 0.6, "b": 0.3}},
+  {"at": "2025-01-02T12:00:00Z", "values": {"a": 0.9, "b": 1.1}}]}' | jq -c '.instruction, .offers[]'
+api POST $t/switch '{"schedule": "mild"}' | jq .instruction
+api POST $t/readings '{"readings": [{"at": "2025-01-03T12:00:00Z", "values": {"a": 0.9, "b": 0.8}}]}' | jq .instruction
+api POST $t/record | jq '{schedule, from, through, minutes, warmest, issued}'
+```
+
+## Routes
+
+Temperatures are in °C, with at most two decimal places, and times are RFC 3339. Every route needs a bearer token, apart from /login and /healthz. A refusal has an `error` code and a `message`.
+
+| Route | Body | What it does |
+|-|-|-|
+| `POST /login` | `name`, `password` | Returns a `token`, which `POST /logout` ends |
+| `POST /password` | `old_password`, `new_password` | Changes your password, and returns a new `token` |
+| `POST /people` | `name`, `password`, `role` | An officer adds an `inspector` or an `officer` |
+| `DELETE /people/:name` | | An officer closes an account |
+| `PUT /destinations/:name` | As above | An officer sets a destination's rules |
+| `GET /destinations`, `GET /destinations/:name` | | Shows them |
+| `POST /treatments` | `lot`, `fruit`, `destination`, `schedule` | Opens a treatment |
+| `GET /treatments?status=` | | Lists those that are `open` (the default), `recorded` or `abandoned`, newest first |
+| `GET /treatments/:id` | | Returns the guide |
+| `POST /treatments/:id/ice-tests` | `probe`, `readings`, optional `at` | Tests a probe. Its `correction` is null if it failed |
+| `POST /treatments/:id/placements` | `position`, `probe`, optional `at` | Places or replaces a probe |
+| `POST /treatments/:id/readings` | `readings`, each with `at` and `values` | Saves all of them or none. A probe that gave no value is null or left out |
+| `GET /treatments/:id/readings` | | Lists them as they were sent, beside their corrected values |
+| `POST /treatments/:id/restart` | | Accepts a break, and stays on the schedule |
+| `POST /treatments/:id/switch` | `schedule` | Moves to a longer, warmer schedule |
+| `POST /treatments/:id/abandon` | `reason` | Closes it without a record |
+| `POST /treatments/:id/record` | | Issues the record, which `GET` then returns |
+
+Each step before the record responds with **the guide**. That has an `instruction` in words, the `credit` so far, and the `stage`, which is `test_probes`, `place_probes`, `precool`, `hold_cold`, `decide`, `issue_record`, `recorded` or `abandoned`. At `decide` it also has the `open_break`, and `offers`, each with the credit that it keeps and its `steps_left`.
+
+A list takes `limit` and `from`. While a page has a `next`, pass that as `from`. A write that repeats an `idempotency-key` header gets the first response.
+
+A destination has up to 12 positions and 10 schedules, with up to 365 days in a schedule and a day in a gap. A treatment has up to 100 ice tests, 1,000 decisions and 100,000 readings, sent up to 5,000 at a time. Each step rechecks all of its readings while other writes wait, which takes about 0.4 s for the largest.
+
+## What's proved, and what's tested
+
+Proved, trusting the store's library:
+
+- A probe passes only if every ice reading is within tolerance, and its correction never makes the fruit look colder than any of them would. Every placement has a passed test of that probe, and uses its correction. A failed test marks each of the probe's placements as faulty from its start.
+- A reading is complete only if every position has a plausible, corrected value from a probe that's marked as in place and not faulty. One warm probe is never hidden by the others.
+- Given the corrected readings, credit is exactly the whole minutes of one stretch that begins precooled and has no warm reading, invalid probe or overlong gap. If they're in order of time, no stretch that's long enough is overlooked.
+- Given the same, a record is made only for such a stretch of at least the schedule's days, and its times and minutes are that stretch's. It's never refused for one that was found, once any break is decided.
+- No route changes or removes a reading, a record or a closed treatment, adds a reading to a closed treatment, or changes the rules that a treatment began with. Only an officer sets a destination's rules. These are also checked on every write.
+
+Only tested:
+
+- Marking a probe as removed, or as faulty after an implausible value, and breaking the stretch if a position is without a valid probe between two readings. Random histories compare the whole way from ice tests to credit with a separate model.
+- That the routes pass all of a treatment's saved readings, in order, to the proved code.
+- What the guide shows, which schedule and breaks the decisions settle, a record's `warmest`, accounts and access, the limits, races, and surviving crashes and disk faults. test/largest.py runs the largest treatment through the built server.
