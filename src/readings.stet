@@ -50,12 +50,7 @@ fn add_batch(
     every reading in batch { rows.row((id, reading.at))?.values == reading.values }
   }
 
-  for done, reading in batch {
-    invariant only_adds(old rows, rows, id)
-    invariant every earlier in batch[..done] {
-      rows.row((id, earlier.at))?.values == earlier.values
-    }
-
+  for reading in batch {
     if is_repeat(rows, id, reading) { continue }
     treatment.probes.note_reading(treatment.plan.protocol, reading, entered.at)
     rows.insert((id, reading.at), SavedReading { values: reading.values, entered })

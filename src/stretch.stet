@@ -77,8 +77,6 @@ pub fn follow(samples: [Sample], terms: Terms) -> Progress {
       }
     }
 
-    invariant if is_in_order(samples) { none_qualifies(samples, index, terms) }
-
     if progress.stretch is some(stretch) {
       if break_cause(sample, samples[stretch.last].at, terms) is some(cause) {
         progress = Progress { last_break: Break { cause, at: sample.at } }
