@@ -334,14 +334,17 @@ test "an abandoned treatment leaves the open list, keeps its readings and gets n
   })
 }
 
+// A day's schedule, which two readings can meet.
+fn quick_rules() -> Text { usa.replace("14", "1").replace("120", "1440") }
+
 test "when a record races with a late warm reading, exactly one of them gets in" {
   with_server(() => {
-    job = job_with_probes()
-    _ = (job.submit(0, 99, cold), job.submit(101, 336, cold))
+    job = job_with_probes(quick_rules())
+    _ = (job.submit(0, 0, cold), job.submit(24, 24, cold))
     colleague = Job { ..job, inspector: add_person("ivan") }
     statuses = simulate(only: [], () => tasks.map_index(3, i => match i {
       0 => job.post("record").status()
-      1 => colleague.submit(100, 100, mild).status()
+      1 => colleague.submit(12, 12, mild).status()
       else => colleague.post("record").status()
     }))
 
@@ -371,9 +374,6 @@ test "whatever fails, a batch is saved whole or not at all, and can be sent agai
     expect job.readings().int_at("readings.size") == 3
   })
 }
-
-// A day's schedule, which two readings can meet.
-fn quick_rules() -> Text { usa.replace("14", "1").replace("120", "1440") }
 
 test "whatever fails, an acknowledged record is kept, and a retry gets the same one" {
   with_server(() => {
