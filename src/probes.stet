@@ -51,6 +51,37 @@ pub type Probes {
       and @tests[placement.test].probe == placement.probe
       and @tests[placement.test].correction == placement.correction
   }
+  // A probe is out of the fruit once another takes its position. The two didn't share a test.
+  // allow(slow-guard): there are at most 100 tests, and a placement for each.
+  claim every later in 0..@placements.size {
+    every earlier in 0..later {
+      @placements[earlier].test != @placements[later].test
+        and (@placements[earlier].position != @placements[later].position
+          or is_marked_by(@placements[earlier].removed_at, @placements[later].at))
+    }
+  }
+  // It's also out once it's tested again. If it fails, it was faulty from the start.
+  // allow(slow-guard): there are at most 100 tests, and a placement for each.
+  claim every placement in @placements {
+    every index, test in @tests {
+      if index > placement.test and test.probe == placement.probe {
+        is_marked_by(placement.removed_at, test.at)
+          and (test.correction is not none or placement.faulty_from == placement.at)
+      }
+    }
+  }
+  // Nothing else takes it out.
+  // allow(slow-guard): there are at most 100 tests, and a placement for each.
+  claim every index, placement in @placements {
+    if placement.removed_at is some(removed) {
+      (any later, next in @placements {
+        later > index and next.position == placement.position and next.at == removed
+      })
+        or any later, test in @tests {
+          later > placement.test and test.probe == placement.probe and test.at == removed
+        }
+    }
+  }
 
 pub Probes is store.Row
 
@@ -247,3 +278,5 @@ spec fn vouches(placement: Placement, position: Str, at: Moment) -> Bool {
     and (if placement.removed_at is some(removed) { at < removed } else { true })
     and (if placement.faulty_from is some(fault) { at < fault } else { true })
 }
+
+spec fn is_marked_by(mark: Moment?, at: Moment) -> Bool { mark is some(marked) and marked <= at }
