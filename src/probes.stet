@@ -244,6 +244,17 @@ pub fn Probes.observe(self, protocol: Protocol, position: Str, reading: Reading)
     }
   }
 
+  // A valid probe is believed, unless its value is implausible.
+  claim every placement in @placements {
+    if vouches(placement, position, reading.at) {
+      match corrected_value(placement, reading.values) {
+        none => result is :silent
+        some(value) if value < protocol.lowest_plausible => result is :invalid
+        some(value) => result is :measured(corrected) and corrected == value
+      }
+    }
+  }
+
   placement = @valid_placement(position, reading.at) else return :invalid
   placement.observe(protocol, reading)
 }
@@ -272,11 +283,56 @@ fn Placement.observe(self, protocol: Protocol, reading: Reading) -> Observation 
 }
 
 // The probe was in that position then, and hasn't been found faulty as of that time.
-spec fn vouches(placement: Placement, position: Str, at: Moment) -> Bool {
+pub spec fn vouches(placement: Placement, position: Str, at: Moment) -> Bool {
   placement.position == position
     and placement.at <= at
     and (if placement.removed_at is some(removed) { at < removed } else { true })
     and (if placement.faulty_from is some(fault) { at < fault } else { true })
+}
+
+pub spec fn corrected_value(placement: Placement, values: Values) -> Degrees? {
+  some(some(reported)) = values.get(placement.probe) else return none
+  reported + placement.correction
+}
+
+// Every position has a valid probe at that moment.
+pub spec fn Probes.cover(self, protocol: Protocol, at: Moment) -> Bool {
+  every position in protocol.positions {
+    any placement in @placements { vouches(placement, position, at) }
+  }
+}
+
+// Every position has a valid probe that gave a value.
+pub spec fn Probes.all_report(self, protocol: Protocol, reading: Reading) -> Bool {
+  every position in protocol.positions {
+    any placement in @placements {
+      vouches(placement, position, reading.at)
+        and corrected_value(placement, reading.values) is not none
+    }
+  }
+}
+
+// The corrected value, if the probe was valid then and in a required position.
+pub spec fn measured(placement: Placement, protocol: Protocol, reading: Reading) -> Degrees? {
+  is_required = protocol.positions.has(placement.position)
+  if not is_required or not vouches(placement, placement.position, reading.at) { return none }
+  corrected_value(placement, reading.values)
+}
+
+pub spec fn Probes.none_below(self, low: Degrees, protocol: Protocol, reading: Reading) -> Bool {
+  every placement in @placements {
+    if measured(placement, protocol, reading) is some(value) { value >= low }
+  }
+}
+
+pub spec fn Probes.none_above(self, high: Degrees, protocol: Protocol, reading: Reading) -> Bool {
+  every placement in @placements {
+    if measured(placement, protocol, reading) is some(value) { value <= high }
+  }
+}
+
+pub spec fn Probes.any_at(self, value: Degrees, protocol: Protocol, reading: Reading) -> Bool {
+  any placement in @placements { measured(placement, protocol, reading) == value }
 }
 
 spec fn is_marked_by(mark: Moment?, at: Moment) -> Bool { mark is some(marked) and marked <= at }

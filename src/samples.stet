@@ -1,6 +1,6 @@
 // Turns readings, and what's known of the probes, into the samples that a schedule is checked on.
 // Samples don't depend on the schedule, and aren't stored.
-import ./probes { Probes, Reading }
+import ./probes { Probes, Reading, measured }
 import ./protocol { Degrees, Protocol }
 import ./stretch { Sample }
 
@@ -21,8 +21,23 @@ pub fn of_reading(protocol: Protocol, probes: Probes, reading: Reading) -> Sampl
     }
   }
 
+  // Nor is the fruit made to look warmer than it was, or a valid probe taken for an invalid one.
+  claim shows(result, protocol, probes, reading)
+
   var warmest: Degrees? = none, is_complete = true
-  for position in protocol.positions {
+  for index, position in protocol.positions {
+    invariant is_complete == every done in protocol.positions[..index] {
+      probes.observe(protocol, done, reading) is :measured(_)
+    }
+
+    invariant if warmest is some(top) { probes.any_at(top, protocol, reading) }
+    invariant every placement in probes.placements {
+      if protocol.positions[..index].has(placement.position)
+          and measured(placement, protocol, reading) is some(value) {
+        warmest is some(top) and protocol.lowest_plausible <= value <= top
+      }
+    }
+
     match probes.observe(protocol, position, reading) {
       :invalid => return Sample { at: reading.at, evidence: :invalid }
       :silent => is_complete = false
@@ -49,4 +64,21 @@ pub fn with_lapses(
   samples.sort_by(sample => sample.at)
   samples.dedup_by(sample => sample.at)
   samples
+}
+
+// The sample says what the valid probes measured, and no more.
+pub spec fn shows(sample: Sample, protocol: Protocol, probes: Probes, reading: Reading) -> Bool {
+  is_valid = probes.cover(protocol, reading.at)
+    and probes.none_below(protocol.lowest_plausible, protocol, reading)
+
+  (sample.evidence is not :invalid) == is_valid
+    and (sample.evidence is :complete(_)) == (is_valid and probes.all_report(protocol, reading))
+    and match sample.evidence {
+      :invalid => true
+      :partial(none) => every placement in probes.placements {
+        measured(placement, protocol, reading) is none
+      }
+      :complete(top) | :partial(some(top)) =>
+        probes.any_at(top, protocol, reading) and probes.none_above(top, protocol, reading)
+    }
 }
