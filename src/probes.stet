@@ -261,8 +261,29 @@ pub fn Probes.observe(self, protocol: Protocol, position: Str, reading: Reading)
 
 // The times at which a position was left without a valid probe.
 pub fn Probes.lapses(self, protocol: Protocol) -> List<Moment> {
+  claim every at in result { not @cover(protocol, at) }
+
+  // However briefly a position is left without one, that's noticed.
+  claim every earlier: Moment {
+    every later: Moment {
+      if earlier <= later and @cover(protocol, earlier) and not @cover(protocol, later) {
+        any at in result { earlier < at <= later }
+      }
+    }
+  }
+
   ends = @placements.filter_map(placement => placement.removed_at)
     + @placements.filter_map(placement => placement.faulty_from)
+  prove every earlier: Moment {
+    every later: Moment {
+      if earlier <= later and @cover(protocol, earlier) and not @cover(protocol, later) {
+        any at in ends { earlier < at <= later and not @cover(protocol, at) }
+      }
+    }
+  } by {
+    cover_ends_at_a_mark(self, protocol, ends, earlier, later)
+  }
+
   ends.filter(at => protocol.positions.any(position => @valid_placement(position, at) is none))
 }
 
@@ -336,3 +357,26 @@ pub spec fn Probes.any_at(self, value: Degrees, protocol: Protocol, reading: Rea
 }
 
 spec fn is_marked_by(mark: Moment?, at: Moment) -> Bool { mark is some(marked) and marked <= at }
+
+proof fn cover_ends_at_a_mark(
+  probes: Probes,
+  protocol: Protocol,
+  marks: [Moment],
+  earlier: Moment,
+  later: Moment,
+) {
+  require earlier <= later, probes.cover(protocol, earlier), not probes.cover(protocol, later)
+  require every placement in probes.placements {
+    (if placement.removed_at is some(at) { marks.has(at) } else { true })
+      and (if placement.faulty_from is some(at) { marks.has(at) } else { true })
+  }
+
+  decreases later.micros() - earlier.micros()
+  claim any at in marks { earlier < at <= later and not probes.cover(protocol, at) }
+
+  prove any at in marks { earlier < at <= later }
+
+  if marks.first_where(at => earlier < at <= later) is some(at) and probes.cover(protocol, at) {
+    cover_ends_at_a_mark(probes, protocol, marks, at, later)
+  }
+}

@@ -59,9 +59,20 @@ pub fn with_lapses(
   probes: Probes,
   take of_readings: List<Sample>,
 ) -> List<Sample> {
+  claim stretch.is_in_order(result)
+
+  // No reading is dropped, and nothing is made up.
+  claim every given in old of_readings { has_sample_at(result, given.at) }
+  claim every sample in result {
+    (old of_readings).has(sample) or is_lapse(sample, protocol, probes)
+  }
+
+  claim has_every_lapse(result, protocol, probes)
+
   var samples = probes.lapses(protocol).map(at => Sample { at, evidence: :invalid })
   samples.append(of_readings)
   samples.sort_by(sample => sample.at)
+  proof one_for_each_time(samples)
   samples.dedup_by(sample => sample.at)
   samples
 }
@@ -81,4 +92,40 @@ pub spec fn shows(sample: Sample, protocol: Protocol, probes: Probes, reading: R
       :complete(top) | :partial(some(top)) =>
         probes.any_at(top, protocol, reading) and probes.none_above(top, protocol, reading)
     }
+}
+
+pub spec fn has_sample_at(samples: [Sample], at: Moment) -> Bool {
+  any sample in samples { sample.at == at }
+}
+
+pub spec fn is_lapse(sample: Sample, protocol: Protocol, probes: Probes) -> Bool {
+  sample.evidence is :invalid and not probes.cover(protocol, sample.at)
+}
+
+// Whenever a position loses its valid probe, there's a sample from a time when it had none.
+pub spec fn has_every_lapse(samples: [Sample], protocol: Protocol, probes: Probes) -> Bool {
+  every earlier: Moment {
+    every later: Moment {
+      if earlier <= later
+          and probes.cover(protocol, earlier)
+          and not probes.cover(protocol, later) {
+        any sample in samples {
+          earlier < sample.at <= later and not probes.cover(protocol, sample.at)
+        }
+      }
+    }
+  }
+}
+
+proof fn one_for_each_time(sorted: [Sample]) {
+  require every later in 0..sorted.size {
+    every earlier in 0..later { sorted[earlier].at <= sorted[later].at }
+  }
+
+  spec kept = sorted.deduped_by(sample => sample.at)
+  claim stretch.is_in_order(kept)
+  claim every sample in kept { sorted.has(sample) }
+  claim every sample in sorted { has_sample_at(kept, sample.at) }
+
+  if sorted.size > 0 { one_for_each_time(sorted[..sorted.size - 1]) }
 }

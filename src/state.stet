@@ -3,6 +3,7 @@ import error
 import server/saved_state { Tx }
 import server/store
 import ./accounts { Role }
+import ./facts
 import ./probes { Reading, Values }
 import ./protocol { Protocol }
 import ./record { Record }
@@ -48,9 +49,28 @@ pub fn State.open_treatment(self, id: Str) -> Treatment {
 
 // Always works from the original readings, so a late one or a failed retest is never overlooked.
 pub fn State.samples(self, id: Str, treatment: Treatment) -> List<Sample> {
+  claim facts.of(id, treatment, @readings).match_samples(result)
+
+  spec saved = facts.of(id, treatment, @readings)
   (protocol, probes) = (treatment.plan.protocol, treatment.probes)
   var found = List<Sample>()
   for row in @readings.all().under(id) {
+    invariant every key: (Text, Moment) {
+      if _rest.rows_left().get(key) is some(left) {
+        key.0 == id and identical(@readings.row(key), some(left))
+      }
+    }
+
+    invariant every sample in found {
+      saved.reading(sample.at) is some(earlier) and samples.shows(sample, protocol, probes, earlier)
+    }
+
+    invariant every at: Moment {
+      if saved.reading(at) is not none {
+        _rest.rows_left().has((id, at)) or samples.has_sample_at(found, at)
+      }
+    }
+
     reading = Reading { at: row.key().1, values: row.value().values }
     found.push(samples.of_reading(protocol, probes, reading))
   }

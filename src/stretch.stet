@@ -111,7 +111,7 @@ fn break_cause(sample: Sample, last_complete: Moment, terms: Terms) -> Cause? {
 
 // The rest of this file states the rules for the claims. It shares no code with the search.
 
-spec fn is_in_order(samples: [Sample]) -> Bool {
+pub spec fn is_in_order(samples: [Sample]) -> Bool {
   every later in 0..samples.size {
     every earlier in 0..later { samples[earlier].at < samples[later].at }
   }
