@@ -1,13 +1,16 @@
 // Says what's true of a treatment's saved readings, for the claims. None of this is ever run.
+part proofs/facts
+
 import ./probes { Probes, Reading }
-import ./protocol { Protocol }
+import ./protocol { Degrees, Protocol }
+import ./record { Record }
 import ./samples
 import ./state { ReadingTable }
-import ./stretch { Sample }
+import ./stretch { Sample, Terms }
 import ./treatment { Treatment }
 
 // What's saved about one treatment's fruit. It doesn't depend on the schedule.
-pub spec data Facts { protocol: Protocol, probes: Probes, readings: ReadingTable, id: Text }
+pub data Facts { protocol: Protocol, probes: Probes, readings: ReadingTable, id: Text }
 
 pub spec fn of(id: Str, current: Treatment, readings: ReadingTable) -> Facts {
   Facts { protocol: current.plan.protocol, probes: current.probes, readings, id }
@@ -16,6 +19,63 @@ pub spec fn of(id: Str, current: Treatment, readings: ReadingTable) -> Facts {
 pub spec fn Facts.reading(self, at: Moment) -> Reading? {
   saved = try @readings.row((@id, at))
   Reading { at, values: saved.values }
+}
+
+pub spec fn Facts.is_complete(self, at: Moment) -> Bool {
+  @reading(at) is some(reading) and @probes.all_report(@protocol, reading)
+}
+
+// Every position had a valid probe at that moment, and none was implausible or above `limit`.
+pub spec fn Facts.is_within(self, limit: Degrees, at: Moment) -> Bool {
+  @probes.cover(@protocol, at)
+    and if @reading(at) is some(reading) {
+      @probes.none_above(limit, @protocol, reading)
+        and @probes.none_below(@protocol.lowest_plausible, @protocol, reading)
+    } else {
+      true
+    }
+}
+
+pub spec fn Facts.was_read_lately(self, from: Moment, at: Moment) -> Bool {
+  any earlier: Moment {
+    from <= earlier < at
+      and at.micros() - earlier.micros() <= @protocol.max_gap_minutes * 60_000_000
+      and @is_complete(earlier)
+  }
+}
+
+// Rules 1 to 3: the fruit was precooled at `from`, and nothing broke the stretch until `through`.
+pub spec fn Facts.stayed_cold(self, limit: Degrees, from: Moment, through: Moment) -> Bool {
+  from <= through
+    and @is_complete(from)
+    and @is_complete(through)
+    and @is_within(@protocol.precool_to, from)
+    and (every at: Moment {
+      if from <= at <= through { @is_within(limit, at) }
+    })
+    and every at: Moment {
+      if from < at <= through { @was_read_lately(from, at) }
+    }
+}
+
+// A valid probe measured `top` during that time, and none measured more.
+pub spec fn Facts.is_warmest(self, top: Degrees, from: Moment, through: Moment) -> Bool {
+  (every at: Moment {
+    if from <= at <= through { @is_within(top, at) }
+  })
+    and any at: Moment {
+      from <= at <= through
+        and @reading(at) is some(reading)
+        and @probes.any_at(top, @protocol, reading)
+    }
+}
+
+// What the record says of the cold spell is true.
+pub spec fn Facts.bear_out(self, issued: Record) -> Bool {
+  @stayed_cold(issued.schedule.limit, issued.from, issued.through)
+    and issued.through - issued.from >= issued.schedule.days * 24h
+    and issued.minutes == (issued.through - issued.from) / 1m
+    and @is_warmest(issued.warmest, issued.from, issued.through)
 }
 
 // The samples are in order, with one for each saved reading and each lapse, and no others.

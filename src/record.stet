@@ -28,9 +28,7 @@ pub data Record {
 pub Record is Json
 
 pub fn issue(id: Str, current: Treatment, samples: [Sample], issued: Signature) -> Record {
-  claim if succeeds {
-    result.schedule == current.schedule() and result.protocol == current.plan.protocol
-  }
+  claim if succeeds { result.quotes(id, current) }
 
   // What the record says of the cold spell is true of the samples, by the rules that it quotes.
   claim if succeeds { is_borne_out(result, samples) }
@@ -70,7 +68,17 @@ pub fn issue(id: Str, current: Treatment, samples: [Sample], issued: Signature) 
   }
 }
 
-spec fn is_borne_out(issued: Record, samples: [Sample]) -> Bool {
+// Whether all that the record says of the lot, its rules, its probes and its decisions is so.
+pub fn Record.quotes(self, id: Str, closed: Treatment) -> Bool {
+  plan = closed.plan
+  @treatment == id
+    and (@lot == plan.lot and @fruit == plan.fruit and @destination == plan.destination)
+    and (@protocol == plan.protocol and @schedule == closed.schedule())
+    and (@ice_tests == closed.probes.tests and @placements == closed.probes.placements)
+    and @decisions == closed.decisions
+}
+
+pub spec fn is_borne_out(issued: Record, samples: [Sample]) -> Bool {
   terms = Terms {
     limit: issued.schedule.limit,
     days: issued.schedule.days,
@@ -85,6 +93,15 @@ spec fn is_borne_out(issued: Record, samples: [Sample]) -> Bool {
         samples[first].at == issued.from
           and samples[last].at == issued.through
           and stretch.is_unbroken(samples, first, last, terms)
+          and is_warmest(issued.warmest, samples, first, last)
       }
+    }
+}
+
+pub spec fn is_warmest(top: Degrees, samples: [Sample], first: Int, last: Int) -> Bool {
+  0 <= first <= last < samples.size
+    and (every index in first..=last { stretch.is_valid_and_cold(samples[index], top) })
+    and any index in first..=last {
+      samples[index].evidence is :complete(value) | :partial(some(value)) and value == top
     }
 }

@@ -78,6 +78,15 @@ pub fn State.samples(self, id: Str, treatment: Treatment) -> List<Sample> {
   samples.with_lapses(protocol, probes, found)
 }
 
+pub fn State.record_for(self, id: Str, treatment: Treatment, issued: Signature) -> Record {
+  claim if succeeds { facts.of(id, treatment, @readings).bear_out(result) }
+
+  found = @samples(id, treatment)
+  made = record.issue(id, treatment, found, issued)
+  proof facts.record_is_borne_out(facts.of(id, treatment, @readings), found, made)
+  made
+}
+
 pub State is saved_state.Stored {
   keeps_members = true
 
@@ -121,5 +130,25 @@ pub State is saved_state.Stored {
 
     kept_record_closes = tx.keeps_rule("a record closes its treatment", record_closes)
     proved require kept_record_closes
+
+    quotes_treatment = records.all_changes(before.records, (id, _, later) => {
+      later is some(issued) and treatments.get(id) is some(closed) and issued.quotes(id, closed)
+    })
+
+    kept_quotes_treatment = tx.keeps_rule("a record quotes its treatment", quotes_treatment)
+    proved require kept_quotes_treatment
+
+    // These aren't checked as the server runs, which would take another pass over the readings.
+    if not tx.skips_proof {
+      proved require after.bears_out_new_records(before)
+    }
+  }
+}
+
+spec fn State.bears_out_new_records(self, before: State) -> Bool {
+  every id: Text {
+    if before.records.row(id) is none and @records.row(id) is some(issued) {
+      @treatments.row(id) is some(closed) and facts.of(id, closed, @readings).bear_out(issued)
+    }
   }
 }

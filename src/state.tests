@@ -60,6 +60,18 @@ test "a record closes its treatment" {
   )
 }
 
+test "a record quotes its treatment" {
+  expect not is_allowed(:inspector, with_treatment(), state => {
+    close(edit state)
+    _ = state.records.update("t", issued => match each(0..4) {
+      0 => issued.lot = "MSCU-2"
+      1 => issued.schedule = issued.protocol.schedules[1]
+      2 => issued.protocol.max_gap_minutes = 1
+      else => issued.treatment = "u"
+    })
+  })
+}
+
 test "a record never changes, and nor does the treatment behind it" {
   var closed = with_treatment()
   close(edit closed)

@@ -117,7 +117,7 @@ pub spec fn is_in_order(samples: [Sample]) -> Bool {
   }
 }
 
-spec fn is_valid_and_cold(sample: Sample, limit: Degrees) -> Bool {
+pub spec fn is_valid_and_cold(sample: Sample, limit: Degrees) -> Bool {
   match sample.evidence {
     :complete(warmest) | :partial(some(warmest)) => warmest <= limit
     :partial(none) => true
@@ -186,4 +186,45 @@ spec fn is_vouched_for(samples: [Sample], found: Stretch, terms: Terms) -> Bool 
       }
     }
   }
+}
+
+// Sample `index` comes no more than one gap after a complete one from `first` on.
+pub spec fn is_in_time(samples: [Sample], first: Int, index: Int, terms: Terms) -> Bool {
+  0 <= first and index < samples.size and any earlier in first..index {
+    samples[earlier].evidence is :complete(_)
+      and samples[index].at.micros() - samples[earlier].at.micros()
+        <= terms.max_gap_minutes * 60_000_000
+  }
+}
+
+// Restates `is_unbroken` without its recursion.
+pub proof fn unbroken_means(samples: [Sample], first: Int, last: Int, terms: Terms) {
+  require is_in_order(samples), 0 <= first <= last < samples.size
+  claim is_unbroken(samples, first, last, terms)
+    == (samples[first].evidence is :complete(_)
+      and samples[last].evidence is :complete(_)
+      and is_valid_and_cold(samples[first], terms.precool_to)
+      and (every index in first..=last { is_valid_and_cold(samples[index], terms.limit) })
+      and every index in first + 1..=last { is_in_time(samples, first, index, terms) })
+
+  if samples[first].evidence is :complete(_) {
+    prove every index in first + 1..=last {
+      keeps_stretch(samples, index, terms)
+        == (is_valid_and_cold(samples[index], terms.limit)
+          and is_in_time(samples, first, index, terms))
+    } by {
+      latest_complete(samples, first, index)
+    }
+  }
+}
+
+proof fn latest_complete(samples: [Sample], first: Int, index: Int) {
+  require 0 <= first < index <= samples.size, samples[first].evidence is :complete(_)
+  claim any latest in first..index {
+    samples[latest].evidence is :complete(_)
+      and last_complete_before(samples, index) == samples[latest].at
+      and every later in latest + 1..index { samples[later].evidence is not :complete(_) }
+  }
+
+  if first < index - 1 { latest_complete(samples, first, index - 1) }
 }

@@ -142,7 +142,7 @@ fn abandon(caller: SignedIn<Text>, request: Request, id: Str, why: Abandon) -> R
 fn issue_record(caller: SignedIn<Text>, request: Request, id: Str) -> Response {
   database.write(request, caller, (state, tx) => {
     var treatment = state.open_treatment(id)
-    issued = record.issue(id, treatment, state.samples(id, treatment), accounts.sign(tx))
+    issued = state.record_for(id, treatment, accounts.sign(tx))
     treatment.status = :recorded
     state.treatments.put(id, treatment)
     state.records.insert(id, issued)

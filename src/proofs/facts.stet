@@ -1,0 +1,106 @@
+// Carries what's proved of samples over to the saved readings that they match.
+part of facts
+
+spec fn Facts.has_terms(self, terms: Terms) -> Bool {
+  terms.precool_to == @protocol.precool_to and terms.max_gap_minutes == @protocol.max_gap_minutes
+}
+
+proof fn sample_means(saved: Facts, found: [Sample], index: Int, limit: Degrees) {
+  require saved.match_samples(found), 0 <= index < found.size
+  claim stretch.is_valid_and_cold(found[index], limit) == saved.is_within(limit, found[index].at)
+  claim if saved.is_within(limit, found[index].at) {
+    (found[index].evidence is :complete(_)) == saved.is_complete(found[index].at)
+  }
+}
+
+// Between two samples there's no reading, and no position loses its probe.
+proof fn within_throughout(saved: Facts, found: [Sample], first: Int, last: Int, limit: Degrees) {
+  require saved.match_samples(found), 0 <= first <= last < found.size
+  require every index in first..=last { stretch.is_valid_and_cold(found[index], limit) }
+  claim every at: Moment {
+    if found[first].at <= at <= found[last].at { saved.is_within(limit, at) }
+  }
+
+  prove every index in first..=last { saved.is_within(limit, found[index].at) } by {
+    sample_means(saved, found, index, limit)
+  }
+
+  prove every sample in found {
+    if found[first].at <= sample.at <= found[last].at { saved.is_within(limit, sample.at) }
+  }
+
+  prove saved.probes.cover(saved.protocol, found[first].at)
+  prove every at: Moment {
+    if found[first].at <= at <= found[last].at { saved.probes.cover(saved.protocol, at) }
+  }
+}
+
+proof fn read_throughout(saved: Facts, found: [Sample], first: Int, last: Int, terms: Terms) {
+  require stretch.is_in_order(found), saved.has_terms(terms), 0 <= first <= last < found.size
+  require every index in first + 1..=last { stretch.is_in_time(found, first, index, terms) }
+  require every index in first..=last {
+    if found[index].evidence is :complete(_) { saved.is_complete(found[index].at) }
+  }
+
+  claim every at: Moment {
+    if found[first].at < at <= found[last].at { saved.was_read_lately(found[first].at, at) }
+  }
+
+  if first < last {
+    read_throughout(saved, found, first, last - 1, terms)
+    prove stretch.is_in_time(found, first, last, terms)
+    prove every at: Moment {
+      if found[last - 1].at < at <= found[last].at { saved.was_read_lately(found[first].at, at) }
+    }
+  }
+}
+
+pub proof fn unbroken_is_cold(saved: Facts, found: [Sample], first: Int, last: Int, terms: Terms) {
+  require saved.match_samples(found), saved.has_terms(terms), 0 <= first <= last < found.size
+  require stretch.is_unbroken(found, first, last, terms)
+  claim saved.stayed_cold(terms.limit, found[first].at, found[last].at)
+
+  stretch.unbroken_means(found, first, last, terms)
+  within_throughout(saved, found, first, last, terms.limit)
+  prove every index in first..=last {
+    (found[index].evidence is :complete(_)) == saved.is_complete(found[index].at)
+  } by {
+    sample_means(saved, found, index, terms.limit)
+  }
+
+  read_throughout(saved, found, first, last, terms)
+  sample_means(saved, found, first, terms.precool_to)
+}
+
+proof fn warmest_is_measured(saved: Facts, found: [Sample], first: Int, last: Int, top: Degrees) {
+  require saved.match_samples(found), record.is_warmest(top, found, first, last)
+  claim saved.is_warmest(top, found[first].at, found[last].at)
+
+  within_throughout(saved, found, first, last, top)
+}
+
+pub proof fn record_is_borne_out(saved: Facts, found: [Sample], issued: Record) {
+  require saved.match_samples(found), record.is_borne_out(issued, found)
+  require issued.protocol == saved.protocol
+  claim saved.bear_out(issued)
+
+  spec terms = Terms {
+    limit: issued.schedule.limit,
+    days: issued.schedule.days,
+    precool_to: issued.protocol.precool_to,
+    max_gap_minutes: issued.protocol.max_gap_minutes,
+  }
+
+  prove every last in 0..found.size {
+    every first in 0..last {
+      if stretch.is_unbroken(found, first, last, terms)
+          and record.is_warmest(issued.warmest, found, first, last) {
+        saved.stayed_cold(terms.limit, found[first].at, found[last].at)
+          and saved.is_warmest(issued.warmest, found[first].at, found[last].at)
+      }
+    }
+  } by {
+    unbroken_is_cold(saved, found, first, last, terms)
+    warmest_is_measured(saved, found, first, last, issued.warmest)
+  }
+}
