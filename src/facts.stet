@@ -2,7 +2,7 @@
 part proofs/facts
 
 import ./probes { Probes, Reading }
-import ./protocol { Degrees, Protocol }
+import ./protocol { Degrees, Protocol, Schedule }
 import ./record { Record }
 import ./samples
 import ./state { ReadingTable }
@@ -58,6 +58,14 @@ pub spec fn Facts.stayed_cold(self, limit: Degrees, from: Moment, through: Momen
     }
 }
 
+pub spec fn Facts.have_cold_spell(self, schedule: Schedule) -> Bool {
+  any from: Moment {
+    any through: Moment {
+      through - from >= schedule.days * 24h and @stayed_cold(schedule.limit, from, through)
+    }
+  }
+}
+
 // A valid probe measured `top` during that time, and none measured more.
 pub spec fn Facts.is_warmest(self, top: Degrees, from: Moment, through: Moment) -> Bool {
   (every at: Moment {
@@ -91,4 +99,39 @@ pub spec fn Facts.match_samples(self, found: [Sample]) -> Bool {
         none => samples.is_lapse(sample, @protocol, @probes)
       }
     }
+}
+
+// Under any schedule, credit is the whole minutes of a stretch that the saved readings bear out.
+pub proof fn credit_is_earned(saved: Facts, found: [Sample], schedule: Schedule) {
+  require saved.match_samples(found)
+
+  spec terms = stretch.terms(saved.protocol, schedule)
+  spec credit = treatment.credit(stretch.follow(found, terms), found, terms)
+  claim if credit.from is some(from) and credit.through is some(through) {
+    saved.stayed_cold(schedule.limit, from, through) and credit.minutes == (through - from) / 1m
+  } else {
+    credit.minutes == 0
+  }
+
+  if stretch.follow(found, terms).stretch is some(ends) {
+    unbroken_is_cold(saved, found, ends.first, ends.last, terms)
+  }
+}
+
+// Rule 4: if the saved readings have a full cold spell anywhere, it's found.
+pub proof fn cold_spell_is_found(saved: Facts, found: [Sample], schedule: Schedule) {
+  require saved.match_samples(found), saved.have_cold_spell(schedule)
+
+  spec terms = stretch.terms(saved.protocol, schedule)
+  claim stretch.follow(found, terms).minutes >= schedule.days * 1_440
+
+  prove every last in 0..found.size {
+    every first in 0..last {
+      if saved.stayed_cold(terms.limit, found[first].at, found[last].at) {
+        stretch.is_unbroken(found, first, last, terms)
+      }
+    }
+  } by {
+    cold_is_unbroken(saved, found, first, last, terms)
+  }
 }

@@ -38,6 +38,10 @@ pub fn issue(id: Str, current: Treatment, samples: [Sample], issued: Signature) 
     == (current.progress(samples).minutes >= current.schedule().days * 1_440
       and current.open_break(current.progress(samples)) is none)
 
+  claim if fails and current.progress(samples).minutes >= current.schedule().days * 1_440 {
+    fails error.Error { code: "undecided", .. }
+  }
+
   progress = current.progress(samples)
   if not progress.qualifies(current.terms()) {
     fail error.conflict("the cold spell isn't complete", code: "not_complete")

@@ -79,11 +79,23 @@ pub fn State.samples(self, id: Str, treatment: Treatment) -> List<Sample> {
 }
 
 pub fn State.record_for(self, id: Str, treatment: Treatment, issued: Signature) -> Record {
-  claim if succeeds { facts.of(id, treatment, @readings).bear_out(result) }
+  spec saved = facts.of(id, treatment, @readings)
+  claim if succeeds { saved.bear_out(result) }
+
+  // Fruit that has had its cold spell gets its record, unless a break still needs a decision.
+  claim if saved.have_cold_spell(treatment.schedule()) {
+    succeeds or fails error.Error { code: "undecided", .. }
+  }
 
   found = @samples(id, treatment)
+  prove if saved.have_cold_spell(treatment.schedule()) {
+    treatment.progress(found).qualifies(treatment.terms())
+  } by {
+    facts.cold_spell_is_found(saved, found, treatment.schedule())
+  }
+
   made = record.issue(id, treatment, found, issued)
-  proof facts.record_is_borne_out(facts.of(id, treatment, @readings), found, made)
+  proof facts.record_is_borne_out(saved, found, made)
   made
 }
 

@@ -58,6 +58,11 @@ pub fn follow(samples: [Sample], terms: Terms) -> Progress {
     none_qualifies(samples, samples.size, terms)
   }
 
+  // Nor is an earlier one.
+  claim if is_in_order(samples) and result.qualifies(terms) and result.stretch is some(found) {
+    none_qualifies(samples, found.last, terms)
+  }
+
   // A buyer is never told of cold that nobody measured.
   claim if result.stretch is some(found) { is_vouched_for(samples, found, terms) }
 

@@ -55,7 +55,7 @@ proof fn read_throughout(saved: Facts, found: [Sample], first: Int, last: Int, t
   }
 }
 
-pub proof fn unbroken_is_cold(saved: Facts, found: [Sample], first: Int, last: Int, terms: Terms) {
+proof fn unbroken_is_cold(saved: Facts, found: [Sample], first: Int, last: Int, terms: Terms) {
   require saved.match_samples(found), saved.has_terms(terms), 0 <= first <= last < found.size
   require stretch.is_unbroken(found, first, last, terms)
   claim saved.stayed_cold(terms.limit, found[first].at, found[last].at)
@@ -70,6 +70,25 @@ pub proof fn unbroken_is_cold(saved: Facts, found: [Sample], first: Int, last: I
 
   read_throughout(saved, found, first, last, terms)
   sample_means(saved, found, first, terms.precool_to)
+}
+
+proof fn cold_is_unbroken(saved: Facts, found: [Sample], first: Int, last: Int, terms: Terms) {
+  require saved.match_samples(found), saved.has_terms(terms), 0 <= first <= last < found.size
+  require saved.stayed_cold(terms.limit, found[first].at, found[last].at)
+  claim stretch.is_unbroken(found, first, last, terms)
+
+  stretch.unbroken_means(found, first, last, terms)
+  sample_means(saved, found, first, terms.precool_to)
+  prove every index in first..=last {
+    stretch.is_valid_and_cold(found[index], terms.limit)
+      and (found[index].evidence is :complete(_)) == saved.is_complete(found[index].at)
+  } by {
+    sample_means(saved, found, index, terms.limit)
+  }
+
+  prove every index in first + 1..=last { stretch.is_in_time(found, first, index, terms) } by {
+    prove saved.was_read_lately(found[first].at, found[index].at)
+  }
 }
 
 proof fn warmest_is_measured(saved: Facts, found: [Sample], first: Int, last: Int, top: Degrees) {
