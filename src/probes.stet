@@ -121,6 +121,8 @@ pub fn Probes.add_test(
     }
   }
 
+  claim @keeps_history(old self)
+
   @check_time(at, entered.at)
   if @tests.size >= max_tests {
     fail error.conflict("a treatment has at most {max_tests} ice tests", code: "too_many")
@@ -144,6 +146,8 @@ pub fn Probes.place(
   at: Moment,
   entered: Signature,
 ) {
+  claim @keeps_history(old self)
+
   if not protocol.positions.has(position) {
     fail error.with_field(error.bad_request("isn't one of the destination's"), "position")
   }
@@ -199,6 +203,11 @@ pub fn Probes.vacancies(self, protocol: Protocol) -> List<Name> {
 
 // Checks a new reading. A probe that reports an implausible value is faulty from then on.
 pub fn Probes.note_reading(edit self, protocol: Protocol, reading: Reading, now: Moment) {
+  claim @keeps_history(old self)
+    and @tests == old @tests
+    and @placements.size == old @placements.size
+  claim if succeeds { reading.at <= now }
+
   at = reading.at
   if at > now {
     fail error.bad_request("the reading at {at} is in the future")
@@ -218,6 +227,44 @@ pub fn Probes.note_reading(edit self, protocol: Protocol, reading: Reading, now:
     if placement.is_valid(at) and placement.observe(protocol, reading) is :invalid {
       placement.faulty_from = at
     }
+  }
+}
+
+// Whether tests and placements have only been added since `earlier`, and no probe has become
+// valid again.
+pub fn Probes.keeps_history(self, earlier: Probes) -> Bool {
+  earlier.tests == @tests.first_items(earlier.tests.size)
+    and earlier.placements.size <= @placements.size
+    and every index, was in earlier.placements { @placements[index].keeps_history(was) }
+}
+
+fn Placement.keeps_history(self, was: Placement) -> Bool {
+  self == Placement { ..was, removed_at: @removed_at, faulty_from: @faulty_from }
+    and (was.removed_at is none or @removed_at == was.removed_at)
+    and (if was.faulty_from is some(first_known) {
+      @faulty_from is some(fault) and fault <= max(first_known, was.at)
+    } else {
+      true
+    })
+}
+
+// Whether the tests and placements since `earlier` are later than all of its readings, and none is
+// in the future.
+pub fn Probes.adds_in_time(self, earlier: Probes, now: Moment) -> Bool {
+  (every index in earlier.tests.size..@tests.size { earlier.is_timely(@tests[index].at, now) })
+    and every index in earlier.placements.size..@placements.size {
+      earlier.is_timely(@placements[index].at, now)
+    }
+}
+
+fn Probes.is_timely(self, at: Moment, now: Moment) -> Bool {
+  at <= now and not (@last_reading_at is some(latest) and at <= latest)
+}
+
+// Whether the tests since `earlier` were passed, failed and corrected by this protocol.
+pub fn Probes.tests_by(self, protocol: Protocol, earlier: Probes) -> Bool {
+  every index in earlier.tests.size..@tests.size {
+    @tests[index].correction == correction_from(@tests[index].readings, protocol.max_probe_error)
   }
 }
 

@@ -45,7 +45,7 @@ fn add_batch(
   batch: Batch,
   entered: Signature,
 ) {
-  claim only_adds(old rows, rows, id)
+  claim only_adds(old rows, rows, id, entered.at)
   claim if succeeds {
     every reading in batch { rows.row((id, reading.at))?.values == reading.values }
   }
@@ -57,9 +57,10 @@ fn add_batch(
   }
 }
 
-spec fn only_adds(before: ReadingTable, after: ReadingTable, id: Str) -> Bool {
+spec fn only_adds(before: ReadingTable, after: ReadingTable, id: Str, now: Moment) -> Bool {
   every key: (Text, Moment) {
-    identical(after.row(key), before.row(key)) or (key.0 == id and before.row(key) is none)
+    identical(after.row(key), before.row(key))
+      or (key.0 == id and key.1 <= now and before.row(key) is none)
   }
 }
 

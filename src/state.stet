@@ -4,7 +4,7 @@ import server/saved_state { Tx }
 import server/store
 import ./accounts { Role }
 import ./facts
-import ./probes { Reading, Values }
+import ./probes { Probes, Reading, Values }
 import ./protocol { Protocol }
 import ./record { Record }
 import ./samples
@@ -117,6 +117,47 @@ pub State is saved_state.Stored {
     kept_same_plan = tx.keeps_rule("a treatment keeps the rules that it began with", same_plan)
     proved require kept_same_plan
 
+    from_destination = treatments.all_changes(before.treatments, (_, earlier, later) => {
+      plan = later?.plan else return true
+      earlier is not none or destinations.get(plan.destination)?.protocol == plan.protocol
+    })
+
+    kept_from_destination =
+      tx.keeps_rule("a treatment begins with its destination's rules", from_destination)
+    proved require kept_from_destination
+
+    probes_stay = treatments.all_changes(before.treatments, (_, earlier, later) => {
+      was = earlier else return true
+      later is some(changed) and changed.probes.keeps_history(was.probes)
+    })
+
+    kept_probes_stay = tx.keeps_rule("tests and placements are never rewritten", probes_stay)
+    proved require kept_probes_stay
+
+    steps_in_time = treatments.all_changes(before.treatments, (_, earlier, later) => {
+      changed = later else return true
+      changed.probes.adds_in_time(earlier?.probes else Probes(), tx.now)
+    })
+
+    kept_steps_in_time = tx.keeps_rule(
+      "a test or a placement is dated after the readings, and not ahead",
+      steps_in_time,
+    )
+    proved require kept_steps_in_time
+
+    own_tolerance = treatments.all_changes(before.treatments, (_, earlier, later) => {
+      changed = later else return true
+      changed.probes.tests_by(changed.plan.protocol, earlier?.probes else Probes())
+    })
+
+    kept_own_tolerance =
+      tx.keeps_rule("an ice test is judged by its treatment's rules", own_tolerance)
+    proved require kept_own_tolerance
+
+    read_in_past = readings.all_changes(before.readings, ((_, at), _, _) => at <= tx.now)
+    kept_read_in_past = tx.keeps_rule("a reading isn't from the future", read_in_past)
+    proved require kept_read_in_past
+
     readings_stay = readings.all_old_rows(before.readings, _ => false)
     kept_readings_stay = tx.keeps_rule("a reading is never changed or removed", readings_stay)
     proved require kept_readings_stay
@@ -142,6 +183,13 @@ pub State is saved_state.Stored {
 
     kept_record_closes = tx.keeps_rule("a record closes its treatment", record_closes)
     proved require kept_record_closes
+
+    has_record = treatments.all_changes(before.treatments, (id, _, later) => {
+      later?.status != :recorded or records.has(id)
+    })
+
+    kept_has_record = tx.keeps_rule("a recorded treatment has a record", has_record)
+    proved require kept_has_record
 
     quotes_treatment = records.all_changes(before.records, (id, _, later) => {
       later is some(issued) and treatments.get(id) is some(closed) and issued.quotes(id, closed)
