@@ -1,7 +1,7 @@
 // Says what's true of a treatment's saved readings, for the claims. None of this is ever run.
 part proofs/facts
 
-import ./probes { Probes, Reading }
+import ./probes { Placement, Probes, Reading, is_implausible }
 import ./protocol { Degrees, Protocol, Schedule }
 import ./record { Record }
 import ./samples
@@ -19,6 +19,21 @@ pub spec fn of(id: Str, current: Treatment, readings: ReadingTable) -> Facts {
 pub spec fn Facts.reading(self, at: Moment) -> Reading? {
   saved = try @readings.row((@id, at))
   Reading { at, values: saved.values }
+}
+
+// A probe is marked as faulty from its first implausible value, and otherwise only if it failed a
+// retest. The rest of this file relies on those marks, and `State.rules` proves that they're right.
+pub spec fn Facts.explain_faults(self) -> Bool {
+  opaque
+  (every at: Moment {
+    if @reading(at) is some(reading) { @probes.have_marked(@protocol, reading) }
+  }) and every placement in @probes.placements { @has_cause(placement) }
+}
+
+spec fn Facts.has_cause(self, placement: Placement) -> Bool {
+  fault = placement.faulty_from else return true
+  @probes.failed_retest(placement)
+    or (@reading(fault) is some(reading) and is_implausible(placement, @protocol, reading))
 }
 
 pub spec fn Facts.is_complete(self, at: Moment) -> Bool {

@@ -121,7 +121,7 @@ pub fn Probes.add_test(
     }
   }
 
-  claim @keeps_history(old self)
+  claim @keeps_history(old self) and @leaves_readings_alone(old self)
 
   @check_time(at, entered.at)
   if @tests.size >= max_tests {
@@ -146,7 +146,7 @@ pub fn Probes.place(
   at: Moment,
   entered: Signature,
 ) {
-  claim @keeps_history(old self)
+  claim @keeps_history(old self) and @leaves_readings_alone(old self)
 
   if not protocol.positions.has(position) {
     fail error.with_field(error.bad_request("isn't one of the destination's"), "position")
@@ -206,7 +206,8 @@ pub fn Probes.note_reading(edit self, protocol: Protocol, reading: Reading, now:
   claim @keeps_history(old self)
     and @tests == old @tests
     and @placements.size == old @placements.size
-  claim if succeeds { reading.at <= now }
+  claim if fails { identical(self, old self) }
+  claim if succeeds { reading.at <= now and @takes_in(reading, protocol, old self) }
 
   at = reading.at
   if at > now {
@@ -401,6 +402,60 @@ pub spec fn Probes.none_above(self, high: Degrees, protocol: Protocol, reading: 
 
 pub spec fn Probes.any_at(self, value: Degrees, protocol: Protocol, reading: Reading) -> Bool {
   any placement in @placements { measured(placement, protocol, reading) == value }
+}
+
+// The probe was in the fruit for that reading, and its corrected value is too cold to believe.
+pub spec fn is_implausible(placement: Placement, protocol: Protocol, reading: Reading) -> Bool {
+  placement.at <= reading.at
+    and not is_marked_by(placement.removed_at, reading.at)
+    and corrected_value(placement, reading.values) is some(value)
+    and value < protocol.lowest_plausible
+}
+
+pub spec fn Probes.failed_retest(self, placement: Placement) -> Bool {
+  any index, test in @tests {
+    index > placement.test and test.probe == placement.probe and test.correction is none
+  }
+}
+
+spec fn Probes.have_noted(self, at: Moment) -> Bool {
+  @last_reading_at is some(latest) and at <= latest
+}
+
+// Each probe that's implausible in this reading is faulty by then.
+pub spec fn Probes.have_marked(self, protocol: Protocol, reading: Reading) -> Bool {
+  @have_noted(reading.at) and every placement in @placements {
+    if is_implausible(placement, protocol, reading) {
+      is_marked_by(placement.faulty_from, reading.at)
+    }
+  }
+}
+
+// The reading has been noted, and has made just the probes that it shows to be faulty so.
+pub spec fn Probes.takes_in(self, reading: Reading, protocol: Protocol, earlier: Probes) -> Bool {
+  @last_reading_at == max(earlier.last_reading_at else reading.at, reading.at)
+    and @tests == earlier.tests
+    and @placements.size == earlier.placements.size
+    and every index, was in earlier.placements {
+      is_new_fault =
+        is_implausible(was, protocol, reading) and not is_marked_by(was.faulty_from, reading.at)
+      @placements[index]
+        == if is_new_fault { Placement { ..was, faulty_from: reading.at } } else { was }
+    }
+}
+
+// No probe has gone in or out as of a reading that was noted, or become faulty but by a retest.
+pub spec fn Probes.leaves_readings_alone(self, earlier: Probes) -> Bool {
+  opaque
+  @last_reading_at == earlier.last_reading_at and every index, placement in @placements {
+    if earlier.placements.get(index) is some(was) {
+      (placement.removed_at == was.removed_at
+          or (placement.removed_at is some(removed) and not @have_noted(removed)))
+        and (placement.faulty_from == was.faulty_from or @failed_retest(placement))
+    } else {
+      placement.faulty_from is none and not @have_noted(placement.at)
+    }
+  }
 }
 
 spec fn is_marked_by(mark: Moment?, at: Moment) -> Bool { mark is some(marked) and marked <= at }

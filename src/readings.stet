@@ -4,6 +4,7 @@ import json { Json }
 import server/http { Request, Response, SignedIn }
 import server/verbs { Verbs }
 import ./accounts
+import ./facts
 import ./guide
 import ./paging
 import ./probes { Reading, Values }
@@ -50,10 +51,20 @@ fn add_batch(
     every reading in batch { rows.row((id, reading.at))?.values == reading.values }
   }
 
+  spec began_right = facts.of(id, old treatment, old rows).explain_faults()
+  claim if succeeds and began_right { facts.of(id, treatment, rows).explain_faults() }
+
   for reading in batch {
+    invariant if began_right { facts.of(id, treatment, rows).explain_faults() }
+
     if is_repeat(rows, id, reading) { continue }
+    spec earlier = facts.of(id, treatment, rows)
     treatment.probes.note_reading(treatment.plan.protocol, reading, entered.at)
     rows.insert((id, reading.at), SavedReading { values: reading.values, entered })
+    spec later = facts.of(id, treatment, rows)
+    prove if began_right { later.explain_faults() } by {
+      facts.reading_keeps_faults(earlier, later, reading)
+    }
   }
 }
 

@@ -201,6 +201,7 @@ pub State is saved_state.Stored {
     // These aren't checked as the server runs, which would take another pass over the readings.
     if not tx.skips_proof {
       proved require after.bears_out_new_records(before)
+      proved require if before.is_valid() { after.is_valid() }
     }
   }
 }
@@ -212,3 +213,15 @@ spec fn State.bears_out_new_records(self, before: State) -> Bool {
     }
   }
 }
+
+// Each treatment's probes are marked as faulty just as its saved readings and tests say.
+spec fn State.is_valid(self) -> Bool {
+  every id: Text {
+    match @treatments.row(id) {
+      some(treatment) => facts.of(id, treatment, @readings).explain_faults()
+      none => every at: Moment { @readings.row((id, at)) is none }
+    }
+  }
+}
+
+pub proof fn new_state_is_valid() { claim State {}.is_valid() }

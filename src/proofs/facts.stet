@@ -123,3 +123,26 @@ pub proof fn record_is_borne_out(saved: Facts, found: [Sample], issued: Record) 
     warmest_is_measured(saved, found, first, last, issued.warmest)
   }
 }
+
+proof fn step_keeps_faults(before: Facts, after: Facts) {
+  about before.explain_faults(), after.explain_faults()
+  claim if before.explain_faults()
+      and after.protocol == before.protocol
+      and after.id == before.id
+      and identical(after.readings, before.readings)
+      and after.probes.keeps_history(before.probes)
+      and after.probes.leaves_readings_alone(before.probes) {
+    after.explain_faults()
+  }
+}
+
+pub proof fn reading_keeps_faults(before: Facts, after: Facts, reading: Reading) {
+  require before.explain_faults(), after.protocol == before.protocol
+  require after.probes.takes_in(reading, before.protocol, before.probes)
+  require before.reading(reading.at) is none, identical(after.reading(reading.at), some(reading))
+  require every at: Moment {
+    at == reading.at or identical(after.reading(at), before.reading(at))
+  }
+
+  claim after.explain_faults()
+}
