@@ -71,7 +71,7 @@ Each step before the record responds with **the guide**. That has an `instructio
 
 A list takes `limit` and `from`. While a page has a `next`, pass that as `from`. A write that repeats an `idempotency-key` header gets the first response.
 
-A destination has up to 12 positions and 10 schedules, with up to 365 days in a schedule and a day in a gap. A treatment has up to 100 ice tests, 1,000 decisions and 100,000 readings, sent up to 5,000 at a time. Each step rechecks all of its readings while other writes wait, which takes about 0.4 s for the largest.
+A destination has up to 12 positions and 10 schedules, with up to 365 days in a schedule and a day in a gap. A treatment has up to 100 ice tests, 1,000 decisions and 100,000 readings, sent up to 5,000 at a time. A decision that leaves only the record to issue is allowed past that limit. Each step rechecks all of its readings while other writes wait, which takes about 0.4 s for the largest.
 
 ## What's proved, and what's tested
 

@@ -94,11 +94,16 @@ fn Treatment.decide(
   samples: [Sample],
   entered: Signature,
 ) {
-  if @decisions.size >= max_decisions {
+  terms = stretch.terms(@plan.protocol, schedule)
+  progress = stretch.follow(samples, terms)
+
+  // The record needs this decision, so the limit would waste a finished cold spell. Past the limit,
+  // each restart still takes a new break, and so the limit on readings bounds them.
+  if @decisions.size >= max_decisions and not progress.qualifies(terms) {
     fail error.conflict("a treatment has at most {max_decisions} decisions", code: "too_many")
   }
 
-  accepts = stretch.follow(samples, stretch.terms(@plan.protocol, schedule)).last_break
+  accepts = progress.last_break
   @decisions.push(Decision { choice, schedule, prompted_by, accepts, entered })
 }
 

@@ -1,4 +1,5 @@
 import ./examples { hour, ines, new_treatment }
+import ./record
 
 test "a schedule is only offered if it's both longer and warmer" {
   var treatment = new_treatment()
@@ -11,17 +12,30 @@ test "a schedule is only offered if it's both longer and warmer" {
   expect treatment.alternatives(Progress {}).map(schedule => schedule.name) == ["both"]
 }
 
+fn broken_at(start: Int) -> List<Sample> {
+  [
+    Sample { at: hour(start), evidence: :complete(0) },
+    Sample { at: hour(start + 1), evidence: :invalid },
+  ]
+}
+
 test "a treatment has at most 1,000 decisions" {
   var treatment = new_treatment()
   for i in 0..=1_000 {
-    samples = [
-      Sample { at: hour(i), evidence: :complete(0) },
-      Sample { at: hour(i + 1), evidence: :invalid },
-    ]
+    samples = broken_at(i)
     if i < 1_000 {
       treatment.restart(samples, ines)
     } else {
       expect treatment.restart(samples, ines) fails error.Error { code: "too_many", .. }
     }
   }
+}
+
+test "the limit on decisions doesn't keep a finished cold spell from its record" {
+  var treatment = new_treatment()
+  for i in 0..1_000 { treatment.restart(broken_at(i), ines) }
+  samples = broken_at(1_000)
+    + List.filled_by(337, i => Sample { at: hour(1_002 + i), evidence: :complete(0) })
+  treatment.restart(samples, ines)
+  expect record.issue("t", treatment, samples, ines).from == hour(1_002)
 }
