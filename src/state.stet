@@ -126,6 +126,26 @@ pub State is saved_state.Stored {
       tx.keeps_rule("a treatment begins with its destination's rules", from_destination)
     proved require kept_from_destination
 
+    own_schedule = treatments.all_changes(before.treatments, (_, earlier, later) => {
+      changed = later else return true
+      was = earlier
+        else return changed.plan.protocol.schedules.has(changed.plan.first_schedule)
+          and changed.switches_fairly(0)
+      changed.switches_fairly(was.decisions.size)
+    })
+
+    kept_own_schedule =
+      tx.keeps_rule("a treatment only moves to its own longer, warmer schedules", own_schedule)
+    proved require kept_own_schedule
+
+    decisions_stay = treatments.all_changes(before.treatments, (_, earlier, later) => {
+      was = earlier else return true
+      later is some(changed) and changed.decisions.first_items(was.decisions.size) == was.decisions
+    })
+
+    kept_decisions_stay = tx.keeps_rule("a decision is never rewritten", decisions_stay)
+    proved require kept_decisions_stay
+
     probes_stay = treatments.all_changes(before.treatments, (_, earlier, later) => {
       was = earlier else return true
       later is some(changed) and changed.probes.keeps_history(was.probes)

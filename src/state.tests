@@ -1,7 +1,8 @@
 // These tests break each rule in `State.rules` on purpose. The routes never do, so nothing else
 // would notice if a rule were weakened or removed.
 import ./examples { ines, new_treatment, hour, reading, usa_protocol }
-import ./protocol { Celsius, Name }
+import ./protocol { Celsius, Name, Schedule }
+import ./treatment { Choice, Decision }
 
 // The first rule that the edit breaks. Tests name it, so that one rule can't stand in for another.
 fn broken_rule(before: State, make_edit: fn(edit State), role: Role = :officer) -> Text? {
@@ -56,6 +57,49 @@ test "a treatment keeps the rules that it began with" {
   expect broken_rule(with_treatment(), state => {
     state.edit_treatment(treatment => treatment.plan.protocol.max_gap_minutes = 999)
   }) == rule
+}
+
+fn decision(choice: Choice, schedule: Schedule) -> Decision {
+  Decision { choice, schedule, prompted_by: none, accepts: none, entered: ines }
+}
+
+fn rule_for_decisions(earlier: List<Decision>, later: List<Decision>) -> Text? {
+  var before = with_treatment()
+  before.edit_treatment(treatment => {
+    treatment.plan.protocol.schedules.append([only_longer, only_warmer])
+    treatment.decisions = earlier
+  })
+
+  broken_rule(before, state => state.edit_treatment(treatment => treatment.decisions = later))
+}
+
+const only_longer = Schedule { name: "longer", limit: 1.11, days: 15 }
+const only_warmer = Schedule { name: "warmer", limit: 1.12, days: 14 }
+
+test "a treatment only moves to its own longer, warmer schedules" {
+  rule = "a treatment only moves to its own longer, warmer schedules"
+  [cold, mild, warm] = usa_protocol().schedules else panic("it has three")
+  to_mild = decision(:switch, mild)
+  expect rule_for_decisions([], [decision(:restart, cold), to_mild, decision(:switch, warm)])
+    is none
+  expect rule_for_decisions([to_mild], [to_mild, decision(:restart, mild)]) is none
+  expect rule_for_decisions([to_mild], [to_mild, decision(each(Choice.all), cold)]) == rule
+  expect rule_for_decisions([], [decision(:restart, mild)]) == rule
+  for schedule in [cold, only_longer, only_warmer, Schedule { ..mild, limit: 9 }] {
+    expect rule_for_decisions([], [decision(:switch, schedule)]) == rule
+  }
+
+  var before = State {}, made_up = new_treatment()
+  before.add_usa()
+  made_up.plan.first_schedule.days = 1
+  expect broken_rule(before, state => state.treatments.insert("t", made_up)) == rule
+}
+
+test "a decision is never rewritten" {
+  [_, mild, warm] = usa_protocol().schedules else panic("it has three")
+  rule = "a decision is never rewritten"
+  expect rule_for_decisions([decision(:switch, warm)], []) == rule
+  expect rule_for_decisions([decision(:switch, warm)], [decision(:switch, mild)]) == rule
 }
 
 test "a reading is never changed or removed" {

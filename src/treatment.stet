@@ -63,6 +63,11 @@ pub fn Treatment.open_break(self, progress: Progress) -> Break? {
 // The longer, warmer schedules. There's none once the fruit has met its own, since a switch
 // couldn't be taken back.
 pub fn Treatment.alternatives(self, progress: Progress) -> List<Schedule> {
+  claim every other: Schedule {
+    result.has(other)
+      == (progress.minutes < @schedule().days * 1_440 and @plan.allows_switch(@schedule(), other))
+  }
+
   if progress.qualifies(@terms()) { return [] }
   current = @schedule()
   @plan.protocol.schedules.filter(
@@ -71,12 +76,34 @@ pub fn Treatment.alternatives(self, progress: Progress) -> List<Schedule> {
 }
 
 pub fn Treatment.restart(edit self, samples: [Sample], entered: Signature) {
+  claim if succeeds {
+    @has_settled(old self, samples) and @schedule() == (old self).schedule()
+  }
+
+  // The limit on decisions never stands between a finished cold spell and its record.
+  spec before = (old self).progress(samples)
+  claim succeeds
+    == ((old self).open_break(before) is not none
+      and (old @decisions.size < max_decisions or before.qualifies((old self).terms())))
+
   prompted_by = @open_break(@progress(samples))
     else fail error.conflict("there's no break to restart after", code: "no_break")
   @decide(:restart, @schedule(), prompted_by, samples, entered)
 }
 
 pub fn Treatment.switch_to(edit self, name: Str, samples: [Sample], entered: Signature) {
+  spec offered = (old self).alternatives((old self).progress(samples))
+  claim if succeeds {
+    @has_settled(old self, samples) and offered.has(@schedule()) and @schedule().name == name
+  }
+
+  // Choosing an offer by its name gives that very schedule.
+  claim every schedule in offered {
+    if schedule.name == name and old @decisions.size < max_decisions {
+      succeeds and @schedule() == schedule
+    }
+  }
+
   progress = @progress(samples)
   schedule = @alternatives(progress).first_where(schedule => schedule.name == name)
     else fail error.conflict(
@@ -105,6 +132,31 @@ fn Treatment.decide(
 
   accepts = progress.last_break
   @decisions.push(Decision { choice, schedule, prompted_by, accepts, entered })
+}
+
+// One decision has been added, which leaves no break open, and nothing else has changed.
+spec fn Treatment.has_settled(self, earlier: Treatment, samples: [Sample]) -> Bool {
+  identical(self, Treatment { ..earlier, decisions: @decisions })
+    and @decisions.size == earlier.decisions.size + 1
+    and earlier.decisions.is_prefix_of(@decisions)
+    and @open_break(@progress(samples)) is none
+}
+
+// Whether each decision from `first` on kept the schedule, or switched as the plan allows.
+pub fn Treatment.switches_fairly(self, first: Size) -> Bool {
+  every index in first..@decisions.size {
+    Decision { choice, schedule, .. } = @decisions[index]
+    previous = if index == 0 { @plan.first_schedule } else { @decisions[index - 1].schedule }
+    match choice {
+      :restart => schedule == previous
+      :switch => @plan.allows_switch(previous, schedule)
+    }
+  }
+}
+
+// This is for the claims and the store's rules. `alternatives` mustn't share it.
+fn Plan.allows_switch(self, from: Schedule, to: Schedule) -> Bool {
+  @protocol.schedules.has(to) and to.days > from.days and to.limit > from.limit
 }
 
 pub fn Treatment.abandon(edit self, reason: Label, entered: Signature) {
