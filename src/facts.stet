@@ -128,6 +128,8 @@ pub proof fn credit_is_earned(saved: Facts, found: [Sample], schedule: Schedule)
     credit.minutes == 0
   }
 
+  claim credit.remaining_minutes == max(schedule.days * 1_440 - credit.minutes, 0)
+
   if stretch.follow(found, terms).stretch is some(ends) {
     unbroken_is_cold(saved, found, ends.first, ends.last, terms)
   }

@@ -39,6 +39,38 @@ pub data Guide {
 pub Guide is Json
 
 pub fn describe(id: Str, current: Treatment, samples: [Sample]) -> Guide {
+  spec found = current.progress(samples)
+  spec is_finished = found.minutes >= current.schedule().days * 1_440
+
+  // The guide and its offers work out credit in one way, so an offer's is what choosing it gives.
+  claim result.schedule == current.schedule()
+    and result.credit == credit_under(current.plan.protocol, result.schedule, samples)
+  claim every offer in result.offers {
+    offer.credit == credit_under(current.plan.protocol, offer.schedule, samples)
+  }
+
+  // After a break, it offers a restart and each of the alternatives, and nothing else.
+  claim (result.stage is :decide)
+    == (current.status is :open and current.open_break(found) is not none)
+  claim if result.stage is :decide {
+    result.offers.size == 1 + current.alternatives(found).size
+      and result.offers[0].choice is :restart
+      and result.offers[0].schedule == current.schedule()
+      and every index, schedule in current.alternatives(found) {
+        result.offers[index + 1].choice is :switch and result.offers[index + 1].schedule == schedule
+      }
+  } else {
+    result.offers.is_empty()
+  }
+
+  // It says to issue the record only after a full cold spell, and never asks for one to be
+  // repeated.
+  claim if result.stage is :issue_record { is_finished }
+  claim if is_finished and current.status is :open {
+    result.stage is :issue_record
+      or (result.offers.size == 1 and result.offers[0].steps_left == [:issue_record])
+  }
+
   plan = current.plan
   progress = current.progress(samples)
   credit = treatment.credit(progress, samples, current.terms())
@@ -133,4 +165,10 @@ table explain(cause: Cause) -> Str {
 
 fn spell_out(minutes: Int) -> Text {
   "{minutes / 1_440} d {minutes / 60 % 24} h {minutes % 60} min"
+}
+
+// `facts.credit_is_earned` says what this means for the saved readings.
+spec fn credit_under(protocol: Protocol, schedule: Schedule, samples: [Sample]) -> Credit {
+  terms = stretch.terms(protocol, schedule)
+  treatment.credit(stretch.follow(samples, terms), samples, terms)
 }
