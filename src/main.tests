@@ -1,9 +1,12 @@
 import json
+import random
 import tasks
 import server/access_test { Customer }
 import server/request_search
 import server/scenarios { anonymous, as_user, day, kill, start, wait }
 import ./examples { usa }
+import ./histories
+import ./model
 import ./scenes {
   Job, add_person, cold, job_with_probes, first_officer, grapes, log_in, open_job, time_at,
 }
@@ -331,6 +334,40 @@ test "an abandoned treatment leaves the open list, keeps its readings and gets n
     expect job.inspector.get("/treatments?status=abandoned").text_at("treatments.0.lot") == "MSCU-1"
     expect job.readings().int_at("readings.size") == 337
     expect job.post("record").text_at("error") == "closed"
+  })
+}
+
+test "histories through the routes agree with the model, and reach each kind of ending" {
+  set_time_limit(5m)
+  with_server(() => {
+    job = open_job(model.rules)
+    var rng = random.new(1), seen = Set<Text>()
+    for _ in 0..60 { histories.follow_one(job, edit rng, edit seen) }
+    expect seen.keys().sorted() == [
+      "closed",
+      "cold record",
+      "differs",
+      "mild record",
+      "no_break",
+      "not_complete",
+      "not_offered",
+      "not_placed",
+      "not_tested",
+      "out_of_order",
+      "record after invalid_probe",
+      "record after missing_data",
+      "record after warm_spell",
+      "slow record",
+      "undecided",
+      "warm record",
+    ]
+  })
+}
+
+test "any other history agrees with the model too" (seed: u64) {
+  with_server(() => {
+    var rng = random.new(seed), seen = Set<Text>()
+    histories.follow_one(open_job(model.rules), edit rng, edit seen)
   })
 }
 

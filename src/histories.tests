@@ -1,0 +1,187 @@
+// Makes up a treatment's history, takes it through the routes, and compares each reply with the
+// model's.
+import json { Json }
+import random
+import server/scenarios { Reply }
+import ./model { Model, Outcome, Position, Probe, Schedule, Step, Values }
+import ./protocol { Degrees }
+import ./scenes { Job, grapes, time_at }
+
+fn pick<T: Copy + Owned>(edit rng: random.Rng, choices: [T]) -> T {
+  choices[rng.below(choices.size)]
+}
+
+// Most of these are cold. The others lie on each side of each limit.
+fn make_values(edit rng: random.Rng, model: Model, slot: Int) -> Values {
+  var values = Values()
+  for position in Position.all {
+    (probe, error) = model.probe_at(position, slot) else continue
+    if rng.below(25) == 0 { continue }
+    odd = pick(edit rng, [50, 51, 111, 112, 112, 167, 168, 222, 223, -300, -301, -301])
+    values[probe] = error + if rng.below(8) == 0 { odd } else { 20 }
+  }
+
+  if values.is_empty() or rng.below(30) == 0 { values[pick(edit rng, Probe.all)] = 900 }
+  values
+}
+
+fn make_steps(edit rng: random.Rng, model: Model) -> List<Step> {
+  now = model.earliest_step()
+  (probe, slot) = (pick(edit rng, Probe.all), max(now + pick(edit rng, [-1, 0, 0, 0, 0, 1, 1]), 0))
+  ice_test = Step.ice_test(probe, pick(edit rng, [-31, -30, -30, 0, 0, 30, 30, 31]), slot)
+  vacant = Position.all.first_where(position => model.probe_at(position, now) is none)
+  if vacant is some(position) and rng.below(5) != 0 {
+    return [ice_test, :place(position, probe, slot)]
+  }
+
+  if model.outcome(model.schedule).is_met and rng.below(3) == 0 { return [:record] }
+  if model.stage() == "decide" and rng.below(2) == 0 {
+    return [if rng.below(2) == 0 { :restart } else { :switch(pick(edit rng, Schedule.all)) }]
+  }
+
+  match rng.below(24) {
+    0 => [ice_test]
+    1 => [ice_test, :place(pick(edit rng, Position.all), probe, slot)]
+    2 => [pick(edit rng, [Step.restart, :record, :switch(pick(edit rng, Schedule.all))])]
+    3..=6 => {
+      late = rng.below(now + 1)
+      again = if rng.below(2) == 0 { model.readings.get(late) } else { none }
+      [:submit([(late, again else make_values(edit rng, model, late))])]
+    }
+    else => {
+      var batch = List<(Int, Values)>(), next = now
+      for _ in 0..=rng.below(4) {
+        next += pick(edit rng, [0, 0, 0, 0, 0, 0, 0, 0, 0, 0, 0, 1, 1, 1, 2])
+        batch.push((next, make_values(edit rng, model, next)))
+        next += 1
+      }
+
+      rng.shuffle(edit batch)
+      [:submit(batch)]
+    }
+  }
+}
+
+// The histories begin long enough ago that none of them reaches the present.
+fn hour_of(slot: Int) -> Int { slot * 6 - 10_000 }
+
+fn time_of(slot: Int) -> Moment { time_at(hour_of(slot)) }
+
+data SentReading is Json { at: Moment, values: Map<Text, Degrees> }
+
+fn as_sent(slot: Int, values: Values) -> SentReading {
+  var named = Map<Text, Degrees>()
+  for probe, value in values { named[probe.name] = Degrees.units(value) }
+  SentReading { at: time_of(slot), values: named }
+}
+
+fn send(job: Job, step: Step) -> Reply {
+  match step {
+    :ice_test(probe, error, slot) => job.test_probe(probe.name, Degrees.units(error), hour_of(slot))
+    :place(position, probe, slot) => job.place(position.name, probe.name, hour_of(slot))
+    :submit(batch) => {
+      readings = batch.map(((slot, values)) => as_sent(slot, values))
+      job.post("readings", json.object().put("readings", readings).finish())
+    }
+    :restart => job.post("restart")
+    :switch(schedule) => job.switch_to(schedule.name)
+    :record => job.post("record")
+  }
+}
+
+// The parts of the replies that the model predicts.
+data Named { name: Text }
+data Credit is Json { from: Moment?, through: Moment?, minutes: Int }
+data Offer { choice: Text, schedule: Named, credit: Credit }
+data Break { cause: Text, at: Moment }
+
+data Guide is Json {
+  stage: Text,
+  schedule: Named,
+  credit: Credit,
+  open_break: Break?,
+  offers: List<Offer>,
+}
+
+data Corrected is Json { corrected: Map<Text, Degrees?> }
+
+fn credit_of(outcome: Outcome) -> Credit {
+  (first, last) = outcome.ends else return Credit { from: none, through: none, minutes: 0 }
+  Credit { from: time_of(first), through: time_of(last), minutes: (last - first) * 360 }
+}
+
+fn guide_of(model: Model) -> Guide {
+  open_break = model.open_break()
+  schedules = if open_break is none { [] } else { [model.schedule] + model.alternatives() }
+  Guide {
+    stage: model.stage(),
+    schedule: Named { name: model.schedule.name },
+    credit: credit_of(model.outcome(model.schedule)),
+    open_break: open_break.map(found => Break { cause: found.cause, at: time_of(found.slot) }),
+    offers: schedules.map(schedule => Offer {
+      choice: if schedule == model.schedule { "restart" } else { "switch" },
+      schedule: Named { name: schedule.name },
+      credit: credit_of(model.outcome(schedule)),
+    }),
+  }
+}
+
+fn check_record(issued: Reply, model: Model) {
+  outcome = model.outcome(model.schedule)
+  expect json.decode<Credit>(issued.body) == credit_of(outcome)
+  expect issued.text_at("schedule.name") == model.schedule.name
+
+  (first, last) = outcome.ends else panic("it was met")
+  var warmest = -300
+  for slot in first..=last {
+    for position in Position.all {
+      warmest = max(warmest, model.temperature(position, slot) else warmest)
+    }
+  }
+
+  expect json.decode<Degrees>(issued.json_at("warmest")) == Degrees.units(warmest)
+}
+
+fn check_readings(listed: Reply, model: Model) {
+  expect listed.int_at("readings.size") == model.readings.size
+  for index, slot in model.readings.keys().sorted() {
+    row = listed.json_at("readings.{index}")
+    expect json.decode<SentReading>(row) == as_sent(slot, model.readings[slot])
+    expect json.decode<Corrected>(row).corrected == Map.of(Position.all, position => {
+      (Text(position.name), model.temperature(position, slot).map(value => Degrees.units(value)))
+    })
+  }
+}
+
+// Opens another treatment beside `neighbor`, whose destination has the model's rules. Adds what
+// happened to `seen`, so that a test can tell what its histories reached.
+pub fn follow_one(neighbor: Job, edit rng: random.Rng, edit seen: Set<Text>) {
+  opened = neighbor.inspector.post("/treatments", grapes)
+  job = Job { ..neighbor, path: "/treatments/{opened.text_at("id")}" }
+  var model = Model()
+  for _ in 0..30 {
+    was_recorded = model.is_recorded
+    for step in make_steps(edit rng, model) {
+      refusal = model.apply(step)
+      reply = send(job, step)
+      if refusal is some(code) {
+        expect reply.status() == 409 and reply.text_at("error") == code
+        seen.add(code)
+      } else if step is :record {
+        expect reply.status() == 201
+        check_record(reply, model)
+        seen.add("{model.schedule} record")
+        if model.outcome(model.schedule).last_break is some(lost) {
+          seen.add("record after {lost.cause}")
+        }
+      } else {
+        expect json.decode<Guide>(reply.body) == guide_of(model)
+      }
+    }
+
+    if was_recorded { break }
+  }
+
+  expect json.decode<Guide>(job.guide().body) == guide_of(model)
+  check_readings(job.readings(), model)
+}

@@ -1,0 +1,186 @@
+// A slow model of one treatment, written from NOTES.md. It keeps just what was entered, and shares
+// no code with the server. Time goes in slots of six hours from slot 0, and temperatures are in
+// hundredths of a degree.
+
+pub const rules = """
+  \{"positions": ["front", "back"], "max_probe_error": 0.3, "lowest_plausible": -3,
+   "precool_to": 0.5, "max_gap_minutes": 720, "schedules": [
+     \{"name": "cold", "limit": 1.11, "days": 1},
+     \{"name": "mild", "limit": 1.67, "days": 2},
+     \{"name": "slow", "limit": 1.67, "days": 3},
+     \{"name": "warm", "limit": 2.22, "days": 3}]}
+  """
+
+pub table Schedule | limit: Int | slots: Int {
+  cold             | 111        | 4
+  mild             | 167        | 8
+  slow             | 167        | 12
+  warm             | 222        | 12
+}
+
+pub type Position = front | back
+pub type Probe = a | b | c | d
+pub type Values = Map<Probe, Int>
+
+pub type Step =
+  | ice_test(probe: Probe, error: Int, slot: Int)
+  | place(position: Position, probe: Probe, slot: Int)
+  | submit(List<(Int, Values)>)
+  | restart
+  | switch(Schedule)
+  | record
+
+data Test { probe: Probe, error: Int, slot: Int }
+data Stay { position: Position, test: Int, slot: Int }
+
+pub data Break { cause: Text, slot: Int }
+
+// `ends` are the slots of a stretch's first and last complete readings.
+pub data Outcome { ends: (Int, Int)? = none, last_break: Break? = none, is_met: Bool = false }
+
+pub type Model {
+  tests: List<Test> = [],
+  stays: List<Stay> = [],
+  accepted: List<Break> = [],
+  pub readonly readings: Map<Int, Values> = Map(),
+  pub readonly schedule: Schedule = :cold,
+  pub readonly is_recorded: Bool = false,
+}
+
+pub fn Model.new() -> Model { Model {} }
+
+// Returns the code that the step should be refused with, if any.
+pub fn Model.apply(edit self, step: Step) -> Str? {
+  if @is_recorded { return "closed" }
+  match step {
+    :ice_test(probe, error, slot) => {
+      if slot < @earliest_step() { return "out_of_order" }
+      @tests.push(Test { probe, error, slot })
+    }
+    :place(position, probe, slot) => {
+      if slot < @earliest_step() { return "out_of_order" }
+      @stays.push(Stay { position, test: @spare_test(probe) else return "not_tested", slot })
+    }
+    :submit(batch) => {
+      var readings = copy @readings
+      for (slot, values) in batch {
+        if readings.get(slot) is some(saved) and saved != values { return "differs" }
+        if values.any((probe, _) => not @was_placed(probe, slot)) { return "not_placed" }
+        readings[slot] = values
+      }
+
+      @readings = readings
+    }
+    :restart => @accepted.push(@open_break() else return "no_break")
+    :switch(schedule) => {
+      if not @alternatives().has(schedule) { return "not_offered" }
+      @schedule = schedule
+      if @outcome(schedule).last_break is some(lost) { @accepted.push(lost) }
+    }
+    :record => {
+      if not @outcome(@schedule).is_met { return "not_complete" }
+      if @open_break() is not none { return "undecided" }
+      @is_recorded = true
+    }
+  }
+
+  none
+}
+
+pub fn Model.earliest_step(self) -> Int {
+  slots = @tests.map(test => test.slot)
+    + @stays.map(stay => stay.slot)
+    + @readings.map((slot, _) => slot + 1)
+  slots.max() else 0
+}
+
+fn Test.has_passed(self) -> Bool { @error.abs() <= 30 }
+
+fn Model.spare_test(self, probe: Probe) -> Int? {
+  latest = try @tests.find_last_where(test => test.probe == probe)
+  is_spare = @tests[latest].has_passed() and @stays.all(stay => stay.test != latest)
+  if is_spare { latest } else { none }
+}
+
+fn Model.was_placed(self, probe: Probe, slot: Int) -> Bool {
+  @stays.any(stay => stay.slot <= slot and @tests[stay.test].probe == probe)
+}
+
+// The test of the probe that's valid in that position then.
+fn Model.valid_test(self, position: Position, slot: Int) -> Test? {
+  stay = try @stays.last_where(stay => stay.position == position and stay.slot <= slot)
+  test = @tests[stay.test]
+  is_retested = @tests[stay.test + 1..].any(later => {
+    later.probe == test.probe and (later.slot <= slot or not later.has_passed())
+  })
+
+  is_faulty = @readings.any((at, values) => {
+    stay.slot <= at <= slot and values.get(test.probe) is some(value) and value - test.error < -300
+  })
+
+  if is_retested or is_faulty { none } else { test }
+}
+
+// The probe that's valid in that position then, and its error.
+pub fn Model.probe_at(self, position: Position, slot: Int) -> (Probe, Int)? {
+  @valid_test(position, slot).map(test => (test.probe, test.error))
+}
+
+pub fn Model.temperature(self, position: Position, slot: Int) -> Int? {
+  (probe, error) = try @probe_at(position, slot)
+  (try (try @readings.get(slot)).get(probe)) - error
+}
+
+pub fn Model.outcome(self, schedule: Schedule) -> Outcome {
+  var outcome = Outcome {}
+  for slot in 0..=@earliest_step() {
+    is_valid = Position.all.all(position => @probe_at(position, slot) is not none)
+    if is_valid and not @readings.has(slot) { continue }
+    found = Position.all.filter_map(position => @temperature(position, slot))
+    if outcome.ends is some((first, last)) {
+      cause: Str? = if slot - last > 2 {
+        "missing_data"
+      } else if not is_valid {
+        "invalid_probe"
+      } else if found.any(value => value > schedule.limit) {
+        "warm_spell"
+      } else {
+        none
+      }
+
+      if cause is some(name) {
+        outcome = Outcome { last_break: Break { cause: name, slot } }
+      } else if found.size == 2 {
+        outcome.ends = (first, slot)
+        if slot - first >= schedule.slots { return Outcome { ..outcome, is_met: true } }
+      }
+    }
+
+    if outcome.ends is none and found.count(value => value <= 50) == 2 {
+      outcome.ends = (slot, slot)
+    }
+  }
+
+  outcome
+}
+
+pub fn Model.open_break(self) -> Break? {
+  latest = try @outcome(@schedule).last_break
+  if @accepted.has(latest) { none } else { latest }
+}
+
+pub fn Model.alternatives(self) -> List<Schedule> {
+  if @outcome(@schedule).is_met { return [] }
+  Schedule.all.filter(other => other.slots > @schedule.slots and other.limit > @schedule.limit)
+}
+
+pub fn Model.stage(self) -> Str {
+  if @is_recorded { return "recorded" }
+  if @open_break() is not none { return "decide" }
+  outcome = @outcome(@schedule)
+  if outcome.is_met { return "issue_record" }
+  vacancies = Position.all.count(position => @probe_at(position, @earliest_step()) is none)
+  if vacancies > Probe.all.count(probe => @spare_test(probe) is not none) { return "test_probes" }
+  if vacancies > 0 { return "place_probes" }
+  if outcome.ends is none { "precool" } else { "hold_cold" }
+}
