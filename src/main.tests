@@ -3,7 +3,7 @@ import random
 import tasks
 import server/access_test { Customer }
 import server/request_search
-import server/scenarios { anonymous, as_user, day, kill, start, wait }
+import server/scenarios { Reply, anonymous, as_user, day, kill, start, wait }
 import ./examples { usa }
 import ./histories
 import ./model
@@ -149,6 +149,38 @@ test "a reading may be sent again, but a batch that changes one saves nothing" {
     expect job.submit(1, 3, `{"a":0.2,"b":0.01}`).text_at("error") == "differs"
     expect job.submit(6, 6, each(`{"a":9,"a":0,"b":0}`, `{"a":0.001}`, `{}`)).status() == 400
     expect job.readings().body == before.body
+  })
+}
+
+fn Job.submit_at(self, at: Str, values: Str) -> Reply {
+  @post("readings", "\{\"readings\":[\{\"at\":\"{at}\",\"values\":{values}}]}")
+}
+
+test "a reading's time is an exact instant, however it's written" {
+  with_server(() => {
+    job = job_with_probes()
+    _ = job.submit_at("2027-01-01T01:00:00.000002Z", cold)
+    expect job.submit_at("2026-12-31T22:00:00.000002-03:00", mild).text_at("error") == "differs"
+    expect job.submit_at("2027-01-01T01:01:00.000001Z", cold).int_at("credit.minutes") == 0
+    expect job.submit_at("2027-01-01T01:01:00.000002Z", cold).int_at("credit.minutes") == 1
+
+    kill()
+    start([])
+    expect job.guide().int_at("credit.minutes") == 1 and job.readings().int_at("readings.size") == 3
+    expect job.submit_at("2027-01-01T03:01:00.000003Z", cold).text_at("open_break.cause")
+      == "missing_data"
+    expect job.submit_at("9999-12-31T23:59:59Z", cold).status() == 400
+    expect job.submit_at("0001-01-01T00:00:00Z", cold).text_at("error") == "not_placed"
+  })
+}
+
+test "readings from each side of 1970 are in order" {
+  with_server(() => {
+    (job, epoch) = (open_job(), (Moment.epoch() - time_at(0)) / 1h)
+    _ = (job.test_probe("a", 0.2, epoch - 2), job.test_probe("b", -0.1, epoch - 2))
+    _ = (job.place("front", "a", epoch - 2), job.place("back", "b", epoch - 2))
+    expect job.submit(epoch - 2, epoch + 2, cold).int_at("credit.minutes") == 240
+    expect job.readings().text_at("readings.0.at") == "{time_at(epoch - 2)}"
   })
 }
 
@@ -387,6 +419,18 @@ test "when a record races with a late warm reading, exactly one of them gets in"
 
     expect statuses.count(status => status == 409) == 2
     expect (job.record().status() == 200) == (statuses[1] == 409)
+  })
+}
+
+test "when a record races with a failed retest, exactly one of them gets in" {
+  with_server(() => {
+    job = job_with_probes(quick_rules())
+    _ = (job.submit(0, 0, cold), job.submit(24, 24, cold))
+    statuses = simulate(only: [], () => tasks.map_index(2, i => {
+      if i == 0 { job.post("record").status() } else { job.test_probe("a", 0.4, 25).status() }
+    }))
+
+    expect statuses == if job.record().status() == 200 { [201, 409] } else { [409, 200] }
   })
 }
 
