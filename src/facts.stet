@@ -30,6 +30,17 @@ pub spec fn Facts.explain_faults(self) -> Bool {
   }) and every placement in @probes.placements { @has_cause(placement) }
 }
 
+// Changing the table from `before` to `after` leaves every other treatment's faults explained.
+pub spec fn keep_others(before: ReadingTable, after: ReadingTable, id: Str) -> Bool {
+  every other: Text {
+    every current: Treatment {
+      if other != id and of(other, current, before).explain_faults() {
+        of(other, current, after).explain_faults()
+      }
+    }
+  }
+}
+
 spec fn Facts.has_cause(self, placement: Placement) -> Bool {
   fault = placement.faulty_from else return true
   @probes.failed_retest(placement)

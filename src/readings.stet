@@ -54,6 +54,9 @@ fn add_batch(
   spec began_right = facts.of(id, old treatment, old rows).explain_faults()
   claim if succeeds and began_right { facts.of(id, treatment, rows).explain_faults() }
 
+  // Nor does it disturb another treatment's.
+  claim facts.keep_others(old rows, rows, id) by { facts.others_are_kept(old rows, rows, id) }
+
   for reading in batch {
     invariant if began_right { facts.of(id, treatment, rows).explain_faults() }
 

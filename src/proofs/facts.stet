@@ -146,3 +146,24 @@ pub proof fn reading_keeps_faults(before: Facts, after: Facts, reading: Reading)
 
   claim after.explain_faults()
 }
+
+proof fn same_readings(before: Facts, after: Facts) {
+  require before.explain_faults(), identical(after, Facts { ..before, readings: after.readings })
+  require every at: Moment { identical(after.reading(at), before.reading(at)) }
+  claim after.explain_faults()
+}
+
+pub proof fn others_are_kept(before: ReadingTable, after: ReadingTable, id: Str) {
+  require every key: (Text, Moment) { key.0 == id or identical(after.row(key), before.row(key)) }
+  claim keep_others(before, after, id)
+
+  prove every other: Text {
+    every current: Treatment {
+      if other != id and of(other, current, before).explain_faults() {
+        of(other, current, after).explain_faults()
+      }
+    }
+  } by {
+    same_readings(of(other, current, before), of(other, current, after))
+  }
+}
