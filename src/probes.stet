@@ -476,8 +476,6 @@ proof fn cover_ends_at_a_mark(
   decreases later.micros() - earlier.micros()
   claim any at in marks { earlier < at <= later and not probes.cover(protocol, at) }
 
-  prove any at in marks { earlier < at <= later }
-
   if marks.first_where(at => earlier < at <= later) is some(at) and probes.cover(protocol, at) {
     cover_ends_at_a_mark(probes, protocol, marks, at, later)
   }

@@ -58,6 +58,7 @@ fn add_batch(
   claim facts.keep_others(old rows, rows, id) by { facts.others_are_kept(old rows, rows, id) }
 
   for reading in batch {
+    // Each reading is noted and saved together, so the marks never fall behind the table.
     invariant if began_right { facts.of(id, treatment, rows).explain_faults() }
 
     if is_repeat(rows, id, reading) { continue }

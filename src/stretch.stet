@@ -68,7 +68,6 @@ pub fn follow(samples: [Sample], terms: Terms) -> Progress {
 
   var progress = Progress {}
   for index, sample in samples {
-    invariant if progress.stretch is some(running) { is_vouched_for(samples, running, terms) }
     invariant is_earned(progress, samples, terms) and progress.minutes < terms.days * 1_440
     invariant if progress.stretch is some(running) {
       running.last < index
@@ -217,19 +216,6 @@ pub proof fn unbroken_means(samples: [Sample], first: Int, last: Int, terms: Ter
       keeps_stretch(samples, index, terms)
         == (is_valid_and_cold(samples[index], terms.limit)
           and is_in_time(samples, first, index, terms))
-    } by {
-      latest_complete(samples, first, index)
     }
   }
-}
-
-proof fn latest_complete(samples: [Sample], first: Int, index: Int) {
-  require 0 <= first < index <= samples.size, samples[first].evidence is :complete(_)
-  claim any latest in first..index {
-    samples[latest].evidence is :complete(_)
-      and last_complete_before(samples, index) == samples[latest].at
-      and every later in latest + 1..index { samples[later].evidence is not :complete(_) }
-  }
-
-  if first < index - 1 { latest_complete(samples, first, index - 1) }
 }

@@ -5,14 +5,6 @@ spec fn Facts.has_terms(self, terms: Terms) -> Bool {
   terms.precool_to == @protocol.precool_to and terms.max_gap_minutes == @protocol.max_gap_minutes
 }
 
-proof fn sample_means(saved: Facts, found: [Sample], index: Int, limit: Degrees) {
-  require saved.match_samples(found), 0 <= index < found.size
-  claim stretch.is_valid_and_cold(found[index], limit) == saved.is_within(limit, found[index].at)
-  claim if saved.is_within(limit, found[index].at) {
-    (found[index].evidence is :complete(_)) == saved.is_complete(found[index].at)
-  }
-}
-
 // Between two samples there's no reading, and no position loses its probe.
 proof fn within_throughout(saved: Facts, found: [Sample], first: Int, last: Int, limit: Degrees) {
   require saved.match_samples(found), 0 <= first <= last < found.size
@@ -21,18 +13,7 @@ proof fn within_throughout(saved: Facts, found: [Sample], first: Int, last: Int,
     if found[first].at <= at <= found[last].at { saved.is_within(limit, at) }
   }
 
-  prove every index in first..=last { saved.is_within(limit, found[index].at) } by {
-    sample_means(saved, found, index, limit)
-  }
-
-  prove every sample in found {
-    if found[first].at <= sample.at <= found[last].at { saved.is_within(limit, sample.at) }
-  }
-
-  prove saved.probes.cover(saved.protocol, found[first].at)
-  prove every at: Moment {
-    if found[first].at <= at <= found[last].at { saved.probes.cover(saved.protocol, at) }
-  }
+  prove every index in first..=last { saved.is_within(limit, found[index].at) }
 }
 
 proof fn read_throughout(saved: Facts, found: [Sample], first: Int, last: Int, terms: Terms) {
@@ -46,13 +27,7 @@ proof fn read_throughout(saved: Facts, found: [Sample], first: Int, last: Int, t
     if found[first].at < at <= found[last].at { saved.was_read_lately(found[first].at, at) }
   }
 
-  if first < last {
-    read_throughout(saved, found, first, last - 1, terms)
-    prove stretch.is_in_time(found, first, last, terms)
-    prove every at: Moment {
-      if found[last - 1].at < at <= found[last].at { saved.was_read_lately(found[first].at, at) }
-    }
-  }
+  if first < last { read_throughout(saved, found, first, last - 1, terms) }
 }
 
 proof fn unbroken_is_cold(saved: Facts, found: [Sample], first: Int, last: Int, terms: Terms) {
@@ -62,14 +37,7 @@ proof fn unbroken_is_cold(saved: Facts, found: [Sample], first: Int, last: Int, 
 
   stretch.unbroken_means(found, first, last, terms)
   within_throughout(saved, found, first, last, terms.limit)
-  prove every index in first..=last {
-    (found[index].evidence is :complete(_)) == saved.is_complete(found[index].at)
-  } by {
-    sample_means(saved, found, index, terms.limit)
-  }
-
   read_throughout(saved, found, first, last, terms)
-  sample_means(saved, found, first, terms.precool_to)
 }
 
 proof fn cold_is_unbroken(saved: Facts, found: [Sample], first: Int, last: Int, terms: Terms) {
@@ -78,12 +46,9 @@ proof fn cold_is_unbroken(saved: Facts, found: [Sample], first: Int, last: Int, 
   claim stretch.is_unbroken(found, first, last, terms)
 
   stretch.unbroken_means(found, first, last, terms)
-  sample_means(saved, found, first, terms.precool_to)
   prove every index in first..=last {
     stretch.is_valid_and_cold(found[index], terms.limit)
       and (found[index].evidence is :complete(_)) == saved.is_complete(found[index].at)
-  } by {
-    sample_means(saved, found, index, terms.limit)
   }
 
   prove every index in first + 1..=last { stretch.is_in_time(found, first, index, terms) } by {
@@ -124,6 +89,7 @@ pub proof fn record_is_borne_out(saved: Facts, found: [Sample], issued: Record) 
   }
 }
 
+// An ice test or a placement. The proof of `State.rules` finds this by its `about`.
 proof fn step_keeps_faults(before: Facts, after: Facts) {
   about before.explain_faults(), after.explain_faults()
   claim if before.explain_faults()
@@ -147,23 +113,7 @@ pub proof fn reading_keeps_faults(before: Facts, after: Facts, reading: Reading)
   claim after.explain_faults()
 }
 
-proof fn same_readings(before: Facts, after: Facts) {
-  require before.explain_faults(), identical(after, Facts { ..before, readings: after.readings })
-  require every at: Moment { identical(after.reading(at), before.reading(at)) }
-  claim after.explain_faults()
-}
-
 pub proof fn others_are_kept(before: ReadingTable, after: ReadingTable, id: Str) {
   require every key: (Text, Moment) { key.0 == id or identical(after.row(key), before.row(key)) }
   claim keep_others(before, after, id)
-
-  prove every other: Text {
-    every current: Treatment {
-      if other != id and of(other, current, before).explain_faults() {
-        of(other, current, after).explain_faults()
-      }
-    }
-  } by {
-    same_readings(of(other, current, before), of(other, current, after))
-  }
 }
