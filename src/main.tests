@@ -284,6 +284,18 @@ test "no schedule bridges missing data, but the missing readings do" {
   })
 }
 
+test "accepting a gap doesn't accept the warm spell that's left when it's filled" {
+  with_server(() => {
+    job = job_with_probes()
+    _ = (job.submit(0, 9, cold), job.submit(12, 12, mild))
+    expect job.post("restart").text_at("decisions.0.accepts.cause") == "missing_data"
+    filled = job.submit(10, 11, cold)
+    expect filled.text_at("stage") == "decide"
+      and filled.text_at("open_break.cause") == "warm_spell"
+    expect filled.int_at("offers.1.credit.minutes") == 12 * 60
+  })
+}
+
 test "a late warm reading takes back the credit that it spoils" {
   with_server(() => {
     job = job_with_probes()
