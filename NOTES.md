@@ -8,6 +8,8 @@
 - **What does precooling require?** Here it's one reading with every probe at or below the destination's precooling temperature, with no holding time. It has to be repeated after each break.
 - **Should a destination's new rules reach treatments that are under way?** Here they don't.
 - **Can a reading's time be trusted?** Loggers are often read days later, so tests, placements and readings may be dated in the past, and late readings may fill a gap. The service saves who sent each and when, but can't tell if it's true.
+- **Should a late reading undo a switch?** Here it doesn't. If it fills a gap after the switch, the fruit may turn out to have met the shorter schedule, but it still has to finish the longer one. Rule 4 is about the schedule in force.
+- **Should rules that can't be met within the limits be refused?** Here they aren't. A treatment holds 100,000 readings, so a schedule of 70 days or more can't be met if a gap may only be one minute.
 - **Do schedules depend on the fruit?** Here they don't. If a buyer's do, enter a destination for each fruit.
 
 ## Rules that must always hold

@@ -75,16 +75,29 @@ A destination has up to 12 positions and 10 schedules, with up to 365 days in a 
 
 ## What's proved, and what's tested
 
-Proved, trusting the store's library:
+The proofs trust the store's library, and are about calls that return. They take the times and values that people enter as true. [src/facts.stet](src/facts.stet) defines an *unbroken stretch* of a treatment's saved readings: it begins precooled, it begins and ends with a complete reading, every position has a valid probe at every moment of it, no corrected value is implausible or above the limit, and no gap between complete readings is too long.
 
-- A probe passes only if every ice reading is within tolerance, and its correction never makes the fruit look colder than any of them would. Every placement has a passed test of that probe, and uses its correction. A failed test marks each of the probe's placements as faulty from its start.
-- A reading is complete only if every position has a plausible, corrected value from a probe that's marked as in place and not faulty. One warm probe is never hidden by the others.
-- Given the corrected readings, credit is exactly the whole minutes of one stretch that begins precooled and has no warm reading, invalid probe or overlong gap. If they're in order of time, no stretch that's long enough is overlooked.
-- Given the same, a record is made only for such a stretch of at least the schedule's days, and its times and minutes are that stretch's. It's never refused for one that was found, once any break is decided.
-- No route changes or removes a reading, a record or a closed treatment, adds a reading to a closed treatment, or changes the rules that a treatment began with. Only an officer sets a destination's rules. These are also checked on every write.
+Proved of every route, and also checked on every write:
+
+- No reading, record or closed treatment is changed or removed. A closed treatment takes no readings. A treatment is `recorded` just when it gets a record.
+- No ice test, decision, or placement's probe, position, time or correction is rewritten, and a probe that's out or faulty never becomes valid again in that placement. A new test or placement is dated after the latest reading. No test, placement or reading is dated in the future.
+- Only an officer sets a destination's rules. A treatment begins with a copy of them, keeps it, and has its ice tests judged by it.
+- The schedule in force is one of the treatment's own, and only changes by a switch to one that's both longer and warmer. A record quotes that schedule, and its treatment's lot, rules, tests, placements and decisions.
+
+Proved of every route, but not checked as it runs:
+
+- A new record's times are those of an unbroken stretch that lasts the schedule's days. Its `minutes` are that stretch's whole minutes, and its `warmest` is the highest corrected value that a valid probe gave during it.
+- A probe is faulty from its first implausible value, in whatever order the readings arrive. Only that or a failed retest makes it faulty. This proof starts from an empty store, so it doesn't cover data that was edited by other means.
+
+Proved of the functions that the routes call:
+
+- A probe passes just when every ice reading is within tolerance, and its correction never makes the fruit look colder than any of them would. Every placement has a passed test of its own, and uses that correction. A probe is out of the fruit once it's replaced or retested, and not before. A failed retest makes it faulty from the start of each earlier placement.
+- Under any schedule, credit is the whole minutes of an unbroken stretch, or else zero.
+- If the saved readings have an unbroken stretch of the schedule's days, it's found. The guide then asks for nothing but a decision on any open break, and the record. Neither is refused by the rules for restarts and records, whatever the number of decisions.
+- At an open break, the guide offers a restart and, unless the schedule has been met, each longer, warmer one. An offer's credit is what choosing it gives. A decision leaves no break open, and changes nothing but the list of decisions.
 
 Only tested:
 
-- Marking a probe as removed, or as faulty after an implausible value, and breaking the stretch if a position is without a valid probe between two readings. Random histories compare the whole way from ice tests to credit with a separate model.
-- That the routes pass all of a treatment's saved readings, in order, to the proved code.
-- What the guide shows, which schedule and breaks the decisions settle, a record's `warmest`, accounts and access, the limits, races, and surviving crashes and disk faults. test/largest.py runs the largest treatment through the built server.
+- That the routes save a valid test, placement or batch as it was sent, and give the guide and the decisions all of the treatment's readings. The proofs would allow a route that refused everything.
+- Which break is open, and its cause and time. That an unfinished stretch gets all of its credit, and not just no more than it earned. The stages before `issue_record`, and the corrected values in the list of readings. src/histories.tests takes random histories through the routes, with restarts, switches, retests and late readings, and compares all of these with a separate model.
+- The guide's words and `steps_left`, the JSON of replies, signatures, accounts and access, the limits, races, and surviving crashes and disk faults. test/largest.py runs the largest treatment through the built server.
