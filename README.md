@@ -93,7 +93,7 @@ Proved of the functions that the routes call:
 
 - A probe passes just when every ice reading is within tolerance, and its correction never makes the fruit look colder than any of them would. Every placement has a passed test of its own, and uses that correction. A probe is out of the fruit once it's replaced or retested, and not before. A failed retest makes it faulty from the start of each earlier placement.
 - Under any schedule, credit is the whole minutes of an unbroken stretch, or else zero.
-- If the saved readings have an unbroken stretch of the schedule's days, it's found. The guide then asks for nothing but a decision on any open break, and the record. Neither is refused by the rules for restarts and records, whatever the number of decisions.
+- If the saved readings have an unbroken stretch of the schedule's days, it's found. An open treatment then needs at most a restart, to accept an earlier break, before its record is made. The limit on decisions doesn't stop that restart, and the guide asks for nothing more.
 - At an open break, the guide offers a restart and, unless the schedule has been met, each longer, warmer one. An offer's credit is what choosing it gives. A decision leaves no break open, and changes nothing but the list of decisions.
 
 Only tested:

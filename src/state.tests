@@ -1,5 +1,5 @@
-// These tests break each rule that `State.rules` checks, on purpose. The routes never do, so nothing
-// else would notice if a rule were weakened or removed.
+// These tests break each rule that `State.rules` checks, on purpose. The routes never do, so
+// nothing else would notice if a rule were weakened or removed.
 import ./examples { ines, new_treatment, hour, reading, usa_protocol }
 import ./protocol { Celsius, Name, Schedule }
 import ./treatment { Choice, Decision }
