@@ -76,6 +76,14 @@ test "a closed account is shut out, and its name isn't used again" {
   })
 }
 
+test "an account that's named by an email address can be closed" {
+  with_server(() => {
+    omar = add_person("omar@sag.gob.cl", "officer")
+    expect log_in("olga").delete("/people/omar@sag.gob.cl").status() == 204
+    expect omar.put("/destinations/usa", usa).status() == 401
+  })
+}
+
 test "a person can replace the password that an officer gave them" {
   with_server(() => {
     change = `{"old_password":"ines's password","new_password":"only ines knows"}`
