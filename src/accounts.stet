@@ -75,7 +75,8 @@ fn add_person(caller: Staff<Text>, request: Request, new: NewPerson) -> Response
 // The account is kept, so that nobody else can take a name that's on a record.
 fn close_account(caller: Staff<Text>, request: Request, name: Str) -> Response {
   database.write(request, caller, (_, tx) => {
-    member = error.found(tx.members.by_name(name))
+    // `by_name` skips an email address that nobody has confirmed, and none is confirmed here.
+    member = error.found(tx.members.any_by_name(name))
     members.disable(edit tx, member.id, members.as_staff(caller), database)
     http.empty(204)
   })
