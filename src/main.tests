@@ -160,6 +160,23 @@ test "a reading may be sent again, but a batch that changes one saves nothing" {
   })
 }
 
+test "a missing value may be sent again as null or left out, and is kept as it first came" {
+  with_server(() => {
+    job = job_with_probes()
+    (with_null, left_out) = (`{"a":0.20,"b":null}`, `{"a":0.20}`)
+    (first, again) = each((with_null, left_out), (left_out, with_null))
+    expect job.submit(1, 1, first).status() == 200
+    expect job.submit(1, 2, again).status() == 200
+    expect job.readings().json_at("readings.0.values") == first
+    expect job.readings().json_at("readings.1.values") == again
+
+    // A value can't be added to a reading, or taken from it.
+    for other in [`{"a":0.2,"b":0}`, `{"a":null}`, `{"b":null}`] {
+      expect job.submit(1, 1, other).text_at("error") == "differs"
+    }
+  })
+}
+
 fn Job.submit_at(self, at: Str, values: Str) -> Reply {
   @post("readings", "\{\"readings\":[\{\"at\":\"{at}\",\"values\":{values}}]}")
 }
