@@ -8,7 +8,7 @@ import ./facts
 import ./guide
 import ./paging
 import ./probes { Reading, Values }
-import ./protocol { Degrees }
+import ./protocol { Celsius, Degrees, Name }
 import ./signature { Signature }
 import ./state { database, ReadingTable, SavedReading }
 import ./treatment { Treatment }
@@ -51,6 +51,13 @@ fn add_batch(
     every reading in batch { rows.row((id, reading.at))?.values == reading.values }
   }
 
+  // A reading is only said to differ if some probe really reported something else.
+  claim if fails error.Error { code: "differs", .. } {
+    any reading in batch {
+      rows.row((id, reading.at)) is some(saved) and not say_the_same(saved.values, reading.values)
+    }
+  }
+
   spec began_right = facts.of(id, old treatment, old rows).explain_faults()
   claim if succeeds and began_right { facts.of(id, treatment, rows).explain_faults() }
 
@@ -76,6 +83,15 @@ spec fn only_adds(before: ReadingTable, after: ReadingTable, id: Str, now: Momen
   every key: (Text, Moment) {
     identical(after.row(key), before.row(key))
       or (key.0 == id and key.1 <= now and before.row(key) is none)
+  }
+}
+
+// Each probe gave the same value in both, or none in either.
+spec fn say_the_same(one: Values, other: Values) -> Bool {
+  every probe: Name {
+    every value: Celsius {
+      (one.get(probe) == some(some(value))) == (other.get(probe) == some(some(value)))
+    }
   }
 }
 
