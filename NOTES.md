@@ -33,7 +33,7 @@
 - A failed retest takes back all of that probe's credit, even a finished cold spell's, until the record is issued. A passed one leaves the earlier readings' correction as it was.
 - A corrected value below `lowest_plausible` makes its probe faulty from then on, until it's tested and placed again.
 - Tests and placements are entered in order of time, and have to be later than every reading that's already in. Nothing may be dated in the future.
-- Readings may arrive in any order. One that's sent again is ignored if it says the same, and refused if it differs.
+- Readings may arrive in any order. One that's sent again is ignored if it says the same, and refused if it differs. Null says the same as leaving a probe out.
 - A reading may only name probes that had been placed by its time. A value from one that had been taken out is kept, but ignored.
 - Credit runs from one complete reading to another. Silence since the last one earns nothing, and isn't a break until something later is entered.
 - The record covers the first stretch that qualifies. Warmth after that doesn't undo it.

@@ -48,7 +48,9 @@ fn add_batch(
 ) {
   claim only_adds(old rows, rows, id, entered.at)
   claim if succeeds {
-    every reading in batch { rows.row((id, reading.at))?.values == reading.values }
+    every reading in batch {
+      rows.row((id, reading.at)) is some(saved) and say_the_same(saved.values, reading.values)
+    }
   }
 
   // A reading is only said to differ if some probe really reported something else.
@@ -98,11 +100,16 @@ spec fn say_the_same(one: Values, other: Values) -> Bool {
 // A logger's whole history may be sent again, as long as it says the same.
 fn is_repeat(rows: ReadingTable, id: Str, reading: Reading) -> Bool {
   saved = rows.get((id, reading.at)) else return false
-  if saved.values != reading.values {
+  if not (includes(saved.values, reading.values) and includes(reading.values, saved.values)) {
     fail error.conflict("there's already a different reading at {reading.at}", code: "differs")
   }
 
   true
+}
+
+// Null is the same as leaving a probe out, so only the probes that gave a value are compared.
+fn includes(whole: Values, part: Values) -> Bool {
+  part.all((probe, value) => value is none or whole.get(probe) == some(value))
 }
 
 // `values` is by probe, as it was sent. `corrected` is by position, and is null if that had no
