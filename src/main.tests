@@ -257,6 +257,25 @@ test "a probe that fails a retest takes its credit with it" {
   })
 }
 
+test "the guide says which probe cost the credit, even if there's no break to show for it" {
+  with_server(() => {
+    job = job_with_probes()
+    _ = (job.submit(1, 200, cold), job.test_probe("c", 0, 201), job.place("front", "c", 201))
+    expect job.submit(201, 340, `{"c":0,"b":0}`).text_at("stage") == "issue_record"
+    (lost, reason) = if each(true, false) {
+      (job.test_probe("a", 2, 341), "Probe a failed its test")
+    } else {
+      (job.submit(0, 0, `{"a":-127}`), "Probe a gave an implausible value")
+    }
+
+    expect lost.text_at("stage") == "hold_cold" and lost.int_at("credit.minutes") == 139 * 60
+    expect lost.text_at("instruction").starts_with(reason)
+
+    // The next shift is told too, whatever has been tested since.
+    expect job.test_probe("d", 0, 342).text_at("instruction") == lost.text_at("instruction")
+  })
+}
+
 // This is 1.5 °C once it's corrected, which only breaks the coldest schedule.
 const mild = `{"a":1.7,"b":0}`
 
