@@ -3,7 +3,7 @@
 import json { Json }
 import random
 import server/scenarios { Reply }
-import ./model { Model, Outcome, Position, Probe, Schedule, Step, Values }
+import ./model { Fault, Model, Outcome, Position, Probe, Schedule, Step, Values }
 import ./protocol { Degrees }
 import ./scenes { Job, grapes, time_at }
 
@@ -126,6 +126,26 @@ fn guide_of(model: Model) -> Guide {
   }
 }
 
+table words_for(fault: Fault) -> Str {
+  :failed_test => "failed its test"
+  :implausible => "gave an implausible value"
+}
+
+// Until the cold spell is complete, the guide names each faulty probe. It never blames a sound one.
+fn check_blame(instruction: Str, model: Model) {
+  (faults, is_met) = (model.faults(), model.outcome(model.schedule).is_met)
+  for probe in Probe.all {
+    for fault in Fault.all {
+      is_named = instruction.contains("Probe {probe} {words_for(fault)}")
+      if faults.has((probe, fault)) {
+        expect is_named == not is_met
+      } else if is_named {
+        expect fault is :failed_test and model.has_just_failed(probe)
+      }
+    }
+  }
+}
+
 fn check_record(issued: Reply, model: Model) {
   outcome = model.outcome(model.schedule)
   expect json.decode<Credit>(issued.body) == credit_of(outcome)
@@ -176,6 +196,7 @@ pub fn follow_one(neighbor: Job, edit rng: random.Rng, edit seen: Set<Text>) {
         }
       } else {
         expect json.decode<Guide>(reply.body) == guide_of(model)
+        check_blame(reply.text_at("instruction"), model)
       }
     }
 

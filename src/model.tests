@@ -20,6 +20,7 @@ pub table Schedule | limit: Int | slots: Int {
 
 pub type Position = front | back
 pub type Probe = a | b | c | d
+pub type Fault = failed_test | implausible
 pub type Values = Map<Probe, Int>
 
 pub type Step =
@@ -119,6 +120,35 @@ fn Model.valid_test(self, position: Position, slot: Int) -> Test? {
   })
 
   if is_retested or is_faulty { none } else { test }
+}
+
+// Each probe that has been found faulty in the fruit, and how.
+pub fn Model.faults(self) -> List<(Probe, Fault)> {
+  var found = List<(Probe, Fault)>()
+  for index, stay in @stays {
+    test = @tests[stay.test]
+    retests = @tests[stay.test + 1..].filter(later => later.probe == test.probe)
+    successors = @stays[index + 1..].filter(later => later.position == stay.position)
+    ends = retests.map(later => later.slot) + successors.map(later => later.slot)
+    is_implausible = @readings.any((at, values) => {
+      stay.slot <= at
+        and ends.all(end => at < end)
+        and values.get(test.probe) is some(value)
+        and value - test.error < -300
+    })
+
+    if retests.any(later => not later.has_passed()) {
+      found.push((test.probe, :failed_test))
+    } else if is_implausible {
+      found.push((test.probe, :implausible))
+    }
+  }
+
+  found
+}
+
+pub fn Model.has_just_failed(self, probe: Probe) -> Bool {
+  @tests.last() is some(test) and test.probe == probe and not test.has_passed()
 }
 
 // The probe that's valid in that position then, and its error.
