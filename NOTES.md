@@ -32,6 +32,7 @@
 - Retesting a probe takes it out of the fruit, which breaks the stretch unless its position is filled at that same time. Placing a tested spare over a valid probe doesn't break it.
 - A failed retest takes back all of that probe's credit, even a finished cold spell's, until the record is issued. A passed one leaves the earlier readings' correction as it was.
 - A corrected value below `lowest_plausible` makes its probe faulty from then on, until it's tested and placed again.
+- Until the cold spell is complete, the guide's instruction begins by naming each probe that was found faulty in the fruit. A fault that goes back to before the stretch began takes its credit without a break, so there are no offers.
 - Tests and placements are entered in order of time, and have to be later than every reading that's already in. Nothing may be dated in the future.
 - Readings may arrive in any order. One that's sent again is ignored if it says the same, and refused if it differs. Null says the same as leaving a probe out.
 - A reading may only name probes that had been placed by its time. A value from one that had been taken out is kept, but ignored.

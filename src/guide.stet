@@ -85,7 +85,7 @@ pub fn describe(id: Str, current: Treatment, samples: [Sample]) -> Guide {
   Guide {
     id,
     stage,
-    instruction: instruction(stage, current, credit, open_break),
+    instruction: fault_notice(current, credit) + instruction(stage, current, credit, open_break),
     credit,
     open_break,
     offers: if stage is :decide { offers(current, progress, samples) } else { [] },
@@ -131,7 +131,7 @@ fn instruction(stage: Stage, current: Treatment, credit: Credit, open_break: Bre
   (protocol, schedule) = (current.plan.protocol, current.schedule())
   (vacancies, spares) = (current.probes.vacancies(protocol), current.probes.spares())
   match stage {
-    :test_probes => failure_notice(current)
+    :test_probes => failed_spare_notice(current)
       + "Test {(vacancies.size - spares.size).with_noun("probe", "probes")} in ice water, "
       + "for {vacancies.join(", ")}. Take at least two readings of each, which all have to be "
       + "within {protocol.max_probe_error} °C of zero."
@@ -150,11 +150,30 @@ fn instruction(stage: Stage, current: Treatment, credit: Credit, open_break: Bre
   }
 }
 
-// A failed retest can wipe out a stretch from its start, which leaves no break to show for it.
-fn failure_notice(current: Treatment) -> Text {
+// A fault can wipe out a stretch from its start, which leaves no break to show for it.
+fn fault_notice(current: Treatment, credit: Credit) -> Text {
+  if current.status is not :open or credit.remaining_minutes == 0 { return "" }
+  var notice = ""
+  for placement in current.probes.placements {
+    from = placement.faulty_from else continue
+    has_failed = current.probes.tests[placement.test..].any(test => {
+      test.probe == placement.probe and test.correction is none
+    })
+
+    cause = if has_failed { "failed its test" } else { "gave an implausible value" }
+    notice.add("Probe {placement.probe} {cause}, ")
+    notice.add("so its stay at {placement.position} earns no credit from {from}. ")
+  }
+
+  notice
+}
+
+// `fault_notice` covers a probe that has been in the fruit.
+fn failed_spare_notice(current: Treatment) -> Text {
   latest = current.probes.tests.last() else return ""
-  if latest.correction is not none { return "" }
-  "Probe {latest.probe} failed its test, so it earns no credit, even for earlier readings. "
+  was_placed = current.probes.placements.any(placement => placement.probe == latest.probe)
+  if latest.correction is not none or was_placed { return "" }
+  "Probe {latest.probe} failed its test. "
 }
 
 table explain(cause: Cause) -> Str {

@@ -119,6 +119,7 @@ test "the guide leads through testing and placing the probes" {
     expect job.test_probe("a", 0.2).text_at("instruction").starts_with("Test 1 probe in ice water")
     failed = job.test_probe("b", 0.4)
     expect failed.json_at("ice_tests.1.correction") == "null"
+    expect failed.text_at("instruction").starts_with("Probe b failed its test. Test 1 probe")
     expect failed.text_at("stage") == "test_probes" and job.place("back", "b").status() == 409
     expect job.test_probe("c", -0.1).text_at("stage") == "place_probes"
     expect job.place("front", "a").text_at("instruction") == "Place a probe at back. Ready: c."
