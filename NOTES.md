@@ -10,6 +10,14 @@
 - **Can a reading's time be trusted?** Loggers are often read days later, so tests, placements and readings may be dated in the past, and late readings may fill a gap. The service saves who sent each and when, but can't tell if it's true.
 - **Should a late reading undo a switch?** Here it doesn't. If it fills a gap after the switch, the fruit may turn out to have met the shorter schedule, but it still has to finish the longer one. Rule 4 is about the schedule in force.
 - **Should rules that can't be met within the limits be refused?** Here they aren't. A treatment holds 100,000 readings, so a schedule of 70 days or more can't be met if a gap may only be one minute.
+- **Should a passed retest that shows drift change earlier readings?** Here it doesn't, so a record can rest on a correction that the retest shows was too kind, by up to twice `max_probe_error`.
+- **Should a refused warm value or failed retest hold up the record?** Here it doesn't. One is refused if its time already has a different reading, or the treatment is at its limit.
+- **Should a probe's failure reach other treatments?** Here it doesn't.
+- **Should a failed retest reach back past a passed one?** Here it does, and a mistyped test can't be withdrawn.
+- **May a swap be entered after a later reading?** Here it may not, even if the old probe gave no value.
+- **Is there a deadline for the record?** Here there's none, and it says nothing of warmth after the cold spell.
+- **Who can close the first officer's account?** Here nobody can. Starting with a new `OFFICER_NAME` adds another of equal rank.
+- **Should names that look alike be refused?** Here a Latin and a Cyrillic "o" make different accounts, and a record shows only the name.
 - **Do schedules depend on the fruit?** Here they don't. If a buyer's do, enter a destination for each fruit.
 
 ## Rules that must always hold

@@ -1,6 +1,6 @@
 # Fruit Cold Treatment Guide
 
-An HTTP service that leads export inspectors through probe checks, precooling and a required cold spell. It corrects each reading for its probe's error and finds the stretch that qualifies. After a warm spell, missing data or a faulty probe it offers a restart or a longer, warmer schedule, and at the end it issues a treatment record. [NOTES.md](NOTES.md) has the open questions and the finer rules.
+An HTTP service that leads export inspectors through probe checks, precooling and a required cold spell. It corrects each reading for its probe's error and finds the stretch that qualifies. When a warm spell, missing data or a faulty probe breaks the stretch, it offers a restart or a longer, warmer schedule, and at the end it issues a treatment record. [NOTES.md](NOTES.md) has the open questions and the finer rules.
 
 ## Running it
 
@@ -60,7 +60,7 @@ Temperatures are in °C, with at most two decimal places, and times are RFC 3339
 | `GET /treatments/:id` | | Returns the guide |
 | `POST /treatments/:id/ice-tests` | `probe`, `readings`, optional `at` | Tests a probe. Its `correction` is null if it failed |
 | `POST /treatments/:id/placements` | `position`, `probe`, optional `at` | Places or replaces a probe |
-| `POST /treatments/:id/readings` | `readings`, each with `at` and `values` | Saves all of them or none. A probe that gave no value is null or left out |
+| `POST /treatments/:id/readings` | `readings`, each with `at` and `values` | Saves all of them or none. A probe that gave no value is null or left out, but each reading names 1 to 24 probes |
 | `GET /treatments/:id/readings` | | Lists them as they were sent, beside their corrected values |
 | `POST /treatments/:id/restart` | | Accepts a break, and stays on the schedule |
 | `POST /treatments/:id/switch` | `schedule` | Moves to a longer, warmer schedule |
@@ -69,9 +69,9 @@ Temperatures are in °C, with at most two decimal places, and times are RFC 3339
 
 Each step before the record responds with **the guide**. That has an `instruction` in words, the `credit` so far, and the `stage`, which is `test_probes`, `place_probes`, `precool`, `hold_cold`, `decide`, `issue_record`, `recorded` or `abandoned`. At `decide` it also has the `open_break`, and `offers`, each with the credit that it keeps and its `steps_left`.
 
-A list takes `limit` and `from`. While a page has a `next`, pass that as `from`. A write that repeats an `idempotency-key` header gets the first response.
+A list takes `limit` and `from`. While a page has a `next`, pass that as `from`. A write that repeats an `idempotency-key` header within a day isn't done again. It gets the first response, or 409 `already_done` if it added a person.
 
-A destination has up to 12 positions and 10 schedules, with up to 365 days in a schedule and a day in a gap. A treatment has up to 100 ice tests, 1,000 decisions and 100,000 readings, sent up to 5,000 at a time. A decision that leaves only the record to issue is allowed past that limit. Each step rechecks all of its readings while other writes wait, which takes about 0.4 s for the largest.
+A destination has up to 12 positions and 10 schedules, with up to 365 days in a schedule and a day in a gap. A treatment has up to 100 ice tests, 1,000 decisions and 100,000 readings, sent up to 5,000 and 4 MiB at a time. A decision that leaves only the record to issue is allowed past that limit. Each step rechecks all of its readings while other writes wait, which takes about 1 s for the largest.
 
 ## What's proved, and what's tested
 

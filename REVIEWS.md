@@ -8,6 +8,8 @@ In the cases below, the destination has probes a and b, gaps of up to 2 hours, a
 
 ### Bugs
 
+All three have since been fixed.
+
 1. **An account that's named by an email address can't be closed.** Add the officer `omar@sag.gob.cl`, and send `DELETE /people/omar@sag.gob.cl` as the first officer. README.md says that this closes the account. The reply was 404, as if there were no such person, and Omar could still log in and set a destination's rules. An inspector named that way kept their access too.
 2. **A logger's history is refused when it's sent again with a missing value written the other way.** Send `{"a": 0.2}` for hour 100, and then hours 0 to 336 with `{"a": 0.2, "b": null}` for that hour. README.md says that a probe with no value is null or left out, and NOTES.md that a repeat which says the same is ignored. The reply was 409 `differs`, and none of the batch's 236 new readings was saved. The opposite order fails too.
 3. **A faulty probe can take days of credit away without the guide saying why.** Swap probe a for c at hour 201, finish the cold spell, and then fail a in ice water. The guide should say that a failed, as it does when a failed probe leaves too few spares. It went from "The cold spell is complete" to "Keep every probe at or below 1.11 °C for another 8 d 5 h 0 min", with no break and no reason. It's as silent if a spare is ready, if another probe is tested next, or if a late implausible value from before the stretch wipes it out.

@@ -20,7 +20,7 @@ fn add_routes(edit router: http.Router<Text>) {
   accounts.add_routes(edit router)
   destinations.add_routes(edit router)
 
-  // Most of these recheck all of a treatment's readings, which takes about 0.4 s for the largest.
+  // Most of these recheck all of a treatment's readings, which takes about 1 s for the largest.
   router.with(http.Options { cpu: 5s }, group => {
     treatments.add_routes(edit group)
     readings.add_routes(edit group)
