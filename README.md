@@ -75,12 +75,20 @@ A destination has up to 12 positions and 10 schedules, with up to 365 days in a 
 
 ## What's proved, and what's tested
 
-The proofs trust the store's library, and are about calls that return. They take the times and values that people enter as true. [src/facts.stet](src/facts.stet) defines an *unbroken stretch* of a treatment's saved readings: it begins precooled, it begins and ends with a complete reading, every position has a valid probe at every moment of it, no corrected value is implausible or above the limit, and no gap between complete readings is too long.
+The proofs trust the store's library, and are about calls that return. They take the times and values that people enter as true, and know nothing of a reading or a test that was refused.
+
+In an *unbroken stretch* of a treatment's saved readings ([src/facts.stet](src/facts.stet)):
+
+- The first and last readings are *complete*, with a value for every position, and the first is precooled.
+- Every position has a valid probe at every moment.
+- No valid probe's corrected value is implausible or above the limit.
+- No gap between complete readings is too long.
 
 Proved of every route, and also checked on every write:
 
 - No reading, record or closed treatment is changed or removed. A closed treatment takes no readings. A treatment is `recorded` just when it gets a record.
-- No ice test, decision, or placement's probe, position, time or correction is rewritten, and a probe that's out or faulty never becomes valid again in that placement. A new test or placement is dated after the latest reading. No test, placement or reading is dated in the future.
+- No ice test or decision is rewritten. A placement only changes when its probe is marked as out or faulty, and that is never undone.
+- A new test or placement is dated after the latest reading. No test, placement or reading is dated in the future.
 - Only an officer sets a destination's rules. A treatment begins with a copy of them, keeps it, and has its ice tests judged by it.
 - The schedule in force is one of the treatment's own, and only changes by a switch to one that's both longer and warmer. A record quotes that schedule, and its treatment's lot, rules, tests, placements and decisions.
 
@@ -91,13 +99,17 @@ Proved of every route, but not checked as it runs:
 
 Proved of the functions that the routes call:
 
-- A probe passes just when every ice reading is within tolerance, and its correction never makes the fruit look colder than any of them would. Every placement has a passed test of its own, and uses that correction. A probe is out of the fruit once it's replaced or retested, and not before. A failed retest makes it faulty from the start of each earlier placement.
+- A probe passes just when every ice reading is within tolerance, and its correction never makes the fruit look colder than any of them would. Every placement has a passed test of its own, and uses that correction.
+- A probe is out of the fruit once it's replaced or retested, and not before. A failed retest makes it faulty from the start of each earlier placement.
+- A batch that's accepted has all of its values saved. A reading is refused as `differs` only if it disagrees with another for that time about some probe's value.
 - Under any schedule, credit is the whole minutes of an unbroken stretch, or else zero.
-- If the saved readings have an unbroken stretch of the schedule's days, it's found. An open treatment then needs at most a restart, to accept an earlier break, before its record is made. The limit on decisions doesn't stop that restart, and the guide asks for nothing more.
+- If the saved readings have an unbroken stretch that meets the schedule in force, it's found. An open treatment then needs at most a restart, to accept an earlier break, before its record is made. The limit on decisions doesn't stop that restart, and the guide asks for nothing more.
 - At an open break, the guide offers a restart and, unless the schedule has been met, each longer, warmer one. An offer's credit is what choosing it gives. A decision leaves no break open, and changes nothing but the list of decisions.
 
 Only tested:
 
-- That the routes save a valid test, placement or batch as it was sent, and give the guide and the decisions all of the treatment's readings. The proofs would allow a route that refused everything.
+- That the routes accept a valid test, placement or batch, and pass it on as it was sent. The proofs would allow a route that refused everything.
+- That the guide and the decisions are given all of the treatment's readings.
+- That tests and placements are in order of time, so that a probe's test is dated no later than its placement.
 - Which break is open, and its cause and time. That an unfinished stretch gets all of its credit, and not just no more than it earned. The stages before `issue_record`, and the corrected values in the list of readings. src/histories.tests takes random histories through the routes, with restarts, switches, retests and late readings, and compares all of these with a separate model.
-- The guide's words and `steps_left`, the JSON of replies, signatures, accounts and access, the limits, races, and surviving crashes and disk faults. test/largest.py runs the largest treatment through the built server.
+- The guide's words and `steps_left`, the JSON of replies, signatures, who can sign in or become an officer, the limits, races, and surviving crashes and disk faults. test/largest.py runs the largest treatment through the built server.
