@@ -68,6 +68,7 @@ pub fn follow(samples: [Sample], terms: Terms) -> Progress {
 
   var progress = Progress {}
   for index, sample in samples {
+    // The credit so far is earned, and is still short of the schedule.
     invariant is_earned(progress, samples, terms) and progress.minutes < terms.days * 1_440
     invariant if progress.stretch is some(running) {
       running.last < index
