@@ -1,11 +1,15 @@
 // What the scenes share. A scene runs the real server on a simulated network, disk and clock.
 import json
 import time
-import server/scenarios { Reply, TestClient, anonymous, as_user }
+import server/scenarios { Reply, TestClient, anonymous, as_user, start }
 import ./examples { usa }
 import ./protocol { Celsius }
 
 pub const first_officer = ["OFFICER_NAME=olga", "OFFICER_PASSWORD=olga's password"]
+
+pub fn start_as(officer: Str) {
+  start(["OFFICER_NAME={officer}", "OFFICER_PASSWORD={officer}'s password"])
+}
 
 pub fn log_in(name: Str) -> TestClient {
   as_user(name)
@@ -65,6 +69,21 @@ pub fn job_with_probes(rules: Str = usa) -> Job {
 }
 
 pub const cold = `{"a":0.2,"b":0}`
+
+// Here the fruit only has to be precooled to the colder limit, and probe b has no error.
+pub fn plain_job(a_in_ice: Celsius = 0) -> Job {
+  job = open_job(two_schedules)
+  _ = (job.test_probe("a", a_in_ice), job.test_probe("b", 0), job.place("front", "a"))
+  expect job.place("back", "b").text_at("stage") == "precool"
+  job
+}
+
+const two_schedules = """
+  \{"positions": ["front", "back"], "max_probe_error": 0.3, "lowest_plausible": -3,
+   "precool_to": 1.11, "max_gap_minutes": 120, "schedules": [
+     \{"name": "cold", "limit": 1.11, "days": 14},
+     \{"name": "mild", "limit": 1.67, "days": 16}]}
+  """
 
 // A reading every hour, including the last.
 pub fn hourly(first: Int, last: Int, values: Str) -> Text {
