@@ -94,6 +94,7 @@ data Named { name: Text }
 data Credit is Json { from: Moment?, through: Moment?, minutes: Int }
 data Offer { choice: Text, schedule: Named, credit: Credit }
 data Break { cause: Text, at: Moment }
+data Placement { correction: Degrees }
 
 data Guide is Json {
   stage: Text,
@@ -101,6 +102,7 @@ data Guide is Json {
   credit: Credit,
   open_break: Break?,
   offers: List<Offer>,
+  placements: List<Placement>,
 }
 
 data Corrected is Json { corrected: Map<Text, Degrees?> }
@@ -123,6 +125,7 @@ fn guide_of(model: Model) -> Guide {
       schedule: Named { name: schedule.name },
       credit: credit_of(model.outcome(schedule)),
     }),
+    placements: model.corrections().map(stay => Placement { correction: Degrees.units(stay.last) }),
   }
 }
 
@@ -143,6 +146,19 @@ fn check_blame(instruction: Str, model: Model) {
         expect fault is :failed_test and model.has_just_failed(probe)
       }
     }
+  }
+}
+
+// Until the cold spell is complete, the guide gives each correction that was raised, and no other.
+fn check_drift(instruction: Str, model: Model) {
+  is_met = model.outcome(model.schedule).is_met
+  raised = model.corrections().filter(stay => stay.last > stay.first and not is_met)
+  expect instruction.count("drifted") == raised.size
+  for stay in raised {
+    expect instruction.contains(
+      "Probe {stay.probe} drifted, so its retest raised the correction of its stay at "
+        + "{stay.position} from {Degrees.units(stay.first)} °C to {Degrees.units(stay.last)} °C."
+    )
   }
 }
 
@@ -191,12 +207,17 @@ pub fn follow_one(neighbor: Job, edit rng: random.Rng, edit seen: Set<Text>) {
         expect reply.status() == 201
         check_record(reply, model)
         seen.add("{model.schedule} record")
+        if model.corrections().any(stay => stay.last > stay.first) {
+          seen.add("record after drift")
+        }
+
         if model.outcome(model.schedule).last_break is some(lost) {
           seen.add("record after {lost.cause}")
         }
       } else {
         expect json.decode<Guide>(reply.body) == guide_of(model)
         check_blame(reply.text_at("instruction"), model)
+        check_drift(reply.text_at("instruction"), model)
       }
     }
 

@@ -541,6 +541,7 @@ test "histories through the routes agree with the model, and reach each kind of 
       "not_placed",
       "not_tested",
       "out_of_order",
+      "record after drift",
       "record after invalid_probe",
       "record after missing_data",
       "record after warm_spell",

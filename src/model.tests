@@ -35,6 +35,7 @@ data Test { probe: Probe, error: Int, slot: Int }
 data Stay { position: Position, test: Int, slot: Int }
 
 pub data Break { cause: Text, slot: Int }
+pub data Correction { probe: Probe, position: Position, first: Int, last: Int }
 
 // `ends` are the slots of a stretch's first and last complete readings.
 pub data Outcome { ends: (Int, Int)? = none, last_break: Break? = none, is_met: Bool = false }
@@ -107,8 +108,8 @@ fn Model.was_placed(self, probe: Probe, slot: Int) -> Bool {
   @stays.any(stay => stay.slot <= slot and @tests[stay.test].probe == probe)
 }
 
-// The test of the probe that's valid in that position then.
-fn Model.valid_test(self, position: Position, slot: Int) -> Test? {
+// The stay of the probe that's valid in that position then.
+fn Model.valid_stay(self, position: Position, slot: Int) -> Stay? {
   stay = try @stays.last_where(stay => stay.position == position and stay.slot <= slot)
   test = @tests[stay.test]
   is_retested = @tests[stay.test + 1..].any(later => {
@@ -119,7 +120,25 @@ fn Model.valid_test(self, position: Position, slot: Int) -> Test? {
     stay.slot <= at <= slot and values.get(test.probe) is some(value) and value - test.error < -300
   })
 
-  if is_retested or is_faulty { none } else { test }
+  if is_retested or is_faulty { none } else { stay }
+}
+
+// Of the stay's test and its probe's next, if that passed, the error that's the worse for the
+// fruit.
+fn Model.error_of(self, stay: Stay) -> Int {
+  test = @tests[stay.test]
+  retests = @tests[stay.test + 1..].filter(later => later.probe == test.probe)
+  if retests is [next, ..] and next.has_passed() { min(test.error, next.error) } else { test.error }
+}
+
+// How each stay is corrected, by its first test and in the end.
+pub fn Model.corrections(self) -> List<Correction> {
+  @stays.map(stay => Correction {
+    probe: @tests[stay.test].probe,
+    position: stay.position,
+    first: -@tests[stay.test].error,
+    last: -@error_of(stay),
+  })
 }
 
 // Each probe that has been found faulty in the fruit, and how.
@@ -151,14 +170,14 @@ pub fn Model.has_just_failed(self, probe: Probe) -> Bool {
   @tests.last() is some(test) and test.probe == probe and not test.has_passed()
 }
 
-// The probe that's valid in that position then, and its error.
+// The probe that's valid in that position then, and the error that it was placed with.
 pub fn Model.probe_at(self, position: Position, slot: Int) -> (Probe, Int)? {
-  @valid_test(position, slot).map(test => (test.probe, test.error))
+  @valid_stay(position, slot).map(stay => (@tests[stay.test].probe, @tests[stay.test].error))
 }
 
 pub fn Model.temperature(self, position: Position, slot: Int) -> Int? {
-  (probe, error) = try @probe_at(position, slot)
-  (try (try @readings.get(slot)).get(probe)) - error
+  stay = try @valid_stay(position, slot)
+  (try (try @readings.get(slot)).get(@tests[stay.test].probe)) - @error_of(stay)
 }
 
 pub fn Model.outcome(self, schedule: Schedule) -> Outcome {

@@ -249,6 +249,14 @@ fn Placement.keeps_history(self, was: Placement) -> Bool {
     })
 }
 
+// Whether that test is the probe's first since the one that it was placed on. This is for the
+// claims and the store's rules, so the code that corrects a stay mustn't share it.
+pub fn Placement.is_next_test(self, tests: [IceTest], index: Int) -> Bool {
+  @test < index < tests.size
+    and tests[index].probe == @probe
+    and every between in @test + 1..index { tests[between].probe != @probe }
+}
+
 // Whether the tests and placements since `earlier` are later than all of its readings, and none is
 // in the future.
 pub fn Probes.adds_in_time(self, earlier: Probes, now: Moment) -> Bool {

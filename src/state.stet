@@ -211,6 +211,15 @@ pub State is saved_state.Stored {
     kept_has_record = tx.keeps_rule("a recorded treatment has a record", has_record)
     proved require kept_has_record
 
+    heeds_retests = records.all_changes(before.records, (_, _, later) => {
+      later is some(issued) and issued.heeds_retests()
+    })
+
+    tx.guard_rule("a record is no kinder than its probes' retests", heeds_retests)
+    if not tx.skips_proof {
+      proved require if before.is_valid() { heeds_retests }
+    }
+
     quotes_treatment = records.all_changes(before.records, (id, _, later) => {
       later is some(issued) and treatments.get(id) is some(closed) and issued.quotes(id, closed)
     })

@@ -207,6 +207,16 @@ test "a treatment is recorded just when it gets a record" {
     == "a recorded treatment has a record"
 }
 
+test "a record is no kinder than its probes' retests" {
+  var before = with_treatment()
+  drifted = probes_after([:ice("a", 0.3, 0), :place("a", 1), :ice("a", -0.3, 2)])
+  before.edit_treatment(treatment => treatment.probes = drifted)
+  expect broken_rule(before, state => {
+    state.close()
+    _ = state.records.update("t", issued => issued.placements[0].correction = 0.29)
+  }) == "a record is no kinder than its probes' retests"
+}
+
 test "a record quotes its treatment" {
   expect broken_rule(with_treatment(), state => {
     state.close()
