@@ -10,7 +10,6 @@
 - **Can a reading's time be trusted?** Loggers are often read days later, so tests, placements and readings may be dated in the past, and late readings may fill a gap. The service saves who sent each and when, but can't tell if it's true.
 - **Should a late reading undo a switch?** Here it doesn't. If it fills a gap after the switch, the fruit may turn out to have met the shorter schedule, but it still has to finish the longer one. Rule 4 is about the schedule in force.
 - **Should rules that can't be met within the limits be refused?** Here they aren't. A treatment holds 100,000 readings, so a schedule of 70 days or more can't be met if a gap may only be one minute.
-- **Should a passed retest that shows drift change earlier readings?** Here it doesn't, so a record can rest on a correction that the retest shows was too kind, by up to twice `max_probe_error`.
 - **Should a refused warm value or failed retest hold up the record?** Here it doesn't. One is refused if its time already has a different reading, or the treatment is at its limit.
 - **Should a probe's failure reach other treatments?** Here it doesn't.
 - **Should a failed retest reach back past a passed one?** Here it does, and a mistyped test can't be withdrawn.
@@ -29,6 +28,7 @@
 5. A submitted reading is never changed or removed. Switching schedules only rechecks it.
 6. An issued record never changes, and nor does the treatment behind it.
 7. Only a compliance officer sets a destination's rules, and a treatment keeps the rules that it began with.
+8. No record rests on a kinder correction than that probe's next passed test gives.
 
 ## Other rules
 
@@ -38,9 +38,11 @@
 - An ice test takes 2 to 10 readings, and all have to be within `max_probe_error` of zero. The lowest sets the correction, since that makes the fruit look warmest.
 - Ice tests belong to one treatment, and each placement needs a new one.
 - Retesting a probe takes it out of the fruit, which breaks the stretch unless its position is filled at that same time. Placing a tested spare over a valid probe doesn't break it.
-- A failed retest takes back all of that probe's credit, even a finished cold spell's, until the record is issued. A passed one leaves the earlier readings' correction as it was.
-- A corrected value below `lowest_plausible` makes its probe faulty from then on, until it's tested and placed again.
-- Until the cold spell is complete, the guide's instruction begins by naming each probe that was found faulty in the fruit. A fault that goes back to before the stretch began takes its credit without a break, so there are no offers.
+- A failed retest takes back all of that probe's credit, even a finished cold spell's, until the record is issued.
+- A whole stay is corrected by whichever makes the fruit look warmer: the test that it was placed on, or that probe's next test, if that passed. That holds even if the stay had ended. Later passed tests don't affect it, and no retest is required.
+- A treatment that was closed before retests could raise a correction keeps its credit, its corrections and any record.
+- A value below `lowest_plausible`, once corrected by the test that its probe was placed on, makes that probe faulty from then on, until it's tested and placed again.
+- Until the cold spell is complete, the guide's instruction begins by naming each probe that was found faulty in the fruit, and then each whose retest raised a correction, with both corrections. Either can take a stretch's credit from its start, which leaves no break to decide about.
 - Tests and placements are entered in order of time, and have to be later than every reading that's already in. Nothing may be dated in the future.
 - Readings may arrive in any order. One that's sent again is ignored if it says the same, and refused if it differs. Null says the same as leaving a probe out.
 - A reading may only name probes that had been placed by its time. A value from one that had been taken out is kept, but ignored.

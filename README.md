@@ -7,7 +7,7 @@ An HTTP service that leads export inspectors through probe checks, precooling an
     stet build
     OFFICER_NAME=olga OFFICER_PASSWORD='a long password' tmp/main
 
-It listens on `HOST`:`PORT` (127.0.0.1:8080), and keeps its data in the folder `DATA` (data). The first start makes that officer's account. When you deploy it, set `HOSTS` to the names that it answers to.
+It listens on `HOST`:`PORT` (127.0.0.1:8080), and keeps its data in the folder `DATA` (data). The first start makes that officer's account. When you deploy it, set `HOSTS` to the names that it answers to. Take a backup before an upgrade, since an older build may not open the data afterward.
 
 ## A whole treatment
 
@@ -58,7 +58,7 @@ Temperatures are in °C, with at most two decimal places, and times are RFC 3339
 | `POST /treatments` | `lot`, `fruit`, `destination`, `schedule` | Opens a treatment |
 | `GET /treatments?status=` | | Lists those that are `open` (the default), `recorded` or `abandoned`, newest first |
 | `GET /treatments/:id` | | Returns the guide |
-| `POST /treatments/:id/ice-tests` | `probe`, `readings`, optional `at` | Tests a probe. Its `correction` is null if it failed |
+| `POST /treatments/:id/ice-tests` | `probe`, `readings`, optional `at` | Tests a probe. Its `correction` is null if it failed. A passed retest may raise that of the probe's last placement |
 | `POST /treatments/:id/placements` | `position`, `probe`, optional `at` | Places or replaces a probe |
 | `POST /treatments/:id/readings` | `readings`, each with `at` and `values` | Saves all of them or none. A probe that gave no value is null or left out, but each reading names 1 to 24 probes |
 | `GET /treatments/:id/readings` | | Lists them as they were sent, beside their corrected values |
@@ -81,16 +81,17 @@ In an *unbroken stretch* of a treatment's saved readings ([src/facts.stet](src/f
 
 - The first and last readings are *complete*, with a value for every position, and the first is precooled.
 - Every position has a valid probe at every moment.
-- No valid probe's corrected value is implausible or above the limit.
+- No valid probe's value is above the limit once it's corrected, or implausible by the test that it was placed on.
 - No gap between complete readings is too long.
 
 Proved of every route, and also checked on every write:
 
 - No reading, record or closed treatment is changed or removed. A closed treatment takes no readings. A treatment is `recorded` just when it gets a record.
-- No ice test or decision is rewritten. A placement only changes when its probe is marked as out or faulty, and that is never undone.
+- No ice test or decision is rewritten. A placement only changes when its probe is marked as out or faulty, or its correction is raised, and none of those is ever undone.
 - A new test or placement is dated after the latest reading. No test, placement or reading is dated in the future.
 - Only an officer sets a destination's rules. A treatment begins with a copy of them, keeps it, and has its ice tests judged by it.
 - The schedule in force is one of the treatment's own, and only changes by a switch to one that's both longer and warmer. A record quotes that schedule, and its treatment's lot, rules, tests, placements and decisions.
+- No new record corrects a stay more kindly than that probe's next test gives, if that passed. This proof starts from an empty store, and it's proved apart from it that an older build's open treatments are given those corrections as they're read.
 
 Proved of every route, but not checked as it runs:
 
@@ -99,7 +100,7 @@ Proved of every route, but not checked as it runs:
 
 Proved of the functions that the routes call:
 
-- A probe passes just when every ice reading is within tolerance, and its correction never makes the fruit look colder than any of them would. Every placement has a passed test of its own, and uses that correction.
+- A probe passes just when every ice reading is within tolerance, and its correction never makes the fruit look colder than any of them would. Every placement has a passed test of its own. It uses that correction, or a higher one from its probe's next test.
 - A probe is out of the fruit once it's replaced or retested, and not before. A failed retest makes it faulty from the start of each earlier placement.
 - A batch that's accepted has all of its values saved. A reading is refused as `differs` only if it disagrees with another for that time about some probe's value.
 - Under any schedule, credit is the whole minutes of an unbroken stretch, or else zero.

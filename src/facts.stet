@@ -1,7 +1,7 @@
 // Says what's true of a treatment's saved readings, for the claims. None of this is ever run.
 part proofs/facts
 
-import ./probes { Placement, Probes, Reading, is_implausible }
+import ./probes { Placement, Probes, Reading }
 import ./protocol { Degrees, Protocol, Schedule }
 import ./record { Record }
 import ./samples
@@ -44,7 +44,7 @@ pub spec fn keep_others(before: ReadingTable, after: ReadingTable, id: Str) -> B
 spec fn Facts.has_cause(self, placement: Placement) -> Bool {
   fault = placement.faulty_from else return true
   @probes.failed_retest(placement)
-    or (@reading(fault) is some(reading) and is_implausible(placement, @protocol, reading))
+    or (@reading(fault) is some(reading) and @probes.is_implausible(placement, @protocol, reading))
 }
 
 pub spec fn Facts.is_complete(self, at: Moment) -> Bool {
@@ -55,8 +55,7 @@ pub spec fn Facts.is_complete(self, at: Moment) -> Bool {
 pub spec fn Facts.is_within(self, limit: Degrees, at: Moment) -> Bool {
   @probes.cover(@protocol, at)
     and if @reading(at) is some(reading) {
-      @probes.none_above(limit, @protocol, reading)
-        and @probes.none_below(@protocol.lowest_plausible, @protocol, reading)
+      @probes.none_above(limit, @protocol, reading) and @probes.none_too_cold(@protocol, reading)
     } else {
       true
     }

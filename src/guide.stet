@@ -85,7 +85,7 @@ pub fn describe(id: Str, current: Treatment, samples: [Sample]) -> Guide {
   Guide {
     id,
     stage,
-    instruction: fault_notice(current, credit) + instruction(stage, current, credit, open_break),
+    instruction: probe_notice(current, credit) + instruction(stage, current, credit, open_break),
     credit,
     open_break,
     offers: if stage is :decide { offers(current, progress, samples) } else { [] },
@@ -150,9 +150,13 @@ fn instruction(stage: Stage, current: Treatment, credit: Credit, open_break: Bre
   }
 }
 
-// A fault can wipe out a stretch from its start, which leaves no break to show for it.
-fn fault_notice(current: Treatment, credit: Credit) -> Text {
+// A fault or drift can wipe out a stretch from its start, which leaves no break to show for it.
+fn probe_notice(current: Treatment, credit: Credit) -> Text {
   if current.status is not :open or credit.remaining_minutes == 0 { return "" }
+  fault_notice(current) + drift_notice(current)
+}
+
+fn fault_notice(current: Treatment) -> Text {
   var notice = ""
   for placement in current.probes.placements {
     from = placement.faulty_from else continue
@@ -163,6 +167,18 @@ fn fault_notice(current: Treatment, credit: Credit) -> Text {
     cause = if has_failed { "failed its test" } else { "gave an implausible value" }
     notice.add("Probe {placement.probe} {cause}, ")
     notice.add("so its stay at {placement.position} earns no credit from {from}. ")
+  }
+
+  notice
+}
+
+fn drift_notice(current: Treatment) -> Text {
+  var notice = ""
+  for placement in current.probes.placements {
+    first = placement.first_correction(current.probes.tests)
+    if placement.correction == first { continue }
+    notice.add("Probe {placement.probe} drifted, so its retest raised the correction of its stay ")
+    notice.add("at {placement.position} from {first} °C to {placement.correction} °C. ")
   }
 
   notice

@@ -24,8 +24,8 @@ pub IceTest is Json { writes_null = true }
 pub data Placement {
   position: Name,
   probe: Name,
-  test: Size,  // Which of the ice tests vouches for it.
-  correction: Degrees,
+  test: Size,           // Which of the ice tests vouches for it.
+  correction: Degrees,  // That test's, or the probe's next test's if that passed and is higher.
   at: Moment,
   entered: Signature,
   removed_at: Moment? = none,
@@ -45,11 +45,17 @@ pub type Probes {
   pub readonly placements: List<Placement> = [],
   pub readonly last_reading_at: Moment? = none,
 }
-  // A probe is only placed after passing a test, and is corrected as that test found.
+  // A probe is only placed after passing a test, and is corrected as that test found, unless its
+  // next found a higher correction.
+  // allow(slow-guard): there are at most 100 tests, and a placement for each.
   claim every placement in @placements {
     placement.test < @tests.size
       and @tests[placement.test].probe == placement.probe
-      and @tests[placement.test].correction == placement.correction
+      and @tests[placement.test].correction is some(first)
+      and first <= placement.correction
+      and (first == placement.correction or any index, test in @tests {
+        test.correction == placement.correction and placement.is_next_test(@tests, index)
+      })
   }
   // A probe is out of the fruit once another takes its position. The two didn't share a test.
   // allow(slow-guard): there are at most 100 tests, and a placement for each.
@@ -122,6 +128,7 @@ pub fn Probes.add_test(
   }
 
   claim @keeps_history(old self) and @leaves_readings_alone(old self)
+  claim if succeeds { @heed_retests() }
 
   @check_time(at, entered.at)
   if @tests.size >= max_tests {
@@ -135,6 +142,36 @@ pub fn Probes.add_test(
     if placement.removed_at is none { placement.removed_at = at }
     if correction is none { placement.faulty_from = placement.at }
   }
+
+  @apply_retests()
+}
+
+// A probe may have drifted at any time between two tests. So its whole stay is corrected by
+// whichever of them makes the fruit look warmer.
+pub fn Probes.apply_retests(edit self) {
+  claim @heed_retests()
+
+  // Only corrections change, and none is lowered.
+  claim @tests == old @tests
+    and @last_reading_at == old @last_reading_at
+    and @placements.size == old @placements.size
+  claim every index, was in old @placements {
+    @placements[index] == Placement { ..was, correction: @placements[index].correction }
+      and @placements[index].correction >= was.correction
+  }
+
+  for edit placement in @placements {
+    for index, test in @tests {
+      if index <= placement.test or test.probe != placement.probe { continue }
+      if test.correction is some(found) { placement.correction = max(placement.correction, found) }
+      break  // Only the next test counts.
+    }
+  }
+}
+
+// The correction that the stay began with, whatever a retest has shown since.
+pub fn Placement.first_correction(self, tests: [IceTest]) -> Degrees {
+  tests[@test].correction else panic("a probe is only placed after it passes")
 }
 
 // Replaces any probe that's in that position.
@@ -147,6 +184,7 @@ pub fn Probes.place(
   entered: Signature,
 ) {
   claim @keeps_history(old self) and @leaves_readings_alone(old self)
+  claim if (old self).heed_retests() { @heed_retests() }
 
   if not protocol.positions.has(position) {
     fail error.with_field(error.bad_request("isn't one of the destination's"), "position")
@@ -207,6 +245,7 @@ pub fn Probes.note_reading(edit self, protocol: Protocol, reading: Reading, now:
     and @tests == old @tests
     and @placements.size == old @placements.size
   claim if fails { identical(self, old self) }
+  claim if (old self).heed_retests() { @heed_retests() }
   claim if succeeds { reading.at <= now and @takes_in(reading, protocol, old self) }
 
   at = reading.at
@@ -225,14 +264,14 @@ pub fn Probes.note_reading(edit self, protocol: Protocol, reading: Reading, now:
 
   @last_reading_at = max(@last_reading_at else at, at)
   for edit placement in @placements {
-    if placement.is_valid(at) and placement.observe(protocol, reading) is :invalid {
+    if placement.is_valid(at) and placement.observe(protocol, @tests, reading) is :invalid {
       placement.faulty_from = at
     }
   }
 }
 
-// Whether tests and placements have only been added since `earlier`, and no probe has become
-// valid again.
+// Whether tests and placements have only been added since `earlier`, no correction has been lowered
+// and no probe has become valid again.
 pub fn Probes.keeps_history(self, earlier: Probes) -> Bool {
   earlier.tests == @tests.first_items(earlier.tests.size)
     and earlier.placements.size <= @placements.size
@@ -240,7 +279,13 @@ pub fn Probes.keeps_history(self, earlier: Probes) -> Bool {
 }
 
 fn Placement.keeps_history(self, was: Placement) -> Bool {
-  self == Placement { ..was, removed_at: @removed_at, faulty_from: @faulty_from }
+  self == Placement {
+    ..was,
+    correction: @correction,
+    removed_at: @removed_at,
+    faulty_from: @faulty_from,
+  }
+    and @correction >= was.correction
     and (was.removed_at is none or @removed_at == was.removed_at)
     and (if was.faulty_from is some(first_known) {
       @faulty_from is some(fault) and fault <= max(first_known, was.at)
@@ -249,9 +294,22 @@ fn Placement.keeps_history(self, was: Placement) -> Bool {
     })
 }
 
+// Whether no stay is corrected more kindly than its probe's next test gives, if that passed.
+pub fn heed_retests(placements: [Placement], tests: [IceTest]) -> Bool {
+  every stay in 0..placements.size {
+    every index, test in tests {
+      if test.correction is some(found) and placements[stay].is_next_test(tests, index) {
+        placements[stay].correction >= found
+      } else {
+        true
+      }
+    }
+  }
+}
+
 // Whether that test is the probe's first since the one that it was placed on. This is for the
 // claims and the store's rules, so the code that corrects a stay mustn't share it.
-pub fn Placement.is_next_test(self, tests: [IceTest], index: Int) -> Bool {
+fn Placement.is_next_test(self, tests: [IceTest], index: Int) -> Bool {
   @test < index < tests.size
     and tests[index].probe == @probe
     and every between in @test + 1..index { tests[between].probe != @probe }
@@ -305,14 +363,14 @@ pub fn Probes.observe(self, protocol: Protocol, position: Str, reading: Reading)
     if vouches(placement, position, reading.at) {
       match corrected_value(placement, reading.values) {
         none => result is :silent
-        some(value) if value < protocol.lowest_plausible => result is :invalid
+        some(_) if @is_too_cold(placement, protocol, reading) => result is :invalid
         some(value) => result is :measured(corrected) and corrected == value
       }
     }
   }
 
   placement = @valid_placement(position, reading.at) else return :invalid
-  placement.observe(protocol, reading)
+  placement.observe(protocol, @tests, reading)
 }
 
 // The times at which a position was left without a valid probe.
@@ -353,10 +411,11 @@ fn Placement.is_valid(self, at: Moment) -> Bool {
     and not (@faulty_from is some(fault) and fault <= at)
 }
 
-fn Placement.observe(self, protocol: Protocol, reading: Reading) -> Observation {
+// A retest doesn't change which values are plausible, or it could clear a faulty probe.
+fn Placement.observe(self, protocol: Protocol, tests: [IceTest], reading: Reading) -> Observation {
   some(some(reported)) = reading.values.get(@probe) else return :silent
-  corrected = reported + @correction
-  if corrected < protocol.lowest_plausible { :invalid } else { :measured(corrected) }
+  if reported + @first_correction(tests) < protocol.lowest_plausible { return :invalid }
+  :measured(reported + @correction)
 }
 
 // The probe was in that position then, and hasn't been found faulty as of that time.
@@ -396,9 +455,21 @@ pub spec fn measured(placement: Placement, protocol: Protocol, reading: Reading)
   corrected_value(placement, reading.values)
 }
 
-pub spec fn Probes.none_below(self, low: Degrees, protocol: Protocol, reading: Reading) -> Bool {
+// By the test that the probe was placed on, its value is too cold to believe.
+pub spec fn Probes.is_too_cold(
+  self,
+  placement: Placement,
+  protocol: Protocol,
+  reading: Reading,
+) -> Bool {
+  reading.values.get(placement.probe) is some(some(reported))
+    and @tests.get(placement.test)?.correction is some(first)
+    and reported + first < protocol.lowest_plausible
+}
+
+pub spec fn Probes.none_too_cold(self, protocol: Protocol, reading: Reading) -> Bool {
   every placement in @placements {
-    if measured(placement, protocol, reading) is some(value) { value >= low }
+    measured(placement, protocol, reading) is none or not @is_too_cold(placement, protocol, reading)
   }
 }
 
@@ -412,13 +483,19 @@ pub spec fn Probes.any_at(self, value: Degrees, protocol: Protocol, reading: Rea
   any placement in @placements { measured(placement, protocol, reading) == value }
 }
 
-// The probe was in the fruit for that reading, and its corrected value is too cold to believe.
-pub spec fn is_implausible(placement: Placement, protocol: Protocol, reading: Reading) -> Bool {
+// The probe was in the fruit for that reading, and its value is too cold to believe.
+pub spec fn Probes.is_implausible(
+  self,
+  placement: Placement,
+  protocol: Protocol,
+  reading: Reading,
+) -> Bool {
   placement.at <= reading.at
     and not is_marked_by(placement.removed_at, reading.at)
-    and corrected_value(placement, reading.values) is some(value)
-    and value < protocol.lowest_plausible
+    and @is_too_cold(placement, protocol, reading)
 }
+
+pub spec fn Probes.heed_retests(self) -> Bool { heed_retests(@placements, @tests) }
 
 pub spec fn Probes.failed_retest(self, placement: Placement) -> Bool {
   any index, test in @tests {
@@ -433,7 +510,7 @@ spec fn Probes.have_noted(self, at: Moment) -> Bool {
 // Each probe that's implausible in this reading is faulty by then.
 pub spec fn Probes.have_marked(self, protocol: Protocol, reading: Reading) -> Bool {
   @have_noted(reading.at) and every placement in @placements {
-    if is_implausible(placement, protocol, reading) {
+    if @is_implausible(placement, protocol, reading) {
       is_marked_by(placement.faulty_from, reading.at)
     }
   }
@@ -445,8 +522,8 @@ pub spec fn Probes.takes_in(self, reading: Reading, protocol: Protocol, earlier:
     and @tests == earlier.tests
     and @placements.size == earlier.placements.size
     and every index, was in earlier.placements {
-      is_new_fault =
-        is_implausible(was, protocol, reading) and not is_marked_by(was.faulty_from, reading.at)
+      is_new_fault = earlier.is_implausible(was, protocol, reading)
+        and not is_marked_by(was.faulty_from, reading.at)
       @placements[index]
         == if is_new_fault { Placement { ..was, faulty_from: reading.at } } else { was }
     }

@@ -46,6 +46,17 @@ test "a retest takes a probe out, and a failed one discredits its whole stay" {
   expect probes.vacancies(usa_protocol()) == ["front", "back"] and probes.spares() == ["a"]
 }
 
+test "a correction may be raised, but lowering it rewrites history" {
+  var raised = both_placed()
+  raised.try_in_ice("a", [0, 0], at: 5)
+  lowered = Probes {
+    ..raised,
+    placements: [Placement { ..raised.placements[0], correction: -0.2 }, raised.placements[1]],
+  }
+
+  expect raised.keeps_history(lowered) and not lowered.keeps_history(raised)
+}
+
 test "steps are entered in order, and not ahead of time" {
   var probes = both_placed()
   probes.try_in_ice("c", [0, 0], at: 5)
@@ -91,11 +102,11 @@ test "a probe is faulty from its first implausible value, whenever that arrives"
 
 test "a probe that's out for a retest isn't valid, and the ice isn't held against it" {
   var probes = both_placed()
-  probes.try_in_ice("a", [0, 0], at: 5)
+  probes.try_in_ice("a", [0.3, 0.3], at: 5)
   probes.note(6, `{"a":-127}`)
   probes.put("front", "a", at: 7)
   expect [4, 5, 7].map(at => probes.front(at, `{"a":1}`))
-    == [:measured(0.8), :invalid, :measured(1)]
+    == [:measured(0.8), :invalid, :measured(0.7)]
   expect probes.placements.all(placement => placement.faulty_from is none)
 }
 

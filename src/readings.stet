@@ -47,6 +47,7 @@ fn add_batch(
   entered: Signature,
 ) {
   claim only_adds(old rows, rows, id, entered.at)
+  claim if (old treatment).probes.heed_retests() { treatment.probes.heed_retests() }
   claim if succeeds {
     every reading in batch {
       rows.row((id, reading.at)) is some(saved) and say_the_same(saved.values, reading.values)

@@ -82,14 +82,6 @@ pub fn Record.quotes(self, id: Str, closed: Treatment) -> Bool {
     and @decisions == closed.decisions
 }
 
-// Whether no stay is corrected more kindly than its probe's next test gives, if that passed.
-pub fn Record.heeds_retests(self) -> Bool {
-  @placements.all(placement => every index, test in @ice_tests {
-    is_kinder = test.correction is some(found) and placement.correction < found
-    not (is_kinder and placement.is_next_test(@ice_tests, index))
-  })
-}
-
 pub spec fn is_borne_out(issued: Record, samples: [Sample]) -> Bool {
   terms = Terms {
     limit: issued.schedule.limit,

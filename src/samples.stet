@@ -34,7 +34,9 @@ pub fn of_reading(protocol: Protocol, probes: Probes, reading: Reading) -> Sampl
     invariant every placement in probes.placements {
       if protocol.positions[..index].has(placement.position)
           and measured(placement, protocol, reading) is some(value) {
-        warmest is some(top) and protocol.lowest_plausible <= value <= top
+        warmest is some(top)
+          and value <= top
+          and not probes.is_too_cold(placement, protocol, reading)
       }
     }
 
@@ -79,8 +81,7 @@ pub fn with_lapses(
 
 // The sample says what the valid probes measured, and no more.
 pub spec fn shows(sample: Sample, protocol: Protocol, probes: Probes, reading: Reading) -> Bool {
-  is_valid = probes.cover(protocol, reading.at)
-    and probes.none_below(protocol.lowest_plausible, protocol, reading)
+  is_valid = probes.cover(protocol, reading.at) and probes.none_too_cold(protocol, reading)
 
   (sample.evidence is not :invalid) == is_valid
     and (sample.evidence is :complete(_)) == (is_valid and probes.all_report(protocol, reading))

@@ -7,8 +7,9 @@ import ./protocol { Celsius, Name, Schedule }
 const slots = 12
 const positions: List<Name> = ["front", "back"]
 
-// One probe's time in the fruit. Temperatures are in hundredths of a degree.
-data Stay { probe: Name, error: Int, has_failed: Bool = false }
+// One probe's time in the fruit. Temperatures are in hundredths of a degree. `drift` is how much
+// lower it read in a passed retest.
+data Stay { probe: Name, error: Int, drift: Int = 0, has_failed: Bool = false }
 
 // The stay that each position has, and what its probe reports.
 data Slot { stays: List<Int?>, values: List<Int?> }
@@ -24,7 +25,8 @@ fn History.is_valid(self, slot: Int, position: Int) -> Bool {
 }
 
 fn History.true_value(self, slot: Int, position: Int) -> Int? {
-  (try @slots[slot].values[position]) - @stays[try @slots[slot].stays[position]].error
+  stay = @stays[try @slots[slot].stays[position]]
+  (try @slots[slot].values[position]) - stay.error + stay.drift
 }
 
 fn History.is_complete(self, slot: Int) -> Bool {
@@ -69,6 +71,10 @@ fn make_history(edit rng: random.Rng, edit probes: Probes, protocol: Protocol) -
         ice = celsius(if has_failed { 31 } else { 0 })
         probes.add_test(protocol, history.stays[stay].probe, [ice, ice], hour(slot * 6), ines)
         history.stays[stay].has_failed = has_failed
+        if not has_failed {
+          history.stays[stay].drift = max(history.stays[stay].error, 0)
+        }
+
         stays[index] = none
       }
 

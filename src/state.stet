@@ -4,7 +4,7 @@ import server/saved_state { Tx }
 import server/store
 import ./accounts { Role }
 import ./facts
-import ./probes { Probes, Reading, Values }
+import ./probes { Probes, Reading, Values, heed_retests }
 import ./protocol { Protocol }
 import ./record { Record }
 import ./samples
@@ -212,7 +212,7 @@ pub State is saved_state.Stored {
     proved require kept_has_record
 
     heeds_retests = records.all_changes(before.records, (_, _, later) => {
-      later is some(issued) and issued.heeds_retests()
+      later is some(issued) and heed_retests(issued.placements, issued.ice_tests)
     })
 
     tx.guard_rule("a record is no kinder than its probes' retests", heeds_retests)
@@ -243,11 +243,13 @@ spec fn State.bears_out_new_records(self, before: State) -> Bool {
   }
 }
 
-// Each treatment's probes are marked as faulty just as its saved readings and tests say.
+// Each treatment's probes are marked as faulty just as its saved readings and tests say, and
+// an open one's are corrected as its retests say.
 spec fn State.is_valid(self) -> Bool {
   every id: Text {
     match @treatments.row(id) {
       some(treatment) => facts.of(id, treatment, @readings).explain_faults()
+        and (treatment.status is not :open or treatment.probes.heed_retests())
       none => every at: Moment { @readings.row((id, at)) is none }
     }
   }

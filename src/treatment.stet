@@ -1,6 +1,7 @@
 // One lot of fruit's way through a destination's protocol.
 import error
 import json { Json }
+import server/store
 import ./probes { Probes }
 import ./protocol { Name, Protocol, Schedule }
 import ./signature { Signature }
@@ -44,6 +45,39 @@ pub data Treatment {
   status: Status = :open,
   abandonment: Abandonment? = none,
 } where (status is :abandoned) == (abandonment is not none)
+
+pub Treatment is store.Row {
+  version = 2
+
+  // Version 1 ignored what a passed retest showed. A closed treatment stays as it was.
+  fn upgrade(take saved: TreatmentV1) -> Treatment {
+    claim if result.status is :open {
+      result.probes.heed_retests()
+    } else {
+      result.probes == old saved.probes
+    }
+
+    var probes = saved.probes
+    if saved.status is :open { probes.apply_retests() }
+    Treatment {
+      plan: saved.plan,
+      probes,
+      decisions: saved.decisions,
+      status: saved.status,
+      abandonment: saved.abandonment,
+    }
+  }
+}
+
+data TreatmentV1 {
+  plan: Plan,
+  probes: Probes = Probes(),
+  decisions: List<Decision> = [],
+  status: Status = :open,
+  abandonment: Abandonment? = none,
+} where (status is :abandoned) == (abandonment is not none)
+
+pub TreatmentV1 is store.Row
 
 pub fn Treatment.schedule(self) -> Schedule {
   @decisions.last()?.schedule else @plan.first_schedule
