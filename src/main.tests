@@ -180,6 +180,86 @@ test "a missing value may be sent again as null or left out, and is kept as it f
   })
 }
 
+test "a second logger's values are added to the first's, with who sent them" {
+  with_server(() => {
+    job = plain_job()
+    officer = Job { ..job, inspector: log_in("olga") }
+    expect job.submit(0, 336, `{"a":0.2}`).int_at("credit.minutes") == 0
+    merged = officer.submit(0, 336, `{"b":0.2}`)
+    expect merged.status() == 200 and merged.int_at("credit.minutes") == 20_160
+
+    listed = job.readings()
+    expect listed.int_at("readings.size") == 337
+    for index in [0, 5, 336] {
+      row = "readings.{index}"
+      expect listed.json_at("{row}.values") == `{"a":0.20,"b":0.20}`
+      expect listed.text_at("{row}.entered.by") == "ines" and listed.int_at("{row}.added.size") == 1
+      expect listed.json_at("{row}.added.0.values") == `{"b":0.20}`
+      expect listed.text_at("{row}.added.0.entered.by") == "olga"
+    }
+
+    for again in [
+      job.submit(0, 336, `{"a":0.2}`),
+      officer.submit(0, 336, `{"b":0.2}`),
+      job.submit(5, 5, `{"a":null}`),
+    ] {
+      expect again.status() == 200 and again.body == merged.body
+    }
+
+    kill()
+    start([])
+    expect job.readings().body == listed.body
+  })
+}
+
+test "a second logger's warm value breaks the stretch, unless its batch changes a value" {
+  with_server(() => {
+    (job, both) = (plain_job(), `{"a":0.2,"b":0.2}`)
+    _ = (job.submit(0, 99, both), job.submit(100, 100, `{"a":0.2,"b":null}`))
+    expect job.submit(101, 336, both).text_at("stage") == "issue_record"
+
+    before = job.readings().body
+    refused = job.submit_each([(100, `{"b":6}`), (101, `{"a":0.3}`)])
+    expect refused.status() == 409 and refused.text_at("error") == "differs"
+    expect job.readings().body == before
+
+    broken = job.submit(100, 100, `{"b":6}`)
+    expect broken.status() == 200 and broken.text_at("stage") == "decide"
+    expect broken.text_at("open_break.cause") == "warm_spell"
+    expect broken.text_at("open_break.at") == "{time_at(100)}"
+    expect broken.int_at("credit.minutes") == 14_100
+    expect broken.text_at("credit.from") == "{time_at(101)}"
+    expect job.post("record").text_at("error") == "not_complete"
+  })
+}
+
+test "two readings for one time in a batch are merged, and an added value can show a fault" {
+  with_server(() => {
+    job = plain_job()
+    expect job.submit_each([(1, `{"b":0}`), (1, `{"b":0.1}`)]).text_at("error") == "differs"
+    faulty = job.submit_each([(1, `{"a":0.2}`), (1, `{"a":null}`), (1, `{"a":0.2,"b":-127}`)])
+    expect faulty.status() == 200 and faulty.text_at("placements.1.faulty_from") == "{time_at(1)}"
+    expect job.readings().int_at("readings.0.added.size") == 1
+    expect job.readings().json_at("readings.0.added.0.values") == `{"b":-127.00}`
+  })
+}
+
+test "a merged reading names at most 24 probes, which all had been placed by its time" {
+  with_server(() => {
+    job = plain_job()
+    spares = List.filled_by(23, i => "p{i}")
+    for probe in spares { _ = (job.test_probe(probe, 0), job.place("front", probe)) }
+    _ = (job.test_probe("late", 0, 2), job.place("front", "late", 2))
+    expect job.submit(1, 1, "\{{spares.map(probe => "\"{probe}\":0").join(",")}}").status() == 200
+    expect job.submit(1, 1, `{"late":0}`).text_at("error") == "not_placed"
+    expect job.submit(1, 1, `{"a":null,"b":0}`).status() == 200
+
+    full = job.readings().body
+    expect job.submit(1, 1, `{"a":0}`).status() == 400
+    expect job.submit(1, 1, `{"a":null,"b":0}`).status() == 200 and job.readings().body == full
+  })
+}
+
 fn Job.submit_at(self, at: Str, values: Str) -> Reply {
   @post("readings", "\{\"readings\":[\{\"at\":\"{at}\",\"values\":{values}}]}")
 }
@@ -598,6 +678,18 @@ test "of two different readings for one time, only the acknowledged one is kept"
     expect statuses.sorted() == [200, 409]
     expect job.readings().json_at("readings.0.values")
       == sent[if statuses[0] == 200 { 0 } else { 1 }]
+  })
+}
+
+test "when two loggers send their values for one time at once, both are kept" {
+  with_server(() => {
+    job = job_with_probes()
+    sent = [`{"a":0.20}`, `{"b":6.00}`]
+    statuses = simulate(only: [], () => tasks.map_index(2, i => job.submit(1, 1, sent[i]).status()))
+    expect statuses == [200, 200]
+    saved = job.readings()
+    expect saved.json_at("readings.0.corrected") == `{"front":0.00,"back":6.10}`
+    expect saved.int_at("readings.0.added.size") == 1
   })
 }
 

@@ -85,15 +85,15 @@ const two_schedules = """
      \{"name": "mild", "limit": 1.67, "days": 16}]}
   """
 
-// A reading every hour, including the last.
-pub fn hourly(first: Int, last: Int, values: Str) -> Text {
-  readings =
-    List.filled_by(last - first + 1, i => "\{\"at\":\"{time_at(first + i)}\",\"values\":{values}}")
-  "\{\"readings\":[{readings.join(",")}]}"
+// Each reading is an hour and its values.
+pub fn Job.submit_each(self, batch: [(Int, Text)]) -> Reply {
+  readings = batch.map(((hour, values)) => "\{\"at\":\"{time_at(hour)}\",\"values\":{values}}")
+  @post("readings", "\{\"readings\":[{readings.join(",")}]}")
 }
 
+// A reading every hour, including the last.
 pub fn Job.submit(self, first: Int, last: Int, values: Str) -> Reply {
-  @post("readings", hourly(first, last, values))
+  @submit_each(List.filled_by(last - first + 1, i => (first + i, Text(values))))
 }
 
 pub fn Job.readings(self) -> Reply { @inspector.get("{@path}/readings?limit=1000") }
