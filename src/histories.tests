@@ -25,6 +25,19 @@ fn make_values(edit rng: random.Rng, model: Model, slot: Int) -> Values {
   values
 }
 
+// One probe's values come apart from the others', in the same batch or in the next.
+fn by_two_loggers(edit rng: random.Rng, batch: [(Int, Values)]) -> List<Step> {
+  apart = pick(edit rng, batch[0].1.keys())
+  parts = [true, false].map(is_apart => {
+    batch
+      .map(((slot, values)) => (slot, values.filter((probe, _) => (probe == apart) == is_apart)))
+      .filter(((_, values)) => not values.is_empty())
+  })
+
+  batches = if rng.below(2) == 0 { [parts[0] + parts[1]] } else { parts }
+  batches.filter(part => not part.is_empty()).map(part => Step.submit(part))
+}
+
 fn make_steps(edit rng: random.Rng, model: Model) -> List<Step> {
   now = model.earliest_step()
   (probe, slot) = (pick(edit rng, Probe.all), max(now + pick(edit rng, [-1, 0, 0, 0, 0, 1, 1]), 0))
@@ -57,7 +70,7 @@ fn make_steps(edit rng: random.Rng, model: Model) -> List<Step> {
       }
 
       rng.shuffle(edit batch)
-      [:submit(batch)]
+      if rng.below(3) == 0 { by_two_loggers(edit rng, batch) } else { [:submit(batch)] }
     }
   }
 }
@@ -106,6 +119,8 @@ data Guide is Json {
 }
 
 data Corrected is Json { corrected: Map<Text, Degrees?> }
+data Part { values: Map<Text, Degrees> }
+data Added is Json { added: List<Part> }
 
 fn credit_of(outcome: Outcome) -> Credit {
   (first, last) = outcome.ends else return Credit { from: none, through: none, minutes: 0 }
@@ -183,6 +198,8 @@ fn check_readings(listed: Reply, model: Model) {
   for index, slot in model.readings.keys().sorted() {
     row = listed.json_at("readings.{index}")
     expect json.decode<SentReading>(row) == as_sent(slot, model.readings[slot])
+    expect json.decode<Added>(row).added
+      == model.parts[slot][1..].map(values => Part { values: as_sent(slot, values).values })
     expect json.decode<Corrected>(row).corrected == Map.of(Position.all, position => {
       (Text(position.name), model.temperature(position, slot).map(value => Degrees.units(value)))
     })
@@ -207,6 +224,7 @@ pub fn follow_one(neighbor: Job, edit rng: random.Rng, edit seen: Set<Text>) {
         expect reply.status() == 201
         check_record(reply, model)
         seen.add("{model.schedule} record")
+        if model.parts.any((_, parts) => parts.size > 1) { seen.add("record after a merge") }
         if model.corrections().any(stay => stay.last > stay.first) {
           seen.add("record after drift")
         }

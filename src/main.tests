@@ -621,6 +621,7 @@ test "histories through the routes agree with the model, and reach each kind of 
       "not_placed",
       "not_tested",
       "out_of_order",
+      "record after a merge",
       "record after drift",
       "record after invalid_probe",
       "record after missing_data",

@@ -45,6 +45,7 @@ pub type Model {
   stays: List<Stay> = [],
   accepted: List<Break> = [],
   pub readonly readings: Map<Int, Values> = Map(),
+  pub readonly parts: Map<Int, List<Values>> = Map(),  // The new values that each sending brought.
   pub readonly schedule: Schedule = :cold,
   pub readonly is_recorded: Bool = false,
 }
@@ -64,14 +65,21 @@ pub fn Model.apply(edit self, step: Step) -> Str? {
       @stays.push(Stay { position, test: @spare_test(probe) else return "not_tested", slot })
     }
     :submit(batch) => {
-      var readings = copy @readings
+      var readings = copy @readings, parts = copy @parts
       for (slot, values) in batch {
-        if readings.get(slot) is some(saved) and saved != values { return "differs" }
+        edit merged = readings.get_or_insert(slot, Values())
+        if values.any((probe, value) => (merged.get(probe) else value) != value) {
+          return "differs"
+        }
+
         if values.any((probe, _) => not @was_placed(probe, slot)) { return "not_placed" }
-        readings[slot] = values
+        new = values.filter((probe, _) => not merged.has(probe))
+        for probe, value in new { merged[probe] = value }
+        if not new.is_empty() { parts.get_or_insert(slot, []).push(new) }
       }
 
       @readings = readings
+      @parts = parts
     }
     :restart => @accepted.push(@open_break() else return "no_break")
     :switch(schedule) => {

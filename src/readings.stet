@@ -54,10 +54,10 @@ fn add_batch(
     }
   }
 
-  // A reading is only said to differ if some probe really reported something else.
+  // A reading is only said to differ if some probe already has another value at that time.
   claim if fails error.Error { code: "differs", .. } {
     any reading in batch {
-      rows.row((id, reading.at)) is some(saved) and not say_the_same(saved.values, reading.values)
+      rows.row((id, reading.at)) is some(saved) and contradict(saved.values, reading.values)
     }
   }
 
@@ -95,6 +95,14 @@ spec fn say_the_same(one: Values, other: Values) -> Bool {
     every value: Celsius {
       (one.get(probe) == some(some(value))) == (other.get(probe) == some(some(value)))
     }
+  }
+}
+
+spec fn contradict(one: Values, other: Values) -> Bool {
+  any probe: Name {
+    one.get(probe) is some(some(first))
+      and other.get(probe) is some(some(second))
+      and first != second
   }
 }
 
