@@ -10,7 +10,7 @@
 - **Can a reading's time be trusted?** Loggers are often read days later, so tests, placements and readings may be dated in the past, and late readings may fill a gap. The service saves who sent each and when, but can't tell if it's true.
 - **Should a late reading undo a switch?** Here it doesn't. If it fills a gap after the switch, the fruit may turn out to have met the shorter schedule, but it still has to finish the longer one. Rule 4 is about the schedule in force.
 - **Should rules that can't be met within the limits be refused?** Here they aren't. A treatment holds 100,000 readings, so a schedule of 70 days or more can't be met if a gap may only be one minute.
-- **Should a refused warm value or failed retest hold up the record?** Here it doesn't. One is refused if its time already has a different reading, or the treatment is at its limit.
+- **Should a refused warm value or failed retest hold up the record?** Here it doesn't. One is refused if that probe already has another value at that time, or it would pass a limit.
 - **Should a probe's failure reach other treatments?** Here it doesn't.
 - **Should a failed retest reach back past a passed one?** Here it does, and a mistyped test can't be withdrawn.
 - **May a swap be entered after a later reading?** Here it may not, even if the old probe gave no value.
@@ -25,7 +25,7 @@
 2. A minute earns credit only while every required probe is valid and, once corrected for its error, within the limit. Part of a minute earns nothing.
 3. A gap longer than the destination allows breaks the stretch.
 4. Fruit that has had its schedule's full cold spell is never made to repeat it.
-5. A submitted reading is never changed or removed. Switching schedules only rechecks it.
+5. A submitted value is never changed or removed. Switching schedules only rechecks it.
 6. An issued record never changes, and nor does the treatment behind it.
 7. Only a compliance officer sets a destination's rules, and a treatment keeps the rules that it began with.
 8. No record rests on a kinder correction than that probe's next passed test gives.
@@ -44,7 +44,9 @@
 - A value below `lowest_plausible`, once corrected by the test that its probe was placed on, makes that probe faulty from then on, until it's tested and placed again.
 - Until the cold spell is complete, the guide's instruction begins by naming each probe that was found faulty in the fruit, and then each whose retest raised a correction, with both corrections. Either can take a stretch's credit from its start, which leaves no break to decide about.
 - Tests and placements are entered in order of time, and have to be later than every reading that's already in. Nothing may be dated in the future.
-- Readings may arrive in any order. One that's sent again is ignored if it says the same, and refused if it differs. Null says the same as leaving a probe out.
+- Readings may arrive in any order. Values for a time that already has a reading, even in the same batch, are added to it for the probes that had none. Credit, breaks and faults are as if all had been sent together.
+- A value that's sent again is ignored. One that differs from its probe's value for that time refuses the whole batch. Null says the same as leaving a probe out, so it never removes a value.
+- The limits, and the rule on which probes a reading may name, apply to the merged reading. That has the first sender's nulls, but not a later one's. Naming over 24 probes gets 400, as it would in one reading.
 - A reading may only name probes that had been placed by its time. A value from one that had been taken out is kept, but ignored.
 - Credit runs from one complete reading to another. Silence since the last one earns nothing, and isn't a break until something later is entered.
 - The record covers the first stretch that qualifies. Warmth after that doesn't undo it.

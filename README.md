@@ -60,8 +60,8 @@ Temperatures are in °C, with at most two decimal places, and times are RFC 3339
 | `GET /treatments/:id` | | Returns the guide |
 | `POST /treatments/:id/ice-tests` | `probe`, `readings`, optional `at` | Tests a probe. Its `correction` is null if it failed. A passed retest may raise that of the probe's last placement |
 | `POST /treatments/:id/placements` | `position`, `probe`, optional `at` | Places or replaces a probe |
-| `POST /treatments/:id/readings` | `readings`, each with `at` and `values` | Saves all of them or none. A probe that gave no value is null or left out, but each reading names 1 to 24 probes |
-| `GET /treatments/:id/readings` | | Lists them as they were sent, beside their corrected values |
+| `POST /treatments/:id/readings` | `readings`, each with `at` and `values` | Saves all of them or none. A probe that gave no value is null or left out, but each reading names 1 to 24 probes. Values for a time that has a reading are added to it |
+| `GET /treatments/:id/readings` | | Lists one for each time, with its values as they were sent and as corrected. `entered` is the first sender's, and `added` has each later part's new `values` and `entered`, oldest first |
 | `POST /treatments/:id/restart` | | Accepts a break, and stays on the schedule |
 | `POST /treatments/:id/switch` | `schedule` | Moves to a longer, warmer schedule |
 | `POST /treatments/:id/abandon` | `reason` | Closes it without a record |
@@ -86,7 +86,7 @@ In an *unbroken stretch* of a treatment's saved readings ([src/facts.stet](src/f
 
 Proved of every route, and also checked on every write:
 
-- No reading, record or closed treatment is changed or removed. A closed treatment takes no readings. A treatment is `recorded` just when it gets a record.
+- No submitted value, sender, record or closed treatment is changed or removed. A closed treatment takes no readings. A treatment is `recorded` just when it gets a record.
 - No ice test or decision is rewritten. A placement only changes when its probe is marked as out or faulty, or its correction is raised, and none of those is ever undone.
 - A new test or placement is dated after the latest reading. No test, placement or reading is dated in the future.
 - Only an officer sets a destination's rules. A treatment begins with a copy of them, keeps it, and has its ice tests judged by it.
@@ -102,7 +102,7 @@ Proved of the functions that the routes call:
 
 - A probe passes just when every ice reading is within tolerance, and its correction never makes the fruit look colder than any of them would. Every placement has a passed test of its own. It uses that correction, or a higher one from its probe's next test.
 - A probe is out of the fruit once it's replaced or retested, and not before. A failed retest makes it faulty from the start of each earlier placement.
-- A batch that's accepted has all of its values saved. A reading is refused as `differs` only if it disagrees with another for that time about some probe's value.
+- A batch that's accepted has all of its values saved. A reading is refused as `differs` only if some probe already has another value at that time.
 - Under any schedule, credit is the whole minutes of an unbroken stretch, or else zero.
 - If the saved readings have an unbroken stretch that meets the schedule in force, it's found. An open treatment then needs at most a restart, to accept an earlier break, before its record is made. The limit on decisions doesn't stop that restart, and the guide asks for nothing more.
 - At an open break, the guide offers a restart and, unless the schedule has been met, each longer, warmer one. An offer's credit is what choosing it gives. A decision leaves no break open, and changes nothing but the list of decisions.
@@ -112,5 +112,5 @@ Only tested:
 - That the routes accept a valid test, placement or batch, and pass it on as it was sent. The proofs would allow a route that refused everything.
 - That the guide and the decisions are given all of the treatment's readings.
 - That tests and placements are in order of time, so that a probe's test is dated no later than its placement.
-- Which break is open, and its cause and time. That an unfinished stretch gets all of its credit, and not just no more than it earned. The stages before `issue_record`, and the corrected values in the list of readings. src/histories.tests takes random histories through the routes, with restarts, switches, retests and late readings, and compares all of these with a separate model.
+- Which break is open, and its cause and time. That an unfinished stretch gets all of its credit, and not just no more than it earned. The stages before `issue_record`, and the corrected values and `added` in the list of readings. src/histories.tests takes random histories through the routes, with restarts, switches, retests, late readings and second loggers, and compares all of these with a separate model.
 - The guide's words and `steps_left`, the JSON of replies, signatures, who can sign in or become an officer, the limits, races, and surviving crashes and disk faults. test/largest.py runs the largest treatment through the built server.

@@ -173,9 +173,10 @@ test "a missing value may be sent again as null or left out, and is kept as it f
     expect job.readings().json_at("readings.0.values") == first
     expect job.readings().json_at("readings.1.values") == again
 
-    // A value can't be added to a reading, or taken from it.
-    for other in [`{"a":0.2,"b":0}`, `{"a":null}`, `{"b":null}`] {
-      expect job.submit(1, 1, other).text_at("error") == "differs"
+    // Null never removes a value.
+    before = job.readings().body
+    for other in [`{"a":null}`, `{"b":null}`] {
+      expect job.submit(1, 1, other).status() == 200 and job.readings().body == before
     }
   })
 }

@@ -239,7 +239,8 @@ pub fn Probes.vacancies(self, protocol: Protocol) -> List<Name> {
   }))
 }
 
-// Checks a new reading. A probe that reports an implausible value is faulty from then on.
+// Checks a reading that's new or has new values. A probe that reports an implausible value is
+// faulty from then on.
 pub fn Probes.note_reading(edit self, protocol: Protocol, reading: Reading, now: Moment) {
   claim @keeps_history(old self)
     and @tests == old @tests
@@ -424,6 +425,13 @@ pub spec fn vouches(placement: Placement, position: Str, at: Moment) -> Bool {
     and placement.at <= at
     and (if placement.removed_at is some(removed) { at < removed } else { true })
     and (if placement.faulty_from is some(fault) { at < fault } else { true })
+}
+
+// Each value that a probe gave in `part` is in `whole`.
+pub spec fn includes(whole: Values, part: Values) -> Bool {
+  every probe: Name {
+    if part.get(probe) is some(some(value)) { whole.get(probe) == some(some(value)) }
+  }
 }
 
 pub spec fn corrected_value(placement: Placement, values: Values) -> Degrees? {

@@ -7,10 +7,10 @@ import ./accounts
 import ./facts
 import ./guide
 import ./paging
-import ./probes { Reading, Values }
+import ./probes { Reading, Values, includes }
 import ./protocol { Celsius, Degrees, Name }
 import ./signature { Signature }
-import ./state { database, ReadingTable, SavedReading }
+import ./state { Addition, AdditionTable, database, ReadingTable, SavedReading }
 import ./treatment { Treatment }
 
 const max_batch = 5_000
@@ -29,7 +29,8 @@ data NewReadings is Json { readings: Batch }
 fn submit(caller: SignedIn<Text>, request: Request, id: Str, new: NewReadings) -> Response {
   database.write(request, caller, (state, tx) => {
     var treatment = state.open_treatment(id)
-    add_batch(edit state.readings, edit treatment, id, new.readings, accounts.sign(tx))
+    entered = accounts.sign(tx)
+    add_batch(edit state.readings, edit state.additions, edit treatment, id, new.readings, entered)
     if state.readings.count_under(id) > max_readings {
       fail error.conflict("a treatment has at most {max_readings} readings", code: "too_many")
     }
@@ -41,16 +42,22 @@ fn submit(caller: SignedIn<Text>, request: Request, id: Str, new: NewReadings) -
 
 fn add_batch(
   edit rows: ReadingTable,
+  edit additions: AdditionTable,
   edit treatment: Treatment,
   id: Str,
   batch: Batch,
   entered: Signature,
 ) {
   claim only_adds(old rows, rows, id, entered.at)
+  claim every key: (Text, Moment, Int) {
+    identical(additions.row(key), (old additions).row(key))
+      or (key.0 == id and (old additions).row(key) is none)
+  }
+
   claim if (old treatment).probes.heed_retests() { treatment.probes.heed_retests() }
   claim if succeeds {
     every reading in batch {
-      rows.row((id, reading.at)) is some(saved) and say_the_same(saved.values, reading.values)
+      rows.row((id, reading.at)) is some(saved) and includes(saved.values, reading.values)
     }
   }
 
@@ -67,14 +74,24 @@ fn add_batch(
   // Nor does it disturb another treatment's.
   claim facts.keep_others(old rows, rows, id) by { facts.others_are_kept(old rows, rows, id) }
 
-  for reading in batch {
+  for part in batch {
     // Each reading is noted and saved together, so the marks never fall behind the table.
     invariant if began_right { facts.of(id, treatment, rows).explain_faults() }
 
-    if is_repeat(rows, id, reading) { continue }
+    row = match rows.get((id, part.at)) {
+      none => SavedReading { values: part.values, entered }
+      some(saved) => {
+        new = new_values(saved.values, part) else continue
+        count = additions.count_under((id, part.at))
+        additions.insert((id, part.at, count), Addition { values: new, entered })
+        SavedReading { ..saved, values: merge(saved.values, new, part.at) }
+      }
+    }
+
+    reading = Reading { at: part.at, values: row.values }
     spec earlier = facts.of(id, treatment, rows)
     treatment.probes.note_reading(treatment.plan.protocol, reading, entered.at)
-    rows.insert((id, reading.at), SavedReading { values: reading.values, entered })
+    rows.put((id, reading.at), row)
     spec later = facts.of(id, treatment, rows)
     prove if began_right { later.explain_faults() } by {
       facts.reading_keeps_faults(earlier, later, reading)
@@ -82,19 +99,50 @@ fn add_batch(
   }
 }
 
+// Returns the values of the probes that had none, if there are any. A logger's whole history may be
+// sent again, as long as it says the same. Null is the same as leaving a probe out.
+fn new_values(saved: Values, part: Reading) -> Values? {
+  claim (fails error.Error { code: "differs", .. }) == contradict(saved, part.values)
+  claim if succeeds {
+    every name: Name {
+      is_new = part.values.get(name) is some(some(_)) and saved.get(name) is not some(some(_))
+      result?.get(name) == if is_new { part.values.get(name) } else { none }
+    }
+  }
+
+  var new = Map<Name, Celsius?>()
+  for probe, value in part.values {
+    sent = value else continue
+    match saved.get(probe) {
+      some(some(known)) if known == sent => {}
+      some(some(_)) =>
+        fail error.conflict("there's already a different reading at {part.at}", code: "differs")
+      some(none) | none => new[probe] = sent
+    }
+  }
+
+  if new.is_empty() { none } else { new }
+}
+
+fn merge(saved: Values, new: Values, at: Moment) -> Values {
+  claim if succeeds {
+    every name: Name {
+      result.get(name) == if new.has(name) { new.get(name) } else { saved.get(name) }
+    }
+  }
+
+  var merged: Map<Name, Celsius?> = saved
+  for probe, value in new { merged[probe] = value }
+  Values.of(merged) else fail error.bad_request("the reading at {at} would name over 24 probes")
+}
+
 spec fn only_adds(before: ReadingTable, after: ReadingTable, id: Str, now: Moment) -> Bool {
   every key: (Text, Moment) {
     identical(after.row(key), before.row(key))
-      or (key.0 == id and key.1 <= now and before.row(key) is none)
-  }
-}
-
-// Each probe gave the same value in both, or none in either.
-spec fn say_the_same(one: Values, other: Values) -> Bool {
-  every probe: Name {
-    every value: Celsius {
-      (one.get(probe) == some(some(value))) == (other.get(probe) == some(some(value)))
-    }
+      or (key.0 == id
+        and key.1 <= now
+        and after.row(key) is some(later)
+        and if before.row(key) is some(was) { later.keeps_history(was) } else { true })
   }
 }
 
@@ -106,41 +154,36 @@ spec fn contradict(one: Values, other: Values) -> Bool {
   }
 }
 
-// A logger's whole history may be sent again, as long as it says the same.
-fn is_repeat(rows: ReadingTable, id: Str, reading: Reading) -> Bool {
-  saved = rows.get((id, reading.at)) else return false
-  if not (includes(saved.values, reading.values) and includes(reading.values, saved.values)) {
-    fail error.conflict("there's already a different reading at {reading.at}", code: "differs")
-  }
-
-  true
-}
-
-// Null is the same as leaving a probe out, so only the probes that gave a value are compared.
-fn includes(whole: Values, part: Values) -> Bool {
-  part.all((probe, value) => value is none or whole.get(probe) == some(value))
-}
-
 // `values` is by probe, as it was sent. `corrected` is by position, and is null if that had no
 // valid probe or no value.
-data ReadingView { at: Moment, values: Values, corrected: Map<Text, Degrees?>, entered: Signature }
+data ReadingView {
+  at: Moment,
+  values: Values,
+  corrected: Map<Text, Degrees?>,
+  entered: Signature,
+  added: List<Addition>,
+}
+
 data Readings is Json { readings: List<ReadingView>, next: Text? }
 
 fn list(_: SignedIn<Text>, request: Request, id: Str, wanted: paging.Wanted) -> Readings {
   database.read(request, state => {
     treatment = error.found(state.treatments.get(id))
     rows = state.readings.all().under(id)
-    page = rows.page(wanted.from, wanted.limit, ((_, at), saved) => view(treatment, at, saved))
+    page = rows.page(wanted.from, wanted.limit, ((_, at), saved) => {
+      view(treatment, at, saved, state.additions.all().under((id, at)).values())
+    })
+
     Readings { readings: page.items, next: page.next }
   })
 }
 
-fn view(treatment: Treatment, at: Moment, saved: SavedReading) -> ReadingView {
+fn view(treatment: Treatment, at: Moment, saved: SavedReading, added: [Addition]) -> ReadingView {
   (protocol, reading) = (treatment.plan.protocol, Reading { at, values: saved.values })
   var corrected = Map<Text, Degrees?>()
   for position in protocol.positions {
     corrected[position] = treatment.probes.observe(protocol, position, reading).temperature()
   }
 
-  ReadingView { at, values: saved.values, corrected, entered: saved.entered }
+  ReadingView { at, values: saved.values, corrected, entered: saved.entered, added }
 }

@@ -1,5 +1,6 @@
 // The stored data, and the rules that every change to it has to follow.
 import error
+import json { Json }
 import server/saved_state { Tx }
 import server/store
 import ./accounts { Role }
@@ -14,10 +15,25 @@ import ./treatment { Treatment }
 
 pub data Destination { protocol: Protocol, entered: Signature }
 
+// `values` has all that was sent for its time, and `entered` is the first sender's.
 pub data SavedReading { values: Values, entered: Signature }
+
+// Whether it still has each value of `was`, and its sender. This is for the claims and the rules.
+pub fn SavedReading.keeps_history(self, was: SavedReading) -> Bool {
+  @entered == was.entered
+    and was.values.all((probe, value) => value is none or @values.get(probe) == some(value))
+}
 
 // By treatment and time.
 pub type ReadingTable = store.Table<(Text, Moment), SavedReading, store.OnDisk>
+
+// The new values that a later sender brought to a reading.
+pub data Addition { values: Values, entered: Signature }
+pub Addition is Json
+
+// By treatment, time and order of arrival. These are kept apart from the readings, which each step
+// goes through, and would make that three times as slow.
+pub type AdditionTable = store.Table<(Text, Moment, Int), Addition, store.OnDisk>
 
 pub data TreatmentIndexes { status: store.Index<Text> }
 
@@ -29,6 +45,7 @@ pub type State {
   pub destinations: store.Table<Text, Destination> = store.Table(),
   pub treatments: store.Table<Text, Treatment, store.InMemory, TreatmentIndexes> = store.Table(),
   pub readings: ReadingTable = store.Table(),
+  pub additions: AdditionTable = store.Table(),
   // By treatment.
   pub records: store.Table<Text, Record, store.OnDisk> = store.Table(),
 }
@@ -103,7 +120,7 @@ pub State is saved_state.Stored {
   keeps_members = true
 
   fn rules(before: State, after: State, edit tx: Tx) {
-    State { destinations, treatments, readings, records } = after
+    State { destinations, treatments, readings, additions, records } = after
 
     by_officer =
       destinations.all_changes(before.destinations, (_, _, _) => tx.role >= Role.officer.rank)
@@ -178,9 +195,21 @@ pub State is saved_state.Stored {
     kept_read_in_past = tx.keeps_rule("a reading isn't from the future", read_in_past)
     proved require kept_read_in_past
 
-    readings_stay = readings.all_old_rows(before.readings, _ => false)
-    kept_readings_stay = tx.keeps_rule("a reading is never changed or removed", readings_stay)
-    proved require kept_readings_stay
+    values_stay = readings.all_changes(before.readings, (_, earlier, later) => {
+      was = earlier else return true
+      later is some(changed) and changed.keeps_history(was)
+    })
+
+    kept_values_stay = tx.keeps_rule("a submitted value is never changed or removed", values_stay)
+    proved require kept_values_stay
+
+    additions_stay = additions.all_changes(before.additions, ((id, _, _), earlier, _) => {
+      earlier is none and before.treatments.get(id)?.status == :open
+    })
+
+    kept_additions_stay =
+      tx.keeps_rule("an addition is only saved once, and to an open treatment", additions_stay)
+    proved require kept_additions_stay
 
     records_stay = records.all_old_rows(before.records, _ => false)
     kept_records_stay = tx.keeps_rule("a record is never changed or removed", records_stay)

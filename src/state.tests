@@ -102,11 +102,33 @@ test "a decision is never rewritten" {
   expect rule_for_decisions([decision(:switch, warm)], [decision(:switch, mild)]) == rule
 }
 
-test "a reading is never changed or removed" {
-  rule = "a reading is never changed or removed"
+test "a submitted value is never changed or removed" {
+  rule = "a submitted value is never changed or removed"
+  expect is_allowed(with_treatment(), state => state.put_reading(1, `{"a":4,"b":0}`))
+  expect broken_rule(with_treatment(), state => state.put_reading(1, each(`{"a":null}`, `{"b":4}`)))
+    == rule
   expect is_allowed(with_treatment(), state => state.put_reading(2, `{"a":0}`))
   expect broken_rule(with_treatment(), state => state.put_reading(1, `{"a":0}`)) == rule
   expect broken_rule(with_treatment(), state => state.readings.remove(("t", hour(1)))) == rule
+  expect broken_rule(with_treatment(), state => {
+    _ = state.readings.update(("t", hour(1)), saved => saved.entered.by = "eve")
+  }) == rule
+}
+
+fn State.put_addition(edit self, order: Int, by: Str) {
+  addition = Addition { values: reading(1, `{"b":0}`).values, entered: Signature { ..ines, by } }
+  @additions.put(("t", hour(1), order), addition)
+}
+
+test "an addition is only saved once, and to an open treatment" {
+  rule = "an addition is only saved once, and to an open treatment"
+  var before = with_treatment()
+  before.put_addition(0, "ivan")
+  expect is_allowed(before, state => state.put_addition(1, "eve"))
+  expect broken_rule(before, state => state.put_addition(0, "eve")) == rule
+  expect broken_rule(before, state => state.additions.remove(("t", hour(1), 0))) == rule
+  before.close()
+  expect broken_rule(before, state => state.put_addition(1, "eve")) == rule
 }
 
 test "a reading isn't from the future" {

@@ -90,6 +90,11 @@ try:
     refusal = call("POST", f"{path}/readings", {"readings": [reading(READINGS)]}, 409)
     assert refusal["error"] == "too_many"
 
+    # At the limit, values can still be added. These are from probes that had been replaced.
+    added = {name("probe", i): 9 for i in range(11, 23)}
+    batch = [{"at": at(minute), "values": added} for minute in range(BATCH)]
+    call("POST", f"{path}/readings", {"readings": batch})
+
     server = restart(server)
     guide = call("GET", path)
     assert guide["stage"] == "decide" and len(guide["offers"]) == 10
@@ -100,7 +105,9 @@ try:
     while cursor is not None:
         page = call("GET", f"{path}/readings?limit=1000&from={cursor}")
         for saved in page["readings"]:
-            assert saved["values"] == reading(minute)["values"]
+            later = added if minute < BATCH else {}
+            assert saved["values"] == reading(minute)["values"] | later
+            assert [part["values"] for part in saved["added"]] == ([later] if later else [])
             minute += 1
         cursor = page.get("next")
     assert minute == READINGS
