@@ -508,6 +508,76 @@ test "no schedule bridges missing data, but the missing readings do" {
   })
 }
 
+// The inspector switched to `mild` after a gap, and the missing readings then met `cold`.
+fn job_that_met_its_first_schedule() -> Job {
+  (job, both) = (plain_job(), `{"a":0.2,"b":0.2}`)
+  _ = (job.submit(0, 100, both), job.submit(110, 336, both))
+  expect job.switch_to("mild").status() == 200
+  refused = job.switch_to("cold")
+  expect refused.status() == 409 and refused.text_at("error") == "not_offered"
+  expect job.submit(101, 109, both).status() == 200
+  job
+}
+
+fn offers_in(guide: Reply) -> List<Text> {
+  List.filled_by(guide.int_at("offers.size"), i => {
+    "{guide.text_at("offers.{i}.choice")} {guide.text_at("offers.{i}.schedule.name")}"
+  })
+}
+
+test "fruit that turns out to have met an earlier schedule may switch back to it" {
+  with_server(() => {
+    job = job_that_met_its_first_schedule()
+    holding = job.guide()
+    expect holding.text_at("stage") == "hold_cold" and holding.text_at("schedule.name") == "mild"
+    expect holding.int_at("credit.remaining_minutes") == 2_880
+    expect offers_in(holding) == ["switch cold"]
+    expect holding.int_at("offers.0.credit.minutes") == 20_160
+    expect holding.json_at("offers.0.steps_left") == `["issue_record"]`
+    expect holding.text_at("instruction").contains("The fruit has already met the schedule cold")
+    expect job.post("record").text_at("error") == "not_complete"
+
+    broken = job.submit(337, 337, `{"a":5,"b":5}`)
+    expect broken.text_at("stage") == "decide"
+    expect offers_in(broken) == ["restart mild", "switch cold"]
+    switched = job.switch_to("cold")
+    expect switched.text_at("stage") == "issue_record" and offers_in(switched).is_empty()
+
+    issued = job.post("record")
+    expect issued.status() == 201 and issued.text_at("schedule.name") == "cold"
+    expect (issued.text_at("from"), issued.text_at("through")) == ("{time_at(0)}", "{time_at(336)}")
+    expect issued.int_at("decisions.size") == 2
+    expect [0, 1].map(i => issued.text_at("decisions.{i}.schedule.name")) == ["mild", "cold"]
+  })
+}
+
+test "the way back ends once the schedule in force is met, or the treatment is closed" {
+  with_server(() => {
+    job = job_that_met_its_first_schedule()
+    expect offers_in(job.guide()) == ["switch cold"]
+    (ended, code) = if each(true, false) {
+      (job.submit(337, 384, cold), "not_offered")
+    } else {
+      (job.post("abandon", `{"reason":"sold at home"}`), "closed")
+    }
+
+    expect offers_in(ended).is_empty() and not ended.text_at("instruction").contains("already met")
+    expect job.switch_to("cold").text_at("error") == code
+  })
+}
+
+test "a schedule that's been met is offered once, even if it's longer and warmer too" {
+  with_server(() => {
+    job = job_that_met_its_first_schedule()
+    _ = (job.switch_to("cold"), job.submit(337, 384, cold))
+    broken = job.submit_at("2027-01-05T04:30:00Z", `{"a":1.5,"b":0}`)
+    expect offers_in(broken) == ["restart cold", "switch mild"]
+    expect broken.text_at("instruction").contains("The fruit has already met the schedule mild")
+    expect offers_in(job.post("restart")) == ["switch mild"]
+    expect job.switch_to("mild").text_at("stage") == "issue_record"
+  })
+}
+
 test "accepting a gap doesn't accept the warm spell that's left when it's filled" {
   with_server(() => {
     job = job_with_probes()
