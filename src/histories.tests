@@ -48,6 +48,10 @@ fn make_steps(edit rng: random.Rng, model: Model) -> List<Step> {
   }
 
   if model.outcome(model.schedule).is_met and rng.below(3) == 0 { return [:record] }
+  if not model.ways_back().is_empty() and rng.below(3) == 0 {
+    return [:switch(pick(edit rng, model.ways_back()))]
+  }
+
   if model.stage() == "decide" and rng.below(2) == 0 {
     return [if rng.below(2) == 0 { :restart } else { :switch(pick(edit rng, Schedule.all)) }]
   }
@@ -70,7 +74,11 @@ fn make_steps(edit rng: random.Rng, model: Model) -> List<Step> {
       }
 
       rng.shuffle(edit batch)
-      if rng.below(3) == 0 { by_two_loggers(edit rng, batch) } else { [:submit(batch)] }
+      var steps = if rng.below(3) == 0 { by_two_loggers(edit rng, batch) } else { [:submit(batch)] }
+
+      // The inspector may switch just before the readings that would have met the schedule.
+      if rng.below(8) == 0 { steps.insert(0, :switch(pick(edit rng, Schedule.all))) }
+      steps
     }
   }
 }
@@ -129,7 +137,8 @@ fn credit_of(outcome: Outcome) -> Credit {
 
 fn guide_of(model: Model) -> Guide {
   open_break = model.open_break()
-  schedules = if open_break is none { [] } else { [model.schedule] + model.alternatives() }
+  var schedules = if open_break is none { [] } else { [model.schedule] + model.alternatives() }
+  for schedule in model.ways_back() { schedules.push_unique(schedule) }
   Guide {
     stage: model.stage(),
     schedule: Named { name: model.schedule.name },
@@ -177,6 +186,12 @@ fn check_drift(instruction: Str, model: Model) {
   }
 }
 
+fn check_ways_back(instruction: Str, model: Model) {
+  expect Schedule.all.filter(
+    schedule => instruction.contains("already met the schedule {schedule}")
+  ) == model.ways_back()
+}
+
 fn check_record(issued: Reply, model: Model) {
   outcome = model.outcome(model.schedule)
   expect json.decode<Credit>(issued.body) == credit_of(outcome)
@@ -215,6 +230,7 @@ pub fn follow_one(neighbor: Job, edit rng: random.Rng, edit seen: Set<Text>) {
   for _ in 0..30 {
     was_recorded = model.is_recorded
     for step in make_steps(edit rng, model) {
+      if step is :switch(schedule) and model.ways_back().has(schedule) { seen.add("switch back") }
       refusal = model.apply(step)
       reply = send(job, step)
       if refusal is some(code) {
@@ -236,6 +252,7 @@ pub fn follow_one(neighbor: Job, edit rng: random.Rng, edit seen: Set<Text>) {
         expect json.decode<Guide>(reply.body) == guide_of(model)
         check_blame(reply.text_at("instruction"), model)
         check_drift(reply.text_at("instruction"), model)
+        check_ways_back(reply.text_at("instruction"), model)
       }
     }
 

@@ -698,6 +698,7 @@ test "histories through the routes agree with the model, and reach each kind of 
       "record after missing_data",
       "record after warm_spell",
       "slow record",
+      "switch back",
       "undecided",
       "warm record",
     ]

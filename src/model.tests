@@ -44,6 +44,7 @@ pub type Model {
   tests: List<Test> = [],
   stays: List<Stay> = [],
   accepted: List<Break> = [],
+  former: List<Schedule> = [],
   pub readonly readings: Map<Int, Values> = Map(),
   pub readonly parts: Map<Int, List<Values>> = Map(),  // The new values that each sending brought.
   pub readonly schedule: Schedule = :cold,
@@ -83,7 +84,8 @@ pub fn Model.apply(edit self, step: Step) -> Str? {
     }
     :restart => @accepted.push(@open_break() else return "no_break")
     :switch(schedule) => {
-      if not @alternatives().has(schedule) { return "not_offered" }
+      if not (@alternatives() + @ways_back()).has(schedule) { return "not_offered" }
+      @former.push(@schedule)
       @schedule = schedule
       if @outcome(schedule).last_break is some(lost) { @accepted.push(lost) }
     }
@@ -229,6 +231,12 @@ pub fn Model.open_break(self) -> Break? {
 pub fn Model.alternatives(self) -> List<Schedule> {
   if @outcome(@schedule).is_met { return [] }
   Schedule.all.filter(other => other.slots > @schedule.slots and other.limit > @schedule.limit)
+}
+
+// The schedules that it has had and has met, while it hasn't met its own.
+pub fn Model.ways_back(self) -> List<Schedule> {
+  if @outcome(@schedule).is_met { return [] }
+  Schedule.all.filter(other => @former.has(other) and @outcome(other).is_met)
 }
 
 pub fn Model.stage(self) -> Str {

@@ -176,6 +176,13 @@ spec fn Treatment.has_settled(self, earlier: Treatment, samples: [Sample]) -> Bo
     and @open_break(@progress(samples)) is none
 }
 
+// The treatment has had that schedule, and the samples meet it in full.
+pub spec fn Treatment.has_met_own(self, schedule: Schedule, samples: [Sample]) -> Bool {
+  (schedule == @plan.first_schedule or any decision in @decisions { decision.schedule == schedule })
+    and stretch.follow(samples, stretch.terms(@plan.protocol, schedule)).minutes
+      >= schedule.days * 1_440
+}
+
 // Whether each decision from `first` on kept the schedule, or switched as the plan allows.
 pub fn Treatment.switches_fairly(self, first: Size) -> Bool {
   every index in first..@decisions.size {
