@@ -8,7 +8,6 @@
 - **What does precooling require?** Here it's one reading with every probe at or below the destination's precooling temperature, with no holding time. It has to be repeated after each break.
 - **Should a destination's new rules reach treatments that are under way?** Here they don't.
 - **Can a reading's time be trusted?** Loggers are often read days later, so tests, placements and readings may be dated in the past, and late readings may fill a gap. The service saves who sent each and when, but can't tell if it's true.
-- **Should a late reading undo a switch?** Here it doesn't. If it fills a gap after the switch, the fruit may turn out to have met the shorter schedule, but it still has to finish the longer one. Rule 4 is about the schedule in force.
 - **Should rules that can't be met within the limits be refused?** Here they aren't. A treatment holds 100,000 readings, so a schedule of 70 days or more can't be met if a gap may only be one minute.
 - **Should a refused warm value or failed retest hold up the record?** Here it doesn't. One is refused if that probe already has another value at that time, or it would pass a limit.
 - **Should a probe's failure reach other treatments?** Here it doesn't.
@@ -24,7 +23,7 @@
 1. No record is issued unless the fruit stayed cold for the schedule's whole time, in one unbroken stretch after precooling.
 2. A minute earns credit only while every required probe is valid and, once corrected for its error, within the limit. Part of a minute earns nothing.
 3. A gap longer than the destination allows breaks the stretch.
-4. Fruit that has had its schedule's full cold spell is never made to repeat it.
+4. Fruit that has met a schedule that its treatment has had is never made to repeat it.
 5. A submitted value is never changed or removed. Switching schedules only rechecks it.
 6. An issued record never changes, and nor does the treatment behind it.
 7. Only a compliance officer sets a destination's rules, and a treatment keeps the rules that it began with.
@@ -51,5 +50,7 @@
 - Credit runs from one complete reading to another. Silence since the last one earns nothing, and isn't a break until something later is entered.
 - The record covers the first stretch that qualifies. Warmth after that doesn't undo it.
 - The latest break before that stretch needs a decision before the record is issued. After a restart, readings since the break still count.
-- An unfinished treatment may switch at any time, but only to a schedule that's both longer and warmer, so never back. All of its readings are rechecked, including those from before a restart.
+- An unfinished treatment may switch at any time to a schedule that's both longer and warmer. All of its readings are rechecked, including those from before a restart.
+- While the schedule in force isn't met, an open treatment may also switch to any that it has had, if its readings now meet that one in full. That's an ordinary decision, and leaves only the record to issue. Nothing switches by itself.
+- At any stage, the guide offers each such switch once, after any other offers and in the destination's order. Its instruction ends by saying that the fruit has already met that schedule.
 - A lot's name is free text, and several treatments may share one.

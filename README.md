@@ -63,11 +63,11 @@ Temperatures are in °C, with at most two decimal places, and times are RFC 3339
 | `POST /treatments/:id/readings` | `readings`, each with `at` and `values` | Saves all of them or none. A probe that gave no value is null or left out, but each reading names 1 to 24 probes. Values for a time that has a reading are added to it |
 | `GET /treatments/:id/readings` | | Lists one for each time, with its values as they were sent and as corrected. `entered` is the first sender's, and `added` has each later part's new `values` and `entered`, oldest first |
 | `POST /treatments/:id/restart` | | Accepts a break, and stays on the schedule |
-| `POST /treatments/:id/switch` | `schedule` | Moves to a longer, warmer schedule |
+| `POST /treatments/:id/switch` | `schedule` | Moves to a longer, warmer schedule, or back to an earlier one that the readings now meet |
 | `POST /treatments/:id/abandon` | `reason` | Closes it without a record |
 | `POST /treatments/:id/record` | | Issues the record, which `GET` then returns |
 
-Each step before the record responds with **the guide**. That has an `instruction` in words, the `credit` so far, and the `stage`, which is `test_probes`, `place_probes`, `precool`, `hold_cold`, `decide`, `issue_record`, `recorded` or `abandoned`. At `decide` it also has the `open_break`, and `offers`, each with the credit that it keeps and its `steps_left`.
+Each step before the record responds with **the guide**. That has an `instruction` in words, the `credit` so far, and the `stage`, which is `test_probes`, `place_probes`, `precool`, `hold_cold`, `decide`, `issue_record`, `recorded` or `abandoned`. At `decide` it also has the `open_break`, and `offers`, each with the credit that it keeps and its `steps_left`. If late readings meet a schedule that the treatment had earlier, `offers` has a switch back to it at any stage, until the one in force is met.
 
 A list takes `limit` and `from`. While a page has a `next`, pass that as `from`. A write that repeats an `idempotency-key` header within a day isn't done again. It gets the first response, or 409 `already_done` if it added a person.
 
@@ -90,7 +90,7 @@ Proved of every route, and also checked on every write:
 - No ice test or decision is rewritten. A placement only changes when its probe is marked as out or faulty, or its correction is raised, and none of those is ever undone.
 - A new test or placement is dated after the latest reading. No test, placement or reading is dated in the future.
 - Only an officer sets a destination's rules. A treatment begins with a copy of them, keeps it, and has its ice tests judged by it.
-- The schedule in force is one of the treatment's own, and only changes by a switch to one that's both longer and warmer. A record quotes that schedule, and its treatment's lot, rules, tests, placements and decisions.
+- The schedule in force is one of the treatment's own, and only changes by a switch to one that's both longer and warmer, or to one that it has had. A record quotes that schedule, and its treatment's lot, rules, tests, placements and decisions.
 - No new record corrects a stay more kindly than that probe's next test gives, if that passed. This proof starts from an empty store, and it's proved apart from it that an older build's open treatments are given those corrections as they're read.
 
 Proved of every route, but not checked as it runs:
@@ -105,6 +105,7 @@ Proved of the functions that the routes call:
 - A batch that's accepted has all of its values saved. A reading is refused as `differs` only if some probe already has another value at that time.
 - Under any schedule, credit is the whole minutes of an unbroken stretch, or else zero.
 - If the saved readings have an unbroken stretch that meets the schedule in force, it's found. An open treatment then needs at most a restart, to accept an earlier break, before its record is made. The limit on decisions doesn't stop that restart, and the guide asks for nothing more.
+- If that schedule isn't met, but one that the treatment has had is, the guide offers a switch to it with only the record left, and the limit on decisions doesn't stop that switch. No other switch back is offered or allowed.
 - At an open break, the guide offers a restart and, unless the schedule has been met, each longer, warmer one. An offer's credit is what choosing it gives. A decision leaves no break open, and changes nothing but the list of decisions.
 
 Only tested:

@@ -15,7 +15,7 @@ pub type Stage =
   | recorded
   | abandoned
 
-// One way to go on after a break, with the credit that it keeps and the steps that it leaves.
+// One way to go on, with the credit that it keeps and the steps that it leaves.
 pub data Offer { choice: Choice, schedule: Schedule, credit: Credit, steps_left: List<Stage> }
 
 pub data Guide {
@@ -49,18 +49,29 @@ pub fn describe(id: Str, current: Treatment, samples: [Sample]) -> Guide {
     offer.credit == credit_under(current.plan.protocol, offer.schedule, samples)
   }
 
-  // After a break, it offers a restart and each of the alternatives, and nothing else.
+  // After a break, it first offers a restart and each of the alternatives.
   claim (result.stage is :decide)
     == (current.status is :open and current.open_break(found) is not none)
   claim if result.stage is :decide {
-    result.offers.size == 1 + current.alternatives(found).size
+    result.offers.size >= 1 + current.alternatives(found).size
       and result.offers[0].choice is :restart
       and result.offers[0].schedule == current.schedule()
       and every index, schedule in current.alternatives(found) {
         result.offers[index + 1].choice is :switch and result.offers[index + 1].schedule == schedule
       }
+  }
+
+  // Any other offer is a switch to a schedule that the treatment has had and met.
+  spec after_break = if current.status is :open and current.open_break(found) is not none {
+    1 + current.alternatives(found).size
   } else {
-    result.offers.is_empty()
+    0
+  }
+
+  claim every index in after_break..result.offers.size {
+    current.status is :open
+      and result.offers[index].choice is :switch
+      and current.ways_back(found, samples).has(result.offers[index].schedule)
   }
 
   // It says to issue the record only after a full cold spell, and never asks for one to be
@@ -93,13 +104,16 @@ pub fn describe(id: Str, current: Treatment, samples: [Sample]) -> Guide {
     :open => steps_left(current, progress, current.terms())[0]
   }
 
+  ways_back = if current.status is :open { current.ways_back(progress, samples) } else { [] }
   Guide {
     id,
     stage,
-    instruction: probe_notice(current, credit) + instruction(stage, current, credit, open_break),
+    instruction: probe_notice(current, credit)
+      + instruction(stage, current, credit, open_break)
+      + ways_back_notice(ways_back),
     credit,
     open_break,
-    offers: if stage is :decide { offers(current, progress, samples) } else { [] },
+    offers: offers(stage, current, progress, ways_back, samples),
     lot: plan.lot,
     fruit: plan.fruit,
     destination: plan.destination,
@@ -122,9 +136,22 @@ fn steps_left(current: Treatment, progress: Progress, terms: Terms) -> List<Stag
   steps + [:hold_cold, :issue_record]
 }
 
-fn offers(current: Treatment, progress: Progress, samples: [Sample]) -> List<Offer> {
+fn offers(
+  stage: Stage,
+  current: Treatment,
+  progress: Progress,
+  ways_back: [Schedule],
+  samples: [Sample],
+) -> List<Offer> {
+  if stage is not :decide { return switches(current, ways_back, samples) }
+  onward = current.alternatives(progress)
   [offer(current, :restart, current.schedule(), samples)]
-    + current.alternatives(progress).map(schedule => offer(current, :switch, schedule, samples))
+    + switches(current, onward, samples)
+    + switches(current, ways_back.filter(schedule => not onward.has(schedule)), samples)
+}
+
+fn switches(current: Treatment, schedules: [Schedule], samples: [Sample]) -> List<Offer> {
+  schedules.map(schedule => offer(current, :switch, schedule, samples))
 }
 
 fn offer(current: Treatment, choice: Choice, schedule: Schedule, samples: [Sample]) -> Offer {
@@ -190,6 +217,16 @@ fn drift_notice(current: Treatment) -> Text {
     if placement.correction == first { continue }
     notice.add("Probe {placement.probe} drifted, so its retest raised the correction of its stay ")
     notice.add("at {placement.position} from {first} °C to {placement.correction} °C. ")
+  }
+
+  notice
+}
+
+fn ways_back_notice(ways_back: [Schedule]) -> Text {
+  var notice = ""
+  for met in ways_back {
+    notice.add(" The fruit has already met the schedule {met.name}, ")
+    notice.add("so a switch to it leaves only the record to issue.")
   }
 
   notice

@@ -47,12 +47,17 @@ fn make_steps(edit rng: random.Rng, model: Model) -> List<Step> {
     return [ice_test, :place(position, probe, slot)]
   }
 
-  if model.outcome(model.schedule).is_met and rng.below(3) == 0 { return [:record] }
-  if not model.ways_back().is_empty() and rng.below(3) == 0 {
+  if model.outcome(model.schedule).is_met {
+    if model.stage() == "decide" and rng.below(2) == 0 { return [:record, :restart] }
+    if rng.below(3) == 0 { return [:record] }
+  }
+
+  // If this were taken often, few histories would last long enough to meet a long schedule.
+  if not model.ways_back().is_empty() and rng.below(12) == 0 {
     return [:switch(pick(edit rng, model.ways_back()))]
   }
 
-  if model.stage() == "decide" and rng.below(2) == 0 {
+  if model.stage() == "decide" and rng.below(3) == 0 {
     return [if rng.below(2) == 0 { :restart } else { :switch(pick(edit rng, Schedule.all)) }]
   }
 

@@ -151,8 +151,10 @@ pub State is saved_state.Stored {
       changed.switches_fairly(was.decisions.size)
     })
 
-    kept_own_schedule =
-      tx.keeps_rule("a treatment only moves to its own longer, warmer schedules", own_schedule)
+    kept_own_schedule = tx.keeps_rule(
+      "a treatment only moves to its own longer, warmer schedules, or back",
+      own_schedule,
+    )
     proved require kept_own_schedule
 
     decisions_stay = treatments.all_changes(before.treatments, (_, earlier, later) => {

@@ -76,14 +76,19 @@ fn rule_for_decisions(earlier: List<Decision>, later: List<Decision>) -> Text? {
 const only_longer = Schedule { name: "longer", limit: 1.11, days: 15 }
 const only_warmer = Schedule { name: "warmer", limit: 1.12, days: 14 }
 
-test "a treatment only moves to its own longer, warmer schedules" {
-  rule = "a treatment only moves to its own longer, warmer schedules"
+test "a treatment only moves to its own longer, warmer schedules, or back" {
+  rule = "a treatment only moves to its own longer, warmer schedules, or back"
   [cold, mild, warm] = usa_protocol().schedules else panic("it has three")
   to_mild = decision(:switch, mild)
   expect rule_for_decisions([], [decision(:restart, cold), to_mild, decision(:switch, warm)])
     is none
   expect rule_for_decisions([to_mild], [to_mild, decision(:restart, mild)]) is none
-  expect rule_for_decisions([to_mild], [to_mild, decision(each(Choice.all), cold)]) == rule
+  expect rule_for_decisions([to_mild], [to_mild, decision(:switch, cold)]) is none
+  expect rule_for_decisions([to_mild], [to_mild, decision(:restart, cold)]) == rule
+  expect rule_for_decisions([to_mild], [to_mild, to_mild]) == rule
+  to_warm = decision(:switch, warm)
+  expect rule_for_decisions([to_mild, to_warm], [to_mild, to_warm, to_mild]) is none
+  expect rule_for_decisions([to_warm], [to_warm, to_mild]) == rule
   expect rule_for_decisions([], [decision(:restart, mild)]) == rule
   for schedule in [cold, only_longer, only_warmer, Schedule { ..mild, limit: 9 }] {
     expect rule_for_decisions([], [decision(:switch, schedule)]) == rule

@@ -94,8 +94,7 @@ pub fn Treatment.open_break(self, progress: Progress) -> Break? {
   if @decisions.any(decision => decision.accepts == latest) { none } else { latest }
 }
 
-// The longer, warmer schedules. There's none once the fruit has met its own, since a switch
-// couldn't be taken back.
+// The longer, warmer schedules. There's none once the fruit has met its own.
 pub fn Treatment.alternatives(self, progress: Progress) -> List<Schedule> {
   claim every other: Schedule {
     result.has(other)
@@ -107,6 +106,25 @@ pub fn Treatment.alternatives(self, progress: Progress) -> List<Schedule> {
   @plan.protocol.schedules.filter(
     other => other.limit > current.limit and other.days > current.days
   )
+}
+
+// The schedules that it has had, and that late readings have since met. There's none once the fruit
+// has met the one in force.
+pub fn Treatment.ways_back(self, progress: Progress, samples: [Sample]) -> List<Schedule> {
+  claim every other: Schedule {
+    result.has(other)
+      == (progress.minutes < @schedule().days * 1_440
+        and @plan.protocol.schedules.has(other)
+        and @has_met_own(other, samples))
+  }
+
+  if progress.qualifies(@terms()) { return [] }
+  @plan.protocol.schedules.filter(other => {
+    has_had =
+      other == @plan.first_schedule or @decisions.any(decision => decision.schedule == other)
+    terms = stretch.terms(@plan.protocol, other)
+    has_had and stretch.follow(samples, terms).qualifies(terms)
+  })
 }
 
 pub fn Treatment.restart(edit self, samples: [Sample], entered: Signature) {
@@ -127,8 +145,11 @@ pub fn Treatment.restart(edit self, samples: [Sample], entered: Signature) {
 
 pub fn Treatment.switch_to(edit self, name: Str, samples: [Sample], entered: Signature) {
   spec offered = (old self).alternatives((old self).progress(samples))
+  spec met = (old self).ways_back((old self).progress(samples), samples)
   claim if succeeds {
-    @has_settled(old self, samples) and offered.has(@schedule()) and @schedule().name == name
+    @has_settled(old self, samples)
+      and (offered.has(@schedule()) or met.has(@schedule()))
+      and @schedule().name == name
   }
 
   // Choosing an offer by its name gives that very schedule.
@@ -138,12 +159,17 @@ pub fn Treatment.switch_to(edit self, name: Str, samples: [Sample], entered: Sig
     }
   }
 
+  // The limit on decisions doesn't bar the way back to a schedule that's been met.
+  claim every schedule in met {
+    if schedule.name == name { succeeds and @schedule() == schedule }
+  }
+
   progress = @progress(samples)
-  schedule = @alternatives(progress).first_where(schedule => schedule.name == name)
-    else fail error.conflict(
-      "an unfinished treatment can only switch to a longer, warmer schedule",
-      code: "not_offered",
-    )
+  choices = @alternatives(progress) + @ways_back(progress, samples)
+  schedule = choices.first_where(schedule => schedule.name == name) else fail error.conflict(
+    "an unfinished treatment can only switch to a longer, warmer schedule, or back to a met one",
+    code: "not_offered",
+  )
   @decide(:switch, schedule, @open_break(progress), samples, entered)
 }
 
@@ -159,7 +185,7 @@ fn Treatment.decide(
   progress = stretch.follow(samples, terms)
 
   // The record needs this decision, so the limit would waste a finished cold spell. Past the limit,
-  // each restart still takes a new break, and so the limit on readings bounds them.
+  // each one still takes a new value or test, and so the limits on those bound them.
   if @decisions.size >= max_decisions and not progress.qualifies(terms) {
     fail error.conflict("a treatment has at most {max_decisions} decisions", code: "too_many")
   }
@@ -183,7 +209,8 @@ pub spec fn Treatment.has_met_own(self, schedule: Schedule, samples: [Sample]) -
       >= schedule.days * 1_440
 }
 
-// Whether each decision from `first` on kept the schedule, or switched as the plan allows.
+// Whether each decision from `first` on kept the schedule, switched as the plan allows, or went
+// back to one that the treatment had had.
 pub fn Treatment.switches_fairly(self, first: Size) -> Bool {
   every index in first..@decisions.size {
     Decision { choice, schedule, .. } = @decisions[index]
@@ -191,8 +218,15 @@ pub fn Treatment.switches_fairly(self, first: Size) -> Bool {
     match choice {
       :restart => schedule == previous
       :switch => @plan.allows_switch(previous, schedule)
+        or (schedule != previous and @had_before(index, schedule))
     }
   }
+}
+
+// This is for the store's rules. `ways_back` mustn't share it.
+fn Treatment.had_before(self, index: Size, schedule: Schedule) -> Bool {
+  schedule == @plan.first_schedule
+    or any earlier in 0..index { @decisions[earlier].schedule == schedule }
 }
 
 // This is for the claims and the store's rules. `alternatives` mustn't share it.
