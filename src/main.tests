@@ -78,6 +78,23 @@ test "a closed account is shut out, and its name isn't used again" {
   })
 }
 
+test "an officer who's made by a later start can close the first one's account" {
+  with_server(() => {
+    start_as("pia")
+    (olga, pia) = (log_in("olga"), log_in("pia"))
+    expect olga.delete("/people/pia").status() == 403
+    start_as("olga")
+    expect olga.delete("/people/pia").status() == 403
+    expect pia.delete("/people/olga").status() == 204
+    expect olga.get("/destinations").status() == 401
+
+    // Starting with her name doesn't let her back in.
+    start_as("olga")
+    expect olga.get("/destinations").status() == 401
+    expect anonymous().post("/login", "name=olga&password=olga's+password", :form).status() == 403
+  })
+}
+
 test "an account that's named by an email address can be closed" {
   with_server(() => {
     omar = add_person("omar@sag.gob.cl", "officer")
