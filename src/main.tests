@@ -95,6 +95,33 @@ test "an officer who's made by a later start can close the first one's account" 
   })
 }
 
+type Officer = olga | omar | pia | rosa
+type Starts = List<Officer> where it.size <= 5
+
+test "after any starts, an officer can close just the accounts that rank below theirs" (
+  starts: Starts,
+) {
+  with_server(() => {
+    // These go from the lowest rank to the highest. A start never promotes omar, whom olga added.
+    _ = add_person("omar", "officer")
+    var ranked: List<Officer> = [:omar, :olga]
+    for officer in starts {
+      start_as(officer.name)
+      ranked.push_unique(officer)
+    }
+
+    clients = ranked.map(officer => log_in(officer.name))
+    for rank, client in clients {
+      for other in ranked[rank..] { expect client.delete("/people/{other}").status() == 403 }
+    }
+
+    for rank in 1..ranked.size {
+      expect clients[rank].delete("/people/{ranked[rank - 1]}").status() == 204
+      expect clients[rank - 1].get("/destinations").status() == 401
+    }
+  })
+}
+
 test "an account that's named by an email address can be closed" {
   with_server(() => {
     omar = add_person("omar@sag.gob.cl", "officer")
