@@ -14,7 +14,6 @@
 - **Should a failed retest reach back past a passed one?** Here it does, and a mistyped test can't be withdrawn.
 - **May a swap be entered after a later reading?** Here it may not, even if the old probe gave no value.
 - **Is there a deadline for the record?** Here there's none, and it says nothing of warmth after the cold spell.
-- **Who can close the first officer's account?** Here nobody can. Starting with a new `OFFICER_NAME` adds another of equal rank.
 - **Should names that look alike be refused?** Here a Latin and a Cyrillic "o" make different accounts, and a record shows only the name.
 - **Do schedules depend on the fruit?** Here they don't. If a buyer's do, enter a destination for each fruit.
 
@@ -32,7 +31,8 @@
 ## Other rules
 
 - The service is for one agency. Any inspector may see and carry on any treatment, since one spans many shifts. An officer may also do all that an inspector may.
-- Only the first officer can close another officer's account. A closed account's name isn't used again. A forgotten password takes a new account.
+- An account that's made by starting with a new `OFFICER_NAME` outranks every earlier one, and every officer who's added by `POST /people`. Closing an account takes a higher rank than it has. Starting with a used name changes nothing.
+- A closed account's name isn't used again. A forgotten password takes a new account.
 - An officer chooses a new person's first password, so could act as them until they change it.
 - An ice test takes 2 to 10 readings, and all have to be within `max_probe_error` of zero. The lowest sets the correction, since that makes the fruit look warmest.
 - Ice tests belong to one treatment, and each placement needs a new one.

@@ -7,7 +7,7 @@ An HTTP service that leads export inspectors through probe checks, precooling an
     stet build
     OFFICER_NAME=olga OFFICER_PASSWORD='a long password' tmp/main
 
-It listens on `HOST`:`PORT` (127.0.0.1:8080), and keeps its data in the folder `DATA` (data). The first start makes that officer's account. When you deploy it, set `HOSTS` to the names that it answers to. Take a backup before an upgrade, since an older build may not open the data afterward.
+It listens on `HOST`:`PORT` (127.0.0.1:8080), and keeps its data in the folder `DATA` (data). The first start makes that officer's account. Starting with a new name makes another, which outranks all the earlier ones and so can close them. When you deploy it, set `HOSTS` to the names that it answers to. Take a backup before an upgrade, since an older build may not open the data afterward.
 
 ## A whole treatment
 

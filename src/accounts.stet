@@ -27,9 +27,11 @@ pub fn add_routes(edit router: http.Router<Text>) {
   })
 }
 
-// The first officer outranks the others, so that someone can close an officer's account.
-pub fn add_first_officer() {
-  members.add_admin_from_env("OFFICER_NAME", "OFFICER_PASSWORD", database, Role.officer.rank + 1)
+// Adds an account if OFFICER_NAME is new. It outranks all the others, so that it can close them.
+pub fn add_chief_officer() {
+  var highest = Role.officer.rank
+  for member in database.members().list().items { highest = max(highest, member.role) }
+  members.add_admin_from_env("OFFICER_NAME", "OFFICER_PASSWORD", database, highest + 1)
 }
 
 // A name is enough to tell who it was, since names are never changed or used again.
