@@ -2,20 +2,7 @@
 
 ## Open questions
 
-- **Does a reading exactly at the limit count?** SPEC.md says both "below a set temperature" and "within the limit". It counts here, since published schedules say "or below". For a buyer who means strictly below, enter a limit that's 0.01 °C lower.
-- **What makes a probe valid?** Here it has passed an ice test, is in its position, hasn't reported an implausibly cold temperature since it was placed, and hasn't failed a later ice test. A test doesn't expire with age.
-- **Is one missing value a break or a gap?** Here it's a gap, so it only breaks the stretch if complete readings end up too far apart. The other probes' values in that reading can still break it.
-- **What does precooling require?** Here it's one reading with every probe at or below the destination's precooling temperature, with no holding time. It has to be repeated after each break.
-- **Should a destination's new rules reach treatments that are under way?** Here they don't.
-- **Can a reading's time be trusted?** Loggers are often read days later, so tests, placements and readings may be dated in the past, and late readings may fill a gap. The service saves who sent each and when, but can't tell if it's true.
-- **Should rules that can't be met within the limits be refused?** Here they aren't. A treatment holds 100,000 readings, so a schedule of 70 days or more can't be met if a gap may only be one minute.
-- **Should a refused warm value or failed retest hold up the record?** Here it doesn't. One is refused if that probe already has another value at that time, or it would pass a limit.
-- **Should a probe's failure reach other treatments?** Here it doesn't.
-- **Should a failed retest reach back past a passed one?** Here it does, and a mistyped test can't be withdrawn.
-- **May a swap be entered after a later reading?** Here it may not, even if the old probe gave no value.
-- **Is there a deadline for the record?** Here there's none, and it says nothing of warmth after the cold spell.
-- **Should names that look alike be refused?** Here a Latin and a Cyrillic "o" make different accounts, and a record shows only the name.
-- **Do schedules depend on the fruit?** Here they don't. If a buyer's do, enter a destination for each fruit.
+- **Should accounts that an older build made from different values of `OFFICER_NAME` be ranked too?** Here they keep their equal rank, so neither can close the other. A start with a new name makes one that can close both.
 
 ## Rules that must always hold
 
@@ -33,22 +20,31 @@
 - The service is for one agency. Any inspector may see and carry on any treatment, since one spans many shifts. An officer may also do all that an inspector may.
 - An account that's made by starting with a new `OFFICER_NAME` outranks every earlier one, and every officer who's added by `POST /people`. Closing an account takes a higher rank than it has. Starting with a used name changes nothing.
 - A closed account's name isn't used again. A forgotten password takes a new account.
+- Names that look alike, as with a Latin and a Cyrillic "o", are different accounts. A record shows only the name.
 - An officer chooses a new person's first password, so could act as them until they change it.
+- Schedules don't depend on the fruit. If a buyer's do, enter a destination for each fruit.
+- A destination's rules aren't refused for being impossible within the limits, as a schedule of 70 days is if a gap may only be one minute.
+- A probe is valid if it has passed an ice test, is in its position, hasn't reported an implausibly cold temperature since it was placed, and hasn't failed a later ice test. A test doesn't expire with age.
 - An ice test takes 2 to 10 readings, and all have to be within `max_probe_error` of zero. The lowest sets the correction, since that makes the fruit look warmest.
-- Ice tests belong to one treatment, and each placement needs a new one.
+- Ice tests belong to one treatment, so a failure doesn't reach another. Each placement needs a new test.
 - Retesting a probe takes it out of the fruit, which breaks the stretch unless its position is filled at that same time. Placing a tested spare over a valid probe doesn't break it.
-- A failed retest takes back all of that probe's credit, even a finished cold spell's, until the record is issued.
+- A failed retest takes back all of that probe's credit, even a finished cold spell's, until the record is issued. It reaches back past a passed one, and a mistyped test can't be withdrawn.
 - A whole stay is corrected by whichever makes the fruit look warmer: the test that it was placed on, or that probe's next test, if that passed. That holds even if the stay had ended. Later passed tests don't affect it, and no retest is required.
 - A treatment that was closed before retests could raise a correction keeps its credit, its corrections and any record.
 - A value below `lowest_plausible`, once corrected by the test that its probe was placed on, makes that probe faulty from then on, until it's tested and placed again.
 - Until the cold spell is complete, the guide's instruction begins by naming each probe that was found faulty in the fruit, and then each whose retest raised a correction, with both corrections. Either can take a stretch's credit from its start, which leaves no break to decide about.
-- Tests and placements are entered in order of time, and have to be later than every reading that's already in. Nothing may be dated in the future.
+- Tests and placements are entered in order of time, and have to be later than every reading that's already in. That goes for a swap even if the old probe gave no value.
+- Tests, placements and readings may be dated in the past, but not in the future. The service saves who sent each and when, and takes its time as true.
 - Readings may arrive in any order. Values for a time that already has a reading, even in the same batch, are added to it for the probes that had none. Credit, breaks and faults are as if all had been sent together.
 - A value that's sent again is ignored. One that differs from its probe's value for that time refuses the whole batch. Null says the same as leaving a probe out, so it never removes a value.
 - The limits, and the rule on which probes a reading may name, apply to the merged reading. That has the first sender's nulls, but not a later one's. Naming over 24 probes gets 400, as it would in one reading.
 - A reading may only name probes that had been placed by its time. A value from one that had been taken out is kept, but ignored.
+- A value or a test that was refused doesn't hold up the record, even if it was warm or would have failed.
+- A reading exactly at the limit counts. For a buyer who means strictly below, enter a limit that's 0.01 °C lower.
+- Precooling is one reading with every probe at or below the destination's precooling temperature, with no holding time. It has to be repeated after each break.
+- A missing value is a gap, so it only breaks the stretch if complete readings end up too far apart. The other probes' values in that reading can still break it.
 - Credit runs from one complete reading to another. Silence since the last one earns nothing, and isn't a break until something later is entered.
-- The record covers the first stretch that qualifies. Warmth after that doesn't undo it.
+- The record covers the first stretch that qualifies. It has no deadline, and warmth after that stretch neither undoes it nor shows on it.
 - The latest break before that stretch needs a decision before the record is issued. After a restart, readings since the break still count.
 - An unfinished treatment may switch at any time to a schedule that's both longer and warmer. All of its readings are rechecked, including those from before a restart.
 - While the schedule in force isn't met, an open treatment may also switch to any that it has had, if its readings now meet that one in full. That's an ordinary decision, and leaves only the record to issue. Nothing switches by itself.

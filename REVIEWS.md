@@ -16,7 +16,7 @@ All three have since been fixed.
 
 ### For the owner to decide
 
-Each of these follows NOTES.md or README.md, and I saw each happen.
+Each of these followed NOTES.md or README.md, and I saw each happen. The owner has since had four changed: drift, a second logger's values, switching back and the first officer. The rest are now rules in NOTES.md.
 
 - **A passed retest can show drift that the record ignores.** Probe a read +0.3 °C in ice before, and -0.3 °C after. Its 1.41 °C readings were certified as 1.11 °C, though by the second test they were 1.71 °C. The alternative is to use the test that makes the fruit look warmest.
 - **A warm value can be refused while the record is still issued.** After `{"a": 0.2}` for an hour, `{"b": 6}` for the same hour gets `differs`, as it would from a second logger. The same goes for a late warm reading past the 100,000th, and a failed retest past the 100th test. The sender sees the refusal, but whoever issues the record doesn't. The alternative is to merge values, and to hold the record after such a refusal.
