@@ -91,7 +91,7 @@ Proved of every route, and also checked on every write:
 - A new test or placement is dated after the latest reading. No test, placement or reading is dated in the future.
 - Only an officer sets a destination's rules. A treatment begins with a copy of them, keeps it, and has its ice tests judged by it.
 - The schedule in force is one of the treatment's own, and only changes by a switch to one that's both longer and warmer, or to one that it has had. A record quotes that schedule, and its treatment's lot, rules, tests, placements and decisions.
-- No new record corrects a stay more kindly than that probe's next test gives, if that passed. This proof starts from an empty store, and it's proved apart from it that an older build's open treatments are given those corrections as they're read.
+- No new record corrects a stay more kindly than that probe's next test gives, if that passed. This proof starts from an empty store. Another shows that an older build's open treatments get those corrections as they're read.
 
 Proved of every route, but not checked as it runs:
 
@@ -105,7 +105,7 @@ Proved of the functions that the routes call:
 - A batch that's accepted has all of its values saved. A reading is refused as `differs` only if some probe already has another value at that time.
 - Under any schedule, credit is the whole minutes of an unbroken stretch, or else zero.
 - If the saved readings have an unbroken stretch that meets the schedule in force, it's found. An open treatment then needs at most a restart, to accept an earlier break, before its record is made. The limit on decisions doesn't stop that restart, and the guide asks for nothing more.
-- If that schedule isn't met, but one that the treatment has had is, the guide offers a switch to it with only the record left, and the limit on decisions doesn't stop that switch. No other switch back is offered or allowed.
+- If an open treatment hasn't met that schedule, but has met one that it has had, the guide offers a switch to it with only the record left. The limit on decisions doesn't stop that switch. Any other switch that's offered or allowed is to a longer, warmer schedule.
 - At an open break, the guide offers a restart and, unless the schedule has been met, each longer, warmer one. An offer's credit is what choosing it gives. A decision leaves no break open, and changes nothing but the list of decisions.
 
 Only tested:
@@ -113,5 +113,5 @@ Only tested:
 - That the routes accept a valid test, placement or batch, and pass it on as it was sent. The proofs would allow a route that refused everything.
 - That the guide and the decisions are given all of the treatment's readings.
 - That tests and placements are in order of time, so that a probe's test is dated no later than its placement.
-- Which break is open, and its cause and time. That an unfinished stretch gets all of its credit, and not just no more than it earned. The stages before `issue_record`, and the corrected values and `added` in the list of readings. src/histories.tests takes random histories through the routes, with restarts, switches, retests, late readings and second loggers, and compares all of these with a separate model.
-- The guide's words and `steps_left`, the JSON of replies, signatures, who can sign in or become an officer, the limits, races, and surviving crashes and disk faults. test/largest.py runs the largest treatment through the built server.
+- Which break is open, and its cause and time. That an unfinished stretch gets all of its credit, and not just no more than it earned. The stages before `issue_record`, that each switch back is offered once and in order, and the corrected values and `added` in the list of readings. src/histories.tests takes random histories through the routes, with restarts, switches, retests, late readings and second loggers, and compares all of these with a separate model.
+- The guide's words and `steps_left`, the JSON of replies, signatures, who can sign in, become an officer or close an account, opening an older build's data, the limits, races, and surviving crashes and disk faults. test/largest.py runs the largest treatment through the built server.

@@ -108,8 +108,8 @@ pub fn Treatment.alternatives(self, progress: Progress) -> List<Schedule> {
   )
 }
 
-// The schedules that it has had, and that late readings have since met. There's none once the fruit
-// has met the one in force.
+// The schedules that it has had, and that its readings now meet. There's none once the fruit has
+// met the one in force.
 pub fn Treatment.ways_back(self, progress: Progress, samples: [Sample]) -> List<Schedule> {
   claim every other: Schedule {
     result.has(other)
