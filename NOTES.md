@@ -2,7 +2,7 @@
 
 ## Open questions
 
-- **Should accounts that an older build made from different values of `OFFICER_NAME` be ranked too?** Here they keep their equal rank, so neither can close the other. A start with a new name makes one that can close both.
+- **What should a file's unclear lines get?** The ticket doesn't say. Here they get `bad_file`, since a guess could lose a warm value. Below the header, that's a quote that never closes, a quoted cell with both a line break and the separator (which is how rows look once two stray quotes have joined them), a CR with no LF, and a later header whose named headings have moved.
 
 ## Rules that must always hold
 
@@ -14,11 +14,14 @@
 6. An issued record never changes, and nor does the treatment behind it.
 7. Only a compliance officer sets a destination's rules, and a treatment keeps the rules that it began with.
 8. No record rests on a kinder correction than that probe's next passed test gives.
+9. Every value in an accepted file's named columns is among the readings, as written and at its time, unless it's from before its probe's first placement.
+10. A kept file never changes, and a preview or a refusal changes nothing.
 
 ## Other rules
 
 - The service is for one agency. Any inspector may see and carry on any treatment, since one spans many shifts. An officer may also do all that an inspector may.
 - An account that's made by starting with a new `OFFICER_NAME` outranks every earlier one, and every officer who's added by `POST /people`. Closing an account takes a higher rank than it has. Starting with a used name changes nothing.
+- Accounts that an older build made from different values of `OFFICER_NAME` keep their equal rank, so neither can close the other. A start with a new name makes one that can close both.
 - A closed account's name isn't used again. A forgotten password takes a new account.
 - Names that look alike, as with a Latin and a Cyrillic "o", are different accounts. A record shows only the name.
 - An officer chooses a new person's first password, so could act as them until they change it.
@@ -39,6 +42,11 @@
 - A value that's sent again is ignored. One that differs from its probe's value for that time refuses the whole batch. Null says the same as leaving a probe out, so it never removes a value.
 - The limits, and the rule on which probes a reading may name, apply to the merged reading. That has the first sender's nulls, but not a later one's. Naming over 24 probes gets 400, as it would in one reading.
 - A reading may only name probes that had been placed by its time. A value from one that had been taken out is kept, but ignored.
+- A file's date order and offset are never guessed, and one offset covers the whole file.
+- A file's values are treated as one batch of them would be, in the order of its lines. A cell with no value is left out, and isn't a null. A value that an earlier line gave counts as repeated.
+- A file's value is skipped only if it's from before its probe's first placement. It still has to be a temperature, beside a good time. A probe that was never placed refuses the file, even if its column is empty.
+- A file's row that's longer than the header is refused even if it has no value, or its extra cells are empty.
+- A file is kept only if it saved a value, so one that saves nothing isn't refused for being the 101st. A record that was issued before files were kept has no `files`.
 - A value or a test that was refused doesn't hold up the record, even if it was warm or would have failed.
 - A reading exactly at the limit counts. For a buyer who means strictly below, enter a limit that's 0.01 °C lower.
 - Precooling is one reading with every probe at or below the destination's precooling temperature, with no holding time. It has to be repeated after each break.
