@@ -3,6 +3,7 @@
 ## Open questions
 
 - **What should a file's unclear lines get?** The ticket doesn't say. Here they get `bad_file`, since a guess could lose a warm value. Below the header, that's a quote that never closes, a quoted cell with both a line break and the separator (which is how rows look once two stray quotes have joined them), a CR with no LF, and a later header whose named headings have moved.
+- **How long may a file's name and headings be?** The ticket gives no limit, but the record quotes them all, and one that's too large to save would waste a cold spell. Here each has at most 1,000 bytes.
 
 ## Rules that must always hold
 

@@ -1,0 +1,146 @@
+// Reads a logger's download. It refuses what's unclear, since a guess could lose a warm value.
+import csv
+import error
+import json { Json }
+import unicode
+import ./logger_clock { DateOrder, Offset }
+import ./probes { Reading, Values }
+import ./protocol { Celsius, Degrees, Name }
+
+const max_lines = 50_000
+
+// A record quotes each file's name and headings, so without a limit it could be too large to save.
+pub type Heading = Text where it.size <= 1_000, "must be at most 1000 bytes"
+
+pub type ProbeHeadings = Map<Name, Heading> where 1 <= it.size <= 24, "must name 1 to 24 probes"
+pub type Separator = Text where it is "," | ";" | "\t", "must be a comma, a semicolon or a tab"
+
+// How to read a file, as its sender gave it.
+pub data Settings {
+  time_column: Heading,
+  date_column: Heading? = none,
+  probes: ProbeHeadings,
+  date_order: DateOrder,
+  offset: Offset,
+  separator: Separator = ",",
+}
+
+pub Settings is Json
+
+// A row that has a value. `line` counts the file's first as 1.
+pub data Row { line: Size, reading: Reading }
+
+pub fn read(text: Str, settings: Settings) -> List<Row> {
+  named = settings.headings()
+  if Set.of(named).size < named.size { fail error.bad_request("a heading is named twice") }
+  if text.trim_suffix("\n").count("\n") >= max_lines {
+    fail bad_line(max_lines + 1, "a file has at most {max_lines} lines")
+  }
+
+  // A repeat of the header may repeat the byte order mark too.
+  lines = text.lines().map(line => line.trim_prefix("\u{feff}"))
+  separator = csv.Separator(settings.separator[0])
+  header = find_header(lines, named, separator)
+
+  // From here on, a quoted cell may run over several lines.
+  body = csv.repair(lines[header.line..].join("\n"), separator, leniency)
+  var rows = List<Row>(), reader = csv.reader(body, separator)
+  reader.max_cells = header.width
+  loop {
+    has_row = reader.next() catch e {
+      if e.kind is :too_many_cells {
+        fail bad_line(header.line + e.line, "it's longer than the header")
+      }
+
+      fail bad_line(header.line + e.line, e.kind.message())
+    }
+
+    if not has_row { return rows }
+    line = header.line + reader.line
+
+    // Two stray quotes would make one such cell of all the rows between them.
+    if reader.row.any(cell => cell.has('\n') and cell.has(separator)) {
+      fail bad_line(line, "a quoted cell has both a line break and the separator")
+    }
+
+    if find_columns(reader.row, named) is some(columns) {
+      if columns != header.columns {
+        fail bad_line(line, "it's a header whose columns have moved")
+      }
+    } else if read_row(reader.row, line, header, settings) is some(reading) {
+      rows.push(Row { line, reading })
+    }
+  }
+}
+
+const leniency = csv.Leniency { quotes: :allow_stray, trim_around_quotes: true }
+
+fn Settings.headings(self) -> List<Text> {
+  var named = [@time_column] + @probes.values()
+  if @date_column is some(heading) { named.push(heading) }
+  named.map(heading => Text(unicode.trim(heading)))
+}
+
+// `columns` says where each named heading is.
+data Header { line: Size, width: Size, columns: Map<Text, Size> }
+
+fn find_header(lines: [Str], named: [Text], separator: csv.Separator) -> Header {
+  for index, line in lines {
+    // Each line is read by itself, so that a quote above the header can't reach it.
+    rows = csv.rows(csv.repair(line, separator, leniency), separator) catch _ { continue }
+    cells = rows.first() else continue
+    columns = find_columns(cells, named) else continue
+    if cells.count(cell => columns.has(unicode.trim(cell))) > columns.size {
+      fail bad_line(index + 1, "the header has a named heading twice")
+    }
+
+    return Header { line: index + 1, width: cells.size, columns }
+  }
+
+  fail error.bad_request("no line has every named heading", code: "bad_file")
+}
+
+fn find_columns(cells: [Text], named: [Text]) -> Map<Text, Size>? {
+  var columns = Map<Text, Size>()
+  for heading in named {
+    columns[heading] = try cells.find_where(cell => unicode.trim(cell) == heading)
+  }
+
+  columns
+}
+
+// A short row's missing cells are empty.
+fn Header.cell(self, cells: [Text], heading: Str) -> Str {
+  from cells
+
+  unicode.trim(cells.get(@columns[unicode.trim(heading)]) else return "")
+}
+
+// Returns none if the row has no value.
+fn read_row(cells: [Text], line: Size, header: Header, settings: Settings) -> Reading? {
+  var values = Map<Name, Celsius?>()
+  for probe, heading in settings.probes {
+    cell = header.cell(cells, heading)
+    if not cell.char_list().any(unicode.is_digit) { continue }
+    values[probe] = read_temperature(cell)
+      else fail bad_line(line, "a value isn't a temperature with at most two decimal places")
+  }
+
+  if values.is_empty() { return none }
+  at = read_time(cells, header, settings)
+    else fail bad_line(line, "it needs a date in {settings.date_order} order, and a 24-hour time")
+  Reading { at, values: Values(values) }
+}
+
+fn read_time(cells: [Text], header: Header, settings: Settings) -> Moment? {
+  Settings { date_order, offset, .. } = settings
+  time = header.cell(cells, settings.time_column)
+  heading = settings.date_column else return logger_clock.read_joined(time, date_order, offset)
+  logger_clock.read_apart(header.cell(cells, heading), time, date_order, offset)
+}
+
+fn read_temperature(cell: Str) -> Celsius? { Celsius.of(try Degrees.read(cell.replace(",", "."))) }
+
+fn bad_line(line: Size, reason: error.Sentence) -> error.Error {
+  error.bad_request("line {line}: {reason}", code: "bad_file")
+}
