@@ -10,6 +10,7 @@ import ./protocol { Celsius, Degrees, Name }
 const max_lines = 50_000
 
 // A record quotes each file's name and headings, so without a limit it could be too large to save.
+pub type FileName = Text where it.size <= 1_000, "must be at most 1000 bytes"
 pub type Heading = Text where it.size <= 1_000, "must be at most 1000 bytes"
 
 pub type ProbeHeadings = Map<Name, Heading> where 1 <= it.size <= 24, "must name 1 to 24 probes"
@@ -26,6 +27,18 @@ pub data Settings {
 }
 
 pub Settings is Json
+
+// What became of a file's values. `from` and `through` span those that weren't skipped.
+pub data Summary {
+  sha256: Text,
+  saved: Int,
+  repeated: Int,
+  skipped: Int,
+  from: Moment?,
+  through: Moment?,
+}
+
+pub Summary is Json { writes_null = true }
 
 // A row that has a value. `line` counts the file's first as 1.
 pub data Row { line: Size, reading: Reading }
@@ -142,5 +155,10 @@ fn read_time(cells: [Text], header: Header, settings: Settings) -> Moment? {
 fn read_temperature(cell: Str) -> Celsius? { Celsius.of(try Degrees.read(cell.replace(",", "."))) }
 
 fn bad_line(line: Size, reason: error.Sentence) -> error.Error {
-  error.bad_request("line {line}: {reason}", code: "bad_file")
+  on_line(line, error.bad_request(reason, code: "bad_file"))
+}
+
+// The message then begins with the line's number.
+pub fn on_line(line: Size, refusal: error.Error) -> error.Error {
+  error.with_field(refusal, "line {line}", logged_as: "line {line}")
 }

@@ -12,6 +12,7 @@ import server/saved_state
 import server/saved_state_disk
 import ./accounts { Role }
 import ./destinations
+import ./downloads
 import ./readings
 import ./state { database }
 import ./treatments
@@ -24,6 +25,7 @@ fn add_routes(edit router: http.Router<Text>) {
   router.with(http.Options { cpu: 5s }, group => {
     treatments.add_routes(edit group)
     readings.add_routes(edit group)
+    downloads.add_routes(edit group)
   })
 
   router.health("/healthz", () => true)

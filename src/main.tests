@@ -15,7 +15,7 @@ import ./scenes {
 
 with scenarios
 
-fn with_server(scene: fn()) { scenarios.run(main, settings: first_officer, scene) }
+pub fn with_server(scene: fn()) { scenarios.run(main, settings: first_officer, scene) }
 
 test "an officer sets a destination's rules, and they survive a crash" {
   with_server(() => {
@@ -834,6 +834,9 @@ test "whatever fails, an acknowledged record is kept, and a retry gets the same 
   })
 }
 
+const short_file = `{"name":"a.csv","text":"At,A\n2027-01-01 00:30,0.2","time_column":"At",`
+  + `"probes":{"a":"A"},"date_order":"ymd","offset":"+00:00"}`
+
 // Everyone works for one agency, so a customer here is just one inspector and their work. This
 // sends each route a request that works, for the next two tests to start from.
 fn set_up_inspector(name: Str) -> Customer {
@@ -849,6 +852,7 @@ fn set_up_inspector(name: Str) -> Customer {
     opened = renewed.post("/treatments", grapes.replace("MSCU", name))
     job = Job { inspector: renewed, path: "/treatments/{opened.text_at("id")}" }
     job.set_up_probes()
+    expect job.post("files", short_file).status() == 200
     _ = (job.submit(0, 0, cold), job.submit(1, 1, mild), job.post("restart"))
     _ = (job.submit(2, 2, cold), job.submit(3, 3, mild))
     if ending == "record" {
@@ -873,5 +877,6 @@ test "a stranger sees nothing, and an inspector can't use an officer's routes" {
 }
 
 test "no sequence of requests breaks a rule or causes a panic" (seed: request_search.Seed) {
+  set_time_limit(120s)
   request_search.run(with_server, seed, set_up_inspector)
 }

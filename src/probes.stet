@@ -225,6 +225,11 @@ fn Probes.check_time(self, at: Moment, now: Moment) {
   }
 }
 
+// Returns none if the probe has never been placed.
+pub fn Probes.first_placed(self, probe: Str) -> Moment? {
+  @placements.filter(placement => placement.probe == probe).map(placement => placement.at).min()
+}
+
 // The probes that are ready to be placed.
 pub fn Probes.spares(self) -> List<Name> {
   Set.of(@tests.map(test => test.probe)).keys().filter(probe => @unused_pass(probe) is not none)

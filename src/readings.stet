@@ -30,24 +30,41 @@ fn submit(caller: SignedIn<Text>, request: Request, id: Str, new: NewReadings) -
   database.write(request, caller, (state, tx) => {
     var treatment = state.open_treatment(id)
     entered = accounts.sign(tx)
-    add_batch(edit state.readings, edit state.additions, edit treatment, id, new.readings, entered)
-    if state.readings.count_under(id) > max_readings {
-      fail error.conflict("a treatment has at most {max_readings} readings", code: "too_many")
+    _ = add_batch(
+      edit state.readings,
+      edit state.additions,
+      edit treatment,
+      id,
+      new.readings,
+      entered,
+    ) catch refused {
+      fail refused.error
     }
 
+    check_count(state.readings, id)
     state.treatments.put(id, treatment)
     http.json_of(200, guide.describe(id, treatment, state.samples(id, treatment)))
   })
 }
 
-fn add_batch(
+pub fn check_count(rows: ReadingTable, id: Str) {
+  if rows.count_under(id) > max_readings {
+    fail error.conflict("a treatment has at most {max_readings} readings", code: "too_many")
+  }
+}
+
+// Which of a batch's readings was refused, and why.
+pub data Refused { index: Size, error: error.Error }
+
+// Returns how many of the values were new.
+pub fn add_batch(
   edit rows: ReadingTable,
   edit additions: AdditionTable,
   edit treatment: Treatment,
   id: Str,
-  batch: Batch,
+  batch: [Reading],
   entered: Signature,
-) {
+) -> Int {
   claim only_adds(old rows, rows, id, entered.at)
   claim every key: (Text, Moment, Int) {
     identical(additions.row(key), (old additions).row(key))
@@ -62,10 +79,10 @@ fn add_batch(
   }
 
   // A reading is only said to differ if some probe already has another value at that time.
-  claim if fails error.Error { code: "differs", .. } {
-    any reading in batch {
-      rows.row((id, reading.at)) is some(saved) and contradict(saved.values, reading.values)
-    }
+  claim if fails Refused { index, error: error.Error { code: "differs", .. } } {
+    batch.get(index) is some(reading)
+      and rows.row((id, reading.at)) is some(saved)
+      and contradict(saved.values, reading.values)
   }
 
   spec began_right = facts.of(id, old treatment, old rows).explain_faults()
@@ -74,29 +91,41 @@ fn add_batch(
   // Nor does it disturb another treatment's.
   claim facts.keep_others(old rows, rows, id) by { facts.others_are_kept(old rows, rows, id) }
 
-  for part in batch {
+  var new_count = 0
+  for index, part in batch {
     // Each reading is noted and saved together, so the marks never fall behind the table.
     invariant if began_right { facts.of(id, treatment, rows).explain_faults() }
 
     row = match rows.get((id, part.at)) {
-      none => SavedReading { values: part.values, entered }
+      none => {
+        new_count += part.values.count((_, value) => value is not none)
+        SavedReading { values: part.values, entered }
+      }
       some(saved) => {
         new = new_values(saved.values, part) else continue
+        new_count += new.size
         count = additions.count_under((id, part.at))
         additions.insert((id, part.at, count), Addition { values: new, entered })
         SavedReading { ..saved, values: merge(saved.values, new, part.at) }
       }
+    } catch e {
+      fail Refused { index, error: e }
     }
 
     reading = Reading { at: part.at, values: row.values }
     spec earlier = facts.of(id, treatment, rows)
-    treatment.probes.note_reading(treatment.plan.protocol, reading, entered.at)
+    treatment.probes.note_reading(treatment.plan.protocol, reading, entered.at) catch e {
+      fail Refused { index, error: e }
+    }
+
     rows.put((id, reading.at), row)
     spec later = facts.of(id, treatment, rows)
     prove if began_right { later.explain_faults() } by {
       facts.reading_keeps_faults(earlier, later, reading)
     }
   }
+
+  new_count
 }
 
 // Returns the values of the probes that had none, if there are any. A logger's whole history may be

@@ -71,10 +71,14 @@ pub fn job_with_probes(rules: Str = usa) -> Job {
 pub const cold = `{"a":0.2,"b":0}`
 
 // Here the fruit only has to be precooled to the colder limit, and probe b has no error.
-pub fn plain_job(a_in_ice: Celsius = 0) -> Job {
+pub fn plain_job(a_in_ice: Celsius = 0, hour: Int = 0) -> Job {
   job = open_job(two_schedules)
-  _ = (job.test_probe("a", a_in_ice), job.test_probe("b", 0), job.place("front", "a"))
-  expect job.place("back", "b").text_at("stage") == "precool"
+  _ = (
+    job.test_probe("a", a_in_ice, hour),
+    job.test_probe("b", 0, hour),
+    job.place("front", "a", hour),
+  )
+  expect job.place("back", "b", hour).text_at("stage") == "precool"
   job
 }
 

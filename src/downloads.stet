@@ -1,0 +1,94 @@
+// The routes for the files that are downloaded from a treatment's loggers.
+import codec
+import error
+import format { Flat }
+import json { Json }
+import sha256
+import server/http { Request, Response, SignedIn }
+import server/verbs { Verbs }
+import ./accounts
+import ./guide { Guide }
+import ./logger_file { FileName, Row, Settings, Summary }
+import ./probes { Probes, Reading, Values }
+import ./protocol { Name }
+import ./readings
+import ./signature { Signature }
+import ./state { database, State }
+import ./treatment { Treatment }
+
+pub fn add_routes(edit router: http.Router<Text>) {
+  router.with(http.Options { max_body: 4 << 20 }, group => {
+    group.write("POST /treatments/:id/files", submit)
+  })
+}
+
+data NewFile is Json { name: FileName, text: Text, settings: Flat<Settings> }
+data Reply is Json { guide: Flat<Guide>, file: Summary }
+
+fn submit(caller: SignedIn<Text>, request: Request, id: Str, new: NewFile) -> Response {
+  rows = request.compute(() => Frozen.of(logger_file.read(new.text, new.settings.value)))
+  database.write(request, caller, (state, tx) => {
+    var treatment = state.open_treatment(id)
+    file = add_file(edit state, edit treatment, id, new, rows, accounts.sign(tx))
+    state.treatments.put(id, treatment)
+    described = guide.describe(id, treatment, state.samples(id, treatment))
+    http.json_of(200, Reply { guide: Flat(described), file })
+  })
+}
+
+fn add_file(
+  edit state: State,
+  edit treatment: Treatment,
+  id: Str,
+  new: NewFile,
+  rows: [Row],
+  entered: Signature,
+) -> Summary {
+  timely = skip_early(rows, first_placements(treatment.probes, new.settings.value.probes.keys()))
+  batch = timely.map(row => row.reading)
+  saved = readings.add_batch(
+    edit state.readings,
+    edit state.additions,
+    edit treatment,
+    id,
+    batch,
+    entered,
+  ) catch refused {
+    fail logger_file.on_line(timely[refused.index].line, refused.error)
+  }
+
+  readings.check_count(state.readings, id)
+
+  times = batch.map(reading => reading.at)
+  Summary {
+    sha256: codec.hex(sha256.sha256(new.text)),
+    saved,
+    repeated: count_values(timely) - saved,
+    skipped: count_values(rows) - count_values(timely),
+    from: times.min(),
+    through: times.max(),
+  }
+}
+
+fn first_placements(probes: Probes, names: [Name]) -> Map<Name, Moment> {
+  var first = Map<Name, Moment>()
+  for name in names {
+    first[name] = probes.first_placed(name) else fail error.with_field(
+      error.conflict("that probe has never been placed", code: "not_placed"),
+      "probes.{name}",
+    )
+  }
+
+  first
+}
+
+// A logger often starts before its probes are in the fruit.
+fn skip_early(rows: [Row], first_placed: Map<Name, Moment>) -> List<Row> {
+  rows.filter_map(row => {
+    Reading { at, values } = row.reading
+    timely = try Values.of(values.filter((probe, _) => at >= first_placed[probe]))
+    Row { line: row.line, reading: Reading { at, values: timely } }
+  })
+}
+
+fn count_values(rows: [Row]) -> Int { rows.sum(row => row.reading.values.size) }

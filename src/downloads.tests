@@ -1,0 +1,194 @@
+import time
+import server/scenarios
+import ./main { with_server }
+import ./scenes { Job, log_in, plain_job, time_at }
+
+with scenarios
+
+// These scenes count hours from 2026-01-01T00:00:00Z, a year before the others do.
+const new_year = -365 * 24
+
+fn new_job() -> Job { plain_job(0, new_year) }
+
+fn at(hour: Int) -> Moment { time_at(new_year + hour) }
+
+const sample = """
+  Contenedor;MSCU 40" HC
+  Fecha;Aire;USDA 1;USDA 2
+  31/12/2025 20:00;-1,0;14,5;15,0
+  31/12/2025 21:00;-1,0;0,4;0,6
+  31/12/2025 21:30;Deshielo
+  31/12/2025 22:00;3,5;-0,25;---
+  31/12/2025 23:00;-1,0;0,3;"0,5"
+
+  """
+
+const sample_sha256 = "e45c3d468fdcb54e38f801ed4eae15e511256cea0cdbb6afe83b4eaf0a8c1a5c"
+
+const chilean = `"time_column":"Fecha","probes":{"a":"USDA 1","b":"USDA 2"},`
+  + `"date_order":"dmy","offset":"-03:00","separator":";"`
+
+const plain = `"time_column":"Time","probes":{"a":"USDA 1","b":"USDA 2"},`
+  + `"date_order":"ymd","offset":"+00:00"`
+
+fn Job.send(self, text: Str, settings: Str = chilean) -> scenarios.Reply {
+  @post("files", "\{\"name\":\"reefer.csv\",\"text\":{json.quote(text)},{settings}}")
+}
+
+// How many values were saved, repeated and skipped.
+fn counts(reply: scenarios.Reply) -> (Int, Int, Int) {
+  expect reply.status() == 200
+  (reply.int_at("file.saved"), reply.int_at("file.repeated"), reply.int_at("file.skipped"))
+}
+
+fn span(reply: scenarios.Reply) -> (Moment?, Moment?) {
+  (time.parse(reply.text_at("file.from")), time.parse(reply.text_at("file.through")))
+}
+
+// Both probes read 0.2 from hour 0 through `hours`.
+fn steady_file(hours: Int, step: Duration) -> Text {
+  rows =
+    List.filled_by(hours * 1h / step + 1, i => "{"{at(0) + i * step}".first_bytes(16)},0.2,0.2\n")
+  "Time,USDA 1,USDA 2\n{rows.join("")}"
+}
+
+fn expect_takes_the_sample(job: Job) {
+  sent = job.send(sample)
+  expect counts(sent) == (5, 0, 2) and span(sent) == (at(0), at(2))
+  expect sent.text_at("file.sha256") == sample_sha256
+  expect sent.text_at("stage") == "hold_cold" and sent.int_at("credit.minutes") == 120
+  expect sent.body == "{job.guide().body.trim_suffix("}")},\"file\":{sent.json_at("file")}}"
+
+  listed = job.readings()
+  expect listed.int_at("readings.size") == 3
+  expect [0, 1, 2].map(i => listed.text_at("readings.{i}.at")) == [0, 1, 2].map(i => "{at(i)}")
+  expect [0, 1, 2].map(i => listed.json_at("readings.{i}.values"))
+    == [`{"a":0.40,"b":0.60}`, `{"a":-0.25}`, `{"a":0.30,"b":0.50}`]
+}
+
+test "a file's values are saved, apart from those from before their probes were placed" {
+  with_server(() => expect_takes_the_sample(new_job()))
+}
+
+test "a file whose values are all early saves nothing, and has no span" {
+  with_server(() => {
+    job = new_job()
+    sent = job.send(sample, chilean.replace("-03:00", "+00:00"))
+    expect counts(sent) == (0, 0, 7) and job.readings().int_at("readings.size") == 0
+    expect sent.json_at("file.from") == "null" and sent.json_at("file.through") == "null"
+  })
+}
+
+test "a logger's history may be sent again, and a new warm value in it breaks the stretch" {
+  with_server(() => {
+    job = new_job()
+    _ = job.send(sample)
+    expect counts(job.send(sample)) == (0, 5, 2)
+    longer = job.send("{sample}1/1/2026 0:00;;0,2;6")
+    expect counts(longer) == (2, 5, 2) and span(longer) == (at(0), at(3))
+    expect longer.text_at("stage") == "decide" and longer.text_at("open_break.at") == "{at(3)}"
+    expect longer.text_at("open_break.cause") == "warm_spell"
+  })
+}
+
+test "a file's rows may be in any order, and those for one time are merged" {
+  with_server(() => {
+    job = new_job()
+    rows =
+      "2026-01-01 02:00,0.1\n2026-01-01 00:00,0,0\n2026-01-01 02:00,0.10,-127\n2026-01-01 01:00,0"
+    sent = job.send("Time,USDA 1,USDA 2\n{rows}", plain)
+    expect counts(sent) == (5, 1, 0) and span(sent) == (at(0), at(2))
+    expect sent.text_at("placements.1.faulty_from") == "{at(2)}"
+    expect job.readings().json_at("readings.2.added.0.values") == `{"b":-127.00}`
+  })
+}
+
+// All that a client can see of the treatment.
+fn Job.everything(self) -> List<Text> { [@guide().body, @readings().body] }
+
+fn refusal(job: Job, text: Str, settings: Str = chilean) -> Text {
+  before = job.everything()
+  refused = job.send(text, settings)
+  expect job.everything() == before
+  "{refused.status()} {refused.text_at("error")} {refused.text_at("message")}"
+}
+
+test "a refusal names its line, and saves nothing" {
+  with_server(() => {
+    job = new_job()
+    for (line, expected) in [
+      ("31/02/2026 00:00;;0,2;0,2", "400 bad_file line 8: "),
+      ("01/01/2026 01:00 PM;;0,2;0,2", "400 bad_file line 8: "),
+      ("01/01/2026 00:00;;0,2;6 C", "400 bad_file line 8: "),
+      ("01/01/2026 00:00;;0,123;0,2", "400 bad_file line 8: "),
+      ("01/01/2026 00:00;;0;2;0;2", "400 bad_file line 8: "),
+      ("01/01/2020 00:00;;6 C", "400 bad_file line 8: "),
+      ("31/12/2025 23:00;;0,9;0,5", "409 differs line 8: there's already a different reading"),
+      ("31/12/9999 23:59;;0,2;0,2", "400 bad_request line 8: the reading at "),
+    ] {
+      expect refusal(job, sample + line).starts_with(expected)
+    }
+
+    expect refusal(job, "{sample}01/01/2099 00:00;;0,2;0,2")
+      == "400 bad_request line 8: the reading at 2099-01-01T03:00:00.000Z is in the future"
+  })
+}
+
+test "settings that don't fit the file or the treatment are refused" {
+  with_server(() => {
+    job = new_job()
+    many = List.filled_by(24, i => "\"p{i}\":\"{i}\"").join(",")
+    for (good, bad, expected) in [
+      ("USDA 2", "USDA 3", "400 bad_file"),
+      ("USDA 2", "USDA 1", "400 bad_request"),
+      (`"b"`, `"c"`, "409 not_placed"),
+      (`"b"`, `"a"`, "400 bad_request"),
+      (`"a":"USDA 1","b":"USDA 2"`, "", "400 bad_request"),
+      (`"b":"USDA 2"`, many, "400 bad_request"),
+      (`"date_order":"dmy",`, "", "400 bad_request"),
+      (`"offset":"-03:00",`, "", "400 bad_request"),
+      ("-03:00", "-3", "400 bad_request"),
+      (`";"`, `"|"`, "400 bad_request"),
+      (`"separator"`, `"seperator"`, "400 unknown_name"),
+    ] {
+      expect refusal(job, sample, chilean.replace(good, bad)).starts_with(expected)
+    }
+
+    expect refusal(job, "Fecha;USDA 1;USDA 2", chilean.replace(`"b"`, `"c"`))
+      .starts_with("409 not_placed")
+  })
+}
+
+const marked_file = "\u{feff}Date,Time,Temp\r\n01/02/2026,00:00,0.2\r\n"
+
+const marked = `"date_column":"Date","time_column":"Time","probes":{"a":"Temp"},`
+  + `"date_order":"mdy","offset":"+00:00"`
+
+test "two loggers' files are merged, whatever their clocks and formats" {
+  with_server(() => {
+    job = new_job()
+    officer = Job { ..job, inspector: log_in("olga") }
+    tabbed = `"time_column":"Time","probes":{"b":"Temp"},"date_order":"ymd","offset":"-04:00",`
+      + `"separator":"\t"`
+    expect counts(job.send(marked_file, marked)) == (1, 0, 0)
+    expect counts(officer.send("Time\tTemp\n2026-01-01 20:00:00\t0.3", tabbed)) == (1, 0, 0)
+
+    listed = job.readings()
+    expect listed.int_at("readings.size") == 1 and listed.text_at("readings.0.at") == "{at(24)}"
+    expect listed.json_at("readings.0.values") == `{"a":0.20,"b":0.30}`
+    expect listed.text_at("readings.0.entered.by") == "ines"
+    expect listed.json_at("readings.0.added.0.values") == `{"b":0.30}`
+    expect listed.text_at("readings.0.added.0.entered.by") == "olga"
+  })
+}
+
+test "a spare on the same channel takes the file's values from its placement on" {
+  with_server(() => {
+    (job, file) = (new_job(), steady_file(336, 1h))
+    _ = (job.test_probe("c", 0, new_year + 100), job.place("front", "c", new_year + 100))
+    expect counts(job.send(file, plain)) == (674, 0, 0)
+    again = job.send(file, plain.replace(`"a":"USDA 1","b":"USDA 2"`, `"c":"USDA 1"`))
+    expect counts(again) == (237, 0, 100) and span(again) == (at(100), at(336))
+    expect again.text_at("stage") == "issue_record" and again.int_at("credit.minutes") == 20_160
+  })
+}
