@@ -22,12 +22,13 @@ pub fn add_routes(edit router: http.Router<Text>) {
   })
 }
 
-data NewFile is Json { name: FileName, text: Text, settings: Flat<Settings> }
+data NewFile is Json { name: FileName, text: Text, settings: Flat<Settings>, preview: Bool = false }
 data Reply is Json { guide: Flat<Guide>, file: Summary }
 
 fn submit(caller: SignedIn<Text>, request: Request, id: Str, new: NewFile) -> Response {
   rows = request.compute(() => Frozen.of(logger_file.read(new.text, new.settings.value)))
   database.write(request, caller, (state, tx) => {
+    if new.preview { tx.dry_run() }
     var treatment = state.open_treatment(id)
     file = add_file(edit state, edit treatment, id, new, rows, accounts.sign(tx))
     state.treatments.put(id, treatment)

@@ -1,5 +1,5 @@
 import time
-import server/scenarios
+import server/scenarios { kill, start }
 import ./main { with_server }
 import ./scenes { Job, log_in, plain_job, time_at }
 
@@ -33,6 +33,10 @@ const plain = `"time_column":"Time","probes":{"a":"USDA 1","b":"USDA 2"},`
 
 fn Job.send(self, text: Str, settings: Str = chilean) -> scenarios.Reply {
   @post("files", "\{\"name\":\"reefer.csv\",\"text\":{json.quote(text)},{settings}}")
+}
+
+fn Job.preview(self, text: Str, settings: Str = chilean) -> scenarios.Reply {
+  @send(text, "{settings},\"preview\":true")
 }
 
 // How many values were saved, repeated and skipped.
@@ -106,9 +110,31 @@ test "a file's rows may be in any order, and those for one time are merged" {
 // All that a client can see of the treatment.
 fn Job.everything(self) -> List<Text> { [@guide().body, @readings().body] }
 
+test "a preview gives the reply that sending it would, and changes nothing" {
+  with_server(() => {
+    plain_one = new_job()
+    job = Job { ..plain_one, inspector: plain_one.inspector.with_header("idempotency-key", "k") }
+    text = sample + each("", "1/1/2026 0:00;;0,2;-127")
+    before = job.everything()
+    previewed = job.preview(text)
+    expect previewed.status() == 200 and job.everything() == before
+    expect job.guide().text_at("stage") == "precool"
+
+    kill()
+    start([])
+    expect job.everything() == before
+
+    // It doesn't use up its idempotency key either.
+    expect job.send(text, "{chilean},\"preview\":false").body == previewed.body
+    expect job.everything() != before
+  })
+}
+
+// A preview has to get the same refusal.
 fn refusal(job: Job, text: Str, settings: Str = chilean) -> Text {
   before = job.everything()
-  refused = job.send(text, settings)
+  (previewed, refused) = (job.preview(text, settings), job.send(text, settings))
+  expect previewed.status() == refused.status() and previewed.body == refused.body
   expect job.everything() == before
   "{refused.status()} {refused.text_at("error")} {refused.text_at("message")}"
 }
