@@ -8,7 +8,8 @@ import server/http { Request, Response, SignedIn }
 import server/verbs { Verbs }
 import ./accounts
 import ./guide { Guide }
-import ./logger_file { FileName, Row, Settings, Summary }
+import ./logger_file { FileName, KeptFile, Row, Settings, Summary }
+import ./paging
 import ./probes { Probes, Reading, Values }
 import ./protocol { Name }
 import ./readings
@@ -16,7 +17,11 @@ import ./signature { Signature }
 import ./state { database, State }
 import ./treatment { Treatment }
 
+const max_files = 100
+
 pub fn add_routes(edit router: http.Router<Text>) {
+  router.read("GET /treatments/:id/files", list)
+  router.read("GET /treatments/:id/files/:number", show)
   router.with(http.Options { max_body: 4 << 20 }, group => {
     group.write("POST /treatments/:id/files", submit)
   })
@@ -30,14 +35,16 @@ fn submit(caller: SignedIn<Text>, request: Request, id: Str, new: NewFile) -> Re
   database.write(request, caller, (state, tx) => {
     if new.preview { tx.dry_run() }
     var treatment = state.open_treatment(id)
-    file = add_file(edit state, edit treatment, id, new, rows, accounts.sign(tx))
+    entered = accounts.sign(tx)
+    file = add_values(edit state, edit treatment, id, new, rows, entered)
+    if file.saved > 0 { keep(edit state, id, new, file, entered) }
     state.treatments.put(id, treatment)
     described = guide.describe(id, treatment, state.samples(id, treatment))
     http.json_of(200, Reply { guide: Flat(described), file })
   })
 }
 
-fn add_file(
+fn add_values(
   edit state: State,
   edit treatment: Treatment,
   id: Str,
@@ -93,3 +100,41 @@ fn skip_early(rows: [Row], first_placed: Map<Name, Moment>) -> List<Row> {
 }
 
 fn count_values(rows: [Row]) -> Int { rows.sum(row => row.reading.values.size) }
+
+fn keep(edit state: State, id: Str, new: NewFile, summary: Summary, entered: Signature) {
+  number = state.files.count_under(id) + 1
+  if number > max_files {
+    fail error.conflict("a treatment keeps at most {max_files} files", code: "too_many")
+  }
+
+  kept = KeptFile {
+    number,
+    name: new.name,
+    settings: new.settings,
+    entered,
+    summary: Flat(summary),
+  }
+
+  state.files.insert((id, number), kept)
+  state.file_texts.insert((id, number), new.text)
+}
+
+data Files is Json { files: List<KeptFile>, next: Text? }
+
+fn list(_: SignedIn<Text>, request: Request, id: Str, wanted: paging.Wanted) -> Files {
+  database.read(request, state => {
+    if not state.treatments.has(id) { fail error.not_found() }
+    page = state.files.all().under(id).page(wanted.from, wanted.limit, (_, kept) => kept)
+    Files { files: page.items, next: page.next }
+  })
+}
+
+data WholeFile is Json { kept: Flat<KeptFile>, text: Text }
+
+fn show(_: SignedIn<Text>, request: Request, id: Str, number: Int) -> WholeFile {
+  database.read(request, state => {
+    kept = error.found(state.files.get((id, number)))
+    text = state.file_texts.get((id, number)) else panic("a file is kept with its text")
+    WholeFile { kept: Flat(kept), text }
+  })
+}

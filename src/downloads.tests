@@ -1,7 +1,8 @@
+import tasks
 import time
 import server/scenarios { kill, start }
 import ./main { with_server }
-import ./scenes { Job, log_in, plain_job, time_at }
+import ./scenes { Job, grapes, log_in, plain_job, time_at }
 
 with scenarios
 
@@ -38,6 +39,8 @@ fn Job.send(self, text: Str, settings: Str = chilean) -> scenarios.Reply {
 fn Job.preview(self, text: Str, settings: Str = chilean) -> scenarios.Reply {
   @send(text, "{settings},\"preview\":true")
 }
+
+fn Job.files(self, rest: Str = "") -> scenarios.Reply { @inspector.get("{@path}/files{rest}") }
 
 // How many values were saved, repeated and skipped.
 fn counts(reply: scenarios.Reply) -> (Int, Int, Int) {
@@ -80,6 +83,7 @@ test "a file whose values are all early saves nothing, and has no span" {
     sent = job.send(sample, chilean.replace("-03:00", "+00:00"))
     expect counts(sent) == (0, 0, 7) and job.readings().int_at("readings.size") == 0
     expect sent.json_at("file.from") == "null" and sent.json_at("file.through") == "null"
+    expect job.files().body == `{"files":[]}`
   })
 }
 
@@ -87,11 +91,13 @@ test "a logger's history may be sent again, and a new warm value in it breaks th
   with_server(() => {
     job = new_job()
     _ = job.send(sample)
-    expect counts(job.send(sample)) == (0, 5, 2)
+    expect counts(job.send(sample)) == (0, 5, 2) and job.files().int_at("files.size") == 1
     longer = job.send("{sample}1/1/2026 0:00;;0,2;6")
     expect counts(longer) == (2, 5, 2) and span(longer) == (at(0), at(3))
     expect longer.text_at("stage") == "decide" and longer.text_at("open_break.at") == "{at(3)}"
     expect longer.text_at("open_break.cause") == "warm_spell"
+    expect job.files().int_at("files.size") == 2 and job.files("/1").text_at("text") == sample
+    expect job.files().int_at("files.1.number") == 2 and job.files("/2").int_at("repeated") == 5
   })
 }
 
@@ -108,7 +114,7 @@ test "a file's rows may be in any order, and those for one time are merged" {
 }
 
 // All that a client can see of the treatment.
-fn Job.everything(self) -> List<Text> { [@guide().body, @readings().body] }
+fn Job.everything(self) -> List<Text> { [@guide().body, @readings().body, @files().body] }
 
 test "a preview gives the reply that sending it would, and changes nothing" {
   with_server(() => {
@@ -205,6 +211,12 @@ test "two loggers' files are merged, whatever their clocks and formats" {
     expect listed.text_at("readings.0.entered.by") == "ines"
     expect listed.json_at("readings.0.added.0.values") == `{"b":0.30}`
     expect listed.text_at("readings.0.added.0.entered.by") == "olga"
+    expect job.files("/1").text_at("text") == marked_file
+    expect job.files("/1").text_at("sha256")
+      == "9fd47f9500be4650879214cc02d5cd5661e38787e904171f17ab562cf4f39495"
+    expect job.files("/1").text_at("date_column") == "Date"
+    expect job.files("/1").text_at("separator") == ","
+      and job.files("/2").text_at("entered.by") == "olga"
   })
 }
 
@@ -216,5 +228,72 @@ test "a spare on the same channel takes the file's values from its placement on"
     again = job.send(file, plain.replace(`"a":"USDA 1","b":"USDA 2"`, `"c":"USDA 1"`))
     expect counts(again) == (237, 0, 100) and span(again) == (at(100), at(336))
     expect again.text_at("stage") == "issue_record" and again.int_at("credit.minutes") == 20_160
+  })
+}
+
+test "a file is listed with its settings and what became of it, and only by its own treatment" {
+  with_server(() => {
+    job = new_job()
+    sent = job.send(sample)
+    entered = job.readings().json_at("readings.0.entered")
+    fields = "\"number\":1,\"name\":\"reefer.csv\",{chilean},\"entered\":{entered},"
+      + sent.json_at("file").trim_chars(ascii_set("\{}"))
+    expect job.files().body == "\{\"files\":[\{{fields}}]}"
+    expect job.files("/1").body == "\{{fields},\"text\":{json.quote(sample)}}"
+    for number in ["0", "2", "-1", "one"] { expect job.files("/{number}").status() == 404 }
+
+    other = Job {
+      ..job,
+      path: "/treatments/{job.inspector.post("/treatments", grapes).text_at("id")}",
+    }
+
+    expect other.files().int_at("files.size") == 0 and other.files("/1").status() == 404
+    unknown = Job { ..job, path: "/treatments/unknown" }
+    expect unknown.files().status() == 404 and unknown.send(sample).status() == 404
+  })
+}
+
+fn one_row(hour: Int, cells: Str = "0,0") -> Text {
+  "Time,USDA 1,USDA 2\n{"{at(hour)}".first_bytes(16)},{cells}"
+}
+
+test "a treatment keeps up to 100 files, and one that saves nothing doesn't count" {
+  with_server(() => {
+    job = new_job()
+    for hour in 0..100 { expect counts(job.send(one_row(hour), plain)) == (2, 0, 0) }
+    expect refusal(job, one_row(100), plain).starts_with("409 too_many")
+    expect counts(job.send(one_row(99), plain)) == (0, 2, 0)
+    expect job.submit(new_year + 100, new_year + 100, `{"a":0}`).status() == 200
+
+    listed = job.files()
+    expect listed.int_at("files.size") == 100
+    for index in 0..100 { expect listed.text_at("files.{index}.from") == "{at(index)}" }
+    next = job.files("?from={job.files("?limit=99").text_at("next")}")
+    expect next.int_at("files.size") == 1 and next.int_at("files.0.number") == 100
+  })
+}
+
+test "of files that are sent at once, each that saves a value gets a number of its own" {
+  with_server(() => {
+    job = new_job()
+    texts = [one_row(0, "0.1"), one_row(0, "0.2"), one_row(0, ",6")]
+    statuses = simulate(only: [], () => tasks.map_index(3, i => job.send(texts[i], plain).status()))
+    expect statuses[..2].sorted() == [200, 409] and statuses[2] == 200
+    winner = if statuses[0] == 200 { 0 } else { 1 }
+    expect job.readings().json_at("readings.0.values.a") == ["0.10", "0.20"][winner]
+    expect job.files().int_at("files.size") == 2
+    expect ["/1", "/2"].map(number => job.files(number).text_at("text")).sorted()
+      == [texts[2], texts[winner]]
+  })
+}
+
+test "whatever fails, a file is kept with all of its values or not at all, and can be sent again" {
+  with_server(() => {
+    job = new_job()
+    reply = simulate(() => job.send(sample))
+    kept = (job.files().int_at("files.size"), job.readings().int_at("readings.size"))
+    expect kept == (1, 3) or (kept == (0, 0) and reply.end is not :status(200))
+    expect job.send(sample).int_at("credit.minutes") == 120
+    expect job.files().int_at("files.size") == 1 and job.files("/1").text_at("text") == sample
   })
 }

@@ -1,5 +1,7 @@
 // Values that the tests share.
+import format { Flat }
 import json
+import ./logger_file { FileName, KeptFile, Settings, Summary }
 import ./probes { Reading, Values }
 import ./protocol { Protocol }
 import ./signature { Signature }
@@ -34,5 +36,25 @@ pub fn new_treatment() -> Treatment {
       first_schedule: protocol.schedules[0],
       opened: ines,
     },
+  }
+}
+
+pub fn kept_file(number: Int, name: FileName) -> KeptFile {
+  settings = `{"time_column": "At", "probes": {"a": "A"}, "date_order": "ymd", "offset": "Z"}`
+  summary = Summary {
+    sha256: "",
+    saved: 1,
+    repeated: 0,
+    skipped: 0,
+    from: hour(1),
+    through: hour(1),
+  }
+
+  KeptFile {
+    number,
+    name,
+    settings: Flat(json.decode<Settings>(settings)),
+    entered: ines,
+    summary: Flat(summary),
   }
 }

@@ -1,11 +1,13 @@
 // Reads a logger's download. It refuses what's unclear, since a guess could lose a warm value.
 import csv
 import error
+import format { Flat }
 import json { Json }
 import unicode
 import ./logger_clock { DateOrder, Offset }
 import ./probes { Reading, Values }
 import ./protocol { Celsius, Degrees, Name }
+import ./signature { Signature }
 
 const max_lines = 50_000
 
@@ -39,6 +41,17 @@ pub data Summary {
 }
 
 pub Summary is Json { writes_null = true }
+
+// All that's kept of a file, apart from its text.
+pub data KeptFile {
+  number: Int,
+  name: FileName,
+  settings: Flat<Settings>,
+  entered: Signature,
+  summary: Flat<Summary>,
+}
+
+pub KeptFile is Json
 
 // A row that has a value. `line` counts the file's first as 1.
 pub data Row { line: Size, reading: Reading }

@@ -5,6 +5,7 @@ import server/saved_state { Tx }
 import server/store
 import ./accounts { Role }
 import ./facts
+import ./logger_file { KeptFile }
 import ./probes { Probes, Reading, Values, heed_retests }
 import ./protocol { Protocol }
 import ./record { Record }
@@ -46,6 +47,9 @@ pub type State {
   pub treatments: store.Table<Text, Treatment, store.InMemory, TreatmentIndexes> = store.Table(),
   pub readings: ReadingTable = store.Table(),
   pub additions: AdditionTable = store.Table(),
+  // By treatment and number. The texts are kept apart, so that a list of files needn't read them.
+  pub files: store.Table<(Text, Int), KeptFile, store.OnDisk> = store.Table(),
+  pub file_texts: store.Table<(Text, Int), Text, store.OnDisk> = store.Table(),
   // By treatment.
   pub records: store.Table<Text, Record, store.OnDisk> = store.Table(),
 }
@@ -120,7 +124,7 @@ pub State is saved_state.Stored {
   keeps_members = true
 
   fn rules(before: State, after: State, edit tx: Tx) {
-    State { destinations, treatments, readings, additions, records } = after
+    State { destinations, treatments, readings, additions, files, file_texts, records } = after
 
     by_officer =
       destinations.all_changes(before.destinations, (_, _, _) => tx.role >= Role.officer.rank)
@@ -212,6 +216,19 @@ pub State is saved_state.Stored {
     kept_additions_stay =
       tx.keeps_rule("an addition is only saved once, and to an open treatment", additions_stay)
     proved require kept_additions_stay
+
+    files_stay = files.all_old_rows(before.files, _ => false)
+      and file_texts.all_old_rows(before.file_texts, _ => false)
+    kept_files_stay = tx.keeps_rule("a kept file is never changed or removed", files_stay)
+    proved require kept_files_stay
+
+    filed_while_open = files.all_changes(before.files, ((id, number), _, _) => {
+      before.treatments.get(id)?.status == :open and file_texts.has((id, number))
+    })
+
+    kept_filed_while_open =
+      tx.keeps_rule("a file is kept with its text, for an open treatment", filed_while_open)
+    proved require kept_filed_while_open
 
     records_stay = records.all_old_rows(before.records, _ => false)
     kept_records_stay = tx.keeps_rule("a record is never changed or removed", records_stay)

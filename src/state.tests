@@ -1,6 +1,7 @@
 // These tests break each rule that `State.rules` checks, on purpose. The routes never do, so
 // nothing else would notice if a rule were weakened or removed.
-import ./examples { ines, new_treatment, hour, reading, usa_protocol }
+import ./examples { ines, new_treatment, hour, kept_file, reading, usa_protocol }
+import ./logger_file { FileName }
 import ./protocol { Celsius, Name, Schedule }
 import ./treatment { Choice, Decision }
 
@@ -134,6 +135,30 @@ test "an addition is only saved once, and to an open treatment" {
   expect broken_rule(before, state => state.additions.remove(("t", hour(1), 0))) == rule
   before.close()
   expect broken_rule(before, state => state.put_addition(1, "eve")) == rule
+}
+
+fn State.put_file(edit self, number: Int, name: FileName = "a.csv", text: Str = "At,A") {
+  @files.put(("t", number), kept_file(number, name))
+  @file_texts.put(("t", number), text)
+}
+
+test "a kept file is never changed or removed" {
+  rule = "a kept file is never changed or removed"
+  var before = with_treatment()
+  before.put_file(1)
+  expect is_allowed(before, state => state.put_file(2))
+  expect broken_rule(before, state => state.put_file(1, name: "b.csv")) == rule
+  expect broken_rule(before, state => state.put_file(1, text: "At,B")) == rule
+  expect broken_rule(before, state => state.files.remove(("t", 1))) == rule
+  expect broken_rule(before, state => state.file_texts.remove(("t", 1))) == rule
+}
+
+test "a file is kept with its text, for an open treatment" {
+  rule = "a file is kept with its text, for an open treatment"
+  var before = with_treatment()
+  expect broken_rule(before, state => state.files.put(("t", 1), kept_file(1, "a.csv"))) == rule
+  before.close()
+  expect broken_rule(before, state => state.put_file(1)) == rule
 }
 
 test "a reading isn't from the future" {
