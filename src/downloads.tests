@@ -2,7 +2,7 @@ import tasks
 import time
 import server/scenarios { kill, start }
 import ./main { with_server }
-import ./scenes { Job, grapes, log_in, plain_job, time_at }
+import ./scenes { Job, grapes, log_in, only_job, plain_job, start_as, time_at }
 
 with scenarios
 
@@ -295,5 +295,57 @@ test "whatever fails, a file is kept with all of its values or not at all, and c
     expect kept == (1, 3) or (kept == (0, 0) and reply.end is not :status(200))
     expect job.send(sample).int_at("credit.minutes") == 120
     expect job.files().int_at("files.size") == 1 and job.files("/1").text_at("text") == sample
+  })
+}
+
+test "a record lists the file that it rests on, and then no other is taken" {
+  set_time_limit(120s)
+  with_server(() => {
+    (job, file) = (new_job(), steady_file(432, 1m))
+    sent = job.send(file, plain)
+    expect counts(sent) == (51_842, 0, 0)
+    issued = job.post("record")
+    expect issued.int_at("minutes") == 20_160 and issued.int_at("files.size") == 1
+    expect issued.json_at("files") == job.files().json_at("files")
+    expect issued.text_at("files.0.sha256") == sent.text_at("file.sha256")
+    expect issued.text_at("files.0.name") == "reefer.csv"
+    expect issued.text_at("files.0.entered.by") == "ines"
+    expect refusal(job, one_row(433), plain).starts_with("409 closed")
+
+    kill()
+    start([])
+    expect job.files("/1").text_at("text") == file and job.record().body == issued.body
+  })
+}
+
+test "when a record races with a file's warm value, exactly one of them gets in" {
+  with_server(() => {
+    job = new_job()
+    _ = job.send(steady_file(336, 2h), plain)
+    statuses = simulate(only: [], () => tasks.map_index(2, i => {
+      if i == 0 { job.post("record").status() } else { job.send(one_row(1, "6"), plain).status() }
+    }))
+
+    expect statuses == if job.record().status() == 200 { [201, 409] } else { [409, 200] }
+    expect job.files().int_at("files.size") == if statuses[1] == 200 { 2 } else { 1 }
+  })
+}
+
+// The build of saved/0004, which kept no files, wrote this data folder and this record. One of its
+// treatments was recorded, and the other is as `new_job` leaves it.
+const old_data = embed "golden/saved-0004/"
+const old_record: [u8] = embed "golden/saved-0004-record.json"
+
+test "an older build's record has no files, and its open treatment takes one" {
+  scenarios.run(main.main, autostart: false, () => {
+    for (name, contents) in old_data { scenarios.write_file("data/{name}", contents) }
+    start_as("pia")
+    expect only_job("recorded").record().bytes() == old_record
+    expect only_job("recorded").files().int_at("files.size") == 0
+    expect_takes_the_sample(only_job("open"))
+
+    start_as("pia")
+    expect only_job("recorded").record().bytes() == old_record
+    expect only_job("open").files("/1").text_at("text") == sample
   })
 }

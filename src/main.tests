@@ -9,8 +9,8 @@ import ./histories
 import ./model
 import ./protocol { Celsius }
 import ./scenes {
-  Job, add_person, cold, job_with_probes, first_officer, grapes, log_in, open_job, plain_job,
-  start_as, time_at,
+  Job, add_person, cold, job_with_probes, first_officer, grapes, log_in, only_job, open_job,
+  plain_job, start_as, time_at,
 }
 
 with scenarios
@@ -473,12 +473,6 @@ test "a retest doesn't make an implausible value plausible, even one that arrive
 const old_data = embed "golden/saved-0002/"
 const old_record: [u8] = embed "golden/saved-0002-record.json"
 
-fn only_job(status: Str) -> Job {
-  inspector = log_in("pia")
-  id = inspector.get("/treatments?status={status}").text_at("treatments.0.id")
-  Job { inspector, path: "/treatments/{id}" }
-}
-
 test "a retest that an older build saved counts in an open treatment, but not in a closed one" {
   scenarios.run(main, autostart: false, () => {
     for (name, contents) in old_data { scenarios.write_file("data/{name}", contents) }
@@ -668,6 +662,7 @@ test "a record is issued once the schedule is met, and then nothing changes" {
     expect issued.status() == 201 and issued.int_at("minutes") == 14 * 1_440
     expect (issued.text_at("from"), issued.text_at("through")) == ("{time_at(0)}", "{time_at(336)}")
     expect issued.json_at("warmest") == "1.00" and issued.text_at("issued.by") == "ines"
+    expect issued.json_at("files") == "[]"
 
     kill()
     start([])

@@ -1,6 +1,7 @@
 // The treatment record, which says that a lot has met its destination's schedule.
 import error
 import json { Json }
+import ./logger_file { KeptFile }
 import ./probes { IceTest, Placement }
 import ./protocol { Degrees, Protocol, Schedule }
 import ./signature { Signature }
@@ -23,11 +24,18 @@ pub data Record {
   ice_tests: List<IceTest>,
   placements: List<Placement>,
   decisions: List<Decision>,
+  files: List<KeptFile>? = none,  // This is left out of a record from before files were kept.
 }
 
 pub Record is Json
 
-pub fn issue(id: Str, current: Treatment, samples: [Sample], issued: Signature) -> Record {
+pub fn issue(
+  id: Str,
+  current: Treatment,
+  samples: [Sample],
+  files: [KeptFile],
+  issued: Signature,
+) -> Record {
   claim if succeeds { result.quotes(id, current) }
 
   // What the record says of the cold spell is true of the samples, by the rules that it quotes.
@@ -69,6 +77,7 @@ pub fn issue(id: Str, current: Treatment, samples: [Sample], issued: Signature) 
     ice_tests: current.probes.tests,
     placements: current.probes.placements,
     decisions: current.decisions,
+    files: copy files,
   }
 }
 

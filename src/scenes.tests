@@ -33,6 +33,13 @@ pub fn open_job(rules: Str = usa) -> Job {
   Job { inspector, path: "/treatments/{opened.text_at("id")}" }
 }
 
+// The one treatment with that status in an older build's data, after `start_as("pia")`.
+pub fn only_job(status: Str) -> Job {
+  inspector = log_in("pia")
+  id = inspector.get("/treatments?status={status}").text_at("treatments.0.id")
+  Job { inspector, path: "/treatments/{id}" }
+}
+
 pub const grapes = `{"lot":"MSCU-1","fruit":"grapes","destination":"usa","schedule":"cold"}`
 
 pub fn Job.guide(self) -> Reply { @inspector.get(@path) }

@@ -115,7 +115,7 @@ pub fn State.record_for(self, id: Str, treatment: Treatment, issued: Signature) 
     facts.cold_spell_is_found(saved, found, treatment.schedule())
   }
 
-  made = record.issue(id, treatment, found, issued)
+  made = record.issue(id, treatment, found, @files.all().under(id).values(), issued)
   proof facts.record_is_borne_out(saved, found, made)
   made
 }
@@ -274,6 +274,13 @@ pub State is saved_state.Stored {
 
     kept_quotes_treatment = tx.keeps_rule("a record quotes its treatment", quotes_treatment)
     proved require kept_quotes_treatment
+
+    lists_files = records.all_changes(before.records, (id, _, later) => {
+      later?.files == files.all().under(id).values()
+    })
+
+    kept_lists_files = tx.keeps_rule("a record lists its treatment's files", lists_files)
+    proved require kept_lists_files
 
     // These aren't checked as the server runs, which would take another pass over the readings.
     if not tx.skips_proof {

@@ -241,7 +241,7 @@ test "an ice test is judged by its treatment's rules" {
 fn State.add_record(edit self) {
   treatment = @treatments.get("t") else panic("it was added")
   cold = List.filled_by(337, i => Sample { at: hour(i), evidence: :complete(0) })
-  @records.put("t", record.issue("t", treatment, cold, ines))
+  @records.put("t", record.issue("t", treatment, cold, @files.all().values(), ines))
 }
 
 fn State.mark_recorded(edit self) { @edit_treatment(treatment => treatment.status = :recorded) }
@@ -279,6 +279,20 @@ test "a record quotes its treatment" {
       else => issued.treatment = "u"
     })
   }) == "a record quotes its treatment"
+}
+
+test "a record lists its treatment's files" {
+  var before = with_treatment()
+  before.put_file(1)
+  expect is_allowed(before, state => state.close())
+  expect broken_rule(before, state => {
+    state.close()
+    _ = state.records.update("t", issued => issued.files = match each(0..3) {
+      0 => none
+      1 => some([])
+      else => some([kept_file(1, "b.csv")])
+    })
+  }) == "a record lists its treatment's files"
 }
 
 test "a record never changes, and nor does the treatment behind it" {

@@ -37,7 +37,7 @@ test "the limit on decisions doesn't keep a finished cold spell from its record"
   samples = broken_at(1_000)
     + List.filled_by(337, i => Sample { at: hour(1_002 + i), evidence: :complete(0) })
   treatment.restart(samples, ines)
-  expect record.issue("t", treatment, samples, ines).from == hour(1_002)
+  expect record.issue("t", treatment, samples, [], ines).from == hour(1_002)
 }
 
 test "the limit on decisions doesn't bar the way back to a schedule that's been met" {
@@ -48,5 +48,5 @@ test "the limit on decisions doesn't bar the way back to a schedule that's been 
     + List.filled_by(337, i => Sample { at: hour(1_002 + i), evidence: :complete(0) })
   expect treatment.switch_to("warm", samples, ines) fails error.Error { code: "too_many", .. }
   treatment.switch_to("cold", samples, ines)
-  expect record.issue("t", treatment, samples, ines).schedule.name == "cold"
+  expect record.issue("t", treatment, samples, [], ines).schedule.name == "cold"
 }

@@ -1,0 +1,2 @@
+
+6113361 15911 27 2 9037
