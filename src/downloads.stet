@@ -22,7 +22,9 @@ const max_files = 100
 pub fn add_routes(edit router: http.Router<Text>) {
   router.read("GET /treatments/:id/files", list)
   router.read("GET /treatments/:id/files/:number", show)
-  router.with(http.Options { max_body: 4 << 20 }, group => {
+
+  // A file may have 1,200,000 values, which is ten times what a batch may.
+  router.with(http.Options { max_body: 4 << 20, memory: 1 << 30, cpu: 30s }, group => {
     group.write("POST /treatments/:id/files", submit)
   })
 }
@@ -52,8 +54,8 @@ fn add_values(
   rows: [Row],
   entered: Signature,
 ) -> Summary {
-  timely = skip_early(rows, first_placements(treatment.probes, new.settings.value.probes.keys()))
-  batch = timely.map(row => row.reading)
+  first_placed = first_placements(treatment.probes, new.settings.value.probes.keys())
+  (batch, lines) = skip_early(rows, first_placed)
   saved = readings.add_batch(
     edit state.readings,
     edit state.additions,
@@ -62,17 +64,17 @@ fn add_values(
     batch,
     entered,
   ) catch refused {
-    fail logger_file.on_line(timely[refused.index].line, refused.error)
+    fail logger_file.on_line(lines[refused.index], refused.error)
   }
 
   readings.check_count(state.readings, id)
 
-  times = batch.map(reading => reading.at)
+  (times, taken) = (batch.map(reading => reading.at), batch.sum(reading => reading.values.size))
   Summary {
     sha256: codec.hex(sha256.sha256(new.text)),
     saved,
-    repeated: count_values(timely) - saved,
-    skipped: count_values(rows) - count_values(timely),
+    repeated: taken - saved,
+    skipped: rows.sum(row => row.reading.values.size) - taken,
     from: times.min(),
     through: times.max(),
   }
@@ -90,16 +92,19 @@ fn first_placements(probes: Probes, names: [Name]) -> Map<Name, Moment> {
   first
 }
 
-// A logger often starts before its probes are in the fruit.
-fn skip_early(rows: [Row], first_placed: Map<Name, Moment>) -> List<Row> {
-  rows.filter_map(row => {
+// A logger often starts before its probes are in the fruit. Returns the readings that are left, and
+// the line of each.
+fn skip_early(rows: [Row], first_placed: Map<Name, Moment>) -> (List<Reading>, List<Size>) {
+  var batch = List<Reading>(), lines = List<Size>()
+  for row in rows {
     Reading { at, values } = row.reading
-    timely = try Values.of(values.filter((probe, _) => at >= first_placed[probe]))
-    Row { line: row.line, reading: Reading { at, values: timely } }
-  })
-}
+    timely = Values.of(values.filter((probe, _) => at >= first_placed[probe])) else continue
+    batch.push(Reading { at, values: timely })
+    lines.push(row.line)
+  }
 
-fn count_values(rows: [Row]) -> Int { rows.sum(row => row.reading.values.size) }
+  (batch, lines)
+}
 
 fn keep(edit state: State, id: Str, new: NewFile, summary: Summary, entered: Signature) {
   number = state.files.count_under(id) + 1

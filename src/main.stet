@@ -49,7 +49,10 @@ fn main() {
 
   // Check the settings first, since opening the data may upgrade it, and that can't be undone.
   http_config.validate(host)
-  with saved_state.Store = saved_state_disk.open(database) {
+
+  // The largest file writes about 120 MiB, if it adds its values to readings that are already in.
+  options = saved_state.Options { max_change_bytes: 256 << 20 }
+  with saved_state.Store = saved_state_disk.open(database, options) {
     accounts.add_chief_officer()
     cores.each(config.core_count(port), _ => {
       http.serve(

@@ -1,0 +1,122 @@
+#!/usr/bin/env python3
+"""Sends the built server the files that cost the most, within the limits on lines and bytes."""
+import hashlib
+import json
+import os
+import subprocess
+import time
+import urllib.error
+import urllib.request
+from datetime import datetime, timedelta, timezone
+
+LINES, REQUEST_BYTES = 50_000, 4 << 20
+ROWS = LINES - 1
+BEGAN = datetime(2026, 1, 1, tzinfo=timezone.utc)
+OFFICER = {"name": "olga", "password": "a long password"}
+PROBES = [f"probe{i}".rjust(40, "x") for i in range(24)]
+token = None
+
+
+def start():
+    settings = {"OFFICER_NAME": OFFICER["name"], "OFFICER_PASSWORD": OFFICER["password"]}
+    started = subprocess.Popen(
+        [os.environ["PROGRAM"]], env=os.environ | settings, stdout=subprocess.PIPE
+    )
+    assert started.stdout.readline(), "the server didn't start"
+    return started
+
+
+def call(method, path, body=None, status=200):
+    headers = {"content-type": "application/json"}
+    if token:
+        headers["authorization"] = f"Bearer {token}"
+    data = None if body is None else json.dumps(body).encode()
+    request = urllib.request.Request(os.environ["URL"] + path, data, headers, method=method)
+    sent = time.monotonic()
+    try:
+        reply = urllib.request.urlopen(request, timeout=60)
+    except urllib.error.HTTPError as refusal:
+        reply = refusal
+    answer = json.load(reply)
+    if (seconds := time.monotonic() - sent) > 0.2:
+        print(f"{seconds:6.2f} s  {method} {path.rsplit('/', 1)[1]} {reply.status}")
+    assert reply.status == status, (method, path, reply.status, answer)
+    return answer
+
+
+def file_of(text, columns):
+    probes = {PROBES[i]: f"T{i}" for i in columns}
+    settings = {"time_column": "At", "probes": probes, "date_order": "ymd", "offset": "+00:00"}
+    return {"name": "n" * 1_000, "text": text} | settings
+
+
+def logged(minutes, columns):
+    header = ",".join(["At", *(f"T{i}" for i in columns)])
+    cells = ",0" * len(columns)
+    rows = [f"{BEGAN + timedelta(minutes=minute):%Y-%m-%d %H:%M}{cells}" for minute in minutes]
+    return file_of("\n".join([header, *rows]), columns)
+
+
+def filled(start, filler):
+    """A file that makes the request as large as it may be."""
+    room = REQUEST_BYTES - len(json.dumps(file_of(start, [0])))
+    return file_of(start + filler * (room // len(json.dumps(filler)[1:-1])), [0])
+
+
+server = start()
+try:
+    token = call("POST", "/login", OFFICER)["token"]
+    positions = [f"position{i}".rjust(40, "x") for i in range(12)]
+    protocol = {
+        "positions": positions,
+        "max_probe_error": 0.3,
+        "lowest_plausible": -3,
+        "precool_to": 0.5,
+        "max_gap_minutes": 1,
+        "schedules": [{"name": "long", "limit": 1, "days": 69}],
+    }
+    call("PUT", "/destinations/far", protocol, 201)
+    lot = {"lot": "L", "fruit": "grapes", "destination": "far", "schedule": "long"}
+    path = "/treatments/" + call("POST", "/treatments", lot, 201)["id"]
+
+    # The first 24 probes are placed last, so they're the slowest to find.
+    for i, probe in enumerate([f"spare{i}".rjust(40, "x") for i in range(76)] + PROBES):
+        step = {"probe": probe, "at": BEGAN.isoformat()}
+        call("POST", f"{path}/ice-tests", step | {"readings": [0, 0]})
+        call("POST", f"{path}/placements", step | {"position": positions[i % 12]})
+
+    def send(file, status=200):
+        return call("POST", f"{path}/files", file, status)
+
+    # These have the most cells, the longest cell and the most lines that fit in a request.
+    assert send(filled("At,T0", ","))["file"]["saved"] == 0
+    for start_of_file, filler in [("", ","), ("At,T0\n", ","), ("At,T0\n,", "1"), ("", "\n")]:
+        assert send(filled(start_of_file, filler), 400)["error"] == "bad_file"
+
+    # Values that are added to a reading are written twice, so the last of these writes the most.
+    first = logged(range(ROWS), range(24))
+    assert send(first)["file"]["saved"] == ROWS * 24
+    assert send(logged(range(ROWS, 2 * ROWS), [0]))["file"]["saved"] == ROWS
+    last = logged(range(ROWS, 2 * ROWS), range(24))
+    previewed = send(last | {"preview": True})
+    assert send(last) == previewed
+    assert (previewed["file"]["saved"], previewed["file"]["repeated"]) == (ROWS * 23, ROWS)
+
+    assert send(logged(range(2 * ROWS, 100_001), [0]), 409)["error"] == "too_many"
+    full = logged(range(2 * ROWS, 100_000), [0])
+    full = filled(full["text"] + "\n", "-")
+    assert send(full)["stage"] == "issue_record"
+
+    server.kill()
+    server.wait()
+    server = start()
+    record = call("POST", f"{path}/record", status=201)
+    assert record["files"] == call("GET", f"{path}/files")["files"] and len(record["files"]) == 4
+    for number, file in [(1, first), (3, last), (4, full)]:
+        kept = call("GET", f"{path}/files/{number}")
+        assert kept["text"] == file["text"]
+        assert kept["sha256"] == hashlib.sha256(file["text"].encode()).hexdigest()
+    server.terminate()
+    assert server.wait(30) == 0, "the server didn't stop cleanly"
+finally:
+    server.kill()
