@@ -3,7 +3,7 @@
 import json { Json }
 import random
 import server/scenarios { Reply }
-import ./model { Fault, Model, Outcome, Position, Probe, Schedule, Step, Values }
+import ./model { Fault, Model, Outcome, Position, Probe, Schedule, Step, Tally, Values }
 import ./protocol { Degrees }
 import ./scenes { Job, grapes, time_at }
 
@@ -88,6 +88,15 @@ fn make_steps(edit rng: random.Rng, model: Model) -> List<Step> {
   }
 }
 
+// Some batches come as files, which may begin with an older row.
+fn perhaps_as_file(edit rng: random.Rng, model: Model, step: Step) -> Step {
+  :submit(batch) = step else return step
+  if rng.below(3) != 0 { return step }
+  early = rng.below(model.earliest_step() + 1)
+  values = model.readings.get(early) else batch[0].1
+  :send_file(if rng.below(2) == 0 { [(early, values)] + batch } else { batch })
+}
+
 // The histories begin long enough ago that none of them reaches the present.
 fn hour_of(slot: Int) -> Int { slot * 6 - 10_000 }
 
@@ -101,6 +110,24 @@ fn as_sent(slot: Int, values: Values) -> SentReading {
   SentReading { at: time_of(slot), values: named }
 }
 
+// This logger's clock is three hours behind UTC.
+fn as_file(rows: [(Int, Values)]) -> Text {
+  named = Probe.all.filter(probe => rows.any(((_, values)) => values.has(probe)))
+  var text = "At,{named.map(probe => probe.name).join(",")}\n"
+  for (slot, values) in rows {
+    text.add("{time_of(slot) - 3h}".first_bytes(19))
+    for probe in named {
+      text.add(if values.get(probe) is some(value) { ",{Degrees.units(value)}" } else { ",---" })
+    }
+
+    text.add("\n")
+  }
+
+  probes = Map.of(named, probe => (Text(probe.name), Text(probe.name)))
+  file = json.object().put("name", "log.csv").put("text", text).put("probes", probes)
+  file.put("time_column", "At").put("date_order", "ymd").put("offset", "-03:00").finish()
+}
+
 fn send(job: Job, step: Step) -> Reply {
   match step {
     :ice_test(probe, error, slot) => job.test_probe(probe.name, Degrees.units(error), hour_of(slot))
@@ -109,6 +136,7 @@ fn send(job: Job, step: Step) -> Reply {
       readings = batch.map(((slot, values)) => as_sent(slot, values))
       job.post("readings", json.object().put("readings", readings).finish())
     }
+    :send_file(rows) => job.post("files", as_file(rows))
     :restart => job.post("restart")
     :switch(schedule) => job.switch_to(schedule.name)
     :record => job.post("record")
@@ -134,6 +162,19 @@ data Guide is Json {
 data Corrected is Json { corrected: Map<Text, Degrees?> }
 data Part { values: Map<Text, Degrees> }
 data Added is Json { added: List<Part> }
+
+data File is Json { saved: Int, repeated: Int, skipped: Int, from: Moment?, through: Moment? }
+data Files is Json { files: List<File> }
+
+fn file_of(tally: Tally) -> File {
+  Tally { saved, repeated, skipped, span } = tally
+  (from, through) = (span.map(ends => time_of(ends.0)), span.map(ends => time_of(ends.1)))
+  File { saved, repeated, skipped, from, through }
+}
+
+fn files_of(model: Model) -> Files {
+  Files { files: model.tallies.filter(tally => tally.saved > 0).map(file_of) }
+}
 
 fn credit_of(outcome: Outcome) -> Credit {
   (first, last) = outcome.ends else return Credit { from: none, through: none, minutes: 0 }
@@ -201,6 +242,7 @@ fn check_record(issued: Reply, model: Model) {
   outcome = model.outcome(model.schedule)
   expect json.decode<Credit>(issued.body) == credit_of(outcome)
   expect issued.text_at("schedule.name") == model.schedule.name
+  expect json.decode<Files>(issued.body) == files_of(model)
 
   (first, last) = outcome.ends else panic("it was met")
   var warmest = -300
@@ -234,7 +276,8 @@ pub fn follow_one(neighbor: Job, edit rng: random.Rng, edit seen: Set<Text>) {
   var model = Model()
   for _ in 0..30 {
     was_recorded = model.is_recorded
-    for step in make_steps(edit rng, model) {
+    for made in make_steps(edit rng, model) {
+      step = perhaps_as_file(edit rng, model, made)
       if step is :switch(schedule) and model.ways_back().has(schedule) { seen.add("switch back") }
       refusal = model.apply(step)
       reply = send(job, step)
@@ -258,6 +301,11 @@ pub fn follow_one(neighbor: Job, edit rng: random.Rng, edit seen: Set<Text>) {
         check_blame(reply.text_at("instruction"), model)
         check_drift(reply.text_at("instruction"), model)
         check_ways_back(reply.text_at("instruction"), model)
+        if step is :send_file(_) and model.tallies.last() is some(tally) {
+          expect json.decode<File>(reply.json_at("file")) == file_of(tally)
+          if tally.saved > 0 and tally.skipped > 0 { seen.add("file that skips") }
+          if tally.saved == 0 { seen.add("file that saves nothing") }
+        }
       }
     }
 
@@ -266,4 +314,5 @@ pub fn follow_one(neighbor: Job, edit rng: random.Rng, edit seen: Set<Text>) {
 
   expect json.decode<Guide>(job.guide().body) == guide_of(model)
   check_readings(job.readings(), model)
+  expect json.decode<Files>(job.inspector.get("{job.path}/files").body) == files_of(model)
 }

@@ -724,6 +724,8 @@ test "histories through the routes agree with the model, and reach each kind of 
       "closed",
       "cold record",
       "differs",
+      "file that saves nothing",
+      "file that skips",
       "mild record",
       "no_break",
       "not_complete",

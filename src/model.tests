@@ -27,6 +27,7 @@ pub type Step =
   | ice_test(probe: Probe, error: Int, slot: Int)
   | place(position: Position, probe: Probe, slot: Int)
   | submit(List<(Int, Values)>)
+  | send_file(List<(Int, Values)>)
   | restart
   | switch(Schedule)
   | record
@@ -36,6 +37,9 @@ data Stay { position: Position, test: Int, slot: Int }
 
 pub data Break { cause: Text, slot: Int }
 pub data Correction { probe: Probe, position: Position, first: Int, last: Int }
+
+// What became of a file's values.
+pub data Tally { saved: Int = 0, repeated: Int = 0, skipped: Int = 0, span: (Int, Int)? = none }
 
 // `ends` are the slots of a stretch's first and last complete readings.
 pub data Outcome { ends: (Int, Int)? = none, last_break: Break? = none, is_met: Bool = false }
@@ -47,6 +51,7 @@ pub type Model {
   former: List<Schedule> = [],
   pub readonly readings: Map<Int, Values> = Map(),
   pub readonly parts: Map<Int, List<Values>> = Map(),  // The new values that each sending brought.
+  pub readonly tallies: List<Tally> = [],              // One for each file that was accepted.
   pub readonly schedule: Schedule = :cold,
   pub readonly is_recorded: Bool = false,
 }
@@ -82,6 +87,7 @@ pub fn Model.apply(edit self, step: Step) -> Str? {
       @readings = readings
       @parts = parts
     }
+    :send_file(rows) => return @take_file(rows)
     :restart => @accepted.push(@open_break() else return "no_break")
     :switch(schedule) => {
       if not (@alternatives() + @ways_back()).has(schedule) { return "not_offered" }
@@ -96,6 +102,35 @@ pub fn Model.apply(edit self, step: Step) -> Str? {
     }
   }
 
+  none
+}
+
+// The file names just the probes that have a value in it.
+fn Model.take_file(edit self, rows: [(Int, Values)]) -> Str? {
+  var tally = Tally {}, batch = List<(Int, Values)>(), seen = Set<(Int, Probe)>()
+  for (slot, values) in rows {
+    for probe, _ in values {
+      if not @was_placed(probe, Int.max_value()) { return "not_placed" }
+      if not @was_placed(probe, slot) {
+        tally.skipped += 1
+        continue
+      }
+
+      is_known = seen.has((slot, probe)) or @readings.get(slot)?.has(probe) == true
+      if is_known { tally.repeated += 1 } else { tally.saved += 1 }
+      seen.add((slot, probe))
+      (first, last) = tally.span else (slot, slot)
+      tally.span = (min(first, slot), max(last, slot))
+    }
+
+    batch.push((slot, values.filter((probe, _) => @was_placed(probe, slot))))
+  }
+
+  if @apply(:submit(batch.filter(((_, values)) => not values.is_empty()))) is some(code) {
+    return code
+  }
+
+  @tallies.push(tally)
   none
 }
 
