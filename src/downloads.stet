@@ -5,12 +5,13 @@ import format { Flat }
 import json { Json }
 import sha256
 import server/http { Request, Response, SignedIn }
+import server/saved_state { Tx }
 import server/verbs { Verbs }
 import ./accounts
 import ./guide { Guide }
 import ./logger_file { FileName, KeptFile, Row, Settings, Summary }
 import ./paging
-import ./probes { Probes, Reading, Values }
+import ./probes { Reading, Values }
 import ./protocol { Name }
 import ./readings
 import ./signature { Signature }
@@ -35,15 +36,28 @@ data Reply is Json { guide: Flat<Guide>, file: Summary }
 fn submit(caller: SignedIn<Text>, request: Request, id: Str, new: NewFile) -> Response {
   rows = request.compute(() => Frozen.of(logger_file.read(new.text, new.settings.value)))
   database.write(request, caller, (state, tx) => {
-    if new.preview { tx.dry_run() }
-    var treatment = state.open_treatment(id)
-    entered = accounts.sign(tx)
-    file = add_values(edit state, edit treatment, id, new, rows, entered)
-    if file.saved > 0 { keep(edit state, id, new, file, entered) }
-    state.treatments.put(id, treatment)
-    described = guide.describe(id, treatment, state.samples(id, treatment))
-    http.json_of(200, Reply { guide: Flat(described), file })
+    http.json_of(200, take_file(edit state, edit tx, id, new, rows))
   })
+}
+
+fn take_file(edit state: State, edit tx: Tx, id: Str, new: NewFile, rows: [Row]) -> Reply {
+  claim if new.preview { tx.saves_nothing() }
+
+  // A file that saved a value is kept, with its text as it was sent.
+  spec number = (old state).files.count_in(:under(id)) + 1
+  claim if succeeds and result.file.saved > 0 {
+    state.file_texts.row((id, number)) == new.text
+      and state.files.row((id, number)) is some(kept)
+      and kept.summary.value == result.file
+  }
+
+  if new.preview { tx.dry_run() }
+  var treatment = state.open_treatment(id)
+  entered = accounts.sign(tx)
+  file = add_values(edit state, edit treatment, id, new, rows, entered)
+  if file.saved > 0 { keep(edit state, id, new, file, entered) }
+  state.treatments.put(id, treatment)
+  Reply { guide: Flat(guide.describe(id, treatment, state.samples(id, treatment))), file }
 }
 
 fn add_values(
@@ -54,7 +68,26 @@ fn add_values(
   rows: [Row],
   entered: Signature,
 ) -> Summary {
-  first_placed = first_placements(treatment.probes, new.settings.value.probes.keys())
+  // Rule 9: no value is lost, unless it's from before its probe was placed.
+  claim if succeeds {
+    every row in rows {
+      every placement in (old treatment).probes.placements {
+        if placement.at <= row.reading.at
+            and row.reading.values.get(placement.probe) is some(some(value)) {
+          state.readings.row((id, row.reading.at)) is some(stored)
+            and stored.values.get(placement.probe) == some(some(value))
+        }
+      }
+    }
+  }
+
+  first_placed = treatment.probes.first_placements()
+  for probe, _ in new.settings.value.probes {
+    if first_placed.has(probe) { continue }
+    refusal = error.conflict("that probe has never been placed", code: "not_placed")
+    fail error.with_field(refusal, "probes.{probe}")
+  }
+
   (batch, lines) = skip_early(rows, first_placed)
   saved = readings.add_batch(
     edit state.readings,
@@ -80,21 +113,21 @@ fn add_values(
   }
 }
 
-fn first_placements(probes: Probes, names: [Name]) -> Map<Name, Moment> {
-  var first = Map<Name, Moment>()
-  for name in names {
-    first[name] = probes.first_placed(name) else fail error.with_field(
-      error.conflict("that probe has never been placed", code: "not_placed"),
-      "probes.{name}",
-    )
-  }
-
-  first
-}
-
 // A logger often starts before its probes are in the fruit. Returns the readings that are left, and
 // the line of each.
 fn skip_early(rows: [Row], first_placed: Map<Name, Moment>) -> (List<Reading>, List<Size>) {
+  claim every row in rows {
+    every probe: Name {
+      if first_placed.get(probe) is some(first)
+          and first <= row.reading.at
+          and row.reading.values.get(probe) is some(some(value)) {
+        any reading in result.0 {
+          reading.at == row.reading.at and reading.values.get(probe) == some(some(value))
+        }
+      }
+    }
+  }
+
   var batch = List<Reading>(), lines = List<Size>()
   for row in rows {
     Reading { at, values } = row.reading

@@ -225,9 +225,18 @@ fn Probes.check_time(self, at: Moment, now: Moment) {
   }
 }
 
-// Returns none if the probe has never been placed.
-pub fn Probes.first_placed(self, probe: Str) -> Moment? {
-  @placements.filter(placement => placement.probe == probe).map(placement => placement.at).min()
+// When each probe was first placed, if it ever was.
+pub fn Probes.first_placements(self) -> Map<Name, Moment> {
+  claim every placement in @placements {
+    result.get(placement.probe) is some(first) and first <= placement.at
+  }
+
+  var first = Map<Name, Moment>()
+  for placement in @placements {
+    first[placement.probe] = min(first.get(placement.probe) else placement.at, placement.at)
+  }
+
+  first
 }
 
 // The probes that are ready to be placed.

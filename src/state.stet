@@ -279,8 +279,8 @@ pub State is saved_state.Stored {
       later?.files == files.all().under(id).values()
     })
 
-    kept_lists_files = tx.keeps_rule("a record lists its treatment's files", lists_files)
-    proved require kept_lists_files
+    // The prover can't tell that two walks of a table on disk agree, so this one is only checked.
+    tx.guard_rule("a record lists its treatment's files", lists_files)
 
     // These aren't checked as the server runs, which would take another pass over the readings.
     if not tx.skips_proof {
