@@ -47,6 +47,7 @@
 - A file's values are treated as one batch of them would be, in the order of its lines. A cell with no value is left out, and isn't a null. A value that an earlier line gave counts as repeated.
 - A file's value is skipped only if it's from before its probe's first placement. It still has to be a temperature, beside a good time. A probe that was never placed refuses the file, even if its column is empty.
 - A file's row that's longer than the header is refused even if it has no value, or its extra cells are empty.
+- A file of over 50,000 lines gets `bad_file`. One that would take a treatment past its limit on readings gets `too_many`, which names no line.
 - A file is kept only if it saved a value, so one that saves nothing isn't refused for being the 101st. A record that was issued before files were kept has no `files`.
 - A value or a test that was refused doesn't hold up the record, even if it was warm or would have failed.
 - A reading exactly at the limit counts. For a buyer who means strictly below, enter a limit that's 0.01 °C lower.

@@ -43,6 +43,35 @@ api POST $t/readings '{"readings": [{"at": "2025-01-03T12:00:00Z", "values": {"a
 api POST $t/record | jq '{schedule, from, through, minutes, warmest, issued}'
 ```
 
+## Sending a logger's file
+
+Send the download as it is, and say how to read it. Here `$t` is an open treatment whose probes a and b have been placed, and reefer.csv begins:
+
+    Contenedor;MSCU 40" HC
+    Fecha;Aire;USDA 1;USDA 2
+    31/12/2025 21:00;-1,0;0,4;0,6
+
+```bash
+send_file() {
+  jq -n --arg name "$1" --rawfile text "$1" --argjson preview "$2" '{
+    $name, $text, $preview, time_column: "Fecha", probes: {a: "USDA 1", b: "USDA 2"},
+    date_order: "dmy", offset: "-03:00", separator: ";"
+  }' | curl -s "127.0.0.1:${PORT:-8080}$t/files" -H "Authorization: Bearer $token" --json @-
+}
+
+# A wrong offset can't be undone, so check `from` and `through` in a preview first.
+send_file reefer.csv true | jq '.file // .'
+send_file reefer.csv false | jq '.file // .'
+```
+
+The text has to be UTF-8, and `sha256` is then what `sha256sum` gives for the file. Convert any other encoding first, as with `iconv -f latin1 -t utf-8`.
+
+- `time_column`, an optional `date_column` and each of 1 to 24 `probes` name different headings. The header is the first line that has them all. The lines above it, its repeats, the other columns and rows with no value are ignored.
+- `date_order` is `ymd`, `dmy` or `mdy`, and `offset` is the logger clock's, written as in RFC 3339. `separator` is `","` (the default), `";"` or `"\t"`.
+- A time is a date with `-` or `/` and a four-digit year, a space or `T`, and 24-hour hours and minutes, with optional seconds. A probe's cell with no digit is no value. Any other has to be a temperature, with a point or a comma.
+- A value from before its probe's first placement is skipped, and the rest are treated as one batch. A probe that was never placed gets 409 `not_placed`, and a file that can't be read gets 400 `bad_file`. A refusal saves nothing. If a line caused it, the message begins with that, as in `line 8:`.
+- The reply is the guide with `file` added. That has the `sha256`, how many values were `saved`, `repeated` and `skipped`, and `from` and `through`, which span those that weren't skipped or are null.
+
 ## Routes
 
 Temperatures are in °C, with at most two decimal places, and times are RFC 3339. Every route needs a bearer token, apart from /login and /healthz. A refusal has an `error` code and a `message`.
@@ -62,16 +91,21 @@ Temperatures are in °C, with at most two decimal places, and times are RFC 3339
 | `POST /treatments/:id/placements` | `position`, `probe`, optional `at` | Places or replaces a probe |
 | `POST /treatments/:id/readings` | `readings`, each with `at` and `values` | Saves all of them or none. A probe that gave no value is null or left out, but each reading names 1 to 24 probes. Values for a time that has a reading are added to it |
 | `GET /treatments/:id/readings` | | Lists one for each time, with its values as they were sent and as corrected. `entered` is the first sender's, and `added` has each later part's new `values` and `entered`, oldest first |
+| `POST /treatments/:id/files` | `name`, `text`, the settings above, optional `preview` | Saves a logger's values, and keeps the file if any was new. A preview gives the same reply or refusal, and changes nothing |
+| `GET /treatments/:id/files` | | Lists the kept `files`, oldest first. Each has its `number`, `name`, settings, `entered` and the fields of the reply's `file` |
+| `GET /treatments/:id/files/:number` | | Shows one, with its exact `text` |
 | `POST /treatments/:id/restart` | | Accepts a break, and stays on the schedule |
 | `POST /treatments/:id/switch` | `schedule` | Moves to a longer, warmer schedule, or back to an earlier one that the readings now meet |
 | `POST /treatments/:id/abandon` | `reason` | Closes it without a record |
-| `POST /treatments/:id/record` | | Issues the record, which `GET` then returns |
+| `POST /treatments/:id/record` | | Issues the record, which `GET` then returns. It lists the `files`, without their text |
 
 Each step before the record responds with **the guide**. That has an `instruction` in words, the `credit` so far, and the `stage`, which is `test_probes`, `place_probes`, `precool`, `hold_cold`, `decide`, `issue_record`, `recorded` or `abandoned`. At `decide` it also has the `open_break`, and `offers`, each with the credit that it keeps and its `steps_left`. If late readings meet a schedule that the treatment had earlier, `offers` has a switch back to it at any stage, until the one in force is met.
 
 A list takes `limit` and `from`. While a page has a `next`, pass that as `from`. A write that repeats an `idempotency-key` header within a day isn't done again. It gets the first response, or 409 `already_done` if it added a person.
 
 A destination has up to 12 positions and 10 schedules, with up to 365 days in a schedule and a day in a gap. A treatment has up to 100 ice tests, 1,000 decisions and 100,000 readings, sent up to 5,000 and 4 MiB at a time. A decision that leaves only the record to issue is allowed past that limit. Each step rechecks all of its readings while other writes wait, which takes about 1 s for the largest.
+
+A treatment also keeps up to 100 files, each of up to 50,000 lines in a request of 4 MiB. The largest, with 24 values in every row, holds up other writes for about 6 s, even as a preview, and takes the server to about 1.2 GB of memory.
 
 ## What's proved, and what's tested
 
@@ -87,6 +121,7 @@ In an *unbroken stretch* of a treatment's saved readings ([src/facts.stet](src/f
 Proved of every route, and also checked on every write:
 
 - No submitted value, sender, record or closed treatment is changed or removed. A closed treatment takes no readings. A treatment is `recorded` just when it gets a record.
+- No kept file or its text is changed or removed, and a closed treatment keeps no new one.
 - No ice test or decision is rewritten. A placement only changes when its probe is marked as out or faulty, or its correction is raised, and none of those is ever undone.
 - A new test or placement is dated after the latest reading. No test, placement or reading is dated in the future.
 - Only an officer sets a destination's rules. A treatment begins with a copy of them, keeps it, and has its ice tests judged by it.
@@ -103,15 +138,20 @@ Proved of the functions that the routes call:
 - A probe passes just when every ice reading is within tolerance, and its correction never makes the fruit look colder than any of them would. Every placement has a passed test of its own. It uses that correction, or a higher one from its probe's next test.
 - A probe is out of the fruit once it's replaced or retested, and not before. A failed retest makes it faulty from the start of each earlier placement.
 - A batch that's accepted has all of its values saved. A reading is refused as `differs` only if some probe already has another value at that time.
+- Once a file has been read into rows and accepted, each of their values is among the readings at its row's time, unless its probe hadn't been placed by then. If the reply says that it saved a value, the file is kept with the text that was sent. A preview tells the store to discard its change. Reading the file is only tested.
 - Under any schedule, credit is the whole minutes of an unbroken stretch, or else zero.
 - If the saved readings have an unbroken stretch that meets the schedule in force, it's found. An open treatment then needs at most a restart, to accept an earlier break, before its record is made. The limit on decisions doesn't stop that restart, and the guide asks for nothing more.
 - If an open treatment hasn't met that schedule, but has met one that it has had, the guide offers a switch to it with only the record left. The limit on decisions doesn't stop that switch. Any other switch that's offered or allowed is to a longer, warmer schedule.
 - At an open break, the guide offers a restart and, unless the schedule has been met, each longer, warmer one. An offer's credit is what choosing it gives. A decision leaves no break open, and changes nothing but the list of decisions.
 
+Checked on every write, but not proved: a new record lists just its treatment's kept files.
+
 Only tested:
 
-- That the routes accept a valid test, placement or batch, and pass it on as it was sent. The proofs would allow a route that refused everything.
+- How a file's text becomes rows: finding its header and cells, and reading their times and temperatures. src/logger_file.tests reads back generated tables, and checks that stray quotes can't hide a value.
+- A file's counts, span and `sha256`, the line that a refusal names, that a preview's reply is the real one, and that a refusal saves nothing.
+- That the routes accept a valid test, placement, batch or file, and pass it on as it was sent. The proofs would allow a route that refused everything.
 - That the guide and the decisions are given all of the treatment's readings.
 - That tests and placements are in order of time, so that a probe's test is dated no later than its placement.
-- Which break is open, and its cause and time. That an unfinished stretch gets all of its credit, and not just no more than it earned. The stages before `issue_record`, that each switch back is offered once and in order, and the corrected values and `added` in the list of readings. src/histories.tests takes random histories through the routes, with restarts, switches, retests, late readings and second loggers, and compares all of these with a separate model.
-- The guide's words and `steps_left`, the JSON of replies, signatures, who can sign in, become an officer or close an account, opening an older build's data, the limits, races, and surviving crashes and disk faults. test/largest.py runs the largest treatment through the built server.
+- Which break is open, and its cause and time. That an unfinished stretch gets all of its credit, and not just no more than it earned. The stages before `issue_record`, that each switch back is offered once and in order, and the corrected values and `added` in the list of readings. src/histories.tests takes random histories through the routes, with restarts, switches, retests, late readings, second loggers and files, and compares all of these with a separate model.
+- The guide's words and `steps_left`, the JSON of replies, signatures, who can sign in, become an officer or close an account, opening an older build's data, the limits, races, and surviving crashes and disk faults. test/largest.py and test/largest_file.py run the largest treatment and files through the built server.
