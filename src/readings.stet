@@ -109,6 +109,10 @@ pub fn add_batch(
         SavedReading { ..saved, values: merge(saved.values, new, part.at) }
       }
     } catch e {
+      prove if e.code == "differs" {
+        rows.row((id, part.at)) is some(saved) and contradict(saved.values, part.values)
+      }
+
       fail Refused { index, error: e }
     }
 
