@@ -102,18 +102,14 @@ pub fn add_batch(
         SavedReading { values: part.values, entered }
       }
       some(saved) => {
-        new = new_values(saved.values, part) else continue
+        found = new_values(saved.values, part) catch e { fail Refused { index, error: e } }
+        new = found else continue
         new_count += new.size
         count = additions.count_under((id, part.at))
         additions.insert((id, part.at, count), Addition { values: new, entered })
-        SavedReading { ..saved, values: merge(saved.values, new, part.at) }
+        values = merge(saved.values, new, part.at) catch e { fail Refused { index, error: e } }
+        SavedReading { ..saved, values }
       }
-    } catch e {
-      prove if e.code == "differs" {
-        rows.row((id, part.at)) is some(saved) and contradict(saved.values, part.values)
-      }
-
-      fail Refused { index, error: e }
     }
 
     reading = Reading { at: part.at, values: row.values }
