@@ -2,8 +2,7 @@
 
 ## Open questions
 
-- **What should a file's unclear lines get?** The ticket doesn't say. Here they get `bad_file`, since a guess could lose a warm value. Below the header, that's a quote that never closes, a quoted cell with both a line break and the separator (which is how rows look once two stray quotes have joined them), a CR with no LF, and a later header whose named headings have moved.
-- **How long may a file's name and headings be?** The ticket gives no limit, but the record quotes them all, and one that's too large to save would waste a cold spell. Here each has at most 1,000 bytes.
+- **How should a value in °F be shown if it falls between two hundredths of a °C?** The ticket doesn't say, and most do: 34 °F is 1.111… °C. Here it's kept and judged exactly, since rounding either way could give credit that wasn't earned. Replies keep to two decimal places and round it up, to 1.12, so the fruit never looks colder than it was.
 
 ## Rules that must always hold
 
@@ -15,8 +14,9 @@
 6. An issued record never changes, and nor does the treatment behind it.
 7. Only a compliance officer sets a destination's rules, and a treatment keeps the rules that it began with.
 8. No record rests on a kinder correction than that probe's next passed test gives.
-9. Every value in an accepted file's named columns is among the readings, as written and at its time, unless it's from before its probe's first placement.
-10. A kept file never changes, and a preview or a refusal changes nothing.
+9. Every value in an accepted file's named columns is among the readings, as written and at its time, unless it's from before its probe's first placement. One in °F is there as exactly (F − 32) × 5 / 9 °C.
+10. A kept file never changes, and a preview or a refusal changes nothing. Its text is exactly what was sent, in its own unit.
+11. Batches and files in °C earn just the credit that they did before files could be in °F.
 
 ## Other rules
 
@@ -43,10 +43,16 @@
 - A value that's sent again is ignored. One that differs from its probe's value for that time refuses the whole batch. Null says the same as leaving a probe out, so it never removes a value.
 - The limits, and the rule on which probes a reading may name, apply to the merged reading. That has the first sender's nulls, but not a later one's. Naming over 24 probes gets 400, as it would in one reading.
 - A reading may only name probes that had been placed by its time. A value from one that had been taken out is kept, but ignored.
-- A file's date order and offset are never guessed, and one offset covers the whole file.
+- A file's date order, offset and unit are never guessed, and one offset and one unit cover the whole file. A treatment may have files in both units, as well as batches.
+- A cell in °F is written as one in °C is, with at most two decimal places and from −10,000 to 10,000.
+- A value in °F is judged by its exact worth in °C. So with no correction, 34 °F is above a limit of 1.11 °C, and 26.59 °F is below a `lowest_plausible` of −3 °C.
+- Two values are the same only if they're exactly equal, whatever their units. So 32.72 °F repeats 0.4 °C, but 34 °F differs from both 1.11 and 1.12 °C.
+- A file that was kept before there were units is in °C, and is still shown with no `unit`, in a record too.
 - A file's values are treated as one batch of them would be, in the order of its lines. A cell with no value is left out, and isn't a null. A value that an earlier line gave counts as repeated.
 - A file's value is skipped only if it's from before its probe's first placement. It still has to be a temperature, beside a good time. A probe that was never placed refuses the file, even if its column is empty.
 - A file's row that's longer than the header is refused even if it has no value, or its extra cells are empty.
+- A file's unclear lines get `bad_file`, since a guess could lose a warm value. Below the header, that's a quote that never closes, a quoted cell with both a line break and the separator, a CR with no LF, and a later header whose named headings have moved.
+- A file's name, and each heading that it's sent with, has at most 1,000 bytes.
 - A file of over 50,000 lines gets `bad_file`. One that would take a treatment past its limit on readings gets `too_many`, which names no line.
 - A file is kept only if it saved a value, so one that saves nothing isn't refused for being the 101st. A record that was issued before files were kept has no `files`.
 - A value or a test that was refused doesn't hold up the record, even if it was warm or would have failed.
