@@ -349,3 +349,27 @@ test "an older build's record has no files, and its open treatment takes one" {
     expect only_job("open").files("/1").text_at("text") == sample
   })
 }
+
+// The build of saved/0005, which only knew °C, wrote these. Each of its two treatments has a batch
+// and a file. One was recorded, and the other is open, with values at hours 0, 1 and 3.
+const celsius_data = embed "golden/saved-0005/"
+const celsius_record: [u8] = embed "golden/saved-0005-record.json"
+const celsius_everything: [u8] = embed "golden/saved-0005-open.json"
+
+fn with_celsius_data(scene: fn()) {
+  scenarios.run(main.main, autostart: false, () => {
+    for (name, contents) in celsius_data { scenarios.write_file("data/{name}", contents) }
+    start_as("pia")
+    scene()
+  })
+}
+
+test "an older build's values, files and record are shown just as it showed them" {
+  with_celsius_data(() => {
+    for _ in 0..2 {
+      expect only_job("recorded").record().bytes() == celsius_record
+      expect "[{only_job("open").everything().join(",")}]".bytes == celsius_everything
+      start_as("pia")
+    }
+  })
+}
