@@ -8,6 +8,7 @@ import ./logger_clock { DateOrder, Offset }
 import ./probes { Reading, Values }
 import ./protocol { Celsius, Degrees, Name }
 import ./signature { Signature }
+import ./temperature { Temperature }
 
 const max_lines = 50_000
 
@@ -144,7 +145,7 @@ fn Header.cell(self, cells: [Text], heading: Str) -> Str {
 
 // Returns none if the row has no value.
 fn read_row(cells: [Text], line: Size, header: Header, settings: Settings) -> Reading? {
-  var values = Map<Name, Celsius?>()
+  var values = Map<Name, Temperature?>()
   for probe, heading in settings.probes {
     cell = header.cell(cells, heading)
     if not cell.char_list().any(unicode.is_digit) { continue }
@@ -165,7 +166,9 @@ fn read_time(cells: [Text], header: Header, settings: Settings) -> Moment? {
   logger_clock.read_apart(header.cell(cells, heading), time, date_order, offset)
 }
 
-fn read_temperature(cell: Str) -> Celsius? { Celsius.of(try Degrees.read(cell.replace(",", "."))) }
+fn read_temperature(cell: Str) -> Temperature? {
+  temperature.of_celsius(try Celsius.of(try Degrees.read(cell.replace(",", "."))))
+}
 
 fn bad_line(line: Size, reason: error.Sentence) -> error.Error {
   on_line(line, error.bad_request(reason, code: "bad_file"))

@@ -143,7 +143,9 @@ test "any table reads back, however it's written" (
 
     one_line = note.replace("\n", "").replace("\r", "")
     lines.push([written_time(at), cells[0], cells[1], one_line])
-    values = Map.of_pairs([(Name("a"), a), (Name("b"), b)]).filter((_, value) => value is not none)
+    (for_a, for_b) = (a.map(temperature.of_celsius), b.map(temperature.of_celsius))
+    values =
+      Map.of_pairs([(Name("a"), for_a), (Name("b"), for_b)]).filter((_, value) => value is not none)
     if Values.of(values) is some(given) {
       line = text.count("\n") + lines.size
       expected.push(Row { line, reading: Reading { at: hour(at), values: given } })

@@ -50,7 +50,7 @@ fn main() {
   // Check the settings first, since opening the data may upgrade it, and that can't be undone.
   http_config.validate(host)
 
-  // The largest file writes about 120 MiB, if it adds its values to readings that are already in.
+  // The largest file writes about 135 MiB, if it adds its values to readings that are already in.
   options = saved_state.Options { max_change_bytes: 256 << 20 }
   with saved_state.Store = saved_state_disk.open(database, options) {
     accounts.add_chief_officer()

@@ -4,6 +4,7 @@ import json { Json }
 import server/store
 import ./protocol { Celsius, Degrees, Name, Protocol, Tolerance }
 import ./signature { Signature }
+import ./temperature { Temperature }
 
 const max_tests = 100
 
@@ -35,7 +36,7 @@ pub data Placement {
 pub Placement is Json
 
 // What each probe reported, before correction. A probe that gave no value is none or left out.
-pub type Values = Map<Name, Celsius?> where 1 <= it.size <= 24, "must name 1 to 24 probes"
+pub type Values = Map<Name, Temperature?> where 1 <= it.size <= 24, "must name 1 to 24 probes"
 
 pub data Reading { at: Moment, values: Values }
 pub Reading is Json
@@ -362,7 +363,7 @@ pub fn Probes.observe(self, protocol: Protocol, position: Str, reading: Reading)
     corrected >= protocol.lowest_plausible and any placement in @placements {
       vouches(placement, position, reading.at)
         and reading.values.get(placement.probe) is some(some(reported))
-        and corrected == reported + placement.correction
+        and corrected == reported.rounded_up() + placement.correction
     }
   }
 
@@ -429,8 +430,8 @@ fn Placement.is_valid(self, at: Moment) -> Bool {
 // A retest doesn't change which values are plausible, or it could clear a faulty probe.
 fn Placement.observe(self, protocol: Protocol, tests: [IceTest], reading: Reading) -> Observation {
   some(some(reported)) = reading.values.get(@probe) else return :silent
-  if reported + @first_correction(tests) < protocol.lowest_plausible { return :invalid }
-  :measured(reported + @correction)
+  if reported.is_below(protocol.lowest_plausible - @first_correction(tests)) { return :invalid }
+  :measured(reported.rounded_up() + @correction)
 }
 
 // The probe was in that position then, and hasn't been found faulty as of that time.
@@ -450,7 +451,7 @@ pub spec fn includes(whole: Values, part: Values) -> Bool {
 
 pub spec fn corrected_value(placement: Placement, values: Values) -> Degrees? {
   some(some(reported)) = values.get(placement.probe) else return none
-  reported + placement.correction
+  reported.rounded_up() + placement.correction
 }
 
 // Every position has a valid probe at that moment.
@@ -486,7 +487,7 @@ pub spec fn Probes.is_too_cold(
 ) -> Bool {
   reading.values.get(placement.probe) is some(some(reported))
     and @tests.get(placement.test)?.correction is some(first)
-    and reported + first < protocol.lowest_plausible
+    and reported.steps + 9 * first.units < 9 * protocol.lowest_plausible.units
 }
 
 pub spec fn Probes.none_too_cold(self, protocol: Protocol, reading: Reading) -> Bool {

@@ -8,9 +8,10 @@ import ./facts
 import ./guide
 import ./paging
 import ./probes { Reading, Values, includes }
-import ./protocol { Celsius, Degrees, Name }
+import ./protocol { Degrees, Name }
 import ./signature { Signature }
 import ./state { Addition, AdditionTable, database, ReadingTable, SavedReading }
+import ./temperature { Temperature }
 import ./treatment { Treatment }
 
 const max_batch = 5_000
@@ -139,7 +140,7 @@ fn new_values(saved: Values, part: Reading) -> Values? {
     }
   }
 
-  var new = Map<Name, Celsius?>()
+  var new = Map<Name, Temperature?>()
   for probe, value in part.values {
     sent = value else continue
     match saved.get(probe) {
@@ -160,7 +161,7 @@ fn merge(saved: Values, new: Values, at: Moment) -> Values {
     }
   }
 
-  var merged: Map<Name, Celsius?> = saved
+  var merged: Map<Name, Temperature?> = saved
   for probe, value in new { merged[probe] = value }
   Values.of(merged) else fail error.bad_request("the reading at {at} would name over 24 probes")
 }

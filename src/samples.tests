@@ -3,6 +3,7 @@
 import random
 import ./examples { hour, ines, usa_protocol }
 import ./protocol { Celsius, Name, Schedule }
+import ./temperature { Temperature }
 
 const slots = 12
 const positions: List<Name> = ["front", "back"]
@@ -105,10 +106,10 @@ fn make_history(edit rng: random.Rng, edit probes: Probes, protocol: Protocol) -
 }
 
 fn History.reading(self, slot: Int) -> Reading? {
-  var values = Map<Name, Celsius?>()
+  var values = Map<Name, Temperature?>()
   for index, value in @slots[slot].values {
     if value is some(reported) and @slots[slot].stays[index] is some(stay) {
-      values[@stays[stay].probe] = celsius(reported)
+      values[@stays[stay].probe] = temperature.of_celsius(celsius(reported))
     }
   }
 

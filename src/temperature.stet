@@ -1,0 +1,41 @@
+// What a probe reported, kept exactly. Most values in °F fall between two hundredths of a °C, and
+// rounding one either way could give credit that wasn't earned.
+import format
+import json { Json }
+import server/store
+import ./protocol { Celsius, Degrees }
+
+// A hundredth of a °C is nine of these, and a hundredth of a °F is five.
+type Steps = Int where -9_000_000 <= it <= 9_000_000
+
+// `steps` counts 900ths of a °C from 0 °C.
+pub data Temperature { steps: Steps }
+
+pub Temperature is store.Row {
+  version = 2
+
+  // Version 1 was a plain number of °C.
+  fn upgrade(take saved: Celsius) -> Temperature { of_celsius(saved) }
+}
+
+// JSON has it in °C, with two decimal places.
+pub Temperature is Json {
+  fn put_to(self, edit out: json.Out, depth: format.Levels) {
+    Json.put_to(@rounded_up(), edit out, depth)
+  }
+
+  fn get_from<I: format.Reader of json.In>(edit input: I, depth: format.Levels) -> Temperature? {
+    value: Celsius? = Json.get_from(edit input, depth)
+    value.map(of_celsius)
+  }
+}
+
+pub fn of_celsius(value: Celsius) -> Temperature { Temperature { steps: value.units * 9 } }
+
+// Limits and corrections are whole hundredths. So this is at or below one just when the exact
+// value is.
+pub fn Temperature.rounded_up(self) -> Celsius { Degrees.units(@steps.ceil_div(9)) }
+
+pub fn Temperature.is_below(self, bound: Degrees) -> Bool {
+  Degrees.units(@steps.floor_div(9)) < bound
+}
