@@ -9,7 +9,7 @@ import server/saved_state { Tx }
 import server/verbs { Verbs }
 import ./accounts
 import ./guide { Guide }
-import ./logger_file { FileName, KeptFile, Row, Settings, Summary }
+import ./logger_file { FileName, KeptFile, Row, Settings, Summary, Unit }
 import ./paging
 import ./probes { Reading, Values }
 import ./protocol { Name }
@@ -30,11 +30,18 @@ pub fn add_routes(edit router: http.Router<Text>) {
   })
 }
 
-data NewFile is Json { name: FileName, text: Text, settings: Flat<Settings>, preview: Bool = false }
+data NewFile is Json {
+  name: FileName,
+  text: Text,
+  settings: Flat<Settings>,
+  unit: Unit = :celsius,
+  preview: Bool = false,
+}
+
 data Reply is Json { guide: Flat<Guide>, file: Summary }
 
 fn submit(caller: SignedIn<Text>, request: Request, id: Str, new: NewFile) -> Response {
-  rows = request.compute(() => Frozen.of(logger_file.read(new.text, new.settings.value)))
+  rows = request.compute(() => Frozen.of(logger_file.read(new.text, new.settings.value, new.unit)))
   database.write(request, caller, (state, tx) => {
     http.json_of(200, take_file(edit state, edit tx, id, new, rows))
   })
@@ -149,6 +156,7 @@ fn keep(edit state: State, id: Str, new: NewFile, summary: Summary, entered: Sig
     number,
     name: new.name,
     settings: new.settings,
+    unit: new.unit,
     entered,
     summary: Flat(summary),
   }

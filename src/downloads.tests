@@ -236,7 +236,7 @@ test "a file is listed with its settings and what became of it, and only by its 
     job = new_job()
     sent = job.send(sample)
     entered = job.readings().json_at("readings.0.entered")
-    fields = "\"number\":1,\"name\":\"reefer.csv\",{chilean},\"entered\":{entered},"
+    fields = "\"number\":1,\"name\":\"reefer.csv\",{chilean},\"unit\":\"C\",\"entered\":{entered},"
       + sent.json_at("file").trim_chars(ascii_set("\{}"))
     expect job.files().body == "\{\"files\":[\{{fields}}]}"
     expect job.files("/1").body == "\{{fields},\"text\":{json.quote(sample)}}"
@@ -331,6 +331,144 @@ test "when a record races with a file's warm value, exactly one of them gets in"
   })
 }
 
+const us_sample = """
+  Date,Air,USDA 1,USDA 2
+  12/31/2025 23:00,30.2,58.1,59
+  01/01/2026 00:00,30.2,32.72,33.08
+  01/01/2026 01:00,38.3,31.55,---
+  01/01/2026 02:00,30.2,32,"32,9"
+
+  """
+
+const us_columns = `"time_column":"Date","probes":{"a":"USDA 1","b":"USDA 2"},`
+  + `"date_order":"mdy","offset":"+00:00"`
+
+const us = us_columns + `,"unit":"F"`
+const plain_in_f = plain + `,"unit":"F"`
+
+// One field of each reading, as JSON.
+fn Job.each_reading(self, field: Str) -> List<Text> {
+  listed = @readings()
+  List.filled_by(listed.int_at("readings.size"), i => listed.json_at("readings.{i}.{field}"))
+}
+
+test "a file in °F is saved in °C, and is kept as it was sent" {
+  with_server(() => {
+    job = new_job()
+    sent = job.send(us_sample, us)
+    expect counts(sent) == (5, 0, 2)
+    expect sent.text_at("stage") == "hold_cold" and sent.int_at("credit.minutes") == 120
+    expect job.each_reading("values")
+      == [`{"a":0.40,"b":0.60}`, `{"a":-0.25}`, `{"a":0.00,"b":0.50}`]
+    expect job.each_reading("corrected.front") == ["0.40", "-0.25", "0.00"]
+    expect job.each_reading("corrected.back") == ["0.60", "null", "0.50"]
+    expect job.files("/1").text_at("unit") == "F" and job.files("/1").text_at("text") == us_sample
+    expect counts(job.send(us_sample, us)) == (0, 5, 2)
+  })
+}
+
+test "a file's unit is C unless it's given as F, in a preview too" {
+  with_server(() => {
+    job = new_job()
+    for settings in [us_columns, us_columns + `,"unit":"C"`] {
+      warm = job.preview(us_sample.replace("Air", "Air (°F)"), settings)
+      expect counts(warm) == (5, 0, 2)
+      expect warm.text_at("stage") == "precool" and warm.int_at("credit.minutes") == 0
+    }
+
+    for unit in [
+      `"K"`,
+      `"f"`,
+      `""`,
+      `"°F"`,
+      `"fahrenheit"`,
+      "null",
+      "1",
+      `["F"]`,
+      `{"F":[]}`,
+      `{"F":null}`,
+    ] {
+      expect refusal(job, us_sample, "{us_columns},\"unit\":{unit}").starts_with("400 bad_request")
+    }
+
+    previewed = job.preview(us_sample, us)
+    expect job.readings().int_at("readings.size") == 0 and job.files().int_at("files.size") == 0
+    expect counts(previewed) == (5, 0, 2) and job.send(us_sample, us).body == previewed.body
+  })
+}
+
+test "a value in °F may repeat a batch's" {
+  with_server(() => {
+    job = new_job()
+    _ = job.submit(new_year, new_year, `{"a":0.4,"b":0.6}`)
+    expect counts(job.send(us_sample, us)) == (3, 2, 2)
+  })
+}
+
+test "a value in °F may differ from a batch's" {
+  with_server(() => {
+    job = new_job()
+    _ = job.submit(new_year, new_year, `{"a":0.9,"b":0.6}`)
+    expect refusal(job, us_sample, us).starts_with("409 differs line 3: ")
+  })
+}
+
+// Both probes read 32.9 for 14 days, apart from a at hour 100.
+fn fortnight(at_100: Str) -> Text {
+  steady_file(336, 1h).replace("0.2", "32.9").replace("01-05T04:00,32.9", "01-05T04:00,{at_100}")
+}
+
+test "a value in °F is corrected, and the record lists its file's unit" {
+  with_server(() => {
+    job = plain_job(-0.2, new_year)
+    warm = job.preview(fortnight("33.8"), plain_in_f)
+    expect warm.text_at("stage") == "decide" and warm.int_at("credit.minutes") == 14_100
+    expect warm.text_at("open_break.cause") == "warm_spell"
+    expect warm.text_at("open_break.at") == "{at(100)}"
+    if each(true, false) {
+      expect job.send(fortnight("33.8"), plain_in_f).body == warm.body
+      return
+    }
+
+    _ = job.send(fortnight("32.9"), plain_in_f)
+    issued = job.post("record")
+    expect issued.int_at("minutes") == 20_160 and issued.json_at("warmest") == "0.70"
+    expect issued.text_at("files.0.unit") == "F"
+  })
+}
+
+test "a cell in °F may be unreadable or implausible" {
+  with_server(() => {
+    job = new_job()
+    for cell in ["32.9 F", "32.123"] {
+      expect refusal(job, "{us_sample}01/01/2026 03:00,,{cell},32.9", us)
+        .starts_with("400 bad_file line 6: ")
+    }
+
+    sent = job.send("{us_sample}01/01/2026 03:00,,23,32.9", us)
+    expect sent.text_at("placements.0.faulty_from") == "{at(3)}"
+  })
+}
+
+test "files in both units are merged, and outlast a restart" {
+  with_server(() => {
+    job = new_job()
+    rows = "Time,USDA 1,USDA 2\n2026-01-01 00:00,CELLS\n2026-01-01 01:00,CELLS"
+    _ = (
+      job.send(rows.replace("CELLS", "32.9,"), plain_in_f),
+      job.send(rows.replace("CELLS", ",0.3"), plain),
+    )
+    before = job.everything()
+    expect job.each_reading("corrected") == List.filled(2, Text(`{"front":0.50,"back":0.30}`))
+    expect job.guide().int_at("credit.minutes") == 60
+    expect [0, 1].map(i => job.files().text_at("files.{i}.unit")) == ["F", "C"]
+
+    kill()
+    start([])
+    expect job.everything() == before
+  })
+}
+
 // The build of saved/0004, which kept no files, wrote this data folder and this record. One of its
 // treatments was recorded, and the other is as `new_job` leaves it.
 const old_data = embed "golden/saved-0004/"
@@ -371,5 +509,16 @@ test "an older build's values, files and record are shown just as it showed them
       expect "[{only_job("open").everything().join(",")}]".bytes == celsius_everything
       start_as("pia")
     }
+  })
+}
+
+test "an older build's treatment takes a file in °F, and its own file still has no unit" {
+  with_celsius_data(() => {
+    job = only_job("open")
+    kept = job.files().json_at("files.0")
+    expect counts(job.send("{us_sample}01/02/2026 00:00,,32,32", us)) == (4, 3, 2)
+    issued = job.post("record")
+    expect issued.int_at("minutes") == 1_440 and issued.json_at("warmest") == "1.11"
+    expect issued.json_at("files.0") == kept and issued.text_at("files.1.unit") == "F"
   })
 }

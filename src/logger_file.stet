@@ -8,7 +8,7 @@ import ./logger_clock { DateOrder, Offset }
 import ./probes { Reading, Values }
 import ./protocol { Celsius, Degrees, Name }
 import ./signature { Signature }
-import ./temperature { Temperature }
+import ./temperature { Fahrenheit, Temperature }
 
 const max_lines = 50_000
 
@@ -18,6 +18,13 @@ pub type Heading = Text where it.size <= 1_000, "must be at most 1000 bytes"
 
 pub type ProbeHeadings = Map<Name, Heading> where 1 <= it.size <= 24, "must name 1 to 24 probes"
 pub type Separator = Text where it is "," | ";" | "\t", "must be a comma, a semicolon or a tab"
+
+pub type Unit = celsius | fahrenheit
+
+pub Unit is Json {
+  celsius as "C"
+  fahrenheit as "F"
+}
 
 // How to read a file, as its sender gave it.
 pub data Settings {
@@ -48,6 +55,7 @@ pub data KeptFile {
   number: Int,
   name: FileName,
   settings: Flat<Settings>,
+  unit: Unit? = none,  // This is left out of a file from before there were units, which is in °C.
   entered: Signature,
   summary: Flat<Summary>,
 }
@@ -57,7 +65,7 @@ pub KeptFile is Json
 // A row that has a value. `line` counts the file's first as 1.
 pub data Row { line: Size, reading: Reading }
 
-pub fn read(text: Str, settings: Settings) -> List<Row> {
+pub fn read(text: Str, settings: Settings, unit: Unit = :celsius) -> List<Row> {
   named = settings.headings()
   if Set.of(named).size < named.size { fail error.bad_request("a heading is named twice") }
   if text.trim_suffix("\n").count("\n") >= max_lines {
@@ -94,7 +102,7 @@ pub fn read(text: Str, settings: Settings) -> List<Row> {
       if columns != header.columns {
         fail bad_line(line, "it's a header whose columns have moved")
       }
-    } else if read_row(reader.row, line, header, settings) is some(reading) {
+    } else if read_row(reader.row, line, header, settings, unit) is some(reading) {
       rows.push(Row { line, reading })
     }
   }
@@ -144,12 +152,12 @@ fn Header.cell(self, cells: [Text], heading: Str) -> Str {
 }
 
 // Returns none if the row has no value.
-fn read_row(cells: [Text], line: Size, header: Header, settings: Settings) -> Reading? {
+fn read_row(cells: [Text], line: Size, header: Header, settings: Settings, unit: Unit) -> Reading? {
   var values = Map<Name, Temperature?>()
   for probe, heading in settings.probes {
     cell = header.cell(cells, heading)
     if not cell.char_list().any(unicode.is_digit) { continue }
-    values[probe] = read_temperature(cell)
+    values[probe] = read_temperature(cell, unit)
       else fail bad_line(line, "a value isn't a temperature with at most two decimal places")
   }
 
@@ -166,8 +174,12 @@ fn read_time(cells: [Text], header: Header, settings: Settings) -> Moment? {
   logger_clock.read_apart(header.cell(cells, heading), time, date_order, offset)
 }
 
-fn read_temperature(cell: Str) -> Temperature? {
-  temperature.of_celsius(try Celsius.of(try Degrees.read(cell.replace(",", "."))))
+fn read_temperature(cell: Str, unit: Unit) -> Temperature? {
+  written = try Degrees.read(cell.replace(",", "."))
+  match unit {
+    :celsius => Celsius.of(written).map(temperature.of_celsius)
+    :fahrenheit => Fahrenheit.of(written).map(temperature.of_fahrenheit)
+  }
 }
 
 fn bad_line(line: Size, reason: error.Sentence) -> error.Error {

@@ -9,8 +9,8 @@ fn two_probes(separator: Separator = ",") -> Settings {
 
 fn row(line: Size, at: Int, values: Str) -> Row { Row { line, reading: reading(at, values) } }
 
-fn refusal(text: Str, settings: Settings = two_probes()) -> Text {
-  _ = read(text, settings) catch e {
+fn refusal(text: Str, settings: Settings = two_probes(), unit: Unit = :celsius) -> Text {
+  _ = read(text, settings, unit) catch e {
     expect e.status == 400 and e.code == "bad_file"
     return e.public_message()
   }
@@ -74,8 +74,30 @@ test "a cell with a digit has to be a temperature that a batch would accept" {
     "1e999",
     `"6"x`,
   ] {
-    expect refusal(start + cell, two_probes(";")).starts_with("line 2: a value isn't")
+    for unit in Unit.all {
+      expect refusal(start + cell, two_probes(";"), unit).starts_with("line 2: a value isn't")
+    }
   }
+}
+
+test "a cell in °F is written as one in °C is, and in the same range" {
+  start = "Time;T 1;T 2\n1970-01-01 01:00;°F;"
+  for (cell, value) in [
+    ("-40", "-40"),
+    ("32,900", "0.5"),
+    ("5e1", "10"),
+    ("9999.95", "5537.75"),
+    ("-9999.94", "-5573.3"),
+  ] {
+    expect read(start + cell, two_probes(";"), :fahrenheit) == [row(2, 1, "\{\"b\":{value}}")]
+  }
+
+  for cell in ["10000", "-10000"] {
+    expect refusal(start + cell, two_probes(";"), :fahrenheit) == "accepted"
+  }
+
+  expect refusal(start + "-10000.01", two_probes(";"), :fahrenheit)
+    .starts_with("line 2: a value isn't")
 }
 
 test "a value needs a good time, and a row can't be longer than the header" {

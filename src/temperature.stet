@@ -32,6 +32,13 @@ pub Temperature is Json {
 
 pub fn of_celsius(value: Celsius) -> Temperature { Temperature { steps: value.units * 9 } }
 
+// A logger may write °F with the same digits, and in the same range, as it may °C.
+pub type Fahrenheit = Degrees where -10_000 <= it <= 10_000
+
+pub fn of_fahrenheit(value: Fahrenheit) -> Temperature {
+  Temperature { steps: (value - 32).units * 5 }
+}
+
 // Limits and corrections are whole hundredths. So this is at or below one just when the exact
 // value is.
 pub fn Temperature.rounded_up(self) -> Celsius { Degrees.units(@steps.ceil_div(9)) }
