@@ -450,6 +450,48 @@ test "a cell in °F may be unreadable or implausible" {
   })
 }
 
+// 34 °F is 1.111… °C, and 33.99 °F is 1.105… °C.
+test "a value in °F that's above the limit by under a hundredth doesn't precool, and is a break" {
+  with_server(() => {
+    job = new_job()
+    expect job.preview(one_row(0, "34,32"), plain_in_f).text_at("stage") == "precool"
+    expect job.preview(one_row(0, "33.99,32"), plain_in_f).text_at("stage") == "hold_cold"
+    expect job.preview(fortnight("33.99"), plain_in_f).text_at("stage") == "issue_record"
+
+    sent = job.send(fortnight("34"), plain_in_f)
+    expect sent.text_at("open_break.cause") == "warm_spell"
+    expect job.readings().json_at("readings.100.corrected.front") == "1.12"
+    expect job.post("record").text_at("error") == "not_complete"
+  })
+}
+
+// 26.59 °F is −3.005… °C, and 26.6 °F is −3 °C.
+test "a value in °F that's implausible by under a hundredth makes its probe faulty" {
+  with_server(() => {
+    job = new_job()
+    expect job.preview(fortnight("26.6"), plain_in_f).text_at("stage") == "issue_record"
+    sent = job.send(fortnight("26.59"), plain_in_f)
+    expect sent.text_at("placements.0.faulty_from") == "{at(100)}"
+    expect job.post("record").text_at("error") == "not_complete"
+  })
+}
+
+// These are 0.011… and 0.016… °C.
+test "values that are shown alike still differ, after a restart too" {
+  with_server(() => {
+    job = new_job()
+    _ = job.send(one_row(0, "32.02"), plain_in_f)
+    kill()
+    start([])
+    expect job.each_reading("values") == [`{"a":0.02}`]
+    expect counts(job.send(one_row(0, "32.02"), plain_in_f)) == (0, 1, 0)
+    expect refusal(job, one_row(0, "32.03"), plain_in_f).starts_with("409 differs line 2: ")
+    for values in [`{"a":0.01}`, `{"a":0.02}`] {
+      expect job.submit(new_year, new_year, values).text_at("error") == "differs"
+    }
+  })
+}
+
 test "files in both units are merged, and outlast a restart" {
   with_server(() => {
     job = new_job()

@@ -16,3 +16,16 @@ test "JSON is refused just as it is for a plain number of °C" {
   expect complaint<Celsius>(text) != "accepted"
   expect complaint<Temperature>(text) == complaint<Celsius>(text)
 }
+
+test "a value in °F is rounded up to be shown" {
+  for (written, shown) in [
+    ("34", "1.12"),
+    ("33.99", "1.11"),
+    ("33.8", "1.00"),
+    ("31.99", "0.00"),
+    ("26.59", "-3.00"),
+    ("26.58", "-3.01"),
+  ] {
+    expect json.encode(of_fahrenheit(json.decode<Fahrenheit>(written))) == shown
+  }
+}
