@@ -3,7 +3,9 @@
 import json { Json }
 import random
 import server/scenarios { Reply }
-import ./model { Fault, Model, Outcome, Position, Probe, Schedule, Step, Tally, Values }
+import ./model {
+  Fault, Model, Outcome, Position, Probe, Schedule, Step, Tally, Values, convert, each_value, shown,
+}
 import ./protocol { Degrees }
 import ./scenes { Job, grapes, time_at }
 
@@ -38,6 +40,11 @@ fn by_two_loggers(edit rng: random.Rng, batch: [(Int, Values)]) -> List<Step> {
   batches.filter(part => not part.is_empty()).map(part => Step.submit(part))
 }
 
+// What the list of readings gives for that slot.
+fn listed_values(model: Model, slot: Int) -> Values? {
+  each_value(try model.readings.get(slot), shown)
+}
+
 fn make_steps(edit rng: random.Rng, model: Model) -> List<Step> {
   now = model.earliest_step()
   (probe, slot) = (pick(edit rng, Probe.all), max(now + pick(edit rng, [-1, 0, 0, 0, 0, 1, 1]), 0))
@@ -67,7 +74,7 @@ fn make_steps(edit rng: random.Rng, model: Model) -> List<Step> {
     2 => [pick(edit rng, [Step.restart, :record, :switch(pick(edit rng, Schedule.all))])]
     3..=6 => {
       late = rng.below(now + 1)
-      again = if rng.below(2) == 0 { model.readings.get(late) } else { none }
+      again = if rng.below(2) == 0 { listed_values(model, late) } else { none }
       [:submit([(late, again else make_values(edit rng, model, late))])]
     }
     else => {
@@ -88,13 +95,17 @@ fn make_steps(edit rng: random.Rng, model: Model) -> List<Step> {
   }
 }
 
-// Some batches come as files, which may begin with an older row.
+// Some batches come as files, which may begin with an older row. A value in °F is the nearest
+// on one side or the other of the batch's.
 fn perhaps_as_file(edit rng: random.Rng, model: Model, step: Step) -> Step {
   :submit(batch) = step else return step
   if rng.below(3) != 0 { return step }
   early = rng.below(model.earliest_step() + 1)
-  values = model.readings.get(early) else batch[0].1
-  :send_file(if rng.below(2) == 0 { [(early, values)] + batch } else { batch })
+  values = listed_values(model, early) else batch[0].1
+  rows = if rng.below(2) == 0 { [(early, values)] + batch } else { batch }
+  if rng.below(2) == 0 { return :send_file(rows, false) }
+  lean = pick(edit rng, [0, 4])
+  :send_file(convert(rows, value => (value * 9 + lean).floor_div(5) + 3_200), true)
 }
 
 // The histories begin long enough ago that none of them reaches the present.
@@ -110,8 +121,10 @@ fn as_sent(slot: Int, values: Values) -> SentReading {
   SentReading { at: time_of(slot), values: named }
 }
 
+fn as_listed(slot: Int, kept: Values) -> SentReading { as_sent(slot, each_value(kept, shown)) }
+
 // This logger's clock is three hours behind UTC.
-fn as_file(rows: [(Int, Values)]) -> Text {
+fn as_file(rows: [(Int, Values)], unit: Str) -> Text {
   named = Probe.all.filter(probe => rows.any(((_, values)) => values.has(probe)))
   var text = "At,{named.map(probe => probe.name).join(",")}\n"
   for (slot, values) in rows {
@@ -124,7 +137,8 @@ fn as_file(rows: [(Int, Values)]) -> Text {
   }
 
   probes = Map.of(named, probe => (Text(probe.name), Text(probe.name)))
-  file = json.object().put("name", "log.csv").put("text", text).put("probes", probes)
+  file =
+    json.object().put("name", "log.csv").put("text", text).put("probes", probes).put("unit", unit)
   file.put("time_column", "At").put("date_order", "ymd").put("offset", "-03:00").finish()
 }
 
@@ -136,7 +150,8 @@ fn send(job: Job, step: Step) -> Reply {
       readings = batch.map(((slot, values)) => as_sent(slot, values))
       job.post("readings", json.object().put("readings", readings).finish())
     }
-    :send_file(rows) => job.post("files", as_file(rows))
+    :send_file(rows, is_fahrenheit) =>
+      job.post("files", as_file(rows, if is_fahrenheit { "F" } else { "C" }))
     :restart => job.post("restart")
     :switch(schedule) => job.switch_to(schedule.name)
     :record => job.post("record")
@@ -245,25 +260,28 @@ fn check_record(issued: Reply, model: Model) {
   expect json.decode<Files>(issued.body) == files_of(model)
 
   (first, last) = outcome.ends else panic("it was met")
-  var warmest = -300
+  var warmest = -300 * 9
   for slot in first..=last {
     for position in Position.all {
       warmest = max(warmest, model.temperature(position, slot) else warmest)
     }
   }
 
-  expect json.decode<Degrees>(issued.json_at("warmest")) == Degrees.units(warmest)
+  expect json.decode<Degrees>(issued.json_at("warmest")) == Degrees.units(shown(warmest))
 }
 
 fn check_readings(listed: Reply, model: Model) {
   expect listed.int_at("readings.size") == model.readings.size
   for index, slot in model.readings.keys().sorted() {
     row = listed.json_at("readings.{index}")
-    expect json.decode<SentReading>(row) == as_sent(slot, model.readings[slot])
+    expect json.decode<SentReading>(row) == as_listed(slot, model.readings[slot])
     expect json.decode<Added>(row).added
-      == model.parts[slot][1..].map(values => Part { values: as_sent(slot, values).values })
+      == model.parts[slot][1..].map(values => Part { values: as_listed(slot, values).values })
     expect json.decode<Corrected>(row).corrected == Map.of(Position.all, position => {
-      (Text(position.name), model.temperature(position, slot).map(value => Degrees.units(value)))
+      (
+        Text(position.name),
+        model.temperature(position, slot).map(value => Degrees.units(shown(value))),
+      )
     })
   }
 }
@@ -289,6 +307,10 @@ pub fn follow_one(neighbor: Job, edit rng: random.Rng, edit seen: Set<Text>) {
         check_record(reply, model)
         seen.add("{model.schedule} record")
         if model.parts.any((_, parts) => parts.size > 1) { seen.add("record after a merge") }
+        if model.readings.any((_, values) => values.any((_, value) => value % 9 != 0)) {
+          seen.add("record with a value between hundredths")
+        }
+
         if model.corrections().any(stay => stay.last > stay.first) {
           seen.add("record after drift")
         }
@@ -301,7 +323,7 @@ pub fn follow_one(neighbor: Job, edit rng: random.Rng, edit seen: Set<Text>) {
         check_blame(reply.text_at("instruction"), model)
         check_drift(reply.text_at("instruction"), model)
         check_ways_back(reply.text_at("instruction"), model)
-        if step is :send_file(_) and model.tallies.last() is some(tally) {
+        if step is :send_file(_, _) and model.tallies.last() is some(tally) {
           expect json.decode<File>(reply.json_at("file")) == file_of(tally)
           if tally.saved > 0 and tally.skipped > 0 { seen.add("file that skips") }
           if tally.saved == 0 { seen.add("file that saves nothing") }

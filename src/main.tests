@@ -738,6 +738,7 @@ test "histories through the routes agree with the model, and reach each kind of 
       "record after invalid_probe",
       "record after missing_data",
       "record after warm_spell",
+      "record with a value between hundredths",
       "slow record",
       "switch back",
       "undecided",

@@ -1,6 +1,6 @@
 // A slow model of one treatment, written from NOTES.md. It keeps just what was entered, and shares
 // no code with the server. Time goes in slots of six hours from slot 0, and temperatures are in
-// hundredths of a degree.
+// hundredths of a degree. A reading's values are kept multiplied by 9, so that one in °F is exact.
 
 pub const rules = """
   \{"positions": ["front", "back"], "max_probe_error": 0.3, "lowest_plausible": -3,
@@ -27,7 +27,7 @@ pub type Step =
   | ice_test(probe: Probe, error: Int, slot: Int)
   | place(position: Position, probe: Probe, slot: Int)
   | submit(List<(Int, Values)>)
-  | send_file(List<(Int, Values)>)
+  | send_file(rows: List<(Int, Values)>, is_fahrenheit: Bool)
   | restart
   | switch(Schedule)
   | record
@@ -70,24 +70,12 @@ pub fn Model.apply(edit self, step: Step) -> Str? {
       if slot < @earliest_step() { return "out_of_order" }
       @stays.push(Stay { position, test: @spare_test(probe) else return "not_tested", slot })
     }
-    :submit(batch) => {
-      var readings = copy @readings, parts = copy @parts
-      for (slot, values) in batch {
-        edit merged = readings.get_or_insert(slot, Values())
-        if values.any((probe, value) => (merged.get(probe) else value) != value) {
-          return "differs"
-        }
-
-        if values.any((probe, _) => not @was_placed(probe, slot)) { return "not_placed" }
-        new = values.filter((probe, _) => not merged.has(probe))
-        for probe, value in new { merged[probe] = value }
-        if not new.is_empty() { parts.get_or_insert(slot, []).push(new) }
-      }
-
-      @readings = readings
-      @parts = parts
-    }
-    :send_file(rows) => return @take_file(rows)
+    :submit(batch) => return @take_batch(convert(batch, value => value * 9))
+    :send_file(rows, is_fahrenheit) => return @take_file(convert(rows, value => if is_fahrenheit {
+      (value - 3_200) * 5
+    } else {
+      value * 9
+    }))
     :restart => @accepted.push(@open_break() else return "no_break")
     :switch(schedule) => {
       if not (@alternatives() + @ways_back()).has(schedule) { return "not_offered" }
@@ -102,6 +90,33 @@ pub fn Model.apply(edit self, step: Step) -> Str? {
     }
   }
 
+  none
+}
+
+pub fn each_value(values: Values, by: fn(Int) -> Int) -> Values {
+  Map.of(values.keys(), probe => (probe, by(values[probe])))
+}
+
+pub fn convert(rows: [(Int, Values)], by: fn(Int) -> Int) -> List<(Int, Values)> {
+  rows.map(((slot, values)) => (slot, each_value(values, by)))
+}
+
+// A kept value as a reply gives it.
+pub fn shown(kept: Int) -> Int { (kept + 8).floor_div(9) }
+
+fn Model.take_batch(edit self, batch: [(Int, Values)]) -> Str? {
+  var readings = copy @readings, parts = copy @parts
+  for (slot, values) in batch {
+    edit merged = readings.get_or_insert(slot, Values())
+    if values.any((probe, value) => (merged.get(probe) else value) != value) { return "differs" }
+    if values.any((probe, _) => not @was_placed(probe, slot)) { return "not_placed" }
+    new = values.filter((probe, _) => not merged.has(probe))
+    for probe, value in new { merged[probe] = value }
+    if not new.is_empty() { parts.get_or_insert(slot, []).push(new) }
+  }
+
+  @readings = readings
+  @parts = parts
   none
 }
 
@@ -126,9 +141,7 @@ fn Model.take_file(edit self, rows: [(Int, Values)]) -> Str? {
     batch.push((slot, values.filter((probe, _) => @was_placed(probe, slot))))
   }
 
-  if @apply(:submit(batch.filter(((_, values)) => not values.is_empty()))) is some(code) {
-    return code
-  }
+  if @take_batch(batch.filter(((_, values)) => not values.is_empty())) is some(code) { return code }
 
   @tallies.push(tally)
   none
@@ -162,7 +175,9 @@ fn Model.valid_stay(self, position: Position, slot: Int) -> Stay? {
   })
 
   is_faulty = @readings.any((at, values) => {
-    stay.slot <= at <= slot and values.get(test.probe) is some(value) and value - test.error < -300
+    stay.slot <= at <= slot
+      and values.get(test.probe) is some(value)
+      and value < (test.error - 300) * 9
   })
 
   if is_retested or is_faulty { none } else { stay }
@@ -198,7 +213,7 @@ pub fn Model.faults(self) -> List<(Probe, Fault)> {
       stay.slot <= at
         and ends.all(end => at < end)
         and values.get(test.probe) is some(value)
-        and value - test.error < -300
+        and value < (test.error - 300) * 9
     })
 
     if retests.any(later => not later.has_passed()) {
@@ -220,9 +235,10 @@ pub fn Model.probe_at(self, position: Position, slot: Int) -> (Probe, Int)? {
   @valid_stay(position, slot).map(stay => (@tests[stay.test].probe, @tests[stay.test].error))
 }
 
+// The corrected value, multiplied by 9.
 pub fn Model.temperature(self, position: Position, slot: Int) -> Int? {
   stay = try @valid_stay(position, slot)
-  (try (try @readings.get(slot)).get(@tests[stay.test].probe)) - @error_of(stay)
+  (try (try @readings.get(slot)).get(@tests[stay.test].probe)) - @error_of(stay) * 9
 }
 
 pub fn Model.outcome(self, schedule: Schedule) -> Outcome {
@@ -236,7 +252,7 @@ pub fn Model.outcome(self, schedule: Schedule) -> Outcome {
         "missing_data"
       } else if not is_valid {
         "invalid_probe"
-      } else if found.any(value => value > schedule.limit) {
+      } else if found.any(value => value > schedule.limit * 9) {
         "warm_spell"
       } else {
         none
@@ -250,7 +266,7 @@ pub fn Model.outcome(self, schedule: Schedule) -> Outcome {
       }
     }
 
-    if outcome.ends is none and found.count(value => value <= 50) == 2 {
+    if outcome.ends is none and found.count(value => value <= 50 * 9) == 2 {
       outcome.ends = (slot, slot)
     }
   }
