@@ -50,11 +50,12 @@ fn submit(caller: SignedIn<Text>, request: Request, id: Str, new: NewFile) -> Re
 fn take_file(edit state: State, edit tx: Tx, id: Str, new: NewFile, rows: [Row]) -> Reply {
   claim if new.preview { tx.saves_nothing() }
 
-  // A file that saved a value is kept, with its text as it was sent.
+  // A file that saved a value is kept, with its text and its unit as they were sent.
   spec number = (old state).files.count_in(:under(id)) + 1
   claim if succeeds and result.file.saved > 0 {
     state.file_texts.row((id, number)) == new.text
       and state.files.row((id, number)) is some(kept)
+      and kept.unit == new.unit
       and kept.summary.value == result.file
   }
 

@@ -91,7 +91,7 @@ pub spec fn Facts.have_cold_spell(self, schedule: Schedule) -> Bool {
   }
 }
 
-// A valid probe measured `top` during that time, and none measured more.
+// A valid probe measured a value that rounds up to `top` during that time, and none measured more.
 pub spec fn Facts.is_warmest(self, top: Degrees, from: Moment, through: Moment) -> Bool {
   (every at: Moment {
     if from <= at <= through { @is_within(top, at) }

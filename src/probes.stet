@@ -4,7 +4,7 @@ import json { Json }
 import server/store
 import ./protocol { Celsius, Degrees, Name, Protocol, Tolerance }
 import ./signature { Signature }
-import ./temperature { Temperature }
+import ./temperature { Temperature, rounds_up_to, steps_in }
 
 const max_tests = 100
 
@@ -351,7 +351,7 @@ pub fn Probes.tests_by(self, protocol: Protocol, earlier: Probes) -> Bool {
   }
 }
 
-// What a reading shows of one position.
+// What a reading shows of one position. A temperature is corrected, and rounded up to a hundredth.
 pub type Observation = measured(Degrees) | silent | invalid
 
 pub fn Observation.temperature(self) -> Degrees? {
@@ -363,7 +363,7 @@ pub fn Probes.observe(self, protocol: Protocol, position: Str, reading: Reading)
     corrected >= protocol.lowest_plausible and any placement in @placements {
       vouches(placement, position, reading.at)
         and reading.values.get(placement.probe) is some(some(reported))
-        and corrected == reported.rounded_up() + placement.correction
+        and rounds_up_to(reported.steps + steps_in(placement.correction), corrected)
     }
   }
 
@@ -380,7 +380,7 @@ pub fn Probes.observe(self, protocol: Protocol, position: Str, reading: Reading)
       match corrected_value(placement, reading.values) {
         none => result is :silent
         some(_) if @is_too_cold(placement, protocol, reading) => result is :invalid
-        some(value) => result is :measured(corrected) and corrected == value
+        some(value) => result is :measured(corrected) and rounds_up_to(value, corrected)
       }
     }
   }
@@ -449,9 +449,10 @@ pub spec fn includes(whole: Values, part: Values) -> Bool {
   }
 }
 
-pub spec fn corrected_value(placement: Placement, values: Values) -> Degrees? {
+// This is exact, so it's in steps.
+pub spec fn corrected_value(placement: Placement, values: Values) -> Int? {
   some(some(reported)) = values.get(placement.probe) else return none
-  reported.rounded_up() + placement.correction
+  reported.steps + steps_in(placement.correction)
 }
 
 // Every position has a valid probe at that moment.
@@ -472,7 +473,7 @@ pub spec fn Probes.all_report(self, protocol: Protocol, reading: Reading) -> Boo
 }
 
 // The corrected value, if the probe was valid then and in a required position.
-pub spec fn measured(placement: Placement, protocol: Protocol, reading: Reading) -> Degrees? {
+pub spec fn measured(placement: Placement, protocol: Protocol, reading: Reading) -> Int? {
   is_required = protocol.positions.has(placement.position)
   if not is_required or not vouches(placement, placement.position, reading.at) { return none }
   corrected_value(placement, reading.values)
@@ -487,7 +488,7 @@ pub spec fn Probes.is_too_cold(
 ) -> Bool {
   reading.values.get(placement.probe) is some(some(reported))
     and @tests.get(placement.test)?.correction is some(first)
-    and reported.steps + 9 * first.units < 9 * protocol.lowest_plausible.units
+    and reported.steps + steps_in(first) < steps_in(protocol.lowest_plausible)
 }
 
 pub spec fn Probes.none_too_cold(self, protocol: Protocol, reading: Reading) -> Bool {
@@ -498,12 +499,14 @@ pub spec fn Probes.none_too_cold(self, protocol: Protocol, reading: Reading) -> 
 
 pub spec fn Probes.none_above(self, high: Degrees, protocol: Protocol, reading: Reading) -> Bool {
   every placement in @placements {
-    if measured(placement, protocol, reading) is some(value) { value <= high }
+    if measured(placement, protocol, reading) is some(value) { value <= steps_in(high) }
   }
 }
 
-pub spec fn Probes.any_at(self, value: Degrees, protocol: Protocol, reading: Reading) -> Bool {
-  any placement in @placements { measured(placement, protocol, reading) == value }
+pub spec fn Probes.any_at(self, shown: Degrees, protocol: Protocol, reading: Reading) -> Bool {
+  any placement in @placements {
+    measured(placement, protocol, reading) is some(value) and rounds_up_to(value, shown)
+  }
 }
 
 // The probe was in the fruit for that reading, and its value is too cold to believe.

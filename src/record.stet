@@ -18,7 +18,7 @@ pub data Record {
   from: Moment,
   through: Moment,
   minutes: Int,
-  warmest: Degrees,  // Of any probe during the stretch, after correction.
+  warmest: Degrees,  // Of any probe during the stretch, corrected and rounded up.
   issued: Signature,
   protocol: Protocol,
   ice_tests: List<IceTest>,

@@ -3,6 +3,7 @@
 import ./probes { Probes, Reading, measured }
 import ./protocol { Degrees, Protocol }
 import ./stretch { Sample }
+import ./temperature { steps_in }
 
 pub fn of_reading(protocol: Protocol, probes: Probes, reading: Reading) -> Sample {
   claim result.at == reading.at
@@ -35,7 +36,7 @@ pub fn of_reading(protocol: Protocol, probes: Probes, reading: Reading) -> Sampl
       if protocol.positions[..index].has(placement.position)
           and measured(placement, protocol, reading) is some(value) {
         warmest is some(top)
-          and value <= top
+          and value <= steps_in(top)
           and not probes.is_too_cold(placement, protocol, reading)
       }
     }

@@ -2,7 +2,7 @@
 import json { Json }
 import ./protocol { Days, Degrees, GapMinutes, Protocol, Schedule }
 
-// What one reading shows. Each temperature is the warmest probe's, after correction.
+// What one reading shows. Each temperature is the warmest probe's, corrected and rounded up.
 pub type Evidence =
   | complete(Degrees)  // Every required probe is valid and gave a value.
   | partial(Degrees?)  // Every required probe is valid, but some gave no value.
