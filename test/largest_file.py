@@ -70,7 +70,7 @@ try:
     protocol = {
         "positions": positions,
         "max_probe_error": 0.3,
-        "lowest_plausible": -3,
+        "lowest_plausible": -18,  # The cells are all 0, which in °F is -17.77… °C.
         "precool_to": 0.5,
         "max_gap_minutes": 1,
         "schedules": [{"name": "long", "limit": 1, "days": 69}],
@@ -96,8 +96,8 @@ try:
     # Values that are added to a reading are written twice, so the last of these writes the most.
     first = logged(range(ROWS), range(24))
     assert send(first)["file"]["saved"] == ROWS * 24
-    assert send(logged(range(ROWS, 2 * ROWS), [0]))["file"]["saved"] == ROWS
-    last = logged(range(ROWS, 2 * ROWS), range(24))
+    assert send(logged(range(ROWS, 2 * ROWS), [0]) | {"unit": "F"})["file"]["saved"] == ROWS
+    last = logged(range(ROWS, 2 * ROWS), range(24)) | {"unit": "F"}
     previewed = send(last | {"preview": True})
     assert send(last) == previewed
     assert (previewed["file"]["saved"], previewed["file"]["repeated"]) == (ROWS * 23, ROWS)
@@ -114,7 +114,7 @@ try:
     assert record["files"] == call("GET", f"{path}/files")["files"] and len(record["files"]) == 4
     for number, file in [(1, first), (3, last), (4, full)]:
         kept = call("GET", f"{path}/files/{number}")
-        assert kept["text"] == file["text"]
+        assert kept["text"] == file["text"] and kept["unit"] == file.get("unit", "C")
         assert kept["sha256"] == hashlib.sha256(file["text"].encode()).hexdigest()
     server.terminate()
     assert server.wait(30) == 0, "the server didn't stop cleanly"
