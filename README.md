@@ -66,15 +66,28 @@ send_file reefer.csv false | jq '.file // .'
 
 The text has to be UTF-8, and `sha256` is then what `sha256sum` gives for the file. Convert any other encoding first, as with `iconv -f latin1 -t utf-8`.
 
+If the logger is set to °F, send its download as it is too, and add `unit: "F"`. Check that first, since the unit is never guessed, and 33 °F that's saved as 33 °C can't be undone. Here export.csv begins:
+
+    Date,Air,USDA 1,USDA 2
+    01/01/2026 01:00,30.2,32.72,33.08
+
+```bash
+jq -n --rawfile text export.csv '{
+  name: "export.csv", $text, unit: "F", time_column: "Date", probes: {a: "USDA 1", b: "USDA 2"},
+  date_order: "mdy", offset: "+00:00"
+}' | curl -s "127.0.0.1:${PORT:-8080}$t/files" -H "Authorization: Bearer $token" --json @- | jq '.file // .'
+```
+
 - `time_column`, an optional `date_column` and each of 1 to 24 `probes` name different headings. The header is the first line that has them all. The lines above it, its repeats, the other columns and rows with no value are ignored.
 - `date_order` is `ymd`, `dmy` or `mdy`, and `offset` is the logger clock's, written as in RFC 3339. `separator` is `","` (the default), `";"` or `"\t"`.
+- `unit` is `"C"` (the default) or `"F"`, and covers all of the file's probes. A value in °F is kept and judged as exactly (F − 32) × 5 / 9 °C, and replies round it up to two decimal places. So 34 °F is shown as 1.12, is above a limit of 1.11, and `differs` from a copy that was rounded by hand.
 - A time is a date with `-` or `/` and a four-digit year, a space or `T`, and 24-hour hours and minutes, with optional seconds. A probe's cell with no digit is no value. Any other has to be a temperature, with a point or a comma.
 - A value from before its probe's first placement is skipped, and the rest are treated as one batch. A probe that was never placed gets 409 `not_placed`, and a file that can't be read gets 400 `bad_file`. A refusal saves nothing. If a line caused it, the message begins with that, as in `line 8:`.
 - The reply is the guide with `file` added. That has the `sha256`, how many values were `saved`, `repeated` and `skipped`, and `from` and `through`, which span those that weren't skipped or are null.
 
 ## Routes
 
-Temperatures are in °C, with at most two decimal places, and times are RFC 3339. Every route needs a bearer token, apart from /login and /healthz. A refusal has an `error` code and a `message`.
+Temperatures are in °C, with at most two decimal places, apart from those in the text of a file in °F. Times are RFC 3339. Every route needs a bearer token, apart from /login and /healthz. A refusal has an `error` code and a `message`.
 
 | Route | Body | What it does |
 |-|-|-|
@@ -90,9 +103,9 @@ Temperatures are in °C, with at most two decimal places, and times are RFC 3339
 | `POST /treatments/:id/ice-tests` | `probe`, `readings`, optional `at` | Tests a probe. Its `correction` is null if it failed. A passed retest may raise that of the probe's last placement |
 | `POST /treatments/:id/placements` | `position`, `probe`, optional `at` | Places or replaces a probe |
 | `POST /treatments/:id/readings` | `readings`, each with `at` and `values` | Saves all of them or none. A probe that gave no value is null or left out, but each reading names 1 to 24 probes. Values for a time that has a reading are added to it |
-| `GET /treatments/:id/readings` | | Lists one for each time, with its values as they were sent and as corrected. `entered` is the first sender's, and `added` has each later part's new `values` and `entered`, oldest first |
+| `GET /treatments/:id/readings` | | Lists one for each time, with its values in °C, as they were sent and as corrected. `entered` is the first sender's, and `added` has each later part's new `values` and `entered`, oldest first |
 | `POST /treatments/:id/files` | `name`, `text`, the settings above, optional `preview` | Saves a logger's values, and keeps the file if any was new. A preview gives the same reply or refusal, and changes nothing |
-| `GET /treatments/:id/files` | | Lists the kept `files`, oldest first. Each has its `number`, `name`, settings, `entered` and the fields of the reply's `file` |
+| `GET /treatments/:id/files` | | Lists the kept `files`, oldest first. Each has its `number`, `name`, settings, `entered` and the fields of the reply's `file`. One from before there were units has no `unit`, and is in °C |
 | `GET /treatments/:id/files/:number` | | Shows one, with its exact `text` |
 | `POST /treatments/:id/restart` | | Accepts a break, and stays on the schedule |
 | `POST /treatments/:id/switch` | `schedule` | Moves to a longer, warmer schedule, or back to an earlier one that the readings now meet |
@@ -115,7 +128,7 @@ In an *unbroken stretch* of a treatment's saved readings ([src/facts.stet](src/f
 
 - The first and last readings are *complete*, with a value for every position, and the first is precooled.
 - Every position has a valid probe at every moment.
-- No valid probe's value is above the limit once it's corrected, or implausible by the test that it was placed on.
+- No valid probe's value is above the limit once it's corrected, or implausible by the test that it was placed on. Both go by the exact value.
 - No gap between complete readings is too long.
 
 Proved of every route, and also checked on every write:
@@ -130,15 +143,16 @@ Proved of every route, and also checked on every write:
 
 Proved of every route, but not checked as it runs:
 
-- A new record's times are those of an unbroken stretch that lasts the schedule's days. Its `minutes` are that stretch's whole minutes, and its `warmest` is the highest corrected value that a valid probe gave during it.
+- A new record's times are those of an unbroken stretch that lasts the schedule's days. Its `minutes` are that stretch's whole minutes, and its `warmest` is the highest corrected value that a valid probe gave during it, rounded up to a hundredth.
 - A probe is faulty from its first implausible value, in whatever order the readings arrive. Only that or a failed retest makes it faulty. This proof starts from an empty store, so it doesn't cover data that was edited by other means.
 
 Proved of the functions that the routes call:
 
 - A probe passes just when every ice reading is within tolerance, and its correction never makes the fruit look colder than any of them would. Every placement has a passed test of its own. It uses that correction, or a higher one from its probe's next test.
 - A probe is out of the fruit once it's replaced or retested, and not before. A failed retest makes it faulty from the start of each earlier placement.
+- A number of °F converts to exactly (F − 32) × 5 / 9 °C. A number of °C is rounded and compared as that same number.
 - A batch that's accepted has all of its values saved. A reading is refused as `differs` only if some probe already has another value at that time.
-- Once a file has been read into rows and accepted, each of their values is among the readings at its row's time, unless its probe hadn't been placed by then. If the reply says that it saved a value, the file is kept with the text that was sent. A preview tells the store to discard its change. Reading the file is only tested.
+- Once a file has been read into rows and accepted, each of their values is among the readings at its row's time, unless its probe hadn't been placed by then. If the reply says that it saved a value, the file is kept with the text and the unit that were sent. A preview tells the store to discard its change. Reading the file is only tested.
 - Under any schedule, credit is the whole minutes of an unbroken stretch, or else zero.
 - If the saved readings have an unbroken stretch that meets the schedule in force, it's found. An open treatment then needs at most a restart, to accept an earlier break, before its record is made. The limit on decisions doesn't stop that restart, and the guide asks for nothing more.
 - If an open treatment hasn't met that schedule, but has met one that it has had, the guide offers a switch to it with only the record left. The limit on decisions doesn't stop that switch. Any other switch that's offered or allowed is to a longer, warmer schedule.
@@ -148,10 +162,10 @@ Checked on every write, but not proved: a new record lists just its treatment's 
 
 Only tested:
 
-- How a file's text becomes rows: finding its header and cells, and reading their times and temperatures. src/logger_file.tests reads back generated tables, and checks that stray quotes can't hide a value.
+- How a file's text becomes rows: finding its header and cells, and reading their times, and their temperatures in the unit that was sent. src/logger_file.tests reads back generated tables, and checks that stray quotes can't hide a value.
 - A file's counts, span and `sha256`, the line that a refusal names, that a preview's reply is the real one, and that a refusal saves nothing.
 - That the routes accept a valid test, placement, batch or file, and pass it on as it was sent. The proofs would allow a route that refused everything.
 - That the guide and the decisions are given all of the treatment's readings.
 - That tests and placements are in order of time, so that a probe's test is dated no later than its placement.
-- Which break is open, and its cause and time. That an unfinished stretch gets all of its credit, and not just no more than it earned. The stages before `issue_record`, that each switch back is offered once and in order, and the corrected values and `added` in the list of readings. src/histories.tests takes random histories through the routes, with restarts, switches, retests, late readings, second loggers and files, and compares all of these with a separate model.
+- Which break is open, and its cause and time. That an unfinished stretch gets all of its credit, and not just no more than it earned. The stages before `issue_record`, that each switch back is offered once and in order, and the corrected values and `added` in the list of readings. src/histories.tests takes random histories through the routes, with restarts, switches, retests, late readings, second loggers and files in both units, and compares all of these with a separate model.
 - The guide's words and `steps_left`, the JSON of replies, signatures, who can sign in, become an officer or close an account, opening an older build's data, the limits, races, and surviving crashes and disk faults. test/largest.py and test/largest_file.py run the largest treatment and files through the built server.
