@@ -103,7 +103,7 @@ Temperatures are in °C, with at most two decimal places, apart from those in th
 | `POST /treatments/:id/ice-tests` | `probe`, `readings`, optional `at` | Tests a probe. Its `correction` is null if it failed. A passed retest may raise that of the probe's last placement |
 | `POST /treatments/:id/placements` | `position`, `probe`, optional `at` | Places or replaces a probe |
 | `POST /treatments/:id/readings` | `readings`, each with `at` and `values` | Saves all of them or none. A probe that gave no value is null or left out, but each reading names 1 to 24 probes. Values for a time that has a reading are added to it |
-| `GET /treatments/:id/readings` | | Lists one for each time, with its values in °C, as they were sent and as corrected. `entered` is the first sender's, and `added` has each later part's new `values` and `entered`, oldest first |
+| `GET /treatments/:id/readings` | | Lists one for each time, with its values in °C, before and after correction. `entered` is the first sender's, and `added` has each later part's new `values` and `entered`, oldest first |
 | `POST /treatments/:id/files` | `name`, `text`, the settings above, optional `preview` | Saves a logger's values, and keeps the file if any was new. A preview gives the same reply or refusal, and changes nothing |
 | `GET /treatments/:id/files` | | Lists the kept `files`, oldest first. Each has its `number`, `name`, settings, `entered` and the fields of the reply's `file`. One from before there were units has no `unit`, and is in °C |
 | `GET /treatments/:id/files/:number` | | Shows one, with its exact `text` |
@@ -150,7 +150,7 @@ Proved of the functions that the routes call:
 
 - A probe passes just when every ice reading is within tolerance, and its correction never makes the fruit look colder than any of them would. Every placement has a passed test of its own. It uses that correction, or a higher one from its probe's next test.
 - A probe is out of the fruit once it's replaced or retested, and not before. A failed retest makes it faulty from the start of each earlier placement.
-- A number of °F converts to exactly (F − 32) × 5 / 9 °C. A number of °C is rounded and compared as that same number.
+- A number of °F converts to exactly (F − 32) × 5 / 9 °C. One of °C is kept as it is, and rounding never changes it.
 - A batch that's accepted has all of its values saved. A reading is refused as `differs` only if some probe already has another value at that time.
 - Once a file has been read into rows and accepted, each of their values is among the readings at its row's time, unless its probe hadn't been placed by then. If the reply says that it saved a value, the file is kept with the text and the unit that were sent. A preview tells the store to discard its change. Reading the file is only tested.
 - Under any schedule, credit is the whole minutes of an unbroken stretch, or else zero.
