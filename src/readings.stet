@@ -108,7 +108,11 @@ pub fn add_batch(
         new_count += new.size
         count = additions.count_under((id, part.at))
         additions.insert((id, part.at, count), Addition { values: new, entered })
-        values = merge(saved.values, new, part.at) catch e { fail Refused { index, error: e } }
+        values = merge(saved.values, new, part.at) catch e {
+          prove e.code != "differs"
+          fail Refused { index, error: e }
+        }
+
         SavedReading { ..saved, values }
       }
     }
@@ -116,6 +120,7 @@ pub fn add_batch(
     reading = Reading { at: part.at, values: row.values }
     spec earlier = facts.of(id, treatment, rows)
     treatment.probes.note_reading(treatment.plan.protocol, reading, entered.at) catch e {
+      prove e.code != "differs"
       fail Refused { index, error: e }
     }
 
