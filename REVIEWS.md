@@ -28,3 +28,42 @@ Each of these followed NOTES.md or README.md, and I saw each happen. The owner h
 - **A record says nothing of what came after the cold spell.** One was issued after 23 more days at 25 °C. The alternative is to set a deadline, or to note it on the record.
 - **Rules that can't be met are accepted,** such as 70 days with one-minute gaps. The alternative is to refuse them, which would rule out a schedule only where no record is possible.
 - **Names that look alike are different accounts,** such as `olga` and one with a Cyrillic о, and a record shows only the name. Only an officer can add one. The alternative is to limit names to one script.
+
+## 2027-01-08, second review, after files and °F
+
+I read the code and the claims, and drove the built server over HTTP, mostly with loggers' files. I tried odd cells, quotes, headers, times and settings, joined files, files cut short, strangers, closed accounts, repeats, previews and 24 senders at once. In 300 random treatments with shuffled files in both units, and values at the edge of each limit, the credit and `warmest` matched a model in exact fractions. The largest file left nothing behind when the server was killed during it. A treatment of 99,998 readings from the build before °F gave the same guide, files and first page of readings, and went on to its record. Nothing panicked.
+
+In the cases below, the destination and the probes are those of TICKET.md. Files are sent with `time_column` "Time", `probes` `{"a": "Front", "b": "Back"}`, "ymd" and "+00:00".
+
+### Bugs
+
+1. **A later header that moves the probes' columns is ignored if it lacks one named heading, and warm fruit gets a record.** Send two downloads that were joined, with a row for each hour from 0 to 336:
+
+       Time,Front,Back,Air
+       2026-01-01 00:00,0.2,0.2,-1
+       … and so on through hour 99
+       Hora,Air,Front,Back
+       2026-01-05 04:00,-1,0.2,6
+       … and so on through hour 336
+
+   It should get 400 `bad_file` for line 102, since NOTES.md refuses "a later header whose named headings have moved". It does with `Time` in place of `Hora`. The reply was 200, with 674 saved and none skipped. From hour 100, the air's −1 was saved as a's and a's 0.2 as b's, and none of b's 237 values of 6 °C was saved, against rule 9. The record was issued, with 20,160 minutes and a `warmest` of 0.2. So it was if the second part is headed `Time,Air,Front`, as when b is unplugged, though b then gave no value for ten days. A heading with a digit, such as "USDA 1", only gets the file refused if it lands in a probe's column.
+2. **A header isn't found if a quoted heading in it has a line break,** even in a column that isn't named. A spreadsheet writes a two-line heading that way. Send:
+
+       Time,Front,Back,"Air
+       (C)"
+       2026-01-01 00:00,0.2,0.2,-1
+
+   It should save 2 values. README.md says that the header is the first line with all the named headings, and that other columns are ignored. The reply was 400 `bad_file`, "no line has every named heading". The same heading is accepted as the first column. If a plain `Time,Front,Back,Air` comes further down, the file is accepted, and the rows above that are dropped without a word. With 6 °C at hour 100:30 above it, and 0.2 for hours 0 to 336 below, the record was issued with a `warmest` of 0.2.
+
+### For the owner to decide
+
+Each of these follows a ticket, NOTES.md or README.md, and I saw each happen.
+
+- **Sending a file again with another offset earns credit twice.** A file with a row every two hours covered 13 d 22 h. Sent with "+00:00" and then "-03:00", as someone might to mend a slip, it got a record for 14 d 1 h, which lists the same `sha256` twice. The alternative is to refuse a kept text with another offset or date order.
+- **One column can stand for two probes.** Naming a heading twice gets 400, but sending the file once with `{"a": "Front"}` and once with `{"b": "Front"}` doesn't. The record was issued, though Back read 6 °C throughout. The alternative is to refuse that where both probes were in the fruit at once, which still allows a swap.
+- **A row that comes apart wrongly is taken to have no value.** Under `Time,Door,Front,Back,Note`, the row `2026-01-05 04:00,",6,6,"` has two ditto marks, which make one cell of the values between them. It was ignored, and the record issued. So was a row with the wrong separator, and one that was quoted whole. The reply doesn't count such rows. The alternative is to refuse a short row whose cells hold the separator between digits, or to list the lines that were ignored.
+- **`HI` is no value, like `---`.** If a logger writes that when it's above its range, the hour is a gap and not a warm spell, and the record is issued. The alternative is to have the sender name what means no value.
+- **A file that's cut short can turn a warm value into a cold one.** A last cell of 12.5 that was cut to 1 completed the cold spell. The whole file then got `differs`, and the record was issued. The alternative is to refuse or skip a last line that has no line ending.
+- **A limit of exactly 34 °F can't be entered.** At 1.11 °C, fourteen days at 34 °F earn nothing. At 1.12 °C, fourteen days at 34.01 °F get a record. The alternative is to let an officer enter a schedule in °F.
+- **A forgotten `unit` is still for good.** 33 °F was saved as 33 °C, and the same file with `unit` "F" then got `differs`. `?preview=true&unit=F` in the URL is ignored, so that saves it too. The alternative is to require `unit`, or to let an officer withdraw a file.
+- **The largest files hold up everyone's writes.** Behind six at once, four of them previews, an officer's write waited 6.5 s. The server reached 1.6 GB in that run, where README.md gives 1.2 GB for one file. The alternative is a smaller limit.
