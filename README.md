@@ -122,7 +122,7 @@ A treatment also keeps up to 100 files, each of up to 50,000 lines in a request 
 
 ## What's proved, and what's tested
 
-The proofs trust the store's library, and are about calls that return. They take the times and values that people enter as true, and know nothing of a reading or a test that was refused.
+The proofs trust the store's library, and are about calls that return. They take the times and values that people enter as true, and know nothing of a reading or a test that was refused. Nor do they cover reading a file's text, so a value that's missed or misread there can still lead to a wrong record. [REVIEWS.md](REVIEWS.md) has such cases.
 
 In an *unbroken stretch* of a treatment's saved readings ([src/facts.stet](src/facts.stet)):
 
@@ -150,9 +150,10 @@ Proved of the functions that the routes call:
 
 - A probe passes just when every ice reading is within tolerance, and its correction never makes the fruit look colder than any of them would. Every placement has a passed test of its own. It uses that correction, or a higher one from its probe's next test.
 - A probe is out of the fruit once it's replaced or retested, and not before. A failed retest makes it faulty from the start of each earlier placement.
-- A number of °F converts to exactly (F − 32) × 5 / 9 °C. One of °C is kept as it is, and rounding never changes it.
+- A temperature in °F converts to exactly (F − 32) × 5 / 9 °C. One in °C keeps its exact value.
 - A batch that's accepted has all of its values saved. A reading is refused as `differs` only if some probe already has another value at that time.
-- Once a file has been read into rows and accepted, each of their values is among the readings at its row's time, unless its probe hadn't been placed by then. If the reply says that it saved a value, the file is kept with the text and the unit that were sent. A preview tells the store to discard its change. Reading the file is only tested.
+- Each value that was read from an accepted file is among the readings at its row's time, unless its probe hadn't been placed by then.
+- If the reply says that a file saved a value, the file is kept with the text and the unit that were sent. A preview tells the store to discard all of this. That only a preview does so is tested, not proved.
 - Under any schedule, credit is the whole minutes of an unbroken stretch, or else zero.
 - If the saved readings have an unbroken stretch that meets the schedule in force, it's found. An open treatment then needs at most a restart, to accept an earlier break, before its record is made. The limit on decisions doesn't stop that restart, and the guide asks for nothing more.
 - If an open treatment hasn't met that schedule, but has met one that it has had, the guide offers a switch to it with only the record left. The limit on decisions doesn't stop that switch. Any other switch that's offered or allowed is to a longer, warmer schedule.
@@ -162,9 +163,9 @@ Checked on every write, but not proved: a new record lists just its treatment's 
 
 Only tested:
 
-- How a file's text becomes rows: finding its header and cells, and reading their times, and their temperatures in the unit that was sent. src/logger_file.tests reads back generated tables, and checks that stray quotes can't hide a value.
-- A file's counts, span and `sha256`, the line that a refusal names, that a preview's reply is the real one, and that a refusal saves nothing.
-- That the routes accept a valid test, placement, batch or file, and pass it on as it was sent. The proofs would allow a route that refused everything.
+- How a file's text becomes rows: finding its header and cells, and reading their times, and their temperatures in the unit that was sent. src/logger_file.tests reads back generated tables, and checks that stray quotes in one other column can't hide a value. Two in the same row, on either side of a value, can.
+- A file's counts, span and `sha256`, its kept name and other settings, the line that a refusal names, that a preview's reply is the real one, and that a refusal saves nothing.
+- That the routes accept a valid test, placement, batch or file, pass it on as it was sent, and save no value that wasn't sent. The proofs would allow a route that refused everything.
 - That the guide and the decisions are given all of the treatment's readings.
 - That tests and placements are in order of time, so that a probe's test is dated no later than its placement.
 - Which break is open, and its cause and time. That an unfinished stretch gets all of its credit, and not just no more than it earned. The stages before `issue_record`, that each switch back is offered once and in order, and the corrected values and `added` in the list of readings. src/histories.tests takes random histories through the routes, with restarts, switches, retests, late readings, second loggers and files in both units, and compares all of these with a separate model.
