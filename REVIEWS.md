@@ -67,3 +67,42 @@ Each of these follows a ticket, NOTES.md or README.md, and I saw each happen.
 - **A limit of exactly 34 °F can't be entered.** At 1.11 °C, fourteen days at 34 °F earn nothing. At 1.12 °C, fourteen days at 34.01 °F get a record. The alternative is to let an officer enter a schedule in °F.
 - **A forgotten `unit` is still for good.** 33 °F was saved as 33 °C, and the same file with `unit` "F" then got `differs`. `?preview=true&unit=F` in the URL is ignored, so that saves it too. The alternative is to require `unit`, or to let an officer withdraw a file.
 - **The largest files hold up everyone's writes.** Behind six at once, four of them previews, an officer's write waited 6.5 s. The server reached 1.6 GB in that run, where README.md gives 1.2 GB for one file. The alternative is a smaller limit.
+
+## 2027-01-08, third review: accounts, lists, storage and the guide
+
+The code hasn't changed since the second review, so its two bugs are still open. I drove the built server over HTTP, mostly where that review hadn't been. These held:
+
+- **Accounts and callers:** odd names, wrong passwords, a new password ending the old sessions, an account closed during its upload, and a record racing with an abandonment. An idempotency key was reused by another person, for another body, after a preview and by eight callers at once.
+- **Input and lists:** misspelled and doubled JSON fields, odd numbers, quoted cells between tabs, and paging through each list. The list of treatments kept its order across kills, and while it changed.
+- **The guide:** after each of 400 random histories, most of which ended before precooling, doing just what it said led to a record. Each offer that was taken gave its credit and its next stage.
+- **Size:** files of up to 4 MB of commas, quotes, spaces or headers took under a second. A treatment with 100 placements and 100,000 readings of 24 probes, all from files, got its record. Nothing panicked.
+- **Storage:** a second server on the same folder is refused, and a linked folder works. With each data file in turn cut short, removed or changed, the server either refused to start or gave the same record, apart from the last case below.
+
+In the cases below, the destination, the probes and the files' settings are those of the second review.
+
+### Bugs
+
+1. **A header is passed over if its line has a CR with no LF, and the warm rows under it are dropped.** Send two downloads that were joined. The first ends its lines with CR CR LF, as Python's `csv` can on Windows, and the second with LF:
+
+       Time,Front,Back\r\r\n
+       2026-01-05 04:30,6,6\r\r\n
+       Time,Front,Back\n
+       2026-01-01 00:00,0.2,0.2\n
+       … and so on for each hour through 336
+
+   It should get 400 `bad_file`, or else save the 6 °C. README.md says that the header is the first line with all the named headings, and NOTES.md refuses a CR with no LF below that. The reply was 200, with 674 saved and none skipped, against rule 9. The record was issued, with 20,160 minutes and a `warmest` of 0.2. So it was if the first part is `Time,Front,Back\r2026-01-05 04:30,6,6\r\n`, though that part gets `bad_file` alone or in second place. The harm is that of the second review's bug 2, but no quote is involved.
+2. **An ordinary restart warns that the officer's account doesn't work.** This is minor. Start the server with README.md's command, stop it, and start it the same way. It should give no warning, since nothing is wrong. It logged "WARNING: no working admin has the admin's name. A member has it or once had it, so it isn't added again. To add an admin, give a new name". Yet olga could still log in, set rules and close an officer's account. An operator who does as it says makes an account that outranks hers, and gets the same warning about that one at the next start.
+
+### For the owner to decide
+
+I saw each of these happen. None breaks a rule in NOTES.md or README.md.
+
+- **A closed officer can keep a way in that nobody can see.** Omar added the officer `x7`, and was then closed. `x7` could still set a destination's rules. No route lists the accounts or says who added them, and the log didn't have the name. The alternative is a list of people, with who added each.
+- **One logger's file can certify several lots.** The same file earned records for MSCU-1 and MSCU-2, with the same `sha256`. That's right if they shared a hold, but not if the wrong file was picked. The alternative is to say in the reply and the preview that another treatment has kept it.
+- **A lot can be treated again without its warm reading.** One treatment of a lot was at `decide`, after 6 °C at hour 100. A second, with the same lot, probes and hours but not that reading, got a record that doesn't mention the first. The alternative is to list a lot's other treatments on its record.
+- **Rows above the header are dropped even if they're plainly readings.** With `Time,Front` and 6 °C at hour 100:30 above a whole download, as when b was plugged in later, none was skipped and the record was issued. So it was with `Hora,Front,Back`. The alternative is to refuse a file that has a dated row above its header, which would also stop the harm of bug 1.
+- **Decimal commas with no quotes can be read as two values.** Under `Time,Front,Back,Alarm,Note`, rows such as `2026-01-01 00:00,0,1,6,5` mean 0.1 and 6.5 °C. They were saved as 0 and 1, and got a record. This needs rows that leave out their last, empty cells. The alternative is to show a few rows' values in the preview.
+- **Two loggers whose clocks are seconds apart earn nothing, and the guide doesn't say why.** With a on the hour and b seven seconds later, both at 0.2 °C for 16 days, no reading was complete. The guide said "Precool the fruit". The alternative is to say which positions lack values, or to pair values that are close in time.
+- **The guide can ask for precooling when a switch would finish the treatment.** After a restart, the fruit stayed at 1.3 °C for 16 days. The guide said "Precool the fruit" and had no offers, but a switch to `mild` (1.67 °C, 16 days) went straight to `issue_record`. The alternative is to offer any allowed schedule that's been met, and not just those that the treatment has had.
+- **Leaving `at` out of one ice test shuts out the past.** The test is dated now and can't be withdrawn, so a swap at hour 100 then got `out_of_order`. The alternative is to require `at`, or to order only each probe's and each position's own steps.
+- **After a kill, data that has lost its end is taken as whole.** I killed the server and cut the last 20 bytes of data from its journal, as an unfinished copy might. It started, with a line in the log about what it removed. The last write, a confirmed 6 °C, was gone, and the record was issued. After a clean stop, a cut journal is refused. This is the store's documented way, but README.md says to take a backup and not how. The alternative is to point there to `stet deploy backup`.
