@@ -2,7 +2,7 @@
 
 ## Open questions
 
-- **How should a value in °F be shown if it falls between two hundredths of a °C?** The ticket doesn't say, and most do: 34 °F is 1.111… °C. Here it's kept and judged exactly, since rounding either way could give credit that wasn't earned. Replies keep to two decimal places and round it up, to 1.12, so the fruit never looks colder than it was.
+None.
 
 ## Rules that must always hold
 
@@ -46,6 +46,7 @@
 - A file's date order, offset and unit are never guessed, and one offset and one unit cover the whole file. A treatment may have files in both units, as well as batches.
 - A cell in °F is written as one in °C is, with at most two decimal places and from −10,000 to 10,000.
 - A value in °F is judged by its exact worth in °C. So with no correction, 34 °F is above a limit of 1.11 °C, and 26.59 °F is below a `lowest_plausible` of −3 °C.
+- A value in °F that falls between two hundredths of a °C is kept exactly, and replies round it up, so the fruit never looks colder than it was. 34 °F is shown as 1.12.
 - Two values are the same only if they're exactly equal, whatever their units. So 32.72 °F repeats 0.4 °C, but 34 °F differs from both 1.11 and 1.12 °C.
 - A file that was kept before there were units is in °C, and is still shown with no `unit`, in a record too.
 - A file's values are treated as one batch of them would be, in the order of its lines. A cell with no value is left out, and isn't a null. A value that an earlier line gave counts as repeated.
