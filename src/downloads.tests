@@ -511,6 +511,49 @@ test "files in both units are merged, and outlast a restart" {
   })
 }
 
+// The settings for a file that's headed as `Time,Front,Back` is.
+fn reading_as(probes: Str = `{"a":"Front","b":"Back"}`, offset: Str = "+00:00") -> Text {
+  "\"time_column\":\"Time\",\"probes\":{probes},\"date_order\":\"ymd\",\"offset\":\"{offset}\""
+}
+
+// A row for every `step` hours, including the last.
+fn hourly(first: Int, last: Int, cells: Str, step: Int = 1) -> Text {
+  hours = List.filled_by((last - first) / step + 1, i => first + i * step)
+  hours.map(hour => "{"{at(hour)}".first_bytes(16).replace("T", " ")},{cells}\n").join("")
+}
+
+test "a second header has to keep every named heading in its column" {
+  with_server(() => {
+    job = new_job()
+    (first, second) =
+      ("Time,Front,Back,Air\n{hourly(0, 99, "0.2,0.2,-1")}", hourly(100, 336, "-1,0.2,6"))
+    for header in ["Hora,Air,Front,Back", "Time,Air,Front", "Time,Front,Air"] {
+      expect refusal(job, "{first}{header}\n{second}", reading_as())
+        .starts_with("400 bad_file line 102: ")
+    }
+
+    expect job.readings().int_at("readings.size") == 0
+    expect counts(job.send("{first}Time,Front,Back,Door\n{second}", reading_as())) == (674, 0, 0)
+  })
+}
+
+const annotated = """
+  Start,2026-01-01 00:00,Interval,60
+  2026-01-01 00:00,Logger started
+  Time,Front,Back,Alarm
+  ,°C,°C
+  2026-01-01 00:00,0.2,0.2,Back
+  2026-01-01 00:30,,,Front
+  2026-01-01 01:00,0.2,0.2
+  """
+
+test "a dated note isn't taken for a reading, nor an alarm that names a column for a header" {
+  with_server(() => {
+    sent = new_job().send(annotated, reading_as())
+    expect counts(sent) == (4, 0, 0) and sent.int_at("credit.minutes") == 60
+  })
+}
+
 // The build of saved/0004, which kept no files, wrote this data folder and this record. One of its
 // treatments was recorded, and the other is as `new_job` leaves it.
 const old_data = embed "golden/saved-0004/"
