@@ -196,3 +196,54 @@ test "whatever is in another column, an accepted file loses no value" (notes: Li
   rows = read(text, two_probes()) catch error.Error { code: "bad_file", .. } { return }
   expect rows.map(found => found.reading) == expected
 }
+
+// A download's columns. The last two aren't named in the settings.
+table Column | heading: Str {
+  time       | "Time"
+  for_a      | "T 1"
+  for_b      | "T 2"
+  hora       | "Hora"
+  air        | "Air"
+}
+
+type Columns = List<Column> where 1 <= it.size <= 4
+
+fn Column.is_named(self) -> Bool { self is :time | :for_a | :for_b }
+
+// Probe a reads 1 and b reads 2, whichever columns they're in.
+fn download(edit rng: random.Rng, columns: [Column], at: Int) -> Text {
+  cells = columns.map(column => match column {
+    :time | :hora => written_time(at)
+    :for_a => "1"
+    :for_b => "2"
+    :air => "-1"
+  })
+
+  header = columns.map(column => written(edit rng, column.heading, ",")).join(",")
+  "{header}\n{cells.join(",")}\n"
+}
+
+test "joined downloads give each probe its own values, or else are refused" (
+  later: List<Columns>,
+  seed: u64,
+) {
+  var rng = random.new(seed), first: List<Column> = [:time, :for_a, :for_b, :air]
+  rng.shuffle(edit first)
+
+  // A header with no named heading can't be told from a note, as README.md says.
+  downloads = [first, first.map(column => if column is :air { Column.hora } else { column })]
+    + later.filter(columns => columns.any(column => column.is_named()))
+  var text = ""
+  for at, columns in downloads { text.add(download(edit rng, columns, at)) }
+
+  misfit = downloads.find_where(columns => {
+    first.any(column => column.is_named() and columns.find(column) != first.find(column))
+  })
+
+  if misfit is some(index) {
+    expect refusal(text).starts_with("line {2 * index + 1}: ")
+  } else {
+    expect read(text, two_probes())
+      == List.filled_by(downloads.size, at => row(2 * at + 2, at, `{"a":1,"b":2}`))
+  }
+}
