@@ -52,7 +52,9 @@ None.
 - A file's values are treated as one batch of them would be, in the order of its lines. A cell with no value is left out, and isn't a null. A value that an earlier line gave counts as repeated.
 - A file's value is skipped only if it's from before its probe's first placement. It still has to be a temperature, beside a good time. A probe that was never placed refuses the file, even if its column is empty.
 - A file's row that's longer than the header is refused even if it has no value, or its extra cells are empty.
-- A file's unclear lines get `bad_file`, since a guess could lose a warm value. Below the header, that's a quote that never closes, a quoted cell with both a line break and the separator, a CR with no LF, and a later header whose named headings have moved.
+- A file's unclear lines get `bad_file`, since a guess could lose a warm value. Below the header, that's a quote that never closes, a quoted cell with both a line break and the separator, and a CR with no LF.
+- A line below the header that has every named heading is a header too, even if it has a good time. If a later header has one twice, the first counts.
+- An empty heading may be named. An empty cell is then a named heading, so a later line that has one and no good time is taken for a header.
 - A file's name, and each heading that it's sent with, has at most 1,000 bytes.
 - A file of over 50,000 lines gets `bad_file`. One that would take a treatment past its limit on readings gets `too_many`, which names no line.
 - A file is kept only if it saved a value, so one that saves nothing isn't refused for being the 101st. A record that was issued before files were kept has no `files`.

@@ -102,6 +102,10 @@ pub fn read(text: Str, settings: Settings, unit: Unit = :celsius) -> List<Row> {
       if columns != header.columns {
         fail bad_line(line, "it's a header whose columns have moved")
       }
+    } else if header.shares_heading(reader.row)
+        and read_time(reader.row, header, settings) is none {
+      // With a good time, it would be a row that names a column, as an alarm's does.
+      fail bad_line(line, "it's a header that lacks a named heading")
     } else if read_row(reader.row, line, header, settings, unit) is some(reading) {
       rows.push(Row { line, reading })
     }
@@ -142,6 +146,10 @@ fn find_columns(cells: [Text], named: [Text]) -> Map<Text, Size>? {
   }
 
   columns
+}
+
+fn Header.shares_heading(self, cells: [Text]) -> Bool {
+  cells.any(cell => @columns.has(unicode.trim(cell)))
 }
 
 // A short row's missing cells are empty.
