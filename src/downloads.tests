@@ -537,6 +537,22 @@ test "a second header has to keep every named heading in its column" {
   })
 }
 
+test "a reading above the header refuses the file" {
+  with_server(() => {
+    (job, download) = (new_job(), "Time,Front,Back,Air\n{hourly(0, 336, "0.2,0.2,-1")}")
+    for (above, line) in [
+      ("Time,Front,Back\r\r\n2026-01-05 04:30,6,6\r\r\n", 2),
+      ("Time,Front,Back\r2026-01-05 04:30,6,6\r\n", 1),
+      ("Time,Front,Back,\"Air\n(C)\"\n2026-01-05 04:30,6,6,-1\n", 3),
+      ("Time,Front\n2026-01-05 04:30,6\n", 2),
+    ] {
+      expect refusal(job, above + download, reading_as()).starts_with("400 bad_file line {line}: ")
+    }
+
+    expect job.readings().int_at("readings.size") == 0
+  })
+}
+
 const annotated = """
   Start,2026-01-01 00:00,Interval,60
   2026-01-01 00:00,Logger started
