@@ -247,3 +247,65 @@ test "joined downloads give each probe its own values, or else are refused" (
       == List.filled_by(downloads.size, at => row(2 * at + 2, at, `{"a":1,"b":2}`))
   }
 }
+
+// What may be above a header, apart from readings. Some of it leaves a quote open.
+const preamble: List<Text> = [
+  "",
+  "Logger 7",
+  "MSCU 40\" HC",
+  "\"never closed",
+  "\"",
+  "\"a,\"b",
+  "Time,T 1",
+  "1970-01-01 00:00,Logger started",
+  "6,6,6,6,6",
+]
+
+// A reading's other cells may be any of these.
+const odd_notes: List<Text> = [
+  "",
+  "40\" HC",
+  "\"a \"\"door\"\", ajar\"",
+  "\"door\nopen\"",
+  "\"door\r\n\r\nleft\ropen\"",
+  "\"\nopen\n\"",
+]
+
+type Ending = lf | cr_lf | cr | cr_cr_lf
+
+fn Ending.text(self) -> Str { ["\n", "\r\n", "\r", "\r\r\n"][Int(self)] }
+
+test "a row that would be a reading below the header is never dropped from above it" (
+  above: List<(u8, Ending)>,
+  seed: u64,
+) {
+  var rng = random.new(seed), order = [0, 1, 2, 3, 4], text = "", first_reading: Int? = none
+  rng.shuffle(edit order)
+  separator = [",", ";", "\t"][rng.below(3)]
+  settings = two_probes(Separator(separator))
+  header = order.map(column => Text(["Time", "T 1", "T 2", "Door", "Note"][column])).join(separator)
+  for (kind, ending) in above {
+    if kind % 3 != 0 {
+      text.add(preamble[rng.below(preamble.size)].replace(",", separator) + ending.text())
+      continue
+    }
+
+    cells = [if rng.below(4) == 0 { Text("Start") } else { written_time(1) }]
+      + List.filled_by(2, _ => Text(["", "---", "6"][rng.below(3)]))
+    all_cells = cells.map(cell => written(edit rng, cell, separator))
+      + List.filled_by(2, _ => odd_notes[rng.below(odd_notes.size)].replace(",", separator))
+    line = order.map(column => all_cells[column]).join(separator)
+    if first_reading is none and cells[0] != "Start" and cells.has("6") {
+      expect read("{header}\n{line}", settings).size == 1
+      first_reading = text.count("\n") + 1
+    }
+
+    text.add(line + ending.text())
+  }
+
+  found = refusal("{text}\n{header}\n", settings)
+  expect match first_reading {
+    some(line) => found.starts_with("line {line}: ")
+    none => found == "accepted"
+  }
+}
