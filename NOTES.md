@@ -17,6 +17,7 @@ None.
 9. Every value in an accepted file's named columns is among the readings, as written and at its time, unless it's from before its probe's first placement. One in °F is there as exactly (F − 32) × 5 / 9 °C.
 10. A kept file never changes, and a preview or a refusal changes nothing. Its text is exactly what was sent, in its own unit.
 11. Batches and files in °C earn just the credit that they did before files could be in °F.
+12. A row that reads as a reading under the file's header is never dropped without a word.
 
 ## Other rules
 
@@ -54,6 +55,7 @@ None.
 - A file's row that's longer than the header is refused even if it has no value, or its extra cells are empty.
 - A file's unclear lines get `bad_file`, since a guess could lose a warm value. Below the header, that's a quote that never closes, a quoted cell with both a line break and the separator, and a CR with no LF.
 - A line below the header that has every named heading is a header too, even if it has a good time. If a later header has one twice, the first counts.
+- A reading above the header refuses the file even if it's from before its probe was placed, is longer than the header, or has a stray quote or a cell that runs over several lines. The refusal names the line on which it begins.
 - An empty heading may be named. An empty cell is then a named heading, so a later line that has one and no good time is taken for a header.
 - A file's name, and each heading that it's sent with, has at most 1,000 bytes.
 - A file of over 50,000 lines gets `bad_file`. One that would take a treatment past its limit on readings gets `too_many`, which names no line.

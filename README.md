@@ -78,7 +78,8 @@ jq -n --rawfile text export.csv '{
 }' | curl -s "127.0.0.1:${PORT:-8080}$t/files" -H "Authorization: Bearer $token" --json @- | jq '.file // .'
 ```
 
-- `time_column`, an optional `date_column` and each of 1 to 24 `probes` name different headings. The header is the first line that has them all. The lines above it, its repeats, the other columns and rows with no value are ignored.
+- `time_column`, an optional `date_column` and each of 1 to 24 `probes` name different headings. The header is the first line that has them all. Its repeats, the other columns and rows with no value are ignored. A header belongs on one line, and one with a line break in a heading may be refused.
+- Above the header, a row with a good time and a digit in a probe's cell, going by the header's columns, gets `bad_file`. A CR ends a row there too, though lines are numbered by LF. All else above the header is ignored.
 - Downloads may be joined. Below the header, a line with no good time and a named heading in any cell is a header too. Unless it has every named heading in its original column, the file gets `bad_file`.
 - `date_order` is `ymd`, `dmy` or `mdy`, and `offset` is the logger clock's, written as in RFC 3339. `separator` is `","` (the default), `";"` or `"\t"`.
 - `unit` is `"C"` (the default) or `"F"`, and covers all of the file's probes. A value in °F is kept and judged as exactly (F − 32) × 5 / 9 °C, and replies round it up to two decimal places. So 34 °F is shown as 1.12, is above a limit of 1.11, and `differs` from a copy that was rounded by hand.

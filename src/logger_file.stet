@@ -76,6 +76,7 @@ pub fn read(text: Str, settings: Settings, unit: Unit = :celsius) -> List<Row> {
   lines = text.lines().map(line => line.trim_prefix("\u{feff}"))
   separator = csv.Separator(settings.separator[0])
   header = find_header(lines, named, separator)
+  refuse_readings_above(header, lines, settings)
 
   // From here on, a quoted cell may run over several lines.
   body = csv.repair(lines[header.line..].join("\n"), separator, leniency)
@@ -126,8 +127,7 @@ data Header { line: Size, width: Size, columns: Map<Text, Size> }
 fn find_header(lines: [Str], named: [Text], separator: csv.Separator) -> Header {
   for index, line in lines {
     // Each line is read by itself, so that a quote above the header can't reach it.
-    rows = csv.rows(csv.repair(line, separator, leniency), separator) catch _ { continue }
-    cells = rows.first() else continue
+    cells = cells_of(line, separator) catch _ { continue }
     columns = find_columns(cells, named) else continue
     if cells.count(cell => columns.has(unicode.trim(cell))) > columns.size {
       fail bad_line(index + 1, "the header has a named heading twice")
@@ -138,6 +138,67 @@ fn find_header(lines: [Str], named: [Text], separator: csv.Separator) -> Header 
 
   fail error.bad_request("no line has every named heading", code: "bad_file")
 }
+
+fn cells_of(row: Str, separator: csv.Separator) -> List<Text> {
+  var rows = csv.rows(csv.repair(row, separator, leniency), separator)
+  rows.pop() else []
+}
+
+// Above the header, a CR ends a row too. A part is what lies between two line breaks.
+data Part { line: Size, text: Str }
+
+// A download whose own header wasn't recognized may come first.
+fn refuse_readings_above(header: Header, lines: [Str], settings: Settings) {
+  var parts = List<Part>()
+  for index, line in lines[..header.line - 1] {
+    for text in line.split('\r') {
+      if not text.is_empty() { parts.push(Part { line: index + 1, text }) }
+    }
+  }
+
+  for index, part in parts {
+    rows = possible_rows(parts[index..], header.width, csv.Separator(settings.separator[0]))
+    if rows.any(cells => is_reading(cells, header, settings)) {
+      fail bad_line(part.line, "it's a reading above the header")
+    }
+  }
+}
+
+// Returns the cells of the row that begins with the first part. If its quotes don't match, they may
+// be strays, or a cell may go on in the next parts, so this returns each way to read it.
+fn possible_rows(parts: [Part], width: Size, separator: csv.Separator) -> List<List<Text>> {
+  first = parts[0].text
+  [cells_of(first, separator)] catch _ {
+    ["{first}\"", first.replace("\"", ""), join_quoted(parts, width, separator)].map(
+      row => cells_of(row, separator) catch _ { [] }
+    )
+  }
+}
+
+// Joins parts while a quoted cell is open, but not into a row that's longer than the header.
+fn join_quoted(parts: [Part], width: Size, separator: csv.Separator) -> Text {
+  var row = Text(parts[0].text), is_open = ends_in_quotes(row, separator), cells = 1
+  for part in parts[1..] {
+    if not is_open or cells > width { break }
+    row.add("\n{part.text}")
+    is_open = ends_in_quotes("\"\n{part.text}", separator)
+    if part.text.has(separator) { cells += 1 }
+  }
+
+  row
+}
+
+fn ends_in_quotes(text: Str, separator: csv.Separator) -> Bool {
+  _ = cells_of(text, separator) catch e { return e.kind is :unclosed_quote }
+  false
+}
+
+fn is_reading(cells: [Text], header: Header, settings: Settings) -> Bool {
+  read_time(cells, header, settings) is not none
+    and settings.probes.any((_, heading) => is_value(header.cell(cells, heading)))
+}
+
+fn is_value(cell: Str) -> Bool { cell.char_list().any(unicode.is_digit) }
 
 fn find_columns(cells: [Text], named: [Text]) -> Map<Text, Size>? {
   var columns = Map<Text, Size>()
@@ -164,7 +225,7 @@ fn read_row(cells: [Text], line: Size, header: Header, settings: Settings, unit:
   var values = Map<Name, Temperature?>()
   for probe, heading in settings.probes {
     cell = header.cell(cells, heading)
-    if not cell.char_list().any(unicode.is_digit) { continue }
+    if not is_value(cell) { continue }
     values[probe] = read_temperature(cell, unit)
       else fail bad_line(line, "a value isn't a temperature with at most two decimal places")
   }

@@ -18,13 +18,24 @@ fn refusal(text: Str, settings: Settings = two_probes(), unit: Unit = :celsius) 
   "accepted"
 }
 
-test "the header is the first line with every named heading, whatever is above it" {
+test "the header is the first line with every named heading, whatever junk is above it" {
   above = "\"never closed\nTime,T 1\n\"a\"b,\r,,,,,,,,\n\n1970-01-01 00:00,9,9,9\n"
   expect read("{above}T 2,Air,Time,T 1\n2,9,1970-01-01 01:00,1", two_probes())
     == [row(7, 1, `{"a":1,"b":2}`)]
   expect refusal(each(above, "", "time,t 1,t 2")) == "no line has every named heading"
   expect refusal("\nTime,T 1,T 2, T 1 ") == "line 2: the header has a named heading twice"
   expect read("Time,Air,T 1,Air,T 2", two_probes()) == []
+}
+
+test "a stray quote doesn't hide a reading above the header" {
+  for above in [
+    "Logger 7\n1970-01-01 01:00,\"ajar,6",
+    "Logger 7\n1970-01-01 01:00,\"a,b\",6,\"never closed",
+    "Logger 7\n1970-01-01 01:00,\"a\"\"b\"c,6",
+    "a,\"never closed\n1970-01-01 01:00,40\",\"\n6\"",
+  ] {
+    expect refusal("{above}\nTime,Note,T 1,T 2") == "line 2: it's a reading above the header"
+  }
 }
 
 test "a heading can't be named twice" {
