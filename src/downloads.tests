@@ -570,6 +570,21 @@ test "a dated note isn't taken for a reading, nor an alarm that names a column f
   })
 }
 
+test "one column can't stand for two probes that were in the fruit together" {
+  with_server(() => {
+    (job, file) = (new_job(), "Time,Front,Back\n{hourly(0, 336, "0.2,6")}")
+    expect counts(job.send(file, reading_as(`{"a":"Front"}`))) == (337, 0, 0)
+
+    mistaken = reading_as(`{"b":"Front"}`)
+    expect refusal(job, file, mistaken).starts_with("409 already_used file 1 ")
+    renamed = job.post("files", "\{\"name\":\"back.csv\",\"text\":{json.quote(file)},{mistaken}}")
+    expect renamed.status() == 409 and renamed.text_at("error") == "already_used"
+
+    mended = job.send(file, reading_as(`{"b":"Back"}`))
+    expect counts(mended) == (337, 0, 0) and mended.int_at("credit.minutes") == 0
+  })
+}
+
 // The build of saved/0004, which kept no files, wrote this data folder and this record. One of its
 // treatments was recorded, and the other is as `new_job` leaves it.
 const old_data = embed "golden/saved-0004/"
