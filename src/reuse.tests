@@ -1,0 +1,136 @@
+// Sends one text again and again, with other settings each time, while probes go in and out.
+import json { Json }
+import random
+import server/scenarios { Reply }
+import ./main { with_server }
+import ./protocol { Degrees }
+import ./scenes { Job, grapes, open_job, time_at }
+
+with scenarios
+
+const hours = 6
+const positions: List<Text> = ["front", "back"]
+const names: List<Text> = ["a", "b", "c", "d"]
+
+// The file has a header in each language, so a column has two headings.
+const headers: List<List<Text>> = [["Time", "Front", "Back"], ["Hora", "Frente", "Fondo"]]
+
+// `columns` is by probe, and counts the time's as 0.
+data Sending { columns: Map<Text, Int>, language: Int }
+
+// For each hour, the probes that were in the fruit and the columns that have a value.
+data Trial { in_fruit: List<List<Text>>, filled: List<List<Int>> }
+
+fn set_up(job: Job, edit rng: random.Rng) -> Trial {
+  var trial = Trial { in_fruit: [], filled: [] }, placed = Map<Text, Text>()
+  for hour in 0..hours {
+    for index, position in positions {
+      if hour > 0 and rng.below(4) != 0 { continue }
+      probe = names[if hour == 0 { index } else { rng.below(names.size) }]
+      _ = job.test_probe(probe, 0, hour)
+      expect job.place(position, probe, hour).status() == 200
+      placed.retain((_, other) => other != probe)
+      placed[position] = probe
+    }
+
+    trial.in_fruit.push(placed.values())
+    trial.filled.push([1, 2].filter(_ => rng.below(3) != 0))
+  }
+
+  trial
+}
+
+// No two values are the same, so a reading shows which cell it came from.
+fn Trial.text(self) -> Text {
+  var text = headers.map(header => "{header.join(",")}\n").join("")
+  for hour, filled in @filled {
+    cells = [1, 2].map(column => if filled.has(column) { "0.{column}{hour}" } else { Text("") })
+    text.add("{"{time_at(hour)}".first_bytes(16)},{cells.join(",")}\n")
+  }
+
+  text
+}
+
+fn Trial.draw(self, edit rng: random.Rng) -> Sending {
+  var probes = names.filter(probe => @in_fruit.any(present => present.has(probe))), free = [1, 2]
+  rng.shuffle(edit probes)
+  rng.shuffle(edit free)
+  columns = Map.of_pairs(List.filled_by(1 + rng.below(2), i => (probes[i], free[i])))
+  Sending { columns, language: rng.below(2) }
+}
+
+// Whether the ticket's words refuse `later`, once `earlier` has been kept.
+fn Trial.clashes(self, earlier: Sending, later: Sending) -> Bool {
+  earlier.columns.any((one, column) => later.columns.any((other, same) => {
+    same == column and any hour in 0..hours {
+      @filled[hour].has(column)
+        and one != other
+        and @in_fruit[hour].has(one)
+        and @in_fruit[hour].has(other)
+    }
+  }))
+}
+
+fn Sending.send(self, job: Job, text: Str, is_preview: Bool) -> Reply {
+  header = headers[@language]
+  probes = Map.of_pairs(@columns.map((probe, column) => (probe, header[column])))
+  file = json.object().put("name", "log.csv").put("text", text).put("preview", is_preview)
+  settings = file.put("probes", probes).put("time_column", header[0]).put("date_order", "ymd")
+  job.post("files", settings.put("offset", "Z").finish())
+}
+
+data Counted { corrected: Map<Text, Degrees?> }
+data Listed is Json { readings: List<Counted> }
+
+// Adds what happened to `seen`, so that a test can tell what its trials reached.
+fn try_one(neighbor: Job, edit rng: random.Rng, edit seen: Set<Text>) {
+  opened = neighbor.inspector.post("/treatments", grapes)
+  job = Job { ..neighbor, path: "/treatments/{opened.text_at("id")}" }
+  trial = set_up(job, edit rng)
+  var kept = List<Sending>()
+  for _ in 0..6 {
+    sending = trial.draw(edit rng)
+
+    // With a blank line added, it's a text that has never been kept.
+    otherwise = sending.send(job, "{trial.text()}\n", true)
+    would_save = otherwise.status() == 200 and otherwise.int_at("file.saved") > 0
+    reply = sending.send(job, trial.text(), false)
+
+    // No cell of the file counts for two positions, or at two times.
+    listed = json.decode<Listed>(job.readings().body).readings
+    counted = listed.flat_map(reading => reading.corrected.values().filter_map(value => value))
+    expect Set.of(counted).size == counted.size
+
+    clash = kept.find_where(earlier => trial.clashes(earlier, sending))
+    if would_save and clash is some(index) {
+      expect reply.status() == 409 and reply.text_at("error") == "already_used"
+      expect reply.text_at("message").starts_with("file {index + 1} ")
+      seen.add(if index == 0 { "refused by the first" } else { "refused by a later one" })
+    } else if would_save {
+      expect reply.int_at("file.saved") == otherwise.int_at("file.saved")
+      if kept.size >= 2 { seen.add("taken over") }
+      kept.push(sending)
+    } else if otherwise.status() == 200 {
+      expect reply.int_at("file.saved") == 0
+    } else {
+      expect reply.body == otherwise.body
+    }
+  }
+}
+
+test "sending a kept file again never makes a value count twice, and is otherwise allowed" {
+  set_time_limit(120s)
+  with_server(() => {
+    job = open_job()
+    var rng = random.new(1), seen = Set<Text>()
+    for _ in 0..60 { try_one(job, edit rng, edit seen) }
+    expect seen.keys().sorted() == ["refused by a later one", "refused by the first", "taken over"]
+  })
+}
+
+test "the same goes for any other sendings" (seed: u64) {
+  with_server(() => {
+    var rng = random.new(seed), seen = Set<Text>()
+    try_one(open_job(), edit rng, edit seen)
+  })
+}
