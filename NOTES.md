@@ -18,6 +18,7 @@ None.
 10. A kept file never changes, and a preview or a refusal changes nothing. Its text is exactly what was sent, in its own unit.
 11. Batches and files in °C earn just the credit that they did before files could be in °F.
 12. A row that reads as a reading under the file's header is never dropped without a word.
+13. Sending a kept file again never makes one of its values count twice.
 
 ## Other rules
 
@@ -59,6 +60,7 @@ None.
 - An empty heading may be named. An empty cell is then a named heading, so a later line that has one and no good time is taken for a header.
 - A file's name, and each heading that it's sent with, has at most 1,000 bytes.
 - A file of over 50,000 lines gets `bad_file`. One that would take a treatment past its limit on readings gets `too_many`, which names no line.
+- For `already_used`, a column is the same under another line's heading for it, and a faulty probe is in the fruit until it's replaced or retested. Any other refusal comes first, and the message names the oldest kept file that clashes.
 - A file is kept only if it saved a value, so one that saves nothing isn't refused for being the 101st. A record that was issued before files were kept has no `files`.
 - A value or a test that was refused doesn't hold up the record, even if it was warm or would have failed.
 - A reading exactly at the limit counts. For a buyer who means strictly below, enter a limit that's 0.01 °C lower.

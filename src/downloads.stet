@@ -14,6 +14,7 @@ import ./paging
 import ./probes { Reading, Values }
 import ./protocol { Name }
 import ./readings
+import ./reuse
 import ./signature { Signature }
 import ./state { database, State }
 import ./treatment { Treatment }
@@ -63,7 +64,15 @@ fn take_file(edit state: State, edit tx: Tx, id: Str, new: NewFile, rows: [Row])
   var treatment = state.open_treatment(id)
   entered = accounts.sign(tx)
   file = add_values(edit state, edit treatment, id, new, rows, entered)
-  if file.saved > 0 { keep(edit state, id, new, file, entered) }
+  if file.saved > 0 {
+    kept_before = state.files.all().under(id).values()
+    copies = kept_before.filter(earlier => earlier.summary.value.sha256 == file.sha256)
+    keep(edit state, id, new, file, entered)
+
+    // This comes last, since it's only for a file that nothing else refuses.
+    reuse.check(new.text, new.settings.value, rows, copies, treatment.probes)
+  }
+
   state.treatments.put(id, treatment)
   Reply { guide: Flat(guide.describe(id, treatment, state.samples(id, treatment))), file }
 }

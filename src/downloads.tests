@@ -585,6 +585,27 @@ test "one column can't stand for two probes that were in the fruit together" {
   })
 }
 
+test "a faulty probe is still in the fruit, so its column isn't free" {
+  with_server(() => {
+    (job, file) = (new_job(), "Time,Front,Back\n{hourly(0, 2, "-127,6")}")
+    faulty = job.send(file, reading_as(`{"a":" Front"}`))
+    expect faulty.text_at("placements.0.faulty_from") == "{at(0)}"
+    expect refusal(job, file, reading_as(`{"b":"Front"}`)).starts_with("409 already_used file 1 ")
+  })
+}
+
+test "of two sendings at once that give one column to two probes, just one gets in" {
+  with_server(() => {
+    (job, file) = (new_job(), "Time,Front,Back\n{hourly(0, 2, "0.2,6")}")
+    settings = [`{"a":"Front"}`, `{"b":"Front"}`].map(probes => reading_as(probes))
+    statuses =
+      simulate(only: [], () => tasks.map_index(2, i => job.send(file, settings[i]).status()))
+    expect statuses.sorted() == [200, 409] and job.files().int_at("files.size") == 1
+    expect job.each_reading("values")
+      == List.filled(3, Text(if statuses[0] == 200 { `{"a":0.20}` } else { `{"b":0.20}` }))
+  })
+}
+
 // The build of saved/0004, which kept no files, wrote this data folder and this record. One of its
 // treatments was recorded, and the other is as `new_job` leaves it.
 const old_data = embed "golden/saved-0004/"

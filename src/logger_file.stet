@@ -72,9 +72,7 @@ pub fn read(text: Str, settings: Settings, unit: Unit = :celsius) -> List<Row> {
     fail bad_line(max_lines + 1, "a file has at most {max_lines} lines")
   }
 
-  // A repeat of the header may repeat the byte order mark too.
-  lines = text.lines().map(line => line.trim_prefix("\u{feff}"))
-  separator = csv.Separator(settings.separator[0])
+  (lines, separator) = (lines_of(text), settings.csv_separator())
   header = find_header(lines, named, separator)
   refuse_readings_above(header, lines, settings)
 
@@ -112,6 +110,30 @@ pub fn read(text: Str, settings: Settings, unit: Unit = :celsius) -> List<Row> {
     }
   }
 }
+
+pub data ProbeColumn { heading: Text, position: Size, separator: Separator }
+
+// A file with two lines of headings has two for each column.
+pub fn ProbeColumn.is_same_as(self, other: ProbeColumn) -> Bool {
+  @heading == other.heading or (@position == other.position and @separator == other.separator)
+}
+
+// Where each probe's values are, in a text that these settings have been accepted for.
+pub fn probe_columns(text: Str, settings: Settings) -> Map<Name, ProbeColumn> {
+  header = find_header(lines_of(text), settings.headings(), settings.csv_separator())
+  Map.of(settings.probes.keys(), probe => {
+    heading = unicode.trim(settings.probes[probe])
+    (
+      probe,
+      ProbeColumn { heading, position: header.columns[heading], separator: settings.separator },
+    )
+  })
+}
+
+// A repeat of the header may repeat the byte order mark too.
+fn lines_of(text: Str) -> List<Str> { text.lines().map(line => line.trim_prefix("\u{feff}")) }
+
+fn Settings.csv_separator(self) -> csv.Separator { csv.Separator(@separator[0]) }
 
 const leniency = csv.Leniency { quotes: :allow_stray, trim_around_quotes: true }
 
@@ -157,7 +179,7 @@ fn refuse_readings_above(header: Header, lines: [Str], settings: Settings) {
   }
 
   for index, part in parts {
-    rows = possible_rows(parts[index..], header.width, csv.Separator(settings.separator[0]))
+    rows = possible_rows(parts[index..], header.width, settings.csv_separator())
     if rows.any(cells => is_reading(cells, header, settings)) {
       fail bad_line(part.line, "it's a reading above the header")
     }

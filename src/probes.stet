@@ -240,6 +240,18 @@ pub fn Probes.first_placements(self) -> Map<Name, Moment> {
   first
 }
 
+// Whether both probes were in the fruit at one of these times, even if faulty.
+pub fn Probes.were_in_together(self, one: Name, other: Name, times: [Moment]) -> Bool {
+  // No time is overlooked at which both probes' values count.
+  claim every at in times {
+    if @counts(one, at) and @counts(other, at) { result }
+  }
+
+  ones = @placements.filter(placement => placement.probe == one)
+  others = @placements.filter(placement => placement.probe == other)
+  times.any(at => ones.any(stay => stay.is_in(at)) and others.any(stay => stay.is_in(at)))
+}
+
 // The probes that are ready to be placed.
 pub fn Probes.spares(self) -> List<Name> {
   Set.of(@tests.map(test => test.probe)).keys().filter(probe => @unused_pass(probe) is not none)
@@ -421,10 +433,12 @@ fn Probes.valid_placement(self, position: Str, at: Moment) -> read Placement? {
   @placements.last_where(placement => placement.is_valid(at) and placement.position == position)
 }
 
+fn Placement.is_in(self, at: Moment) -> Bool {
+  @at <= at and not (@removed_at is some(removed) and removed <= at)
+}
+
 fn Placement.is_valid(self, at: Moment) -> Bool {
-  @at <= at
-    and not (@removed_at is some(removed) and removed <= at)
-    and not (@faulty_from is some(fault) and fault <= at)
+  @is_in(at) and not (@faulty_from is some(fault) and fault <= at)
 }
 
 // A retest doesn't change which values are plausible, or it could clear a faulty probe.
@@ -440,6 +454,13 @@ pub spec fn vouches(placement: Placement, position: Str, at: Moment) -> Bool {
     and placement.at <= at
     and (if placement.removed_at is some(removed) { at < removed } else { true })
     and (if placement.faulty_from is some(fault) { at < fault } else { true })
+}
+
+// The probe was valid in some position then.
+spec fn Probes.counts(self, probe: Name, at: Moment) -> Bool {
+  any placement in @placements {
+    placement.probe == probe and vouches(placement, placement.position, at)
+  }
 }
 
 // Each value that a probe gave in `part` is in `whole`.
