@@ -606,6 +606,46 @@ test "of two sendings at once that give one column to two probes, just one gets 
   })
 }
 
+test "a file can't earn credit twice by being sent with another offset" {
+  with_server(() => {
+    (job, file) = (new_job(), "Time,Front,Back\n{hourly(0, 334, "0.2,0.2", step: 2)}")
+    sent = job.send(file, reading_as())
+    expect counts(sent) == (336, 0, 0) and sent.int_at("credit.minutes") == 20_040
+
+    kill()
+    start([])
+    shifted = reading_as(offset: "-03:00")
+    expect refusal(job, file, shifted).starts_with("409 already_used file 1 ")
+    expect job.guide().int_at("credit.minutes") == 20_040
+    expect job.post("record").status() == 409
+      and job.post("record").text_at("error") == "not_complete"
+    expect counts(job.send(file, reading_as())) == (0, 336, 0)
+
+    other = Job {
+      ..job,
+      path: "/treatments/{job.inspector.post("/treatments", grapes).text_at("id")}",
+    }
+
+    for (probe, position) in [("a", "front"), ("b", "back")] {
+      _ = (other.test_probe(probe, 0, new_year), other.place(position, probe, new_year))
+    }
+
+    expect counts(other.send(file, shifted)) == (336, 0, 0)
+  })
+}
+
+test "a spare takes over a column only at the times that it was read at" {
+  with_server(() => {
+    (job, file) = (new_job(), "Time,Front,Back\n{hourly(0, 336, "0.2,0.2")}")
+    _ = (job.test_probe("c", 0, new_year + 100), job.place("front", "c", new_year + 100))
+    expect counts(job.send(file, reading_as())) == (674, 0, 0)
+    expect refusal(job, file, reading_as(`{"c":"Front"}`, "-03:00"))
+      .starts_with("409 already_used file 1 ")
+    again = job.send(file, reading_as(`{"c":"Front"}`))
+    expect counts(again) == (237, 0, 100) and again.text_at("stage") == "issue_record"
+  })
+}
+
 // The build of saved/0004, which kept no files, wrote this data folder and this record. One of its
 // treatments was recorded, and the other is as `new_job` leaves it.
 const old_data = embed "golden/saved-0004/"
