@@ -13,10 +13,23 @@ const positions: List<Text> = ["front", "back"]
 const names: List<Text> = ["a", "b", "c", "d"]
 
 // The file has a header in each language, so a column has two headings.
-const headers: List<List<Text>> = [["Time", "Front", "Back"], ["Hora", "Frente", "Fondo"]]
+const headers: List<List<Text>> = [
+  ["Time", "Front", "Back", "Local"],
+  ["Hora", "Frente", "Fondo", "Lugar"],
+]
+
+// The ways to read a row's time, and how many minutes late each makes it. The last column is half
+// an hour ahead of the first.
+table Timing   | column: Int | offset: Str | late: Int {
+  utc          | 0           | "Z"         | 0
+  zero         | 0           | "+00:00"    | 0
+  local        | 3           | "+00:30"    | 0
+  wrong_offset | 0           | "-00:30"    | 30
+  wrong_column | 3           | "Z"         | 30
+}
 
 // `columns` is by probe, and counts the time's as 0.
-data Sending { columns: Map<Text, Int>, language: Int }
+data Sending { columns: Map<Text, Int>, language: Int, timing: Timing, date_order: Text }
 
 // For each hour, the probes that were in the fruit and the columns that have a value.
 data Trial { in_fruit: List<List<Text>>, filled: List<List<Int>> }
@@ -45,7 +58,10 @@ fn Trial.text(self) -> Text {
   var text = headers.map(header => "{header.join(",")}\n").join("")
   for hour, filled in @filled {
     cells = [1, 2].map(column => if filled.has(column) { "0.{column}{hour}" } else { Text("") })
-    text.add("{"{time_at(hour)}".first_bytes(16)},{cells.join(",")}\n")
+
+    // Only the last row's date depends on the order. Either way, it's after every swap.
+    date = if hour == hours - 1 { "01/02/2027" } else { "01/01/2027" }
+    text.add("{date} {hour}:00,{cells.join(",")},{date} {hour}:30\n")
   }
 
   text
@@ -56,17 +72,23 @@ fn Trial.draw(self, edit rng: random.Rng) -> Sending {
   rng.shuffle(edit probes)
   rng.shuffle(edit free)
   columns = Map.of_pairs(List.filled_by(1 + rng.below(2), i => (probes[i], free[i])))
-  Sending { columns, language: rng.below(2) }
+  timing = Timing.all[rng.below(Timing.all.size)]
+  Sending {
+    columns,
+    language: rng.below(2),
+    timing,
+    date_order: if rng.below(4) == 0 { "dmy" } else { "mdy" },
+  }
 }
 
 // Whether the ticket's words refuse `later`, once `earlier` has been kept.
 fn Trial.clashes(self, earlier: Sending, later: Sending) -> Bool {
   earlier.columns.any((one, column) => later.columns.any((other, same) => {
     same == column and any hour in 0..hours {
-      @filled[hour].has(column)
-        and one != other
-        and @in_fruit[hour].has(one)
-        and @in_fruit[hour].has(other)
+      is_shared = one != other and @in_fruit[hour].has(one) and @in_fruit[hour].has(other)
+      has_moved = earlier.timing.late != later.timing.late
+        or (hour == hours - 1 and earlier.date_order != later.date_order)
+      @filled[hour].has(column) and (is_shared or has_moved)
     }
   }))
 }
@@ -75,8 +97,8 @@ fn Sending.send(self, job: Job, text: Str, is_preview: Bool) -> Reply {
   header = headers[@language]
   probes = Map.of_pairs(@columns.map((probe, column) => (probe, header[column])))
   file = json.object().put("name", "log.csv").put("text", text).put("preview", is_preview)
-  settings = file.put("probes", probes).put("time_column", header[0]).put("date_order", "ymd")
-  job.post("files", settings.put("offset", "Z").finish())
+  settings = file.put("probes", probes).put("time_column", header[@timing.column])
+  job.post("files", settings.put("date_order", @date_order).put("offset", @timing.offset).finish())
 }
 
 data Counted { corrected: Map<Text, Degrees?> }
