@@ -61,6 +61,7 @@ None.
 - A file's name, and each heading that it's sent with, has at most 1,000 bytes.
 - A file of over 50,000 lines gets `bad_file`. One that would take a treatment past its limit on readings gets `too_many`, which names no line.
 - For `already_used`, a column is the same under another line's heading for it, and a faulty probe is in the fruit until it's replaced or retested. Any other refusal comes first, and the message names the oldest kept file that clashes.
+- A column is read at other times if any of its values is, even one that was skipped. Settings that differ but give the same times, as "Z" and "+00:00" do, don't clash.
 - A file is kept only if it saved a value, so one that saves nothing isn't refused for being the 101st. A record that was issued before files were kept has no `files`.
 - A value or a test that was refused doesn't hold up the record, even if it was warm or would have failed.
 - A reading exactly at the limit counts. For a buyer who means strictly below, enter a limit that's 0.01 °C lower.

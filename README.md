@@ -85,7 +85,9 @@ jq -n --rawfile text export.csv '{
 - `unit` is `"C"` (the default) or `"F"`, and covers all of the file's probes. A value in °F is kept and judged as exactly (F − 32) × 5 / 9 °C, and replies round it up to two decimal places. So 34 °F is shown as 1.12, is above a limit of 1.11, and `differs` from a copy that was rounded by hand.
 - A time is a date with `-` or `/` and a four-digit year, a space or `T`, and 24-hour hours and minutes, with optional seconds. A probe's cell with no digit is no value. Any other has to be a temperature, with a point or a comma.
 - A value from before its probe's first placement is skipped, and the rest are treated as one batch. A probe that was never placed gets 409 `not_placed`, and a file that can't be read gets 400 `bad_file`. A refusal saves nothing. If a line caused it, the message begins with that, as in `line 8:`.
-- A file that would save a value gets 409 `already_used` if its treatment has kept the same text with one of these columns given to another probe, and both probes were in the fruit at the time of any value in it. A replaced probe is out from the moment of the swap, so its spare can take over its column. The message gives the kept file's number.
+- A file that would save a value gets 409 `already_used` if its treatment has kept the same text, and either of these holds. The message gives the kept file's number.
+  - One of these columns was given to another probe, and both probes were in the fruit at the time of any value in it. A replaced probe is out from the moment of the swap, so its spare can take over its column.
+  - One of these probe columns was read at other times, as by another offset or date order.
 - The reply is the guide with `file` added. That has the `sha256`, how many values were `saved`, `repeated` and `skipped`, and `from` and `through`, which span those that weren't skipped or are null.
 
 ## Routes

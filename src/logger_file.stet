@@ -76,39 +76,39 @@ pub fn read(text: Str, settings: Settings, unit: Unit = :celsius) -> List<Row> {
   header = find_header(lines, named, separator)
   refuse_readings_above(header, lines, settings)
 
-  // From here on, a quoted cell may run over several lines.
-  body = csv.repair(lines[header.line..].join("\n"), separator, leniency)
-  var rows = List<Row>(), reader = csv.reader(body, separator)
-  reader.max_cells = header.width
-  loop {
-    has_row = reader.next() catch e {
-      if e.kind is :too_many_cells {
-        fail bad_line(header.line + e.line, "it's longer than the header")
-      }
-
-      fail bad_line(header.line + e.line, e.kind.message())
-    }
-
-    if not has_row { return rows }
-    line = header.line + reader.line
-
+  var rows = List<Row>()
+  each_row_below(header, lines, separator, (line, cells) => {
     // Two stray quotes would make one such cell of all the rows between them.
-    if reader.row.any(cell => cell.has('\n') and cell.has(separator)) {
+    if cells.any(cell => cell.has('\n') and cell.has(separator)) {
       fail bad_line(line, "a quoted cell has both a line break and the separator")
     }
 
-    if find_columns(reader.row, named) is some(columns) {
+    if find_columns(cells, named) is some(columns) {
       if columns != header.columns {
         fail bad_line(line, "it's a header whose columns have moved")
       }
-    } else if header.shares_heading(reader.row)
-        and read_time(reader.row, header, settings) is none {
+    } else if header.shares_heading(cells) and read_time(cells, header, settings) is none {
       // With a good time, it would be a row that names a column, as an alarm's does.
       fail bad_line(line, "it's a header that lacks a named heading")
-    } else if read_row(reader.row, line, header, settings, unit) is some(reading) {
+    } else if read_row(cells, line, header, settings, unit) is some(reading) {
       rows.push(Row { line, reading })
     }
-  }
+  })
+
+  rows
+}
+
+// The time that a kept file's settings gave each line. This can't use `read`, which refuses some
+// files that an older build kept.
+pub fn times_by_line(text: Str, settings: Settings) -> Map<Size, Moment> {
+  (lines, separator) = (lines_of(text), settings.csv_separator())
+  header = find_header(lines, settings.headings(), separator)
+  var times = Map<Size, Moment>()
+  each_row_below(header, lines, separator, (line, cells) => {
+    if read_time(cells, header, settings) is some(at) { times[line] = at }
+  })
+
+  times
 }
 
 pub data ProbeColumn { heading: Text, position: Size, separator: Separator }
@@ -159,6 +159,30 @@ fn find_header(lines: [Str], named: [Text], separator: csv.Separator) -> Header 
   }
 
   fail error.bad_request("no line has every named heading", code: "bad_file")
+}
+
+// Below the header, a quoted cell may run over several lines. `visit` gets the row's first.
+fn each_row_below(
+  header: Header,
+  lines: [Str],
+  separator: csv.Separator,
+  visit: fn(Size, [Text]) fails error.Error,
+) {
+  body = csv.repair(lines[header.line..].join("\n"), separator, leniency)
+  var reader = csv.reader(body, separator)
+  reader.max_cells = header.width
+  loop {
+    has_row = reader.next() catch e {
+      if e.kind is :too_many_cells {
+        fail bad_line(header.line + e.line, "it's longer than the header")
+      }
+
+      fail bad_line(header.line + e.line, e.kind.message())
+    }
+
+    if not has_row { return }
+    visit(header.line + reader.line, reader.row)
+  }
 }
 
 fn cells_of(row: Str, separator: csv.Separator) -> List<Text> {
