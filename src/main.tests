@@ -10,7 +10,7 @@ import ./model
 import ./protocol { Celsius }
 import ./scenes {
   Job, add_person, cold, job_with_probes, first_officer, grapes, log_in, only_job, open_job,
-  plain_job, start_as, time_at,
+  plain_job, start_as, time_at, two_schedules,
 }
 
 with scenarios
@@ -613,6 +613,48 @@ test "a schedule that's been met is offered once, even if it's longer and warmer
     expect broken.text_at("instruction").contains("The fruit has already met the schedule mild")
     expect offers_in(job.post("restart")) == ["switch mild"]
     expect job.switch_to("mild").text_at("stage") == "issue_record"
+  })
+}
+
+// Here 1.3 °C counts as precooled under `mild`, though it's too warm for `cold`.
+fn job_precooled_to_mild() -> Job {
+  plain_job(rules: two_schedules.replace(`"precool_to": 1.11`, `"precool_to": 1.67`))
+}
+
+fn expect_offers_to_finish_on_mild(guide: Reply) {
+  expect offers_in(guide) == ["switch mild"] and guide.text_at("schedule.name") == "cold"
+  expect guide.int_at("offers.0.credit.minutes") == 23_040
+  expect guide.json_at("offers.0.steps_left") == `["issue_record"]`
+  expect guide.text_at("instruction").ends_with(
+    " The fruit has already met the schedule mild, so a switch to it leaves only the record to issue."
+  )
+}
+
+test "after a restart, the guide offers a longer, warmer schedule once the fruit has met it" {
+  with_server(() => {
+    (job, both) = (job_precooled_to_mild(), `{"a":0.2,"b":0.2}`)
+    _ = (job.submit(0, 199, both), job.submit(200, 200, `{"a":1.3,"b":0.2}`))
+    expect job.post("restart").status() == 200
+    expect offers_in(job.submit(201, 383, both)).is_empty()
+
+    holding = job.submit(384, 384, both)
+    expect holding.text_at("stage") == "hold_cold" and holding.int_at("credit.minutes") == 10_980
+    expect_offers_to_finish_on_mild(holding)
+    expect job.switch_to("mild").text_at("stage") == "issue_record"
+    issued = job.post("record")
+    expect issued.int_at("minutes") == 23_040 and issued.json_at("warmest") == "1.30"
+  })
+}
+
+test "fruit that was never precooled is offered a schedule that it has met, until it's abandoned" {
+  with_server(() => {
+    job = job_precooled_to_mild()
+    waiting = job.submit(0, 384, `{"a":1.3,"b":1.3}`)
+    expect waiting.text_at("stage") == "precool" and waiting.int_at("credit.minutes") == 0
+    expect_offers_to_finish_on_mild(waiting)
+
+    ended = job.post("abandon", `{"reason":"sold at home"}`)
+    expect offers_in(ended).is_empty() and not ended.text_at("instruction").contains("already met")
   })
 }
 

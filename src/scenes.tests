@@ -78,8 +78,8 @@ pub fn job_with_probes(rules: Str = usa) -> Job {
 pub const cold = `{"a":0.2,"b":0}`
 
 // Here the fruit only has to be precooled to the colder limit, and probe b has no error.
-pub fn plain_job(a_in_ice: Celsius = 0, hour: Int = 0) -> Job {
-  job = open_job(two_schedules)
+pub fn plain_job(a_in_ice: Celsius = 0, hour: Int = 0, rules: Str = two_schedules) -> Job {
+  job = open_job(rules)
   _ = (
     job.test_probe("a", a_in_ice, hour),
     job.test_probe("b", 0, hour),
@@ -89,7 +89,7 @@ pub fn plain_job(a_in_ice: Celsius = 0, hour: Int = 0) -> Job {
   job
 }
 
-const two_schedules = """
+pub const two_schedules = """
   \{"positions": ["front", "back"], "max_probe_error": 0.3, "lowest_plausible": -3,
    "precool_to": 1.11, "max_gap_minutes": 120, "schedules": [
      \{"name": "cold", "limit": 1.11, "days": 14},
