@@ -82,9 +82,9 @@ pub fn describe(id: Str, current: Treatment, samples: [Sample]) -> Guide {
       or (result.offers.size == 1 and result.offers[0].steps_left == [:issue_record])
   }
 
-  // Nor does it ask that of fruit which has met any schedule that its treatment has had.
+  // Nor does it ask that of fruit whose treatment an allowed switch would finish.
   claim every schedule in current.plan.protocol.schedules {
-    if current.status is :open and not is_finished and current.has_met_own(schedule, samples) {
+    if current.status is :open and not is_finished and current.can_finish_on(schedule, samples) {
       any offer in result.offers {
         offer.choice is :switch
           and offer.schedule == schedule

@@ -40,6 +40,14 @@ fn by_two_loggers(edit rng: random.Rng, batch: [(Int, Values)]) -> List<Step> {
   batches.filter(part => not part.is_empty()).map(part => Step.submit(part))
 }
 
+// The fruit is precooled, and then stays just above the coldest limit for two or three days.
+fn make_mild_spell(edit rng: random.Rng, model: Model, from: Int) -> List<(Int, Values)> {
+  placed = Position.all.filter_map(position => model.probe_at(position, from))
+  List.filled_by(8 + rng.below(6), i => {
+    (from + i, Map.of(placed, ((probe, error)) => (probe, error + if i == 0 { 20 } else { 112 })))
+  })
+}
+
 // What the list of readings gives for that slot.
 fn listed_values(model: Model, slot: Int) -> Values? {
   each_value(try model.readings.get(slot), shown)
@@ -77,6 +85,7 @@ fn make_steps(edit rng: random.Rng, model: Model) -> List<Step> {
       again = if rng.below(2) == 0 { listed_values(model, late) } else { none }
       [:submit([(late, again else make_values(edit rng, model, late))])]
     }
+    7 if vacant is none => [:submit(make_mild_spell(edit rng, model, now)), :restart]
     else => {
       var batch = List<(Int, Values)>(), next = now
       for _ in 0..=rng.below(4) {
@@ -199,7 +208,7 @@ fn credit_of(outcome: Outcome) -> Credit {
 fn guide_of(model: Model) -> Guide {
   open_break = model.open_break()
   var schedules = if open_break is none { [] } else { [model.schedule] + model.alternatives() }
-  for schedule in model.ways_back() { schedules.push_unique(schedule) }
+  for schedule in model.ways_to_finish() { schedules.push_unique(schedule) }
   Guide {
     stage: model.stage(),
     schedule: Named { name: model.schedule.name },
@@ -247,10 +256,10 @@ fn check_drift(instruction: Str, model: Model) {
   }
 }
 
-fn check_ways_back(instruction: Str, model: Model) {
+fn check_ways_to_finish(instruction: Str, model: Model) {
   expect Schedule.all.filter(
     schedule => instruction.contains("already met the schedule {schedule}")
-  ) == model.ways_back()
+  ) == model.ways_to_finish()
 }
 
 fn check_record(issued: Reply, model: Model) {
@@ -322,7 +331,11 @@ pub fn follow_one(neighbor: Job, edit rng: random.Rng, edit seen: Set<Text>) {
         expect json.decode<Guide>(reply.body) == guide_of(model)
         check_blame(reply.text_at("instruction"), model)
         check_drift(reply.text_at("instruction"), model)
-        check_ways_back(reply.text_at("instruction"), model)
+        check_ways_to_finish(reply.text_at("instruction"), model)
+        if model.stage() != "decide" and model.ways_to_finish() != model.ways_back() {
+          seen.add("onward switch that finishes")
+        }
+
         if step is :send_file(_, _) and model.tallies.last() is some(tally) {
           expect json.decode<File>(reply.json_at("file")) == file_of(tally)
           if tally.saved > 0 and tally.skipped > 0 { seen.add("file that skips") }

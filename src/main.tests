@@ -774,6 +774,7 @@ test "histories through the routes agree with the model, and reach each kind of 
       "not_offered",
       "not_placed",
       "not_tested",
+      "onward switch that finishes",
       "out_of_order",
       "record after a merge",
       "record after drift",

@@ -290,6 +290,12 @@ pub fn Model.ways_back(self) -> List<Schedule> {
   Schedule.all.filter(other => @former.has(other) and @outcome(other).is_met)
 }
 
+// The switches that are allowed, and whose schedules are met in full.
+pub fn Model.ways_to_finish(self) -> List<Schedule> {
+  allowed = @alternatives() + @ways_back()
+  Schedule.all.filter(other => allowed.has(other) and @outcome(other).is_met)
+}
+
 pub fn Model.stage(self) -> Str {
   if @is_recorded { return "recorded" }
   if @open_break() is not none { return "decide" }

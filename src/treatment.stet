@@ -209,6 +209,15 @@ pub spec fn Treatment.has_met_own(self, schedule: Schedule, samples: [Sample]) -
       >= schedule.days * 1_440
 }
 
+// The samples meet that schedule in full, and it's longer and warmer or the treatment has had it.
+pub spec fn Treatment.can_finish_on(self, schedule: Schedule, samples: [Sample]) -> Bool {
+  (@plan.allows_switch(@schedule(), schedule)
+      or schedule == @plan.first_schedule
+      or any decision in @decisions { decision.schedule == schedule })
+    and stretch.follow(samples, stretch.terms(@plan.protocol, schedule)).minutes
+      >= schedule.days * 1_440
+}
+
 // Whether each decision from `first` on kept the schedule, switched as the plan allows, or went
 // back to one that the treatment had had.
 pub fn Treatment.switches_fairly(self, first: Size) -> Bool {
