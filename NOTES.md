@@ -19,6 +19,7 @@ None.
 11. Batches and files in °C earn just the credit that they did before files could be in °F.
 12. A row that reads as a reading under the file's header is never dropped without a word.
 13. Sending a kept file again never makes one of its values count twice.
+14. If an allowed switch would finish an unfinished treatment, the guide offers it.
 
 ## Other rules
 
@@ -72,5 +73,5 @@ None.
 - The latest break before that stretch needs a decision before the record is issued. After a restart, readings since the break still count.
 - An unfinished treatment may switch at any time to a schedule that's both longer and warmer. All of its readings are rechecked, including those from before a restart.
 - While the schedule in force isn't met, an open treatment may also switch to any that it has had, if its readings now meet that one in full. That's an ordinary decision, and leaves only the record to issue. Nothing switches by itself.
-- At any stage, the guide offers each such switch once, after any other offers and in the destination's order. Its instruction ends by saying that the fruit has already met that schedule.
+- At any stage, the guide offers each allowed switch whose schedule the readings meet in full, whether it's onward or back. It offers each once, after any other offers and in the destination's order. Its instruction ends with a sentence for each, saying that the fruit has already met that schedule.
 - A lot's name is free text, and several treatments may share one.

@@ -117,7 +117,7 @@ Temperatures are in °C, with at most two decimal places, apart from those in th
 | `POST /treatments/:id/abandon` | `reason` | Closes it without a record |
 | `POST /treatments/:id/record` | | Issues the record, which `GET` then returns. It lists the `files`, without their text |
 
-Each step before the record responds with **the guide**. That has an `instruction` in words, the `credit` so far, and the `stage`, which is `test_probes`, `place_probes`, `precool`, `hold_cold`, `decide`, `issue_record`, `recorded` or `abandoned`. At `decide` it also has the `open_break`, and `offers`, each with the credit that it keeps and its `steps_left`. If late readings meet a schedule that the treatment had earlier, `offers` has a switch back to it at any stage, until the one in force is met.
+Each step before the record responds with **the guide**. That has an `instruction` in words, the `credit` so far, and the `stage`, which is `test_probes`, `place_probes`, `precool`, `hold_cold`, `decide`, `issue_record`, `recorded` or `abandoned`. At `decide` it also has the `open_break`, and `offers`, each with the credit that it keeps and its `steps_left`. If the readings meet a longer, warmer schedule in full, or one that the treatment had earlier, `offers` has a switch to it at any stage, until the one in force is met. Nothing switches by itself.
 
 A list takes `limit` and `from`. While a page has a `next`, pass that as `from`. A write that repeats an `idempotency-key` header within a day isn't done again. It gets the first response, or 409 `already_done` if it added a person.
 
@@ -161,7 +161,7 @@ Proved of the functions that the routes call:
 - If the reply says that a file saved a value, the file is kept with the text and the unit that were sent. A preview tells the store to discard all of this. That only a preview does so is tested, not proved.
 - Under any schedule, credit is the whole minutes of an unbroken stretch, or else zero.
 - If the saved readings have an unbroken stretch that meets the schedule in force, it's found. An open treatment then needs at most a restart, to accept an earlier break, before its record is made. The limit on decisions doesn't stop that restart, and the guide asks for nothing more.
-- If an open treatment hasn't met that schedule, but has met one that it has had, the guide offers a switch to it with only the record left. The limit on decisions doesn't stop that switch. Any other switch that's offered or allowed is to a longer, warmer schedule.
+- If an open treatment hasn't met that schedule, but has met a longer, warmer one or one that it has had, the guide offers a switch to it with only the record left. The limit on decisions doesn't stop that switch. Any other switch that's offered or allowed is to a longer, warmer schedule.
 - At an open break, the guide offers a restart and, unless the schedule has been met, each longer, warmer one. An offer's credit is what choosing it gives. A decision leaves no break open, and changes nothing but the list of decisions.
 
 Checked on every write, but not proved: a new record lists just its treatment's kept files.
@@ -173,5 +173,5 @@ Only tested:
 - That the routes accept a valid test, placement, batch or file, pass it on as it was sent, and save no value that wasn't sent. The proofs would allow a route that refused everything.
 - That the guide and the decisions are given all of the treatment's readings.
 - That tests and placements are in order of time, so that a probe's test is dated no later than its placement.
-- Which break is open, and its cause and time. That an unfinished stretch gets all of its credit, and not just no more than it earned. The stages before `issue_record`, that each switch back is offered once and in order, and the corrected values and `added` in the list of readings. src/histories.tests takes random histories through the routes, with restarts, switches, retests, late readings, second loggers and files in both units, and compares all of these with a separate model.
+- Which break is open, and its cause and time. That an unfinished stretch gets all of its credit, and not just no more than it earned. The stages before `issue_record`, that each switch that would finish is offered once and in order, and the corrected values and `added` in the list of readings. src/histories.tests takes random histories through the routes, with restarts, switches, retests, late readings, second loggers and files in both units, and compares all of these with a separate model.
 - The guide's words and `steps_left`, the JSON of replies, signatures, who can sign in, become an officer or close an account, opening an older build's data, the limits, races, and surviving crashes and disk faults. test/largest.py and test/largest_file.py run the largest treatment and files through the built server.

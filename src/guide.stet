@@ -61,7 +61,7 @@ pub fn describe(id: Str, current: Treatment, samples: [Sample]) -> Guide {
       }
   }
 
-  // Any other offer is a switch to a schedule that the treatment has had and met.
+  // Any other offer is an allowed switch to a schedule that's been met.
   spec after_break = if current.status is :open and current.open_break(found) is not none {
     1 + current.alternatives(found).size
   } else {
@@ -71,7 +71,7 @@ pub fn describe(id: Str, current: Treatment, samples: [Sample]) -> Guide {
   claim every index in after_break..result.offers.size {
     current.status is :open
       and result.offers[index].choice is :switch
-      and current.ways_back(found, samples).has(result.offers[index].schedule)
+      and current.ways_to_finish(found, samples).has(result.offers[index].schedule)
   }
 
   // It says to issue the record only after a full cold spell, and never asks for one to be
@@ -104,16 +104,21 @@ pub fn describe(id: Str, current: Treatment, samples: [Sample]) -> Guide {
     :open => steps_left(current, progress, current.terms())[0]
   }
 
-  ways_back = if current.status is :open { current.ways_back(progress, samples) } else { [] }
+  ways_to_finish = if current.status is :open {
+    current.ways_to_finish(progress, samples)
+  } else {
+    []
+  }
+
   Guide {
     id,
     stage,
     instruction: probe_notice(current, credit)
       + instruction(stage, current, credit, open_break)
-      + ways_back_notice(ways_back),
+      + finish_notice(ways_to_finish),
     credit,
     open_break,
-    offers: offers(stage, current, progress, ways_back, samples),
+    offers: offers(stage, current, progress, ways_to_finish, samples),
     lot: plan.lot,
     fruit: plan.fruit,
     destination: plan.destination,
@@ -140,14 +145,14 @@ fn offers(
   stage: Stage,
   current: Treatment,
   progress: Progress,
-  ways_back: [Schedule],
+  ways_to_finish: [Schedule],
   samples: [Sample],
 ) -> List<Offer> {
-  if stage is not :decide { return switches(current, ways_back, samples) }
+  if stage is not :decide { return switches(current, ways_to_finish, samples) }
   onward = current.alternatives(progress)
   [offer(current, :restart, current.schedule(), samples)]
     + switches(current, onward, samples)
-    + switches(current, ways_back.filter(schedule => not onward.has(schedule)), samples)
+    + switches(current, ways_to_finish.filter(schedule => not onward.has(schedule)), samples)
 }
 
 fn switches(current: Treatment, schedules: [Schedule], samples: [Sample]) -> List<Offer> {
@@ -222,9 +227,9 @@ fn drift_notice(current: Treatment) -> Text {
   notice
 }
 
-fn ways_back_notice(ways_back: [Schedule]) -> Text {
+fn finish_notice(ways_to_finish: [Schedule]) -> Text {
   var notice = ""
-  for met in ways_back {
+  for met in ways_to_finish {
     notice.add(" The fruit has already met the schedule {met.name}, ")
     notice.add("so a switch to it leaves only the record to issue.")
   }

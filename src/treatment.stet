@@ -108,22 +108,23 @@ pub fn Treatment.alternatives(self, progress: Progress) -> List<Schedule> {
   )
 }
 
-// The schedules that it has had, and that its readings now meet. There's none once the fruit has
-// met the one in force.
-pub fn Treatment.ways_back(self, progress: Progress, samples: [Sample]) -> List<Schedule> {
+// The schedules that it may switch to, and that its readings meet in full. Beside the alternatives,
+// those may be any that it has had. There's none once the fruit has met the one in force.
+pub fn Treatment.ways_to_finish(self, progress: Progress, samples: [Sample]) -> List<Schedule> {
   claim every other: Schedule {
     result.has(other)
       == (progress.minutes < @schedule().days * 1_440
         and @plan.protocol.schedules.has(other)
-        and @has_met_own(other, samples))
+        and @can_finish_on(other, samples))
   }
 
   if progress.qualifies(@terms()) { return [] }
+  onward = @alternatives(progress)
   @plan.protocol.schedules.filter(other => {
     has_had =
       other == @plan.first_schedule or @decisions.any(decision => decision.schedule == other)
     terms = stretch.terms(@plan.protocol, other)
-    has_had and stretch.follow(samples, terms).qualifies(terms)
+    (has_had or onward.has(other)) and stretch.follow(samples, terms).qualifies(terms)
   })
 }
 
@@ -145,7 +146,7 @@ pub fn Treatment.restart(edit self, samples: [Sample], entered: Signature) {
 
 pub fn Treatment.switch_to(edit self, name: Str, samples: [Sample], entered: Signature) {
   spec offered = (old self).alternatives((old self).progress(samples))
-  spec met = (old self).ways_back((old self).progress(samples), samples)
+  spec met = (old self).ways_to_finish((old self).progress(samples), samples)
   claim if succeeds {
     @has_settled(old self, samples)
       and (offered.has(@schedule()) or met.has(@schedule()))
@@ -159,13 +160,13 @@ pub fn Treatment.switch_to(edit self, name: Str, samples: [Sample], entered: Sig
     }
   }
 
-  // The limit on decisions doesn't bar the way back to a schedule that's been met.
+  // The limit on decisions doesn't bar a switch to a schedule that's been met.
   claim every schedule in met {
     if schedule.name == name { succeeds and @schedule() == schedule }
   }
 
   progress = @progress(samples)
-  choices = @alternatives(progress) + @ways_back(progress, samples)
+  choices = @alternatives(progress) + @ways_to_finish(progress, samples)
   schedule = choices.first_where(schedule => schedule.name == name) else fail error.conflict(
     "an unfinished treatment can only switch to a longer, warmer schedule, or back to a met one",
     code: "not_offered",
@@ -202,13 +203,6 @@ spec fn Treatment.has_settled(self, earlier: Treatment, samples: [Sample]) -> Bo
     and @open_break(@progress(samples)) is none
 }
 
-// The treatment has had that schedule, and the samples meet it in full.
-pub spec fn Treatment.has_met_own(self, schedule: Schedule, samples: [Sample]) -> Bool {
-  (schedule == @plan.first_schedule or any decision in @decisions { decision.schedule == schedule })
-    and stretch.follow(samples, stretch.terms(@plan.protocol, schedule)).minutes
-      >= schedule.days * 1_440
-}
-
 // The samples meet that schedule in full, and it's longer and warmer or the treatment has had it.
 pub spec fn Treatment.can_finish_on(self, schedule: Schedule, samples: [Sample]) -> Bool {
   (@plan.allows_switch(@schedule(), schedule)
@@ -232,7 +226,7 @@ pub fn Treatment.switches_fairly(self, first: Size) -> Bool {
   }
 }
 
-// This is for the store's rules. `ways_back` mustn't share it.
+// This is for the store's rules. `ways_to_finish` mustn't share it.
 fn Treatment.had_before(self, index: Size, schedule: Schedule) -> Bool {
   schedule == @plan.first_schedule
     or any earlier in 0..index { @decisions[earlier].schedule == schedule }
