@@ -82,7 +82,7 @@ fn Trial.draw(self, edit rng: random.Rng) -> Sending {
   }
 }
 
-// Whether the ticket's words refuse `later`, once `earlier` has been kept.
+// Whether README.md's words refuse `later`, once `earlier` has been kept.
 fn Trial.clashes(self, earlier: Sending, later: Sending) -> Bool {
   earlier.columns.any((one, column) => later.columns.any((other, same) => {
     same == column and any hour in 0..hours {
@@ -92,6 +92,12 @@ fn Trial.clashes(self, earlier: Sending, later: Sending) -> Bool {
       @filled[hour].has(column) and (is_shared or has_moved)
     }
   }))
+}
+
+fn Sending.takes_over_from(self, earlier: Sending) -> Bool {
+  @columns.any(
+    (one, column) => earlier.columns.any((other, same) => same == column and one != other)
+  )
 }
 
 fn Sending.send(self, job: Job, text: Str, is_preview: Bool) -> Reply {
@@ -131,7 +137,7 @@ fn try_one(neighbor: Job, edit rng: random.Rng, edit seen: Set<Text>) {
       seen.add(if index == 0 { "refused by the first" } else { "refused by a later one" })
     } else if would_save {
       expect reply.int_at("file.saved") == otherwise.int_at("file.saved")
-      if kept.size >= 2 { seen.add("taken over") }
+      if kept.any(earlier => sending.takes_over_from(earlier)) { seen.add("taken over") }
       kept.push(sending)
     } else if otherwise.status() == 200 {
       expect reply.int_at("file.saved") == 0

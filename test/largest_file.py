@@ -57,10 +57,10 @@ def logged(minutes, columns):
     return file_of("\n".join([header, *rows]), columns)
 
 
-def filled(start, filler):
+def filled(start, filler, end=""):
     """A file that makes the request as large as it may be."""
-    room = REQUEST_BYTES - len(json.dumps(file_of(start, [0])))
-    return file_of(start + filler * (room // len(json.dumps(filler)[1:-1])), [0])
+    room = REQUEST_BYTES - len(json.dumps(file_of(start + end, [0])))
+    return file_of(start + filler * (room // len(json.dumps(filler)[1:-1])) + end, [0])
 
 
 server = start()
@@ -93,9 +93,15 @@ try:
     for start_of_file, filler in [("", ","), ("At,T0\n", ","), ("At,T0\n,", "1"), ("", "\n")]:
         assert send(filled(start_of_file, filler), 400)["error"] == "bad_file"
 
+    # These have the most rows above the header. In the last, each runs on into the next.
+    for filler in ["x\r", '"\r', 'x","\r']:
+        refusal = send(filled("", filler, "\n2026-01-01 00:00,6\nAt,T0"), 400)
+        assert refusal["message"] == "line 2: it's a reading above the header"
+
     # Values that are added to a reading are written twice, so the last of these writes the most.
     first = logged(range(ROWS), range(24))
     assert send(first)["file"]["saved"] == ROWS * 24
+    assert send(first | {"offset": "-00:01"}, 409)["error"] == "already_used"
     assert send(logged(range(ROWS, 2 * ROWS), [0]) | {"unit": "F"})["file"]["saved"] == ROWS
     last = logged(range(ROWS, 2 * ROWS), range(24)) | {"unit": "F"}
     previewed = send(last | {"preview": True})
