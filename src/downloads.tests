@@ -262,6 +262,7 @@ test "a treatment keeps up to 100 files, and one that saves nothing doesn't coun
     job = new_job()
     for hour in 0..100 { expect counts(job.send(one_row(hour), plain)) == (2, 0, 0) }
     expect refusal(job, one_row(100), plain).starts_with("409 too_many")
+    expect refusal(job, one_row(0), plain.replace("+00:00", "-00:30")).starts_with("409 too_many")
     expect counts(job.send(one_row(99), plain)) == (0, 2, 0)
     expect job.submit(new_year + 100, new_year + 100, `{"a":0}`).status() == 200
 

@@ -118,16 +118,19 @@ pub fn ProbeColumn.is_same_as(self, other: ProbeColumn) -> Bool {
   @heading == other.heading or (@position == other.position and @separator == other.separator)
 }
 
+pub data Layout { header_line: Size, columns: Map<Name, ProbeColumn> }
+
 // Where each probe's values are, in a text that these settings have been accepted for.
-pub fn probe_columns(text: Str, settings: Settings) -> Map<Name, ProbeColumn> {
+pub fn layout(text: Str, settings: Settings) -> Layout {
   header = find_header(lines_of(text), settings.headings(), settings.csv_separator())
-  Map.of(settings.probes.keys(), probe => {
-    heading = unicode.trim(settings.probes[probe])
-    (
-      probe,
-      ProbeColumn { heading, position: header.columns[heading], separator: settings.separator },
-    )
-  })
+  var columns = Map<Name, ProbeColumn>()
+  for probe, named in settings.probes {
+    heading = unicode.trim(named)
+    position = header.columns[heading]
+    columns[probe] = ProbeColumn { heading, position, separator: settings.separator }
+  }
+
+  Layout { header_line: header.line, columns }
 }
 
 // A repeat of the header may repeat the byte order mark too.

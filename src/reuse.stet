@@ -8,15 +8,18 @@ import ./protocol { Name }
 // read from it.
 pub fn check(text: Str, settings: Settings, rows: [Row], copies: [KeptFile], probes: Probes) {
   if copies.is_empty() { return }
-  columns = logger_file.probe_columns(text, settings)
-  times = Map.of(columns.keys(), probe => (probe, times_of(probe, rows)))
+  layout = logger_file.layout(text, settings)
+  times = Map.of(settings.probes.keys(), probe => (probe, times_of(probe, rows)))
   for kept in copies {
-    pairs = sharing_a_column(logger_file.probe_columns(text, kept.settings.value), columns)
+    kept_settings = kept.settings.value
+    kept_layout = logger_file.layout(text, kept_settings)
+    pairs = sharing_a_column(kept_layout.columns, layout.columns)
     if pairs.is_empty() { continue }
 
-    // This goes by the times and not the settings, since "Z" and "+00:00" give the same ones.
-    kept_times = logger_file.times_by_line(text, kept.settings.value)
-    moved = rows.filter(row => kept_times.get(row.line) is some(at) and at != row.reading.at)
+    // Other writes wait for this, so the text is only read again if its times could differ.
+    has_same_clock = kept_layout.header_line == layout.header_line
+      and differ_only_in_probes(kept_settings, settings)
+    moved = if has_same_clock { [] } else { moved_rows(rows, text, kept_settings) }
     for (earlier, probe) in pairs {
       if moved.any(row => row.reading.values.has(probe)) {
         fail already_used(kept, "read one of these columns at other times")
@@ -27,6 +30,16 @@ pub fn check(text: Str, settings: Settings, rows: [Row], copies: [KeptFile], pro
       }
     }
   }
+}
+
+fn differ_only_in_probes(one: Settings, other: Settings) -> Bool {
+  Settings { ..one, probes: other.probes } == other
+}
+
+// Other settings may still give the same times, as "Z" and "+00:00" do.
+fn moved_rows(rows: [Row], text: Str, kept: Settings) -> List<Row> {
+  kept_times = logger_file.times_by_line(text, kept)
+  rows.filter(row => kept_times.get(row.line) is some(at) and at != row.reading.at)
 }
 
 fn times_of(probe: Name, rows: [Row]) -> List<Moment> {
