@@ -90,6 +90,14 @@ jq -n --rawfile text export.csv '{
   - One of these probe columns was read at other times, as by another offset or date order.
 - The reply is the guide with `file` added. That has the `sha256`, how many values were `saved`, `repeated` and `skipped`, and `from` and `through`, which span those that weren't skipped or are null.
 
+These rules can't catch everything, so check for the following yourself:
+
+- **A later header with no named heading.** It's taken for a note, and its rows are read by the first header's columns.
+- **Earlier rows in other columns.** A row above the header is ignored if, by the header's columns, it has no good time or no digit for a probe.
+- **A file whose text differs at all.** With one more row or another line ending, it's a new file, and its values can count a second time.
+
+Wrong settings are put right by abandoning the treatment and entering it again, since a saved value is never changed or removed.
+
 ## Routes
 
 Temperatures are in °C, with at most two decimal places, apart from those in the text of a file in °F. Times are RFC 3339. Every route needs a bearer token, apart from /login and /healthz. A refusal has an `error` code and a `message`.
@@ -123,11 +131,11 @@ A list takes `limit` and `from`. While a page has a `next`, pass that as `from`.
 
 A destination has up to 12 positions and 10 schedules, with up to 365 days in a schedule and a day in a gap. A treatment has up to 100 ice tests, 1,000 decisions and 100,000 readings, sent up to 5,000 and 4 MiB at a time. A decision that leaves only the record to issue is allowed past that limit. Each step rechecks all of its readings while other writes wait, which takes about 1 s for the largest.
 
-A treatment also keeps up to 100 files, each of up to 50,000 lines in a request of 4 MiB. The largest, with 24 values in every row, holds up other writes for about 6 s, even as a preview, and takes the server to about 1.2 GB of memory.
+A treatment also keeps up to 100 files, each of up to 50,000 lines in a request of 4 MiB. The largest, with 24 values in every row, holds up other writes for about 6 s, even as a preview, and takes the server to about 1.2 GB of memory. Megabytes of unmatched quotes above a header of hundreds of columns can take longer than a request may, and get 503.
 
 ## What's proved, and what's tested
 
-The proofs trust the store's library, and are about calls that return. They take the times and values that people enter as true, and know nothing of a reading or a test that was refused. Nor do they cover reading a file's text, so a value that's missed or misread there can still lead to a wrong record. [REVIEWS.md](REVIEWS.md) has such cases.
+The proofs trust the store's library, and are about calls that return. They take the times and values that people enter as true, and know nothing of a reading or a test that was refused. Nor do they cover reading a file's text, or sending it twice, so a value that's missed, misread or counted twice there can still lead to a wrong record. [REVIEWS.md](REVIEWS.md) has such cases.
 
 In an *unbroken stretch* of a treatment's saved readings ([src/facts.stet](src/facts.stet)):
 
@@ -168,7 +176,8 @@ Checked on every write, but not proved: a new record lists just its treatment's 
 
 Only tested:
 
-- How a file's text becomes rows: finding its header and cells, and reading their times, and their temperatures in the unit that was sent. src/logger_file.tests reads back generated tables, and checks that stray quotes in one other column can't hide a value. Two in the same row, on either side of a value, can.
+- How a file's text becomes rows: finding its header and cells, and reading their times, and their temperatures in the unit that was sent. src/logger_file.tests reads back generated tables, and checks that stray quotes in one other column can't hide a value. Two in the same row, on either side of a value, can. It also draws joined downloads and rows above the header, and checks that no value is dropped or given to the wrong probe.
+- That sending a kept file again counts no value twice. src/reuse.tests draws swaps of probes and settings for one text, and checks each `already_used` against a separate model.
 - A file's counts, span and `sha256`, its kept name and other settings, the line that a refusal names, that a preview's reply is the real one, and that a refusal saves nothing.
 - That the routes accept a valid test, placement, batch or file, pass it on as it was sent, and save no value that wasn't sent. The proofs would allow a route that refused everything.
 - That the guide and the decisions are given all of the treatment's readings.

@@ -37,6 +37,8 @@ In the cases below, the destination and the probes are those of TICKET.md. Files
 
 ### Bugs
 
+The first has since been fixed. In the second, the rows above are no longer dropped, and the owner has ruled that such a header may be refused.
+
 1. **A later header that moves the probes' columns is ignored if it lacks one named heading, and warm fruit gets a record.** Send two downloads that were joined, with a row for each hour from 0 to 336:
 
        Time,Front,Back,Air
@@ -57,7 +59,7 @@ In the cases below, the destination and the probes are those of TICKET.md. Files
 
 ### For the owner to decide
 
-Each of these follows a ticket, NOTES.md or README.md, and I saw each happen.
+Each of these followed a ticket, NOTES.md or README.md, and I saw each happen. The owner has since had the first two changed.
 
 - **Sending a file again with another offset earns credit twice.** A file with a row every two hours covered 13 d 22 h. Sent with "+00:00" and then "-03:00", as someone might to mend a slip, it got a record for 14 d 1 h, which lists the same `sha256` twice. The alternative is to refuse a kept text with another offset or date order.
 - **One column can stand for two probes.** Naming a heading twice gets 400, but sending the file once with `{"a": "Front"}` and once with `{"b": "Front"}` doesn't. The record was issued, though Back read 6 °C throughout. The alternative is to refuse that where both probes were in the fruit at once, which still allows a swap.
@@ -82,6 +84,8 @@ In the cases below, the destination, the probes and the files' settings are thos
 
 ### Bugs
 
+The first has since been fixed. The second is still open.
+
 1. **A header is passed over if its line has a CR with no LF, and the warm rows under it are dropped.** Send two downloads that were joined. The first ends its lines with CR CR LF, as Python's `csv` can on Windows, and the second with LF:
 
        Time,Front,Back\r\r\n
@@ -95,7 +99,7 @@ In the cases below, the destination, the probes and the files' settings are thos
 
 ### For the owner to decide
 
-I saw each of these happen. None breaks a rule in NOTES.md or README.md.
+I saw each of these happen. None broke a rule in NOTES.md or README.md. The owner has since had two changed: rows above the header, and a switch that would finish the treatment.
 
 - **A closed officer can keep a way in that nobody can see.** Omar added the officer `x7`, and was then closed. `x7` could still set a destination's rules. No route lists the accounts or says who added them, and the log didn't have the name. The alternative is a list of people, with who added each.
 - **One logger's file can certify several lots.** The same file earned records for MSCU-1 and MSCU-2, with the same `sha256`. That's right if they shared a hold, but not if the wrong file was picked. The alternative is to say in the reply and the preview that another treatment has kept it.
