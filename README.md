@@ -9,6 +9,8 @@ An HTTP service that leads export inspectors through probe checks, precooling an
 
 It listens on `HOST`:`PORT` (127.0.0.1:8080), and keeps its data in the folder `DATA` (data). The first start makes that officer's account. Starting with a new name makes another, which outranks all the earlier ones and so can close them. When you deploy it, set `HOSTS` to the names that it answers to. Take a backup before an upgrade, since an older build may not open the data afterward.
 
+Data from an older build differs in a few ways. A record from before files were kept has no `files`, and a file from before there were units has no `unit`, in a record too. A treatment that was closed before retests could raise a correction keeps its corrections and its credit. Accounts that an older build made from different values of `OFFICER_NAME` may have equal rank, so neither can close the other, but a start with a new name makes one that can close both.
+
 ## A whole treatment
 
 This needs bash, curl and jq. The schedules are a day or two long, to keep it short.
@@ -100,7 +102,7 @@ Wrong settings are put right by abandoning the treatment and entering it again, 
 
 ## Routes
 
-Temperatures are in °C, with at most two decimal places, apart from those in the text of a file in °F. Times are RFC 3339. Every route needs a bearer token, apart from /login and /healthz. A refusal has an `error` code and a `message`.
+Temperatures are in °C, with at most two decimal places, apart from those in the text of a file in °F. Times are RFC 3339. Tests, placements and readings may be dated in the past, but not in the future. The service saves who sent each and when, and takes its time as true. Every route needs a bearer token, apart from /login and /healthz. A refusal has an `error` code and a `message`.
 
 | Route | Body | What it does |
 |-|-|-|

@@ -1,6 +1,7 @@
-// A slow model of one treatment, written from NOTES.md. It keeps just what was entered, and shares
-// no code with the server. Time goes in slots of six hours from slot 0, and temperatures are in
-// hundredths of a degree. A reading's values are kept multiplied by 9, so that one in °F is exact.
+// A slow model of one treatment, written from NOTES.md and README.md. It keeps just what was
+// entered, and shares no code with the server. Time goes in slots of six hours from slot 0, and
+// temperatures are in hundredths of a degree. A reading's values are kept multiplied by 9, so that
+// one in °F is exact.
 
 pub const rules = """
   \{"positions": ["front", "back"], "max_probe_error": 0.3, "lowest_plausible": -3,

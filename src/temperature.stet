@@ -33,7 +33,7 @@ pub Temperature is Json {
 pub fn of_celsius(value: Celsius) -> Temperature {
   claim result.steps == steps_in(value)
 
-  // Rule 11: it's shown and judged as that plain number is.
+  // It's shown and judged as that plain number is.
   claim result.rounded_up() == value
   claim every bound: Degrees { result.is_below(bound) == (value < bound) }
 
