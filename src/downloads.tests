@@ -2,7 +2,7 @@ import tasks
 import time
 import server/scenarios { kill, start }
 import ./main { with_server }
-import ./scenes { Job, grapes, log_in, only_job, plain_job, start_as, time_at }
+import ./scenes { Job, grapes, log_in, only_job, plain_job, start_as, time_at, warm_first }
 
 with scenarios
 
@@ -554,6 +554,24 @@ test "a reading above the header refuses the file" {
   })
 }
 
+test "a reading above the header refuses the file, even if it's early and too long" {
+  with_server(() => {
+    file = "2025-12-31 19:00,6,6,6,6\nTime,Front,Back\n{hourly(0, 0, "0.2,0.2")}"
+    expect refusal(plain_job(0, new_year, warm_first), file, reading_as())
+      == "400 bad_file line 1: it's a reading above the header"
+  })
+}
+
+test "an empty heading may be named, and a later line of units is then taken for a header" {
+  with_server(() => {
+    (job, file) = (plain_job(0, new_year, warm_first), ",Front,Back\n{hourly(0, 1, "0.2,0.2")}")
+    settings = reading_as().replace(`"Time"`, `""`)
+    expect refusal(job, "{file},°C,°C\n", settings)
+      == "400 bad_file line 4: it's a header that lacks a named heading"
+    expect counts(job.send(file, settings)) == (4, 0, 0)
+  })
+}
+
 const annotated = """
   Start,2026-01-01 00:00,Interval,60
   2026-01-01 00:00,Logger started
@@ -583,6 +601,21 @@ test "one column can't stand for two probes that were in the fruit together" {
 
     mended = job.send(file, reading_as(`{"b":"Back"}`))
     expect counts(mended) == (337, 0, 0) and mended.int_at("credit.minutes") == 0
+  })
+}
+
+test "a file that's sent again is told how it clashes, unless a value differs" {
+  with_server(() => {
+    (job, file) = (plain_job(0, new_year, warm_first), "Time,Front,Back\n{hourly(0, 2, "0.2,6")}")
+    expect counts(job.send(file, reading_as(`{"a":"Front"}`))) == (3, 0, 0)
+
+    same_text = "409 already_used file 1 has the same text, and"
+    expect refusal(job, file, reading_as(`{"b":"Front"}`, "Z"))
+      == "{same_text} gave one of these columns to another probe in the fruit"
+    expect refusal(job, file, reading_as(`{"b":"Front"}`, "-03:00"))
+      == "{same_text} read one of these columns at other times"
+    expect refusal(job, file, reading_as(`{"a":"Back","b":"Front"}`))
+      == "409 differs line 2: there's already a different reading at 2026-01-01T00:00:00.000Z"
   })
 }
 

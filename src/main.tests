@@ -10,7 +10,7 @@ import ./model
 import ./protocol { Celsius }
 import ./scenes {
   Job, add_person, cold, job_with_probes, first_officer, grapes, log_in, only_job, open_job,
-  plain_job, start_as, time_at, two_schedules,
+  plain_job, start_as, time_at, two_schedules, warm_first,
 }
 
 with scenarios
@@ -62,6 +62,33 @@ test "an inspector can read a destination's rules, but not set them or add peopl
 
     eve = `{"name":"eve","password":"eve's password","role":"officer"}`
     expect ines.post("/people", eve).status() == 403
+  })
+}
+
+test "destinations are listed by name, a page at a time" {
+  with_server(() => {
+    olga = log_in("olga")
+    for name in ["usa", "china", "japan"] {
+      expect olga.put("/destinations/{name}", usa).status() == 201
+    }
+
+    first = olga.get("/destinations?limit=2")
+    expect first.int_at("destinations.size") == 2
+    expect [0, 1].map(i => first.text_at("destinations.{i}.name")) == ["china", "japan"]
+    last = olga.get("/destinations?limit=2&from={first.text_at("next")}")
+    expect last.int_at("destinations.size") == 1 and last.text_at("destinations.0.name") == "usa"
+    expect not last.body.contains(`"next"`)
+    expect [0, 1_000, 1_001].map(limit => olga.get("/destinations?limit={limit}").status())
+      == [400, 200, 400]
+  })
+}
+
+test "logging out ends just that token" {
+  with_server(() => {
+    job = open_job()
+    elsewhere = Job { ..job, inspector: log_in("ines") }
+    expect job.inspector.post("/logout", "").status() == 204
+    expect job.guide().status() == 401 and elsewhere.guide().status() == 200
   })
 }
 
@@ -655,6 +682,27 @@ test "fruit that was never precooled is offered a schedule that it has met, unti
 
     ended = job.post("abandon", `{"reason":"sold at home"}`)
     expect offers_in(ended).is_empty() and not ended.text_at("instruction").contains("already met")
+  })
+}
+
+test "each schedule that's been met is offered in the destination's order, even with a probe out" {
+  with_server(() => {
+    job = plain_job(rules: warm_first)
+    _ = job.submit(0, 432, `{"a":1.3,"b":1.3}`)
+    guide = job.test_probe("a", -0.1, 433)
+    expect guide.text_at("stage") == "place_probes"
+    expect offers_in(guide) == ["switch warm", "switch mild"]
+    expect [0, 1].map(i => guide.int_at("offers.{i}.credit.minutes")) == [25_920, 23_040]
+    for i in 0..2 {
+      expect guide.json_at("offers.{i}.steps_left") == `["issue_record"]`
+    }
+
+    only_the_record = "so a switch to it leaves only the record to issue."
+    expect guide.text_at("instruction")
+      == "Probe a drifted, so its retest raised the correction "
+        + "of its stay at front from 0.00 °C to 0.10 °C. Place a probe at front. Ready: a. "
+        + "The fruit has already met the schedule warm, {only_the_record} "
+        + "The fruit has already met the schedule mild, {only_the_record}"
   })
 }
 

@@ -96,6 +96,15 @@ pub const two_schedules = """
      \{"name": "mild", "limit": 1.67, "days": 16}]}
   """
 
+// These aren't in order of length, and fruit at 1.3 °C counts as precooled.
+pub const warm_first = """
+  \{"positions": ["front", "back"], "max_probe_error": 0.3, "lowest_plausible": -3,
+   "precool_to": 1.67, "max_gap_minutes": 120, "schedules": [
+     \{"name": "warm", "limit": 2.22, "days": 18},
+     \{"name": "cold", "limit": 1.11, "days": 14},
+     \{"name": "mild", "limit": 1.67, "days": 16}]}
+  """
+
 // Each reading is an hour and its values.
 pub fn Job.submit_each(self, batch: [(Int, Text)]) -> Reply {
   readings = batch.map(((hour, values)) => "\{\"at\":\"{time_at(hour)}\",\"values\":{values}}")
