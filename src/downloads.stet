@@ -8,8 +8,10 @@ import server/http { Request, Response, SignedIn }
 import server/saved_state { Tx }
 import server/verbs { Verbs }
 import ./accounts
+import ./file_settings { Settings, Unit }
 import ./guide { Guide }
-import ./logger_file { FileName, KeptFile, Row, Settings, Summary, Unit }
+import ./kept_file { FileName, KeptFile, Summary }
+import ./logger_file { Row }
 import ./paging
 import ./probes { Reading, Values }
 import ./protocol { Name }

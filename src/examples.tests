@@ -1,7 +1,8 @@
 // Values that the tests share.
 import format { Flat }
 import json
-import ./logger_file { FileName, KeptFile, Settings, Summary }
+import ./file_settings { Settings }
+import ./kept_file { FileName, KeptFile, Summary }
 import ./probes { Reading, Values }
 import ./protocol { Protocol }
 import ./signature { Signature }
@@ -39,7 +40,7 @@ pub fn new_treatment() -> Treatment {
   }
 }
 
-pub fn kept_file(number: Int, name: FileName) -> KeptFile {
+pub fn example_file(number: Int, name: FileName) -> KeptFile {
   settings = `{"time_column": "At", "probes": {"a": "A"}, "date_order": "ymd", "offset": "Z"}`
   summary = Summary {
     sha256: "",

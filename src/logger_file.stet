@@ -1,71 +1,19 @@
 // Reads a logger's download. It refuses what's unclear, since a guess could lose a warm value.
 import csv
 import error
-import format { Flat }
-import json { Json }
 import unicode
-import ./logger_clock { DateOrder, Offset }
+import ./file_settings { Separator, Settings, Unit }
+import ./logger_clock
 import ./probes { Reading, Values }
 import ./protocol { Celsius, Degrees, Name }
-import ./signature { Signature }
 import ./temperature { Fahrenheit, Temperature }
 
 const max_lines = 50_000
 
-// A record quotes each file's name and headings, so without a limit it could be too large to save.
-pub type FileName = Text where it.size <= 1_000, "must be at most 1000 bytes"
-pub type Heading = Text where it.size <= 1_000, "must be at most 1000 bytes"
-
-pub type ProbeHeadings = Map<Name, Heading> where 1 <= it.size <= 24, "must name 1 to 24 probes"
-pub type Separator = Text where it is "," | ";" | "\t", "must be a comma, a semicolon or a tab"
-
-pub type Unit = celsius | fahrenheit
-
-pub Unit is Json {
-  celsius as "C"
-  fahrenheit as "F"
-}
-
-// How to read a file, as its sender gave it.
-pub data Settings {
-  time_column: Heading,
-  date_column: Heading? = none,
-  probes: ProbeHeadings,
-  date_order: DateOrder,
-  offset: Offset,
-  separator: Separator = ",",
-}
-
-pub Settings is Json
-
-// What became of a file's values. `from` and `through` span those that weren't skipped.
-pub data Summary {
-  sha256: Text,
-  saved: Int,
-  repeated: Int,
-  skipped: Int,
-  from: Moment?,
-  through: Moment?,
-}
-
-pub Summary is Json { writes_null = true }
-
-// All that's kept of a file, apart from its text.
-pub data KeptFile {
-  number: Int,
-  name: FileName,
-  settings: Flat<Settings>,
-  unit: Unit? = none,  // This is left out of a file from before there were units, which is in °C.
-  entered: Signature,
-  summary: Flat<Summary>,
-}
-
-pub KeptFile is Json
-
 // A row that has a value. `line` counts the file's first as 1.
 pub data Row { line: Size, reading: Reading }
 
-pub fn read(text: Str, settings: Settings, unit: Unit = :celsius) -> List<Row> {
+pub fn read(text: Str, settings: Settings, unit: Unit) -> List<Row> {
   named = settings.headings()
   if Set.of(named).size < named.size { fail error.bad_request("a heading is named twice") }
   if text.trim_suffix("\n").count("\n") >= max_lines {
@@ -136,15 +84,7 @@ pub fn layout(text: Str, settings: Settings) -> Layout {
 // A repeat of the header may repeat the byte order mark too.
 fn lines_of(text: Str) -> List<Str> { text.lines().map(line => line.trim_prefix("\u{feff}")) }
 
-fn Settings.csv_separator(self) -> csv.Separator { csv.Separator(@separator[0]) }
-
 const leniency = csv.Leniency { quotes: :allow_stray, trim_around_quotes: true }
-
-fn Settings.headings(self) -> List<Text> {
-  var named = [@time_column] + @probes.values()
-  if @date_column is some(heading) { named.push(heading) }
-  named.map(heading => Text(unicode.trim(heading)))
-}
 
 // `columns` says where each named heading is.
 data Header { line: Size, width: Size, columns: Map<Text, Size> }

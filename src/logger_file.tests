@@ -1,5 +1,7 @@
+import json
 import random
 import ./examples { hour, reading }
+import ./file_settings { ProbeHeadings }
 
 // Times count hours from 1970 here.
 fn two_probes(separator: Separator = ",") -> Settings {
@@ -8,6 +10,10 @@ fn two_probes(separator: Separator = ",") -> Settings {
 }
 
 fn row(line: Size, at: Int, values: Str) -> Row { Row { line, reading: reading(at, values) } }
+
+fn read_celsius(text: Str, settings: Settings = two_probes()) -> List<Row> {
+  read(text, settings, :celsius)
+}
 
 fn refusal(text: Str, settings: Settings = two_probes(), unit: Unit = :celsius) -> Text {
   _ = read(text, settings, unit) catch e {
@@ -20,11 +26,11 @@ fn refusal(text: Str, settings: Settings = two_probes(), unit: Unit = :celsius) 
 
 test "the header is the first line with every named heading, whatever junk is above it" {
   above = "\"never closed\nTime,T 1\n\"a\"b,\r,,,,,,,,\n\n1970-01-01 00:00,9,9,9\n"
-  expect read("{above}T 2,Air,Time,T 1\n2,9,1970-01-01 01:00,1", two_probes())
+  expect read_celsius("{above}T 2,Air,Time,T 1\n2,9,1970-01-01 01:00,1")
     == [row(7, 1, `{"a":1,"b":2}`)]
   expect refusal(each(above, "", "time,t 1,t 2")) == "no line has every named heading"
   expect refusal("\nTime,T 1,T 2, T 1 ") == "line 2: the header has a named heading twice"
-  expect read("Time,Air,T 1,Air,T 2", two_probes()) == []
+  expect read_celsius("Time,Air,T 1,Air,T 2") == []
 }
 
 test "a stray quote doesn't hide a reading above the header" {
@@ -43,7 +49,7 @@ test "a heading can't be named twice" {
     Settings { ..two_probes(), time_column: " T 1" },
     Settings { ..two_probes(), date_column: "Time" },
   ] {
-    expect read("Time,T 1,T 2", settings) fails error.Error { status: 400, code: "", .. }
+    expect read_celsius("Time,T 1,T 2", settings) fails error.Error { status: 400, code: "", .. }
   }
 }
 
@@ -52,24 +58,24 @@ test "a byte order mark, CR LF, quotes, spaces and short rows are allowed" {
     + " 1970-01-01 01:00 ,\" -0,25 \",40\" HC,\u{a0}+6\r\n"
     + "\"1970-01-01T02:00\",1.5,\"a \"\"door\"\", ajar\",7\r\n\r\n"
     + "1970-01-01 03:00,2\r\n"
-  expect read(text, two_probes())
+  expect read_celsius(text)
     == [row(2, 1, `{"a":-0.25,"b":6}`), row(3, 2, `{"a":1.5,"b":7}`), row(5, 3, `{"a":2}`)]
 }
 
 test "a tab that separates isn't taken for a space" {
-  expect read("\tTime\tT 1\tT 2\n\t1970-01-01 01:00\t\t \"6\" ", two_probes("\t"))
+  expect read_celsius("\tTime\tT 1\tT 2\n\t1970-01-01 01:00\t\t \"6\" ", two_probes("\t"))
     == [row(2, 1, `{"b":6}`)]
 }
 
 test "a repeat of the header and a row with no value are ignored" {
   text = "Time,T 1,T 2,Air\n\u{feff}Time,T 1,T 2\nPage 1\n,°C,---,5\n  \n1970-01-01 01:00,NaN,6"
-  expect read(text, two_probes()) == [row(6, 1, `{"b":6}`)]
+  expect read_celsius(text) == [row(6, 1, `{"b":6}`)]
 }
 
 test "a cell with a digit has to be a temperature that a batch would accept" {
   start = "Time;T 1;T 2\n1970-01-01 01:00;0;"
   for (cell, value) in [("-10000", "-10000"), ("0,200", "0.2"), ("1e1", "10"), ("-,5", "-0.5")] {
-    expect read(start + cell, two_probes(";")) == [row(2, 1, "\{\"a\":0,\"b\":{value}}")]
+    expect read_celsius(start + cell, two_probes(";")) == [row(2, 1, "\{\"a\":0,\"b\":{value}}")]
   }
 
   for cell in [
@@ -121,13 +127,14 @@ test "a value needs a good time, and a row can't be longer than the header" {
 
 test "a date may have its own column" {
   settings = Settings { ..two_probes(), date_column: "Date" }
-  expect read("Time,T 1,T 2,Date\n1:00,0,6,1970/1/2", settings) == [row(2, 25, `{"a":0,"b":6}`)]
+  expect read_celsius("Time,T 1,T 2,Date\n1:00,0,6,1970/1/2", settings)
+    == [row(2, 25, `{"a":0,"b":6}`)]
   expect refusal("Time,T 1,T 2,Date\n1:00,0,6", settings).starts_with("line 2: it needs a date")
 }
 
 test "a note may run over two lines, but quotes can't hide a row" {
   (start, warm) = ("Time,T 1,Note,T 2\n1970-01-01 01:00,0,", "1970-01-01 02:00,9,")
-  expect read("{start}\"door\r\nopen\",6\n{warm}", two_probes())
+  expect read_celsius("{start}\"door\r\nopen\",6\n{warm}")
     == [row(2, 1, `{"a":0,"b":6}`), row(4, 2, `{"a":9}`)]
   for rest in ["\",0\n{warm}\",0", "\"open,0\n{warm},0", "\"open,6", "\r{warm}"] {
     expect refusal(start + rest).starts_with("line 2: ")
@@ -145,7 +152,7 @@ test "a later header can't move the named columns" {
 
 test "a file has at most 50,000 lines" {
   full = "\n".repeat(49_998) + "Time,T 1,T 2\n1970-01-01 01:00,6"
-  expect read(full + each("", "\n", "\r\n"), two_probes()) == [row(50_000, 1, `{"a":6}`)]
+  expect read_celsius(full + each("", "\n", "\r\n")) == [row(50_000, 1, `{"a":6}`)]
   expect refusal("\n{full}") == "line 50001: a file has at most 50000 lines"
 }
 
@@ -191,7 +198,7 @@ test "any table reads back, however it's written" (
     )
   }
 
-  expect read(text, two_probes(Separator(separator))) == expected
+  expect read_celsius(text, two_probes(Separator(separator))) == expected
 }
 
 type Junk = quote | separator | carriage_return | space | word
@@ -204,7 +211,7 @@ test "whatever is in another column, an accepted file loses no value" (notes: Li
     expected.push(reading(at, `{"a":5,"b":6}`))
   }
 
-  rows = read(text, two_probes()) catch error.Error { code: "bad_file", .. } { return }
+  rows = read_celsius(text) catch error.Error { code: "bad_file", .. } { return }
   expect rows.map(found => found.reading) == expected
 }
 
@@ -254,7 +261,7 @@ test "joined downloads give each probe its own values, or else are refused" (
   if misfit is some(index) {
     expect refusal(text).starts_with("line {2 * index + 1}: ")
   } else {
-    expect read(text, two_probes())
+    expect read_celsius(text)
       == List.filled_by(downloads.size, at => row(2 * at + 2, at, `{"a":1,"b":2}`))
   }
 }
@@ -307,7 +314,7 @@ test "a row that would be a reading below the header is never dropped from above
       + List.filled_by(2, _ => odd_notes[rng.below(odd_notes.size)].replace(",", separator))
     line = order.map(column => all_cells[column]).join(separator)
     if first_reading is none and cells[0] != "Start" and cells.has("6") {
-      expect read("{header}\n{line}", settings).size == 1
+      expect read_celsius("{header}\n{line}", settings).size == 1
       first_reading = text.count("\n") + 1
     }
 

@@ -1,7 +1,7 @@
 // The treatment record, which says that a lot has met its destination's schedule.
 import error
 import json { Json }
-import ./logger_file { KeptFile }
+import ./kept_file { KeptFile }
 import ./probes { IceTest, Placement }
 import ./protocol { Degrees, Protocol, Schedule }
 import ./signature { Signature }

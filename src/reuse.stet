@@ -1,6 +1,8 @@
 // Keeps a file that's sent again from making one of its values count twice.
 import error
-import ./logger_file { KeptFile, ProbeColumn, Row, Settings }
+import ./file_settings { Settings }
+import ./kept_file { KeptFile }
+import ./logger_file { ProbeColumn, Row }
 import ./probes { Probes }
 import ./protocol { Name }
 

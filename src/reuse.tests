@@ -2,7 +2,8 @@
 import json { Json }
 import random
 import server/scenarios { Reply }
-import ./examples { kept_file }
+import ./examples { example_file }
+import ./file_settings { ProbeHeadings }
 import ./main { with_server }
 import ./protocol { Degrees }
 import ./scenes { Job, grapes, open_job, time_at }
@@ -166,20 +167,23 @@ test "the same goes for any other sendings" (seed: u64) {
 
 test "a file that an older build kept is compared too, even if it would now be refused" {
   text = "At,B,Air\n1970-01-01 00:00,6\nAt,B,A\n1970-01-01 01:00,0,0\nAt,B\n1970-01-01 02:00,0"
-  var kept = kept_file(7, "old.csv")
-  kept.settings.value.probes = json.decode<logger_file.ProbeHeadings>(`{"a": "A", "b": "B"}`)
-  expect logger_file.read(text, kept.settings.value) fails error.Error { code: "bad_file", .. }
+  var kept = example_file(7, "old.csv")
+  kept.settings.value.probes = json.decode<ProbeHeadings>(`{"a": "A", "b": "B"}`)
+  expect logger_file.read(text, kept.settings.value, :celsius) fails error.Error {
+    code: "bad_file",
+    ..,
+  }
 
   // The warm row that it dropped can still be brought in.
   var settings = copy kept.settings.value
-  settings.probes = json.decode<logger_file.ProbeHeadings>(`{"b": "B"}`)
-  check(text, settings, logger_file.read(text, settings), [kept], Probes())
+  settings.probes = json.decode<ProbeHeadings>(`{"b": "B"}`)
+  check(text, settings, logger_file.read(text, settings, :celsius), [kept], Probes())
 
   settings.offset = "-03:00"
   expect check(
     text,
     settings,
-    logger_file.read(text, settings),
+    logger_file.read(text, settings, :celsius),
     [kept],
     Probes(),
   ) fails error.Error { code: "already_used", .. }

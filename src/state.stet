@@ -5,7 +5,7 @@ import server/saved_state { Tx }
 import server/store
 import ./accounts { Role }
 import ./facts
-import ./logger_file { KeptFile }
+import ./kept_file { KeptFile }
 import ./probes { Probes, Reading, Values, heed_retests }
 import ./protocol { Protocol }
 import ./record { Record }

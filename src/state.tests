@@ -1,7 +1,7 @@
 // These tests break each rule that `State.rules` checks, on purpose. The routes never do, so
 // nothing else would notice if a rule were weakened or removed.
-import ./examples { ines, new_treatment, hour, kept_file, reading, usa_protocol }
-import ./logger_file { FileName }
+import ./examples { ines, new_treatment, hour, example_file, reading, usa_protocol }
+import ./kept_file { FileName }
 import ./protocol { Celsius, Name, Schedule }
 import ./treatment { Choice, Decision }
 
@@ -138,7 +138,7 @@ test "an addition is only saved once, and to an open treatment" {
 }
 
 fn State.put_file(edit self, number: Int, name: FileName = "a.csv", text: Str = "At,A") {
-  @files.put(("t", number), kept_file(number, name))
+  @files.put(("t", number), example_file(number, name))
   @file_texts.put(("t", number), text)
 }
 
@@ -156,7 +156,7 @@ test "a kept file is never changed or removed" {
 test "a file is kept with its text, for an open treatment" {
   rule = "a file is kept with its text, for an open treatment"
   var before = with_treatment()
-  expect broken_rule(before, state => state.files.put(("t", 1), kept_file(1, "a.csv"))) == rule
+  expect broken_rule(before, state => state.files.put(("t", 1), example_file(1, "a.csv"))) == rule
   before.close()
   expect broken_rule(before, state => state.put_file(1)) == rule
 }
@@ -290,7 +290,7 @@ test "a record lists its treatment's files" {
     _ = state.records.update("t", issued => issued.files = match each(0..3) {
       0 => none
       1 => some([])
-      else => some([kept_file(1, "b.csv")])
+      else => some([example_file(1, "b.csv")])
     })
   }) == "a record lists its treatment's files"
 }
