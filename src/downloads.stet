@@ -17,6 +17,7 @@ import ./probes { Reading, Values }
 import ./protocol { Name }
 import ./readings
 import ./reuse
+import ./sheet
 import ./signature { Signature }
 import ./state { database, State }
 import ./treatment { Treatment }
@@ -116,7 +117,7 @@ fn add_values(
     batch,
     entered,
   ) catch refused {
-    fail logger_file.on_line(lines[refused.index], refused.error)
+    fail sheet.on_line(lines[refused.index], refused.error)
   }
 
   readings.check_count(state.readings, id)

@@ -1,7 +1,7 @@
 import json
 import random
 import ./examples { hour, reading }
-import ./file_settings { ProbeHeadings }
+import ./file_settings { ProbeHeadings, Separator }
 
 // Times count hours from 1970 here.
 fn two_probes(separator: Separator = ",") -> Settings {
