@@ -2,16 +2,12 @@ import tasks
 import time
 import server/scenarios { kill, start }
 import ./main { with_server }
-import ./scenes { Job, grapes, log_in, only_job, plain_job, start_as, time_at, warm_first }
+import ./scenes {
+  Job, grapes, log_in, only_job, job_with_exact_probes, job_with_probe_errors, start_as, time_at,
+  two_schedules, warm_first,
+}
 
 with scenarios
-
-// These scenes count hours from 2026-01-01T00:00:00Z, a year before the others do.
-const new_year = -365 * 24
-
-fn new_job() -> Job { plain_job(0, new_year) }
-
-fn at(hour: Int) -> Moment { time_at(new_year + hour) }
 
 const sample = """
   Contenedor;MSCU 40" HC
@@ -54,32 +50,34 @@ fn span(reply: scenarios.Reply) -> (Moment?, Moment?) {
 
 // Both probes read 0.2 from hour 0 through `hours`.
 fn steady_file(hours: Int, step: Duration) -> Text {
-  rows =
-    List.filled_by(hours * 1h / step + 1, i => "{"{at(0) + i * step}".first_bytes(16)},0.2,0.2\n")
+  rows = List.filled_by(
+    hours * 1h / step + 1,
+    i => "{"{time_at(0) + i * step}".first_bytes(16)},0.2,0.2\n",
+  )
   "Time,USDA 1,USDA 2\n{rows.join("")}"
 }
 
 fn expect_takes_the_sample(job: Job) {
   sent = job.send(sample)
-  expect counts(sent) == (5, 0, 2) and span(sent) == (at(0), at(2))
+  expect counts(sent) == (5, 0, 2) and span(sent) == (time_at(0), time_at(2))
   expect sent.text_at("file.sha256") == sample_sha256
   expect sent.text_at("stage") == "hold_cold" and sent.int_at("credit.minutes") == 120
   expect sent.body == "{job.guide().body.trim_suffix("}")},\"file\":{sent.json_at("file")}}"
 
   listed = job.readings()
   expect listed.int_at("readings.size") == 3
-  expect [0, 1, 2].map(i => listed.text_at("readings.{i}.at")) == [0, 1, 2].map(i => "{at(i)}")
+  expect [0, 1, 2].map(i => listed.text_at("readings.{i}.at")) == [0, 1, 2].map(i => "{time_at(i)}")
   expect [0, 1, 2].map(i => listed.json_at("readings.{i}.values"))
     == [`{"a":0.40,"b":0.60}`, `{"a":-0.25}`, `{"a":0.30,"b":0.50}`]
 }
 
 test "a file's values are saved, apart from those from before their probes were placed" {
-  with_server(() => expect_takes_the_sample(new_job()))
+  with_server(() => expect_takes_the_sample(job_with_exact_probes()))
 }
 
 test "a file whose values are all early saves nothing, and has no span" {
   with_server(() => {
-    job = new_job()
+    job = job_with_exact_probes()
     sent = job.send(sample, chilean.replace("-03:00", "+00:00"))
     expect counts(sent) == (0, 0, 7) and job.readings().int_at("readings.size") == 0
     expect sent.json_at("file.from") == "null" and sent.json_at("file.through") == "null"
@@ -89,12 +87,12 @@ test "a file whose values are all early saves nothing, and has no span" {
 
 test "a logger's history may be sent again, and a new warm value in it breaks the stretch" {
   with_server(() => {
-    job = new_job()
+    job = job_with_exact_probes()
     _ = job.send(sample)
     expect counts(job.send(sample)) == (0, 5, 2) and job.files().int_at("files.size") == 1
     longer = job.send("{sample}1/1/2026 0:00;;0,2;6")
-    expect counts(longer) == (2, 5, 2) and span(longer) == (at(0), at(3))
-    expect longer.text_at("stage") == "decide" and longer.text_at("open_break.at") == "{at(3)}"
+    expect counts(longer) == (2, 5, 2) and span(longer) == (time_at(0), time_at(3))
+    expect longer.text_at("stage") == "decide" and longer.text_at("open_break.at") == "{time_at(3)}"
     expect longer.text_at("open_break.cause") == "warm_spell"
     expect job.files().int_at("files.size") == 2 and job.files("/1").text_at("text") == sample
     expect job.files().int_at("files.1.number") == 2 and job.files("/2").int_at("repeated") == 5
@@ -103,12 +101,12 @@ test "a logger's history may be sent again, and a new warm value in it breaks th
 
 test "a file's rows may be in any order, and those for one time are merged" {
   with_server(() => {
-    job = new_job()
+    job = job_with_exact_probes()
     rows =
       "2026-01-01 02:00,0.1\n2026-01-01 00:00,0,0\n2026-01-01 02:00,0.10,-127\n2026-01-01 01:00,0"
     sent = job.send("Time,USDA 1,USDA 2\n{rows}", plain)
-    expect counts(sent) == (5, 1, 0) and span(sent) == (at(0), at(2))
-    expect sent.text_at("placements.1.faulty_from") == "{at(2)}"
+    expect counts(sent) == (5, 1, 0) and span(sent) == (time_at(0), time_at(2))
+    expect sent.text_at("placements.1.faulty_from") == "{time_at(2)}"
     expect job.readings().json_at("readings.2.added.0.values") == `{"b":-127.00}`
   })
 }
@@ -118,7 +116,7 @@ fn Job.everything(self) -> List<Text> { [@guide().body, @readings().body, @files
 
 test "a preview gives the reply that sending it would, and changes nothing" {
   with_server(() => {
-    plain_one = new_job()
+    plain_one = job_with_exact_probes()
     job = Job { ..plain_one, inspector: plain_one.inspector.with_header("idempotency-key", "k") }
     text = sample + each("", "1/1/2026 0:00;;0,2;-127")
     before = job.everything()
@@ -147,7 +145,7 @@ fn refusal(job: Job, text: Str, settings: Str = chilean) -> Text {
 
 test "a refusal names its line, and saves nothing" {
   with_server(() => {
-    job = new_job()
+    job = job_with_exact_probes()
     for (line, expected) in [
       ("31/02/2026 00:00;;0,2;0,2", "400 bad_file line 8: "),
       ("01/01/2026 01:00 PM;;0,2;0,2", "400 bad_file line 8: "),
@@ -168,7 +166,7 @@ test "a refusal names its line, and saves nothing" {
 
 test "settings that don't fit the file or the treatment are refused" {
   with_server(() => {
-    job = new_job()
+    job = job_with_exact_probes()
     many = List.filled_by(24, i => "\"p{i}\":\"{i}\"").join(",")
     for (good, bad, expected) in [
       ("USDA 2", "USDA 3", "400 bad_file"),
@@ -198,7 +196,7 @@ const marked = `"date_column":"Date","time_column":"Time","probes":{"a":"Temp"},
 
 test "two loggers' files are merged, whatever their clocks and formats" {
   with_server(() => {
-    job = new_job()
+    job = job_with_exact_probes()
     officer = Job { ..job, inspector: log_in("olga") }
     tabbed = `"time_column":"Time","probes":{"b":"Temp"},"date_order":"ymd","offset":"-04:00",`
       + `"separator":"\t"`
@@ -206,7 +204,8 @@ test "two loggers' files are merged, whatever their clocks and formats" {
     expect counts(officer.send("Time\tTemp\n2026-01-01 20:00:00\t0.3", tabbed)) == (1, 0, 0)
 
     listed = job.readings()
-    expect listed.int_at("readings.size") == 1 and listed.text_at("readings.0.at") == "{at(24)}"
+    expect listed.int_at("readings.size") == 1
+      and listed.text_at("readings.0.at") == "{time_at(24)}"
     expect listed.json_at("readings.0.values") == `{"a":0.20,"b":0.30}`
     expect listed.text_at("readings.0.entered.by") == "ines"
     expect listed.json_at("readings.0.added.0.values") == `{"b":0.30}`
@@ -222,18 +221,18 @@ test "two loggers' files are merged, whatever their clocks and formats" {
 
 test "a spare on the same channel takes the file's values from its placement on" {
   with_server(() => {
-    (job, file) = (new_job(), steady_file(336, 1h))
-    _ = (job.test_probe("c", 0, new_year + 100), job.place("front", "c", new_year + 100))
+    (job, file) = (job_with_exact_probes(), steady_file(336, 1h))
+    _ = (job.test_probe("c", 0, 100), job.place("front", "c", 100))
     expect counts(job.send(file, plain)) == (674, 0, 0)
     again = job.send(file, plain.replace(`"a":"USDA 1","b":"USDA 2"`, `"c":"USDA 1"`))
-    expect counts(again) == (237, 0, 100) and span(again) == (at(100), at(336))
+    expect counts(again) == (237, 0, 100) and span(again) == (time_at(100), time_at(336))
     expect again.text_at("stage") == "issue_record" and again.int_at("credit.minutes") == 20_160
   })
 }
 
 test "a file is listed with its settings and what became of it, and only by its own treatment" {
   with_server(() => {
-    job = new_job()
+    job = job_with_exact_probes()
     sent = job.send(sample)
     entered = job.readings().json_at("readings.0.entered")
     fields = "\"number\":1,\"name\":\"reefer.csv\",{chilean},\"unit\":\"C\",\"entered\":{entered},"
@@ -254,21 +253,24 @@ test "a file is listed with its settings and what became of it, and only by its 
 }
 
 fn one_row(hour: Int, cells: Str = "0,0") -> Text {
-  "Time,USDA 1,USDA 2\n{"{at(hour)}".first_bytes(16)},{cells}"
+  "Time,USDA 1,USDA 2\n{"{time_at(hour)}".first_bytes(16)},{cells}"
 }
 
 test "a treatment keeps up to 100 files, and one that saves nothing doesn't count" {
   with_server(() => {
-    job = new_job()
+    job = job_with_exact_probes()
     for hour in 0..100 { expect counts(job.send(one_row(hour), plain)) == (2, 0, 0) }
     expect refusal(job, one_row(100), plain).starts_with("409 too_many")
     expect refusal(job, one_row(0), plain.replace("+00:00", "-00:30")).starts_with("409 too_many")
     expect counts(job.send(one_row(99), plain)) == (0, 2, 0)
-    expect job.submit(new_year + 100, new_year + 100, `{"a":0}`).status() == 200
+    expect job.submit(100, 100, `{"a":0}`).status() == 200
 
     listed = job.files()
     expect listed.int_at("files.size") == 100
-    for index in 0..100 { expect listed.text_at("files.{index}.from") == "{at(index)}" }
+    for index in 0..100 {
+      expect listed.text_at("files.{index}.from") == "{time_at(index)}"
+    }
+
     next = job.files("?from={job.files("?limit=99").text_at("next")}")
     expect next.int_at("files.size") == 1 and next.int_at("files.0.number") == 100
   })
@@ -276,7 +278,7 @@ test "a treatment keeps up to 100 files, and one that saves nothing doesn't coun
 
 test "of files that are sent at once, each that saves a value gets a number of its own" {
   with_server(() => {
-    job = new_job()
+    job = job_with_exact_probes()
     texts = [one_row(0, "0.1"), one_row(0, "0.2"), one_row(0, ",6")]
     statuses = simulate(only: [], () => tasks.map_index(3, i => job.send(texts[i], plain).status()))
     expect statuses[..2].sorted() == [200, 409] and statuses[2] == 200
@@ -290,7 +292,7 @@ test "of files that are sent at once, each that saves a value gets a number of i
 
 test "whatever fails, a file is kept with all of its values or not at all, and can be sent again" {
   with_server(() => {
-    job = new_job()
+    job = job_with_exact_probes()
     reply = simulate(() => job.send(sample))
     kept = (job.files().int_at("files.size"), job.readings().int_at("readings.size"))
     expect kept == (1, 3) or (kept == (0, 0) and reply.end is not :status(200))
@@ -302,7 +304,7 @@ test "whatever fails, a file is kept with all of its values or not at all, and c
 test "a record lists the file that it rests on, and then no other is taken" {
   set_time_limit(120s)
   with_server(() => {
-    (job, file) = (new_job(), steady_file(432, 1m))
+    (job, file) = (job_with_exact_probes(), steady_file(432, 1m))
     sent = job.send(file, plain)
     expect counts(sent) == (51_842, 0, 0)
     issued = job.post("record")
@@ -321,7 +323,7 @@ test "a record lists the file that it rests on, and then no other is taken" {
 
 test "when a record races with a file's warm value, exactly one of them gets in" {
   with_server(() => {
-    job = new_job()
+    job = job_with_exact_probes()
     _ = job.send(steady_file(336, 2h), plain)
     statuses = simulate(only: [], () => tasks.map_index(2, i => {
       if i == 0 { job.post("record").status() } else { job.send(one_row(1, "6"), plain).status() }
@@ -355,7 +357,7 @@ fn Job.each_reading(self, field: Str) -> List<Text> {
 
 test "a file in °F is saved in °C, and is kept as it was sent" {
   with_server(() => {
-    job = new_job()
+    job = job_with_exact_probes()
     sent = job.send(us_sample, us)
     expect counts(sent) == (5, 0, 2)
     expect sent.text_at("stage") == "hold_cold" and sent.int_at("credit.minutes") == 120
@@ -370,7 +372,7 @@ test "a file in °F is saved in °C, and is kept as it was sent" {
 
 test "a file's unit is C unless it's given as F, in a preview too" {
   with_server(() => {
-    job = new_job()
+    job = job_with_exact_probes()
     for settings in [us_columns, us_columns + `,"unit":"C"`] {
       warm = job.preview(us_sample.replace("Air", "Air (°F)"), settings)
       expect counts(warm) == (5, 0, 2)
@@ -400,16 +402,16 @@ test "a file's unit is C unless it's given as F, in a preview too" {
 
 test "a value in °F may repeat a batch's" {
   with_server(() => {
-    job = new_job()
-    _ = job.submit(new_year, new_year, `{"a":0.4,"b":0.6}`)
+    job = job_with_exact_probes()
+    _ = job.submit(0, 0, `{"a":0.4,"b":0.6}`)
     expect counts(job.send(us_sample, us)) == (3, 2, 2)
   })
 }
 
 test "a value in °F may differ from a batch's" {
   with_server(() => {
-    job = new_job()
-    _ = job.submit(new_year, new_year, `{"a":0.9,"b":0.6}`)
+    job = job_with_exact_probes()
+    _ = job.submit(0, 0, `{"a":0.9,"b":0.6}`)
     expect refusal(job, us_sample, us).starts_with("409 differs line 3: ")
   })
 }
@@ -421,11 +423,11 @@ fn fortnight(at_100: Str) -> Text {
 
 test "a value in °F is corrected, and the record lists its file's unit" {
   with_server(() => {
-    job = plain_job(-0.2, new_year)
+    job = job_with_probe_errors(-0.2, 0, two_schedules)
     warm = job.preview(fortnight("33.8"), plain_in_f)
     expect warm.text_at("stage") == "decide" and warm.int_at("credit.minutes") == 14_100
     expect warm.text_at("open_break.cause") == "warm_spell"
-    expect warm.text_at("open_break.at") == "{at(100)}"
+    expect warm.text_at("open_break.at") == "{time_at(100)}"
     if each(true, false) {
       expect job.send(fortnight("33.8"), plain_in_f).body == warm.body
       return
@@ -440,21 +442,21 @@ test "a value in °F is corrected, and the record lists its file's unit" {
 
 test "a cell in °F may be unreadable or implausible" {
   with_server(() => {
-    job = new_job()
+    job = job_with_exact_probes()
     for cell in ["32.9 F", "32.123"] {
       expect refusal(job, "{us_sample}01/01/2026 03:00,,{cell},32.9", us)
         .starts_with("400 bad_file line 6: ")
     }
 
     sent = job.send("{us_sample}01/01/2026 03:00,,23,32.9", us)
-    expect sent.text_at("placements.0.faulty_from") == "{at(3)}"
+    expect sent.text_at("placements.0.faulty_from") == "{time_at(3)}"
   })
 }
 
 // 34 °F is 1.111… °C, and 33.99 °F is 1.105… °C.
 test "a value in °F that's above the limit by under a hundredth doesn't precool, and is a break" {
   with_server(() => {
-    job = new_job()
+    job = job_with_exact_probes()
     expect job.preview(one_row(0, "34,32"), plain_in_f).text_at("stage") == "precool"
     expect job.preview(one_row(0, "33.99,32"), plain_in_f).text_at("stage") == "hold_cold"
     expect job.preview(fortnight("33.99"), plain_in_f).text_at("stage") == "issue_record"
@@ -469,10 +471,10 @@ test "a value in °F that's above the limit by under a hundredth doesn't precool
 // 26.59 °F is −3.005… °C, and 26.6 °F is −3 °C.
 test "a value in °F that's implausible by under a hundredth makes its probe faulty" {
   with_server(() => {
-    job = new_job()
+    job = job_with_exact_probes()
     expect job.preview(fortnight("26.6"), plain_in_f).text_at("stage") == "issue_record"
     sent = job.send(fortnight("26.59"), plain_in_f)
-    expect sent.text_at("placements.0.faulty_from") == "{at(100)}"
+    expect sent.text_at("placements.0.faulty_from") == "{time_at(100)}"
     expect job.post("record").text_at("error") == "not_complete"
   })
 }
@@ -480,7 +482,7 @@ test "a value in °F that's implausible by under a hundredth makes its probe fau
 // These are 0.011… and 0.016… °C.
 test "values that are shown alike still differ, after a restart too" {
   with_server(() => {
-    job = new_job()
+    job = job_with_exact_probes()
     _ = job.send(one_row(0, "32.02"), plain_in_f)
     kill()
     start([])
@@ -488,14 +490,14 @@ test "values that are shown alike still differ, after a restart too" {
     expect counts(job.send(one_row(0, "32.02"), plain_in_f)) == (0, 1, 0)
     expect refusal(job, one_row(0, "32.03"), plain_in_f).starts_with("409 differs line 2: ")
     for values in [`{"a":0.01}`, `{"a":0.02}`] {
-      expect job.submit(new_year, new_year, values).text_at("error") == "differs"
+      expect job.submit(0, 0, values).text_at("error") == "differs"
     }
   })
 }
 
 test "files in both units are merged, and outlast a restart" {
   with_server(() => {
-    job = new_job()
+    job = job_with_exact_probes()
     rows = "Time,USDA 1,USDA 2\n2026-01-01 00:00,CELLS\n2026-01-01 01:00,CELLS"
     _ = (
       job.send(rows.replace("CELLS", "32.9,"), plain_in_f),
@@ -520,12 +522,12 @@ fn reading_as(probes: Str = `{"a":"Front","b":"Back"}`, offset: Str = "+00:00") 
 // A row for every `step` hours, including the last.
 fn hourly(first: Int, last: Int, cells: Str, step: Int = 1) -> Text {
   hours = List.filled_by((last - first) / step + 1, i => first + i * step)
-  hours.map(hour => "{"{at(hour)}".first_bytes(16).replace("T", " ")},{cells}\n").join("")
+  hours.map(hour => "{"{time_at(hour)}".first_bytes(16).replace("T", " ")},{cells}\n").join("")
 }
 
 test "a second header has to keep every named heading in its column" {
   with_server(() => {
-    job = new_job()
+    job = job_with_exact_probes()
     (first, second) =
       ("Time,Front,Back,Air\n{hourly(0, 99, "0.2,0.2,-1")}", hourly(100, 336, "-1,0.2,6"))
     for header in ["Hora,Air,Front,Back", "Time,Air,Front", "Time,Front,Air"] {
@@ -540,7 +542,8 @@ test "a second header has to keep every named heading in its column" {
 
 test "a reading above the header refuses the file" {
   with_server(() => {
-    (job, download) = (new_job(), "Time,Front,Back,Air\n{hourly(0, 336, "0.2,0.2,-1")}")
+    (job, download) =
+      (job_with_exact_probes(), "Time,Front,Back,Air\n{hourly(0, 336, "0.2,0.2,-1")}")
     for (above, line) in [
       ("Time,Front,Back\r\r\n2026-01-05 04:30,6,6\r\r\n", 2),
       ("Time,Front,Back\r2026-01-05 04:30,6,6\r\n", 1),
@@ -557,14 +560,14 @@ test "a reading above the header refuses the file" {
 test "a reading above the header refuses the file, even if it's early and too long" {
   with_server(() => {
     file = "2025-12-31 19:00,6,6,6,6\nTime,Front,Back\n{hourly(0, 0, "0.2,0.2")}"
-    expect refusal(plain_job(0, new_year, warm_first), file, reading_as())
+    expect refusal(job_with_exact_probes(warm_first), file, reading_as())
       == "400 bad_file line 1: it's a reading above the header"
   })
 }
 
 test "an empty heading may be named, and a later line of units is then taken for a header" {
   with_server(() => {
-    (job, file) = (plain_job(0, new_year, warm_first), ",Front,Back\n{hourly(0, 1, "0.2,0.2")}")
+    (job, file) = (job_with_exact_probes(warm_first), ",Front,Back\n{hourly(0, 1, "0.2,0.2")}")
     settings = reading_as().replace(`"Time"`, `""`)
     expect refusal(job, "{file},°C,°C\n", settings)
       == "400 bad_file line 4: it's a header that lacks a named heading"
@@ -584,14 +587,14 @@ const annotated = """
 
 test "a dated note isn't taken for a reading, nor an alarm that names a column for a header" {
   with_server(() => {
-    sent = new_job().send(annotated, reading_as())
+    sent = job_with_exact_probes().send(annotated, reading_as())
     expect counts(sent) == (4, 0, 0) and sent.int_at("credit.minutes") == 60
   })
 }
 
 test "one column can't stand for two probes that were in the fruit together" {
   with_server(() => {
-    (job, file) = (new_job(), "Time,Front,Back\n{hourly(0, 336, "0.2,6")}")
+    (job, file) = (job_with_exact_probes(), "Time,Front,Back\n{hourly(0, 336, "0.2,6")}")
     expect counts(job.send(file, reading_as(`{"a":"Front"}`))) == (337, 0, 0)
 
     mistaken = reading_as(`{"b":"Front"}`)
@@ -606,7 +609,7 @@ test "one column can't stand for two probes that were in the fruit together" {
 
 test "a file that's sent again is told how it clashes, unless a value differs" {
   with_server(() => {
-    (job, file) = (plain_job(0, new_year, warm_first), "Time,Front,Back\n{hourly(0, 2, "0.2,6")}")
+    (job, file) = (job_with_exact_probes(warm_first), "Time,Front,Back\n{hourly(0, 2, "0.2,6")}")
     expect counts(job.send(file, reading_as(`{"a":"Front"}`))) == (3, 0, 0)
 
     same_text = "409 already_used file 1 has the same text, and"
@@ -621,16 +624,16 @@ test "a file that's sent again is told how it clashes, unless a value differs" {
 
 test "a faulty probe is still in the fruit, so its column isn't free" {
   with_server(() => {
-    (job, file) = (new_job(), "Time,Front,Back\n{hourly(0, 2, "-127,6")}")
+    (job, file) = (job_with_exact_probes(), "Time,Front,Back\n{hourly(0, 2, "-127,6")}")
     faulty = job.send(file, reading_as(`{"a":" Front"}`))
-    expect faulty.text_at("placements.0.faulty_from") == "{at(0)}"
+    expect faulty.text_at("placements.0.faulty_from") == "{time_at(0)}"
     expect refusal(job, file, reading_as(`{"b":"Front"}`)).starts_with("409 already_used file 1 ")
   })
 }
 
 test "of two sendings at once that give one column to two probes, just one gets in" {
   with_server(() => {
-    (job, file) = (new_job(), "Time,Front,Back\n{hourly(0, 2, "0.2,6")}")
+    (job, file) = (job_with_exact_probes(), "Time,Front,Back\n{hourly(0, 2, "0.2,6")}")
     settings = [`{"a":"Front"}`, `{"b":"Front"}`].map(probes => reading_as(probes))
     statuses =
       simulate(only: [], () => tasks.map_index(2, i => job.send(file, settings[i]).status()))
@@ -642,7 +645,7 @@ test "of two sendings at once that give one column to two probes, just one gets 
 
 test "a file can't earn credit twice by being sent with another offset" {
   with_server(() => {
-    (job, file) = (new_job(), "Time,Front,Back\n{hourly(0, 334, "0.2,0.2", step: 2)}")
+    (job, file) = (job_with_exact_probes(), "Time,Front,Back\n{hourly(0, 334, "0.2,0.2", step: 2)}")
     sent = job.send(file, reading_as())
     expect counts(sent) == (336, 0, 0) and sent.int_at("credit.minutes") == 20_040
 
@@ -661,7 +664,7 @@ test "a file can't earn credit twice by being sent with another offset" {
     }
 
     for (probe, position) in [("a", "front"), ("b", "back")] {
-      _ = (other.test_probe(probe, 0, new_year), other.place(position, probe, new_year))
+      _ = (other.test_probe(probe, 0), other.place(position, probe))
     }
 
     expect counts(other.send(file, shifted)) == (336, 0, 0)
@@ -670,8 +673,8 @@ test "a file can't earn credit twice by being sent with another offset" {
 
 test "a spare takes over a column only at the times that it was read at" {
   with_server(() => {
-    (job, file) = (new_job(), "Time,Front,Back\n{hourly(0, 336, "0.2,0.2")}")
-    _ = (job.test_probe("c", 0, new_year + 100), job.place("front", "c", new_year + 100))
+    (job, file) = (job_with_exact_probes(), "Time,Front,Back\n{hourly(0, 336, "0.2,0.2")}")
+    _ = (job.test_probe("c", 0, 100), job.place("front", "c", 100))
     expect counts(job.send(file, reading_as())) == (674, 0, 0)
     expect refusal(job, file, reading_as(`{"c":"Front"}`, "-03:00"))
       .starts_with("409 already_used file 1 ")
@@ -681,7 +684,7 @@ test "a spare takes over a column only at the times that it was read at" {
 }
 
 // The build of saved/0004, which kept no files, wrote this data folder and this record. One of its
-// treatments was recorded, and the other is as `new_job` leaves it.
+// treatments was recorded, and the other is as `job_with_exact_probes` leaves it.
 const old_data = embed "golden/saved-0004/"
 const old_record: [u8] = embed "golden/saved-0004-record.json"
 

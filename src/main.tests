@@ -9,8 +9,8 @@ import ./histories
 import ./model
 import ./protocol { Celsius }
 import ./scenes {
-  Job, add_person, cold, job_with_probes, first_officer, grapes, log_in, only_job, open_job,
-  plain_job, start_as, time_at, two_schedules, warm_first,
+  Job, add_person, cold, job_with_probe_errors, first_officer, grapes, log_in, only_job,
+  job_without_probes, job_with_exact_probes, start_as, time_at, two_schedules, warm_first,
 }
 
 with scenarios
@@ -85,7 +85,7 @@ test "destinations are listed by name, a page at a time" {
 
 test "logging out ends just that token" {
   with_server(() => {
-    job = open_job()
+    job = job_without_probes()
     elsewhere = Job { ..job, inspector: log_in("ines") }
     expect job.inspector.post("/logout", "").status() == 204
     expect job.guide().status() == 401 and elsewhere.guide().status() == 200
@@ -168,7 +168,7 @@ test "a person can replace the password that an officer gave them" {
 
 test "a treatment needs a known destination and one of its schedules" {
   with_server(() => {
-    job = open_job()
+    job = job_without_probes()
     expect job.guide().text_at("stage") == "test_probes"
     for (good, bad, field) in [("usa", "japan", "destination"), ("cold", "icy", "schedule")] {
       refused = job.inspector.post("/treatments", grapes.replace(good, bad))
@@ -179,7 +179,7 @@ test "a treatment needs a known destination and one of its schedules" {
 
 test "a destination's new rules only reach new treatments" {
   with_server(() => {
-    job = open_job()
+    job = job_without_probes()
     expect log_in("olga").put("/destinations/usa", usa.replace("14", "15")).status() == 200
     expect job.guide().int_at("schedule.days") == 14
     expect job.inspector.post("/treatments", grapes).int_at("schedule.days") == 15
@@ -188,7 +188,7 @@ test "a destination's new rules only reach new treatments" {
 
 test "the guide leads through testing and placing the probes" {
   with_server(() => {
-    job = open_job()
+    job = job_without_probes()
     expect job.test_probe("a", 0.2).text_at("instruction").starts_with("Test 1 probe in ice water")
     failed = job.test_probe("b", 0.4)
     expect failed.json_at("ice_tests.1.correction") == "null"
@@ -207,7 +207,7 @@ test "the guide leads through testing and placing the probes" {
 
 test "readings are kept as they were sent, and shown with their corrections" {
   with_server(() => {
-    job = job_with_probes()
+    job = job_with_probe_errors()
     expect job.submit(2, 2, `{"a":null,"b":0.5}`).status() == 200
     expect job.submit(1, 1, cold).status() == 200
     saved = job.readings()
@@ -223,7 +223,7 @@ test "readings are kept as they were sent, and shown with their corrections" {
 
 test "a reading may be sent again, but a batch that changes one saves nothing" {
   with_server(() => {
-    job = job_with_probes()
+    job = job_with_probe_errors()
     expect job.submit(3, 4, cold).status() == 200
     expect job.submit(3, 5, `{"b":0.00,"a":0.20}`).status() == 200
     before = job.readings()
@@ -236,7 +236,7 @@ test "a reading may be sent again, but a batch that changes one saves nothing" {
 
 test "a missing value may be sent again as null or left out, and is kept as it first came" {
   with_server(() => {
-    job = job_with_probes()
+    job = job_with_probe_errors()
     (with_null, left_out) = (`{"a":0.20,"b":null}`, `{"a":0.20}`)
     (first, again) = each((with_null, left_out), (left_out, with_null))
     expect job.submit(1, 1, first).status() == 200
@@ -254,7 +254,7 @@ test "a missing value may be sent again as null or left out, and is kept as it f
 
 test "a second logger's values are added to the first's, with who sent them" {
   with_server(() => {
-    job = plain_job()
+    job = job_with_exact_probes()
     officer = Job { ..job, inspector: log_in("olga") }
     expect job.submit(0, 336, `{"a":0.2}`).int_at("credit.minutes") == 0
     merged = officer.submit(0, 336, `{"b":0.2}`)
@@ -286,7 +286,7 @@ test "a second logger's values are added to the first's, with who sent them" {
 
 test "a second logger's warm value breaks the stretch, unless its batch changes a value" {
   with_server(() => {
-    (job, both) = (plain_job(), `{"a":0.2,"b":0.2}`)
+    (job, both) = (job_with_exact_probes(), `{"a":0.2,"b":0.2}`)
     _ = (job.submit(0, 99, both), job.submit(100, 100, `{"a":0.2,"b":null}`))
     expect job.submit(101, 336, both).text_at("stage") == "issue_record"
 
@@ -307,7 +307,7 @@ test "a second logger's warm value breaks the stretch, unless its batch changes 
 
 test "two readings for one time in a batch are merged, and an added value can show a fault" {
   with_server(() => {
-    job = plain_job()
+    job = job_with_exact_probes()
     expect job.submit_each([(1, `{"b":0}`), (1, `{"b":0.1}`)]).text_at("error") == "differs"
     faulty = job.submit_each([(1, `{"a":0.2}`), (1, `{"a":null}`), (1, `{"a":0.2,"b":-127}`)])
     expect faulty.status() == 200 and faulty.text_at("placements.1.faulty_from") == "{time_at(1)}"
@@ -318,7 +318,7 @@ test "two readings for one time in a batch are merged, and an added value can sh
 
 test "a merged reading names at most 24 probes, which all had been placed by its time" {
   with_server(() => {
-    job = plain_job()
+    job = job_with_exact_probes()
     spares = List.filled_by(23, i => "p{i}")
     for probe in spares { _ = (job.test_probe(probe, 0), job.place("front", probe)) }
     _ = (job.test_probe("late", 0, 2), job.place("front", "late", 2))
@@ -338,16 +338,16 @@ fn Job.submit_at(self, at: Str, values: Str) -> Reply {
 
 test "a reading's time is an exact instant, however it's written" {
   with_server(() => {
-    job = job_with_probes()
-    _ = job.submit_at("2027-01-01T01:00:00.000002Z", cold)
-    expect job.submit_at("2026-12-31T22:00:00.000002-03:00", mild).text_at("error") == "differs"
-    expect job.submit_at("2027-01-01T01:01:00.000001Z", cold).int_at("credit.minutes") == 0
-    expect job.submit_at("2027-01-01T01:01:00.000002Z", cold).int_at("credit.minutes") == 1
+    job = job_with_probe_errors()
+    _ = job.submit_at("2026-01-01T01:00:00.000002Z", cold)
+    expect job.submit_at("2025-12-31T22:00:00.000002-03:00", mild).text_at("error") == "differs"
+    expect job.submit_at("2026-01-01T01:01:00.000001Z", cold).int_at("credit.minutes") == 0
+    expect job.submit_at("2026-01-01T01:01:00.000002Z", cold).int_at("credit.minutes") == 1
 
     kill()
     start([])
     expect job.guide().int_at("credit.minutes") == 1 and job.readings().int_at("readings.size") == 3
-    expect job.submit_at("2027-01-01T03:01:00.000003Z", cold).text_at("open_break.cause")
+    expect job.submit_at("2026-01-01T03:01:00.000003Z", cold).text_at("open_break.cause")
       == "missing_data"
     expect job.submit_at("9999-12-31T23:59:59Z", cold).status() == 400
     expect job.submit_at("0001-01-01T00:00:00Z", cold).text_at("error") == "not_placed"
@@ -356,7 +356,7 @@ test "a reading's time is an exact instant, however it's written" {
 
 test "readings from each side of 1970 are in order" {
   with_server(() => {
-    (job, epoch) = (open_job(), (Moment.epoch() - time_at(0)) / 1h)
+    (job, epoch) = (job_without_probes(), (Moment.epoch() - time_at(0)) / 1h)
     _ = (job.test_probe("a", 0.2, epoch - 2), job.test_probe("b", -0.1, epoch - 2))
     _ = (job.place("front", "a", epoch - 2), job.place("back", "b", epoch - 2))
     expect job.submit(epoch - 2, epoch + 2, cold).int_at("credit.minutes") == 240
@@ -366,7 +366,7 @@ test "readings from each side of 1970 are in order" {
 
 test "credit runs from precooling until the schedule is met" {
   with_server(() => {
-    job = job_with_probes()
+    job = job_with_probe_errors()
     expect job.submit(0, 9, `{"a":0.2,"b":0.41}`).text_at("stage") == "precool"
     holding = job.submit(10, 11, `{"a":0.7,"b":0.4}`)
     expect holding.text_at("stage") == "hold_cold" and holding.int_at("credit.minutes") == 60
@@ -385,7 +385,7 @@ test "credit runs from precooling until the schedule is met" {
 
 test "a probe that reads too cold can't hide warm fruit" {
   with_server(() => {
-    job = job_with_probes()
+    job = job_with_probe_errors()
     expect job.submit(0, 9, cold).int_at("credit.minutes") == 540
     expect job.submit(10, 10, `{"a":0,"b":1.02}`).int_at("credit.minutes") == 0
   })
@@ -393,7 +393,7 @@ test "a probe that reads too cold can't hide warm fruit" {
 
 test "a swap keeps the credit, but time without a probe doesn't, even between readings" {
   with_server(() => {
-    job = job_with_probes()
+    job = job_with_probe_errors()
     _ = (job.submit(0, 9, cold), job.test_probe("c", 0, 10), job.place("front", "c", 10))
     expect job.submit(10, 11, `{"c":0,"b":0}`).int_at("credit.minutes") == 660
     _ = (job.test_probe("c", 0, 12), job.place("front", "c", 13))
@@ -403,7 +403,7 @@ test "a swap keeps the credit, but time without a probe doesn't, even between re
 
 test "a probe that fails a retest takes its credit with it" {
   with_server(() => {
-    job = job_with_probes()
+    job = job_with_probe_errors()
     expect job.submit(0, 336, cold).text_at("stage") == "issue_record"
     expect job.test_probe("a", 0.3, 337).text_at("stage") == "issue_record"
     failed = job.test_probe("b", -0.9, 337)
@@ -414,7 +414,7 @@ test "a probe that fails a retest takes its credit with it" {
 
 test "the guide says which probe cost the credit, even if there's no break to show for it" {
   with_server(() => {
-    job = job_with_probes()
+    job = job_with_probe_errors()
     _ = (job.submit(1, 200, cold), job.test_probe("c", 0, 201), job.place("front", "c", 201))
     expect job.submit(201, 340, `{"c":0,"b":0}`).text_at("stage") == "issue_record"
     (lost, reason) = if each(true, false) {
@@ -448,7 +448,7 @@ fn expect_drift_cost_the_credit(job: Job) {
 
 test "a passed retest that shows the fruit was too warm takes the credit back" {
   with_server(() => {
-    job = plain_job(0.3)
+    job = job_with_probe_errors(0.3, 0, two_schedules)
     expect job.submit(0, 336, `{"a":1.41,"b":0.2}`).text_at("stage") == "issue_record"
     expect job.test_probe("a", -0.3, 337).status() == 200
     expect_drift_cost_the_credit(job)
@@ -458,7 +458,7 @@ test "a passed retest that shows the fruit was too warm takes the credit back" {
 test "a record uses whichever of a probe's two tests makes the fruit look warmer" {
   with_server(() => {
     first: Celsius = each(0.3, -0.3)
-    job = plain_job(first)
+    job = job_with_probe_errors(first, 0, two_schedules)
     _ = job.submit(0, 336, `{"a":0.8,"b":0.2}`)
     expect job.test_probe("a", -first, 337).text_at("instruction")
       == "The cold spell is complete. Issue the treatment record."
@@ -470,7 +470,7 @@ test "a record uses whichever of a probe's two tests makes the fruit look warmer
 
 test "a retest corrects a stay that had already ended, and a later one doesn't" {
   with_server(() => {
-    job = plain_job(0.3)
+    job = job_with_probe_errors(0.3, 0, two_schedules)
     _ = job.submit(0, 99, `{"a":1.2,"b":0.2}`)
     _ = (job.test_probe("c", 0, 100), job.place("front", "c", 100))
     expect job.submit(100, 336, `{"c":0.2,"b":0.2}`).int_at("credit.minutes") == 20_160
@@ -484,7 +484,7 @@ test "a retest corrects a stay that had already ended, and a later one doesn't" 
 
 test "a retest doesn't make an implausible value plausible, even one that arrives after it" {
   with_server(() => {
-    job = plain_job(0.3)
+    job = job_with_probe_errors(0.3, 0, two_schedules)
     _ = (job.submit(0, 9, cold), job.test_probe("a", -0.3, 12))
     expect job.submit(10, 10, `{"a":-2.7,"b":0}`).status() == 200
     expect job.readings().json_at("readings.10.corrected.front") == "-2.40"
@@ -526,7 +526,7 @@ const mild = `{"a":1.7,"b":0}`
 
 test "after a warm spell, a switch rechecks the readings and leaves them as they were" {
   with_server(() => {
-    job = job_with_probes()
+    job = job_with_probe_errors()
     _ = job.submit(0, 99, cold)
     broken = job.submit(100, 101, mild)
     expect broken.text_at("stage") == "decide" and broken.int_at("offers.size") == 3
@@ -550,7 +550,7 @@ test "after a warm spell, a switch rechecks the readings and leaves them as they
 
 test "a restart repeats precooling, and each later break needs its own decision" {
   with_server(() => {
-    job = job_with_probes()
+    job = job_with_probe_errors()
     _ = job.submit(0, 9, cold)
     expect job.post("restart").text_at("error") == "no_break"
     _ = job.submit(10, 10, mild)
@@ -563,7 +563,7 @@ test "a restart repeats precooling, and each later break needs its own decision"
 
 test "no schedule bridges missing data, but the missing readings do" {
   with_server(() => {
-    job = job_with_probes()
+    job = job_with_probe_errors()
     _ = job.submit(0, 9, cold)
     broken = job.submit(12, 13, cold)
     expect broken.text_at("open_break.cause") == "missing_data"
@@ -575,7 +575,7 @@ test "no schedule bridges missing data, but the missing readings do" {
 
 // The inspector switched to `mild` after a gap, and the missing readings then met `cold`.
 fn job_that_met_its_first_schedule() -> Job {
-  (job, both) = (plain_job(), `{"a":0.2,"b":0.2}`)
+  (job, both) = (job_with_exact_probes(), `{"a":0.2,"b":0.2}`)
   _ = (job.submit(0, 100, both), job.submit(110, 336, both))
   expect job.switch_to("mild").status() == 200
   refused = job.switch_to("cold")
@@ -635,7 +635,7 @@ test "a schedule that's been met is offered once, even if it's longer and warmer
   with_server(() => {
     job = job_that_met_its_first_schedule()
     _ = (job.switch_to("cold"), job.submit(337, 384, cold))
-    broken = job.submit_at("2027-01-05T04:30:00Z", `{"a":1.5,"b":0}`)
+    broken = job.submit_at("2026-01-05T04:30:00Z", `{"a":1.5,"b":0}`)
     expect offers_in(broken) == ["restart cold", "switch mild"]
     expect broken.text_at("instruction").contains("The fruit has already met the schedule mild")
     expect offers_in(job.post("restart")) == ["switch mild"]
@@ -645,7 +645,7 @@ test "a schedule that's been met is offered once, even if it's longer and warmer
 
 // Here 1.3 °C counts as precooled under `mild`, though it's too warm for `cold`.
 fn job_precooled_to_mild() -> Job {
-  plain_job(rules: two_schedules.replace(`"precool_to": 1.11`, `"precool_to": 1.67`))
+  job_with_exact_probes(two_schedules.replace(`"precool_to": 1.11`, `"precool_to": 1.67`))
 }
 
 fn expect_offers_to_finish_on_mild(guide: Reply) {
@@ -687,7 +687,7 @@ test "fruit that was never precooled is offered a schedule that it has met, unti
 
 test "each schedule that's been met is offered in the destination's order, even with a probe out" {
   with_server(() => {
-    job = plain_job(rules: warm_first)
+    job = job_with_exact_probes(warm_first)
     _ = job.submit(0, 432, `{"a":1.3,"b":1.3}`)
     guide = job.test_probe("a", -0.1, 433)
     expect guide.text_at("stage") == "place_probes"
@@ -708,7 +708,7 @@ test "each schedule that's been met is offered in the destination's order, even 
 
 test "accepting a gap doesn't accept the warm spell that's left when it's filled" {
   with_server(() => {
-    job = job_with_probes()
+    job = job_with_probe_errors()
     _ = (job.submit(0, 9, cold), job.submit(12, 12, mild))
     expect job.post("restart").text_at("decisions.0.accepts.cause") == "missing_data"
     filled = job.submit(10, 11, cold)
@@ -720,7 +720,7 @@ test "accepting a gap doesn't accept the warm spell that's left when it's filled
 
 test "a late warm reading takes back the credit that it spoils" {
   with_server(() => {
-    job = job_with_probes()
+    job = job_with_probe_errors()
     _ = job.submit(0, 99, cold)
     expect job.submit(101, 336, cold).text_at("stage") == "issue_record"
     late = job.submit(100, 100, mild)
@@ -730,7 +730,7 @@ test "a late warm reading takes back the credit that it spoils" {
 
 test "a faulty probe has to be tested and placed again" {
   with_server(() => {
-    job = job_with_probes()
+    job = job_with_probe_errors()
     _ = (job.submit(0, 9, cold), job.submit(10, 10, `{"a":-127,"b":0}`))
     broken = job.submit(11, 12, cold)
     expect broken.text_at("open_break.cause") == "invalid_probe"
@@ -744,7 +744,7 @@ test "a faulty probe has to be tested and placed again" {
 
 test "a record is issued once the schedule is met, and then nothing changes" {
   with_server(() => {
-    job = job_with_probes()
+    job = job_with_probe_errors()
     _ = (job.submit(0, 99, cold), job.submit(100, 100, `{"a":1.2}`), job.submit(101, 335, cold))
     expect job.post("record").text_at("error") == "not_complete" and job.record().status() == 404
     _ = (job.submit(336, 340, cold), job.submit(341, 341, mild))
@@ -774,7 +774,7 @@ test "a record is issued once the schedule is met, and then nothing changes" {
 
 test "a stretch after a break is found, but the break needs a decision before the record" {
   with_server(() => {
-    job = job_with_probes()
+    job = job_with_probe_errors()
     _ = (job.submit(0, 9, cold), job.submit(10, 10, mild))
     found = job.submit(11, 400, cold)
     expect found.int_at("offers.size") == 1
@@ -789,7 +789,7 @@ test "a stretch after a break is found, but the break needs a decision before th
 
 test "an abandoned treatment leaves the open list, keeps its readings and gets no record" {
   with_server(() => {
-    job = job_with_probes()
+    job = job_with_probe_errors()
     _ = (job.submit(0, 336, cold), job.inspector.post("/treatments", grapes.replace("-1", "-2")))
     expect job.inspector.get("/treatments").text_at("treatments.0.lot") == "MSCU-2"
     expect job.inspector.get("/treatments").int_at("treatments.size") == 2
@@ -807,7 +807,7 @@ test "an abandoned treatment leaves the open list, keeps its readings and gets n
 test "histories through the routes agree with the model, and reach each kind of ending" {
   set_time_limit(5m)
   with_server(() => {
-    job = open_job(model.rules)
+    job = job_without_probes(model.rules)
     var rng = random.new(1), seen = Set<Text>()
     for _ in 0..60 { histories.follow_one(job, edit rng, edit seen) }
     expect seen.keys().sorted() == [
@@ -841,7 +841,7 @@ test "histories through the routes agree with the model, and reach each kind of 
 test "any other history agrees with the model too" (seed: u64) {
   with_server(() => {
     var rng = random.new(seed), seen = Set<Text>()
-    histories.follow_one(open_job(model.rules), edit rng, edit seen)
+    histories.follow_one(job_without_probes(model.rules), edit rng, edit seen)
   })
 }
 
@@ -850,7 +850,7 @@ fn quick_rules() -> Text { usa.replace("14", "1").replace("120", "1440") }
 
 test "when a record races with a late warm reading, exactly one of them gets in" {
   with_server(() => {
-    job = job_with_probes(quick_rules())
+    job = job_with_probe_errors(rules: quick_rules())
     _ = (job.submit(0, 0, cold), job.submit(24, 24, cold))
     colleague = Job { ..job, inspector: add_person("ivan") }
     statuses = simulate(only: [], () => tasks.map_index(3, i => match i {
@@ -866,7 +866,7 @@ test "when a record races with a late warm reading, exactly one of them gets in"
 
 test "when a record races with a failed retest, exactly one of them gets in" {
   with_server(() => {
-    job = job_with_probes(quick_rules())
+    job = job_with_probe_errors(rules: quick_rules())
     _ = (job.submit(0, 0, cold), job.submit(24, 24, cold))
     statuses = simulate(only: [], () => tasks.map_index(2, i => {
       if i == 0 { job.post("record").status() } else { job.test_probe("a", 0.4, 25).status() }
@@ -878,7 +878,7 @@ test "when a record races with a failed retest, exactly one of them gets in" {
 
 test "of two different readings for one time, only the acknowledged one is kept" {
   with_server(() => {
-    job = job_with_probes()
+    job = job_with_probe_errors()
     sent = [`{"a":0.10}`, `{"a":0.20}`]
     statuses = simulate(only: [], () => tasks.map_index(2, i => job.submit(1, 1, sent[i]).status()))
     expect statuses.sorted() == [200, 409]
@@ -889,7 +889,7 @@ test "of two different readings for one time, only the acknowledged one is kept"
 
 test "when two loggers send their values for one time at once, both are kept" {
   with_server(() => {
-    job = job_with_probes()
+    job = job_with_probe_errors()
     sent = [`{"a":0.20}`, `{"b":6.00}`]
     statuses = simulate(only: [], () => tasks.map_index(2, i => job.submit(1, 1, sent[i]).status()))
     expect statuses == [200, 200]
@@ -901,7 +901,7 @@ test "when two loggers send their values for one time at once, both are kept" {
 
 test "whatever fails, a batch is saved whole or not at all, and can be sent again" {
   with_server(() => {
-    job = job_with_probes()
+    job = job_with_probe_errors()
     reply = simulate(() => job.submit(0, 2, cold))
     count = job.readings().int_at("readings.size")
     expect count == 3 or (count == 0 and reply.end is not :status(200))
@@ -912,7 +912,7 @@ test "whatever fails, a batch is saved whole or not at all, and can be sent agai
 
 test "whatever fails, an acknowledged record is kept, and a retry gets the same one" {
   with_server(() => {
-    job = job_with_probes(quick_rules())
+    job = job_with_probe_errors(rules: quick_rules())
     _ = (job.submit(0, 0, cold), job.submit(24, 24, cold))
     keyed = Job { ..job, inspector: job.inspector.with_header("idempotency-key", "k") }
     reply = simulate(() => keyed.post("record"))
@@ -923,7 +923,7 @@ test "whatever fails, an acknowledged record is kept, and a retry gets the same 
   })
 }
 
-const short_file = `{"name":"a.csv","text":"At,A\n2027-01-01 00:30,0.2","time_column":"At",`
+const short_file = `{"name":"a.csv","text":"At,A\n2026-01-01 00:30,0.2","time_column":"At",`
   + `"probes":{"a":"A"},"date_order":"ymd","offset":"+00:00"}`
 
 // Everyone works for one agency, so a customer here is just one inspector and their work. This
@@ -940,7 +940,7 @@ fn set_up_inspector(name: Str) -> Customer {
   for ending in ["record", "abandon", ""] {
     opened = renewed.post("/treatments", grapes.replace("MSCU", name))
     job = Job { inspector: renewed, path: "/treatments/{opened.text_at("id")}" }
-    job.set_up_probes()
+    job.set_up_probes(0.2, -0.1)
     expect job.post("files", short_file).status() == 200
     _ = (job.submit(0, 0, cold), job.submit(1, 1, mild), job.post("restart"))
     _ = (job.submit(2, 2, cold), job.submit(3, 3, mild))

@@ -6,7 +6,7 @@ import ./examples { example_file }
 import ./file_settings { ProbeHeadings }
 import ./main { with_server }
 import ./protocol { Degrees }
-import ./scenes { Job, grapes, open_job, time_at }
+import ./scenes { Job, grapes, job_without_probes, time_at }
 
 with scenarios
 
@@ -62,7 +62,7 @@ fn Trial.text(self) -> Text {
     cells = [1, 2].map(column => if filled.has(column) { "0.{column}{hour}" } else { Text("") })
 
     // Only the last row's date depends on the order. Either way, it's after every swap.
-    date = if hour == hours - 1 { "01/02/2027" } else { "01/01/2027" }
+    date = if hour == hours - 1 { "01/02/2026" } else { "01/01/2026" }
     text.add("{date} {hour}:00,{cells.join(",")},{date} {hour}:30\n")
   }
 
@@ -151,7 +151,7 @@ fn try_one(neighbor: Job, edit rng: random.Rng, edit seen: Set<Text>) {
 test "sending a kept file again never makes a value count twice, and is otherwise allowed" {
   set_time_limit(120s)
   with_server(() => {
-    job = open_job()
+    job = job_without_probes()
     var rng = random.new(1), seen = Set<Text>()
     for _ in 0..60 { try_one(job, edit rng, edit seen) }
     expect seen.keys().sorted() == ["refused by a later one", "refused by the first", "taken over"]
@@ -161,7 +161,7 @@ test "sending a kept file again never makes a value count twice, and is otherwis
 test "the same goes for any other sendings" (seed: u64) {
   with_server(() => {
     var rng = random.new(seed), seen = Set<Text>()
-    try_one(open_job(), edit rng, edit seen)
+    try_one(job_without_probes(), edit rng, edit seen)
   })
 }
 

@@ -25,7 +25,7 @@ pub fn add_person(name: Str, role: Str = "inspector") -> TestClient {
 // An inspector at work on one treatment.
 pub data Job { inspector: TestClient, path: Text }
 
-pub fn open_job(rules: Str = usa) -> Job {
+pub fn job_without_probes(rules: Str = usa) -> Job {
   inspector = add_person("ines")
   expect log_in("olga").put("/destinations/usa", rules).status() == 201
   opened = inspector.post("/treatments", grapes)
@@ -48,9 +48,9 @@ pub fn Job.post(self, step: Str, body: Str = "") -> Reply {
   @inspector.post("{@path}/{step}", body)
 }
 
-// Scenes count hours from two months before the server starts.
+// Scenes count hours from fourteen months before the server starts.
 pub fn time_at(hour: Int) -> Moment {
-  (time.parse("2027-01-01T00:00:00Z") else panic("that's a time")) + hour * 1h
+  (time.parse("2026-01-01T00:00:00Z") else panic("that's a time")) + hour * 1h
 }
 
 pub fn Job.test_probe(self, probe: Str, reads: Celsius, hour: Int = 0) -> Reply {
@@ -63,32 +63,27 @@ pub fn Job.place(self, position: Str, probe: Str, hour: Int = 0) -> Reply {
   @post("placements", placement.finish())
 }
 
-// Probe a reads 0.2 °C too warm, and b reads 0.1 °C too cold.
-pub fn Job.set_up_probes(self) {
-  _ = (@test_probe("a", 0.2), @test_probe("b", -0.1), @place("front", "a"))
+// Tests probes a and b, which read that in ice water, and places them at front and back at hour 0.
+pub fn Job.set_up_probes(self, a_error: Celsius, b_error: Celsius) {
+  _ = (@test_probe("a", a_error), @test_probe("b", b_error), @place("front", "a"))
   expect @place("back", "b").text_at("stage") == "precool"
 }
 
-pub fn job_with_probes(rules: Str = usa) -> Job {
-  job = open_job(rules)
-  job.set_up_probes()
+// By default, probe a reads 0.2 °C too warm, and b reads 0.1 °C too cold.
+pub fn job_with_probe_errors(a: Celsius = 0.2, b: Celsius = -0.1, rules: Str = usa) -> Job {
+  job = job_without_probes(rules)
+  job.set_up_probes(a, b)
   job
+}
+
+// Neither probe needs a correction.
+pub fn job_with_exact_probes(rules: Str = two_schedules) -> Job {
+  job_with_probe_errors(0, 0, rules)
 }
 
 pub const cold = `{"a":0.2,"b":0}`
 
-// Here the fruit only has to be precooled to the colder limit, and probe b has no error.
-pub fn plain_job(a_in_ice: Celsius = 0, hour: Int = 0, rules: Str = two_schedules) -> Job {
-  job = open_job(rules)
-  _ = (
-    job.test_probe("a", a_in_ice, hour),
-    job.test_probe("b", 0, hour),
-    job.place("front", "a", hour),
-  )
-  expect job.place("back", "b", hour).text_at("stage") == "precool"
-  job
-}
-
+// Unlike `usa`, this has no third schedule, and fruit is precooled once it's at the colder limit.
 pub const two_schedules = """
   \{"positions": ["front", "back"], "max_probe_error": 0.3, "lowest_plausible": -3,
    "precool_to": 1.11, "max_gap_minutes": 120, "schedules": [
