@@ -1,10 +1,9 @@
 import tasks
 import time
 import server/scenarios { kill, start }
-import ./main { with_server }
 import ./scenes {
-  Job, grapes, log_in, only_job, job_with_exact_probes, job_with_probe_errors, start_as, time_at,
-  two_schedules, warm_first,
+  Job, job_with_exact_probes, job_with_probe_errors, log_in, only_job, open_treatment, start_as,
+  time_at, two_schedules, warm_first, with_old_data, with_server,
 }
 
 with scenarios
@@ -241,11 +240,7 @@ test "a file is listed with its settings and what became of it, and only by its 
     expect job.files("/1").body == "\{{fields},\"text\":{json.quote(sample)}}"
     for number in ["0", "2", "-1", "one"] { expect job.files("/{number}").status() == 404 }
 
-    other = Job {
-      ..job,
-      path: "/treatments/{job.inspector.post("/treatments", grapes).text_at("id")}",
-    }
-
+    other = open_treatment(job.inspector)
     expect other.files().int_at("files.size") == 0 and other.files("/1").status() == 404
     unknown = Job { ..job, path: "/treatments/unknown" }
     expect unknown.files().status() == 404 and unknown.send(sample).status() == 404
@@ -658,15 +653,8 @@ test "a file can't earn credit twice by being sent with another offset" {
       and job.post("record").text_at("error") == "not_complete"
     expect counts(job.send(file, reading_as())) == (0, 336, 0)
 
-    other = Job {
-      ..job,
-      path: "/treatments/{job.inspector.post("/treatments", grapes).text_at("id")}",
-    }
-
-    for (probe, position) in [("a", "front"), ("b", "back")] {
-      _ = (other.test_probe(probe, 0), other.place(position, probe))
-    }
-
+    other = open_treatment(job.inspector)
+    other.set_up_probes(0, 0)
     expect counts(other.send(file, shifted)) == (336, 0, 0)
   })
 }
@@ -689,9 +677,7 @@ const old_data = embed "golden/saved-0004/"
 const old_record: [u8] = embed "golden/saved-0004-record.json"
 
 test "an older build's record has no files, and its open treatment takes one" {
-  scenarios.run(main.main, autostart: false, () => {
-    for (name, contents) in old_data { scenarios.write_file("data/{name}", contents) }
-    start_as("pia")
+  with_old_data(old_data, () => {
     expect only_job("recorded").record().bytes() == old_record
     expect only_job("recorded").files().int_at("files.size") == 0
     expect_takes_the_sample(only_job("open"))
@@ -708,16 +694,8 @@ const celsius_data = embed "golden/saved-0005/"
 const celsius_record: [u8] = embed "golden/saved-0005-record.json"
 const celsius_everything: [u8] = embed "golden/saved-0005-open.json"
 
-fn with_celsius_data(scene: fn()) {
-  scenarios.run(main.main, autostart: false, () => {
-    for (name, contents) in celsius_data { scenarios.write_file("data/{name}", contents) }
-    start_as("pia")
-    scene()
-  })
-}
-
 test "an older build's values, files and record are shown just as it showed them" {
-  with_celsius_data(() => {
+  with_old_data(celsius_data, () => {
     for _ in 0..2 {
       expect only_job("recorded").record().bytes() == celsius_record
       expect "[{only_job("open").everything().join(",")}]".bytes == celsius_everything
@@ -727,7 +705,7 @@ test "an older build's values, files and record are shown just as it showed them
 }
 
 test "an older build's treatment takes a file in °F, and its own file still has no unit" {
-  with_celsius_data(() => {
+  with_old_data(celsius_data, () => {
     job = only_job("open")
     kept = job.files().json_at("files.0")
     expect counts(job.send("{us_sample}01/02/2026 00:00,,32,32", us)) == (4, 3, 2)

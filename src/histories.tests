@@ -7,7 +7,7 @@ import ./model {
   Fault, Model, Outcome, Position, Probe, Schedule, Step, Tally, Values, convert, each_value, shown,
 }
 import ./protocol { Degrees }
-import ./scenes { Job, grapes, time_at }
+import ./scenes { Job, open_treatment, time_at }
 
 fn pick<T: Copy + Owned>(edit rng: random.Rng, choices: [T]) -> T {
   choices[rng.below(choices.size)]
@@ -298,8 +298,7 @@ fn check_readings(listed: Reply, model: Model) {
 // Opens another treatment beside `neighbor`, whose destination has the model's rules. Adds what
 // happened to `seen`, so that a test can tell what its histories reached.
 pub fn follow_one(neighbor: Job, edit rng: random.Rng, edit seen: Set<Text>) {
-  opened = neighbor.inspector.post("/treatments", grapes)
-  job = Job { ..neighbor, path: "/treatments/{opened.text_at("id")}" }
+  job = open_treatment(neighbor.inspector)
   var model = Model()
   for _ in 0..30 {
     was_recorded = model.is_recorded

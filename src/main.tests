@@ -9,13 +9,12 @@ import ./histories
 import ./model
 import ./protocol { Celsius }
 import ./scenes {
-  Job, add_person, cold, job_with_probe_errors, first_officer, grapes, log_in, only_job,
-  job_without_probes, job_with_exact_probes, start_as, time_at, two_schedules, warm_first,
+  Job, add_person, cold, grapes, job_with_exact_probes, job_with_probe_errors, job_without_probes,
+  log_in, only_job, open_treatment, start_as, time_at, two_schedules, warm_first, with_old_data,
+  with_server,
 }
 
 with scenarios
-
-pub fn with_server(scene: fn()) { scenarios.run(main, settings: first_officer, scene) }
 
 test "an officer sets a destination's rules, and they survive a crash" {
   with_server(() => {
@@ -501,10 +500,9 @@ const old_data = embed "golden/saved-0002/"
 const old_record: [u8] = embed "golden/saved-0002-record.json"
 
 test "a retest that an older build saved counts in an open treatment, but not in a closed one" {
-  scenarios.run(main, autostart: false, () => {
-    for (name, contents) in old_data { scenarios.write_file("data/{name}", contents) }
-    for _ in 0..2 {
-      start_as("pia")  // A test can't check a password that was hashed outside it.
+  with_old_data(old_data, () => {
+    for is_restarted in [false, true] {
+      if is_restarted { start_as("pia") }
       expect only_job("recorded").record().bytes() == old_record
       for closed in [only_job("recorded"), only_job("abandoned")] {
         expect closed.guide().int_at("credit.minutes") == 20_160
@@ -938,8 +936,7 @@ fn set_up_inspector(name: Str) -> Customer {
   _ = officer.put("/destinations/usa", quick_rules())
 
   for ending in ["record", "abandon", ""] {
-    opened = renewed.post("/treatments", grapes.replace("MSCU", name))
-    job = Job { inspector: renewed, path: "/treatments/{opened.text_at("id")}" }
+    job = open_treatment(renewed, grapes.replace("MSCU", name))
     job.set_up_probes(0.2, -0.1)
     expect job.post("files", short_file).status() == 200
     _ = (job.submit(0, 0, cold), job.submit(1, 1, mild), job.post("restart"))

@@ -4,9 +4,8 @@ import random
 import server/scenarios { Reply }
 import ./examples { example_file }
 import ./file_settings { ProbeHeadings }
-import ./main { with_server }
 import ./protocol { Degrees }
-import ./scenes { Job, grapes, job_without_probes, time_at }
+import ./scenes { Job, job_without_probes, open_treatment, time_at, with_server }
 
 with scenarios
 
@@ -114,8 +113,7 @@ data Listed is Json { readings: List<Counted> }
 
 // Adds what happened to `seen`, so that a test can tell what its trials reached.
 fn try_one(neighbor: Job, edit rng: random.Rng, edit seen: Set<Text>) {
-  opened = neighbor.inspector.post("/treatments", grapes)
-  job = Job { ..neighbor, path: "/treatments/{opened.text_at("id")}" }
+  job = open_treatment(neighbor.inspector)
   trial = set_up(job, edit rng)
   var kept = List<Sending>()
   for _ in 0..6 {

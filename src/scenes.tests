@@ -3,9 +3,26 @@ import json
 import time
 import server/scenarios { Reply, TestClient, anonymous, as_user, start }
 import ./examples { usa }
+import ./main
 import ./protocol { Celsius }
 
-pub const first_officer = ["OFFICER_NAME=olga", "OFFICER_PASSWORD=olga's password"]
+pub fn with_server(scene: fn()) {
+  scenarios.run(
+    main.main,
+    settings: ["OFFICER_NAME=olga", "OFFICER_PASSWORD=olga's password"],
+    scene,
+  )
+}
+
+// Starts on an older build's data folder. A test can't check a password that was hashed outside it,
+// so this adds the officer pia.
+pub fn with_old_data(folder: [(Str, [u8])], scene: fn()) {
+  scenarios.run(main.main, autostart: false, () => {
+    for (name, contents) in folder { scenarios.write_file("data/{name}", contents) }
+    start_as("pia")
+    scene()
+  })
+}
 
 pub fn start_as(officer: Str) {
   start(["OFFICER_NAME={officer}", "OFFICER_PASSWORD={officer}'s password"])
@@ -25,15 +42,20 @@ pub fn add_person(name: Str, role: Str = "inspector") -> TestClient {
 // An inspector at work on one treatment.
 pub data Job { inspector: TestClient, path: Text }
 
-pub fn job_without_probes(rules: Str = usa) -> Job {
-  inspector = add_person("ines")
-  expect log_in("olga").put("/destinations/usa", rules).status() == 201
-  opened = inspector.post("/treatments", grapes)
+pub fn open_treatment(inspector: TestClient, plan: Str = grapes) -> Job {
+  opened = inspector.post("/treatments", plan)
   expect opened.status() == 201
   Job { inspector, path: "/treatments/{opened.text_at("id")}" }
 }
 
-// The one treatment with that status in an older build's data, after `start_as("pia")`.
+// The `job_` helpers are for a new server. They add the inspector ines and the destination too.
+pub fn job_without_probes(rules: Str = usa) -> Job {
+  inspector = add_person("ines")
+  expect log_in("olga").put("/destinations/usa", rules).status() == 201
+  open_treatment(inspector)
+}
+
+// The one treatment with that status under `with_old_data`.
 pub fn only_job(status: Str) -> Job {
   inspector = log_in("pia")
   id = inspector.get("/treatments?status={status}").text_at("treatments.0.id")
