@@ -24,8 +24,23 @@ const sample_sha256 = "e45c3d468fdcb54e38f801ed4eae15e511256cea0cdbb6afe83b4eaf0
 const chilean = `"time_column":"Fecha","probes":{"a":"USDA 1","b":"USDA 2"},`
   + `"date_order":"dmy","offset":"-03:00","separator":";"`
 
-const plain = `"time_column":"Time","probes":{"a":"USDA 1","b":"USDA 2"},`
-  + `"date_order":"ymd","offset":"+00:00"`
+// A file whose rows go from hour `first` through hour `last`, and all have the same cells.
+fn download(
+  first: Int,
+  last: Int,
+  cells: Str,
+  step: Duration = 1h,
+  header: Str = "Time,Front,Back",
+) -> Text {
+  times = List.filled_by((last - first) * 1h / step + 1, i => time_at(first) + i * step)
+  rows = times.map(at => "{"{at}".first_bytes(16).replace("T", " ")},{cells}\n")
+  "{header}\n{rows.join("")}"
+}
+
+// The settings for a `download`.
+fn reading_as(probes: Str = `{"a":"Front","b":"Back"}`, offset: Str = "+00:00") -> Text {
+  "\"time_column\":\"Time\",\"probes\":{probes},\"date_order\":\"ymd\",\"offset\":\"{offset}\""
+}
 
 fn Job.send(self, text: Str, settings: Str = chilean) -> scenarios.Reply {
   @post("files", "\{\"name\":\"reefer.csv\",\"text\":{json.quote(text)},{settings}}")
@@ -45,15 +60,6 @@ fn counts(reply: scenarios.Reply) -> (Int, Int, Int) {
 
 fn span(reply: scenarios.Reply) -> (Moment?, Moment?) {
   (time.parse(reply.text_at("file.from")), time.parse(reply.text_at("file.through")))
-}
-
-// Both probes read 0.2 from hour 0 through `hours`.
-fn steady_file(hours: Int, step: Duration) -> Text {
-  rows = List.filled_by(
-    hours * 1h / step + 1,
-    i => "{"{time_at(0) + i * step}".first_bytes(16)},0.2,0.2\n",
-  )
-  "Time,USDA 1,USDA 2\n{rows.join("")}"
 }
 
 fn expect_takes_the_sample(job: Job) {
@@ -103,7 +109,7 @@ test "a file's rows may be in any order, and those for one time are merged" {
     job = job_with_exact_probes()
     rows =
       "2026-01-01 02:00,0.1\n2026-01-01 00:00,0,0\n2026-01-01 02:00,0.10,-127\n2026-01-01 01:00,0"
-    sent = job.send("Time,USDA 1,USDA 2\n{rows}", plain)
+    sent = job.send("Time,Front,Back\n{rows}", reading_as())
     expect counts(sent) == (5, 1, 0) and span(sent) == (time_at(0), time_at(2))
     expect sent.text_at("placements.1.faulty_from") == "{time_at(2)}"
     expect job.readings().json_at("readings.2.added.0.values") == `{"b":-127.00}`
@@ -115,8 +121,8 @@ fn Job.everything(self) -> List<Text> { [@guide().body, @readings().body, @files
 
 test "a preview gives the reply that sending it would, and changes nothing" {
   with_server(() => {
-    plain_one = job_with_exact_probes()
-    job = Job { ..plain_one, inspector: plain_one.inspector.with_header("idempotency-key", "k") }
+    unkeyed = job_with_exact_probes()
+    job = Job { ..unkeyed, inspector: unkeyed.inspector.with_header("idempotency-key", "k") }
     text = sample + each("", "1/1/2026 0:00;;0,2;-127")
     before = job.everything()
     previewed = job.preview(text)
@@ -218,12 +224,14 @@ test "two loggers' files are merged, whatever their clocks and formats" {
   })
 }
 
-test "a spare on the same channel takes the file's values from its placement on" {
+test "a spare takes over a column from its placement on, but only at the times it was read at" {
   with_server(() => {
-    (job, file) = (job_with_exact_probes(), steady_file(336, 1h))
+    (job, file) = (job_with_exact_probes(), download(0, 336, "0.2,0.2"))
     _ = (job.test_probe("c", 0, 100), job.place("front", "c", 100))
-    expect counts(job.send(file, plain)) == (674, 0, 0)
-    again = job.send(file, plain.replace(`"a":"USDA 1","b":"USDA 2"`, `"c":"USDA 1"`))
+    expect counts(job.send(file, reading_as())) == (674, 0, 0)
+    expect refusal(job, file, reading_as(`{"c":"Front"}`, "-03:00"))
+      .starts_with("409 already_used file 1 ")
+    again = job.send(file, reading_as(`{"c":"Front"}`))
     expect counts(again) == (237, 0, 100) and span(again) == (time_at(100), time_at(336))
     expect again.text_at("stage") == "issue_record" and again.int_at("credit.minutes") == 20_160
   })
@@ -247,17 +255,17 @@ test "a file is listed with its settings and what became of it, and only by its 
   })
 }
 
-fn one_row(hour: Int, cells: Str = "0,0") -> Text {
-  "Time,USDA 1,USDA 2\n{"{time_at(hour)}".first_bytes(16)},{cells}"
-}
-
 test "a treatment keeps up to 100 files, and one that saves nothing doesn't count" {
   with_server(() => {
     job = job_with_exact_probes()
-    for hour in 0..100 { expect counts(job.send(one_row(hour), plain)) == (2, 0, 0) }
-    expect refusal(job, one_row(100), plain).starts_with("409 too_many")
-    expect refusal(job, one_row(0), plain.replace("+00:00", "-00:30")).starts_with("409 too_many")
-    expect counts(job.send(one_row(99), plain)) == (0, 2, 0)
+    for hour in 0..100 {
+      expect counts(job.send(download(hour, hour, "0,0"), reading_as())) == (2, 0, 0)
+    }
+
+    expect refusal(job, download(100, 100, "0,0"), reading_as()).starts_with("409 too_many")
+    expect refusal(job, download(0, 0, "0,0"), reading_as(offset: "-00:30"))
+      .starts_with("409 too_many")
+    expect counts(job.send(download(99, 99, "0,0"), reading_as())) == (0, 2, 0)
     expect job.submit(100, 100, `{"a":0}`).status() == 200
 
     listed = job.files()
@@ -274,8 +282,9 @@ test "a treatment keeps up to 100 files, and one that saves nothing doesn't coun
 test "of files that are sent at once, each that saves a value gets a number of its own" {
   with_server(() => {
     job = job_with_exact_probes()
-    texts = [one_row(0, "0.1"), one_row(0, "0.2"), one_row(0, ",6")]
-    statuses = simulate(only: [], () => tasks.map_index(3, i => job.send(texts[i], plain).status()))
+    texts = ["0.1", "0.2", ",6"].map(cells => download(0, 0, cells))
+    statuses =
+      simulate(only: [], () => tasks.map_index(3, i => job.send(texts[i], reading_as()).status()))
     expect statuses[..2].sorted() == [200, 409] and statuses[2] == 200
     winner = if statuses[0] == 200 { 0 } else { 1 }
     expect job.readings().json_at("readings.0.values.a") == ["0.10", "0.20"][winner]
@@ -299,8 +308,8 @@ test "whatever fails, a file is kept with all of its values or not at all, and c
 test "a record lists the file that it rests on, and then no other is taken" {
   set_time_limit(120s)
   with_server(() => {
-    (job, file) = (job_with_exact_probes(), steady_file(432, 1m))
-    sent = job.send(file, plain)
+    (job, file) = (job_with_exact_probes(), download(0, 432, "0.2,0.2", step: 1m))
+    sent = job.send(file, reading_as())
     expect counts(sent) == (51_842, 0, 0)
     issued = job.post("record")
     expect issued.int_at("minutes") == 20_160 and issued.int_at("files.size") == 1
@@ -308,7 +317,7 @@ test "a record lists the file that it rests on, and then no other is taken" {
     expect issued.text_at("files.0.sha256") == sent.text_at("file.sha256")
     expect issued.text_at("files.0.name") == "reefer.csv"
     expect issued.text_at("files.0.entered.by") == "ines"
-    expect refusal(job, one_row(433), plain).starts_with("409 closed")
+    expect refusal(job, download(433, 433, "0,0"), reading_as()).starts_with("409 closed")
 
     kill()
     start([])
@@ -319,9 +328,13 @@ test "a record lists the file that it rests on, and then no other is taken" {
 test "when a record races with a file's warm value, exactly one of them gets in" {
   with_server(() => {
     job = job_with_exact_probes()
-    _ = job.send(steady_file(336, 2h), plain)
+    _ = job.send(download(0, 336, "0.2,0.2", step: 2h), reading_as())
     statuses = simulate(only: [], () => tasks.map_index(2, i => {
-      if i == 0 { job.post("record").status() } else { job.send(one_row(1, "6"), plain).status() }
+      if i == 0 {
+        job.post("record").status()
+      } else {
+        job.send(download(1, 1, "6"), reading_as()).status()
+      }
     }))
 
     expect statuses == if job.record().status() == 200 { [201, 409] } else { [409, 200] }
@@ -342,7 +355,7 @@ const us_columns = `"time_column":"Date","probes":{"a":"USDA 1","b":"USDA 2"},`
   + `"date_order":"mdy","offset":"+00:00"`
 
 const us = us_columns + `,"unit":"F"`
-const plain_in_f = plain + `,"unit":"F"`
+const in_fahrenheit = reading_as() + `,"unit":"F"`
 
 // One field of each reading, as JSON.
 fn Job.each_reading(self, field: Str) -> List<Text> {
@@ -413,22 +426,22 @@ test "a value in °F may differ from a batch's" {
 
 // Both probes read 32.9 for 14 days, apart from a at hour 100.
 fn fortnight(at_100: Str) -> Text {
-  steady_file(336, 1h).replace("0.2", "32.9").replace("01-05T04:00,32.9", "01-05T04:00,{at_100}")
+  download(0, 336, "32.9,32.9").replace("01-05 04:00,32.9", "01-05 04:00,{at_100}")
 }
 
 test "a value in °F is corrected, and the record lists its file's unit" {
   with_server(() => {
     job = job_with_probe_errors(-0.2, 0, two_schedules)
-    warm = job.preview(fortnight("33.8"), plain_in_f)
+    warm = job.preview(fortnight("33.8"), in_fahrenheit)
     expect warm.text_at("stage") == "decide" and warm.int_at("credit.minutes") == 14_100
     expect warm.text_at("open_break.cause") == "warm_spell"
     expect warm.text_at("open_break.at") == "{time_at(100)}"
     if each(true, false) {
-      expect job.send(fortnight("33.8"), plain_in_f).body == warm.body
+      expect job.send(fortnight("33.8"), in_fahrenheit).body == warm.body
       return
     }
 
-    _ = job.send(fortnight("32.9"), plain_in_f)
+    _ = job.send(fortnight("32.9"), in_fahrenheit)
     issued = job.post("record")
     expect issued.int_at("minutes") == 20_160 and issued.json_at("warmest") == "0.70"
     expect issued.text_at("files.0.unit") == "F"
@@ -452,11 +465,11 @@ test "a cell in °F may be unreadable or implausible" {
 test "a value in °F that's above the limit by under a hundredth doesn't precool, and is a break" {
   with_server(() => {
     job = job_with_exact_probes()
-    expect job.preview(one_row(0, "34,32"), plain_in_f).text_at("stage") == "precool"
-    expect job.preview(one_row(0, "33.99,32"), plain_in_f).text_at("stage") == "hold_cold"
-    expect job.preview(fortnight("33.99"), plain_in_f).text_at("stage") == "issue_record"
+    expect job.preview(download(0, 0, "34,32"), in_fahrenheit).text_at("stage") == "precool"
+    expect job.preview(download(0, 0, "33.99,32"), in_fahrenheit).text_at("stage") == "hold_cold"
+    expect job.preview(fortnight("33.99"), in_fahrenheit).text_at("stage") == "issue_record"
 
-    sent = job.send(fortnight("34"), plain_in_f)
+    sent = job.send(fortnight("34"), in_fahrenheit)
     expect sent.text_at("open_break.cause") == "warm_spell"
     expect job.readings().json_at("readings.100.corrected.front") == "1.12"
     expect job.post("record").text_at("error") == "not_complete"
@@ -467,8 +480,8 @@ test "a value in °F that's above the limit by under a hundredth doesn't precool
 test "a value in °F that's implausible by under a hundredth makes its probe faulty" {
   with_server(() => {
     job = job_with_exact_probes()
-    expect job.preview(fortnight("26.6"), plain_in_f).text_at("stage") == "issue_record"
-    sent = job.send(fortnight("26.59"), plain_in_f)
+    expect job.preview(fortnight("26.6"), in_fahrenheit).text_at("stage") == "issue_record"
+    sent = job.send(fortnight("26.59"), in_fahrenheit)
     expect sent.text_at("placements.0.faulty_from") == "{time_at(100)}"
     expect job.post("record").text_at("error") == "not_complete"
   })
@@ -478,12 +491,12 @@ test "a value in °F that's implausible by under a hundredth makes its probe fau
 test "values that are shown alike still differ, after a restart too" {
   with_server(() => {
     job = job_with_exact_probes()
-    _ = job.send(one_row(0, "32.02"), plain_in_f)
+    _ = job.send(download(0, 0, "32.02"), in_fahrenheit)
     kill()
     start([])
     expect job.each_reading("values") == [`{"a":0.02}`]
-    expect counts(job.send(one_row(0, "32.02"), plain_in_f)) == (0, 1, 0)
-    expect refusal(job, one_row(0, "32.03"), plain_in_f).starts_with("409 differs line 2: ")
+    expect counts(job.send(download(0, 0, "32.02"), in_fahrenheit)) == (0, 1, 0)
+    expect refusal(job, download(0, 0, "32.03"), in_fahrenheit).starts_with("409 differs line 2: ")
     for values in [`{"a":0.01}`, `{"a":0.02}`] {
       expect job.submit(0, 0, values).text_at("error") == "differs"
     }
@@ -493,10 +506,9 @@ test "values that are shown alike still differ, after a restart too" {
 test "files in both units are merged, and outlast a restart" {
   with_server(() => {
     job = job_with_exact_probes()
-    rows = "Time,USDA 1,USDA 2\n2026-01-01 00:00,CELLS\n2026-01-01 01:00,CELLS"
     _ = (
-      job.send(rows.replace("CELLS", "32.9,"), plain_in_f),
-      job.send(rows.replace("CELLS", ",0.3"), plain),
+      job.send(download(0, 1, "32.9,"), in_fahrenheit),
+      job.send(download(0, 1, ",0.3"), reading_as()),
     )
     before = job.everything()
     expect job.each_reading("corrected") == List.filled(2, Text(`{"front":0.50,"back":0.30}`))
@@ -509,43 +521,32 @@ test "files in both units are merged, and outlast a restart" {
   })
 }
 
-// The settings for a file that's headed as `Time,Front,Back` is.
-fn reading_as(probes: Str = `{"a":"Front","b":"Back"}`, offset: Str = "+00:00") -> Text {
-  "\"time_column\":\"Time\",\"probes\":{probes},\"date_order\":\"ymd\",\"offset\":\"{offset}\""
-}
-
-// A row for every `step` hours, including the last.
-fn hourly(first: Int, last: Int, cells: Str, step: Int = 1) -> Text {
-  hours = List.filled_by((last - first) / step + 1, i => first + i * step)
-  hours.map(hour => "{"{time_at(hour)}".first_bytes(16).replace("T", " ")},{cells}\n").join("")
-}
-
 test "a second header has to keep every named heading in its column" {
   with_server(() => {
     job = job_with_exact_probes()
-    (first, second) =
-      ("Time,Front,Back,Air\n{hourly(0, 99, "0.2,0.2,-1")}", hourly(100, 336, "-1,0.2,6"))
+    first = download(0, 99, "0.2,0.2,-1", header: "Time,Front,Back,Air")
     for header in ["Hora,Air,Front,Back", "Time,Air,Front", "Time,Front,Air"] {
-      expect refusal(job, "{first}{header}\n{second}", reading_as())
+      expect refusal(job, first + download(100, 336, "-1,0.2,6", header: header), reading_as())
         .starts_with("400 bad_file line 102: ")
     }
 
     expect job.readings().int_at("readings.size") == 0
-    expect counts(job.send("{first}Time,Front,Back,Door\n{second}", reading_as())) == (674, 0, 0)
+    second = download(100, 336, "-1,0.2,6", header: "Time,Front,Back,Door")
+    expect counts(job.send(first + second, reading_as())) == (674, 0, 0)
   })
 }
 
 test "a reading above the header refuses the file" {
   with_server(() => {
-    (job, download) =
-      (job_with_exact_probes(), "Time,Front,Back,Air\n{hourly(0, 336, "0.2,0.2,-1")}")
+    job = job_with_exact_probes()
+    below = download(0, 336, "0.2,0.2,-1", header: "Time,Front,Back,Air")
     for (above, line) in [
       ("Time,Front,Back\r\r\n2026-01-05 04:30,6,6\r\r\n", 2),
       ("Time,Front,Back\r2026-01-05 04:30,6,6\r\n", 1),
       ("Time,Front,Back,\"Air\n(C)\"\n2026-01-05 04:30,6,6,-1\n", 3),
       ("Time,Front\n2026-01-05 04:30,6\n", 2),
     ] {
-      expect refusal(job, above + download, reading_as()).starts_with("400 bad_file line {line}: ")
+      expect refusal(job, above + below, reading_as()).starts_with("400 bad_file line {line}: ")
     }
 
     expect job.readings().int_at("readings.size") == 0
@@ -554,7 +555,7 @@ test "a reading above the header refuses the file" {
 
 test "a reading above the header refuses the file, even if it's early and too long" {
   with_server(() => {
-    file = "2025-12-31 19:00,6,6,6,6\nTime,Front,Back\n{hourly(0, 0, "0.2,0.2")}"
+    file = "2025-12-31 19:00,6,6,6,6\n{download(0, 0, "0.2,0.2")}"
     expect refusal(job_with_exact_probes(warm_first), file, reading_as())
       == "400 bad_file line 1: it's a reading above the header"
   })
@@ -562,7 +563,8 @@ test "a reading above the header refuses the file, even if it's early and too lo
 
 test "an empty heading may be named, and a later line of units is then taken for a header" {
   with_server(() => {
-    (job, file) = (job_with_exact_probes(warm_first), ",Front,Back\n{hourly(0, 1, "0.2,0.2")}")
+    (job, file) =
+      (job_with_exact_probes(warm_first), download(0, 1, "0.2,0.2", header: ",Front,Back"))
     settings = reading_as().replace(`"Time"`, `""`)
     expect refusal(job, "{file},°C,°C\n", settings)
       == "400 bad_file line 4: it's a header that lacks a named heading"
@@ -589,7 +591,7 @@ test "a dated note isn't taken for a reading, nor an alarm that names a column f
 
 test "one column can't stand for two probes that were in the fruit together" {
   with_server(() => {
-    (job, file) = (job_with_exact_probes(), "Time,Front,Back\n{hourly(0, 336, "0.2,6")}")
+    (job, file) = (job_with_exact_probes(), download(0, 336, "0.2,6"))
     expect counts(job.send(file, reading_as(`{"a":"Front"}`))) == (337, 0, 0)
 
     mistaken = reading_as(`{"b":"Front"}`)
@@ -604,7 +606,7 @@ test "one column can't stand for two probes that were in the fruit together" {
 
 test "a file that's sent again is told how it clashes, unless a value differs" {
   with_server(() => {
-    (job, file) = (job_with_exact_probes(warm_first), "Time,Front,Back\n{hourly(0, 2, "0.2,6")}")
+    (job, file) = (job_with_exact_probes(warm_first), download(0, 2, "0.2,6"))
     expect counts(job.send(file, reading_as(`{"a":"Front"}`))) == (3, 0, 0)
 
     same_text = "409 already_used file 1 has the same text, and"
@@ -619,7 +621,7 @@ test "a file that's sent again is told how it clashes, unless a value differs" {
 
 test "a faulty probe is still in the fruit, so its column isn't free" {
   with_server(() => {
-    (job, file) = (job_with_exact_probes(), "Time,Front,Back\n{hourly(0, 2, "-127,6")}")
+    (job, file) = (job_with_exact_probes(), download(0, 2, "-127,6"))
     faulty = job.send(file, reading_as(`{"a":" Front"}`))
     expect faulty.text_at("placements.0.faulty_from") == "{time_at(0)}"
     expect refusal(job, file, reading_as(`{"b":"Front"}`)).starts_with("409 already_used file 1 ")
@@ -628,7 +630,7 @@ test "a faulty probe is still in the fruit, so its column isn't free" {
 
 test "of two sendings at once that give one column to two probes, just one gets in" {
   with_server(() => {
-    (job, file) = (job_with_exact_probes(), "Time,Front,Back\n{hourly(0, 2, "0.2,6")}")
+    (job, file) = (job_with_exact_probes(), download(0, 2, "0.2,6"))
     settings = [`{"a":"Front"}`, `{"b":"Front"}`].map(probes => reading_as(probes))
     statuses =
       simulate(only: [], () => tasks.map_index(2, i => job.send(file, settings[i]).status()))
@@ -640,7 +642,7 @@ test "of two sendings at once that give one column to two probes, just one gets 
 
 test "a file can't earn credit twice by being sent with another offset" {
   with_server(() => {
-    (job, file) = (job_with_exact_probes(), "Time,Front,Back\n{hourly(0, 334, "0.2,0.2", step: 2)}")
+    (job, file) = (job_with_exact_probes(), download(0, 334, "0.2,0.2", step: 2h))
     sent = job.send(file, reading_as())
     expect counts(sent) == (336, 0, 0) and sent.int_at("credit.minutes") == 20_040
 
@@ -656,18 +658,6 @@ test "a file can't earn credit twice by being sent with another offset" {
     other = open_treatment(job.inspector)
     other.set_up_probes(0, 0)
     expect counts(other.send(file, shifted)) == (336, 0, 0)
-  })
-}
-
-test "a spare takes over a column only at the times that it was read at" {
-  with_server(() => {
-    (job, file) = (job_with_exact_probes(), "Time,Front,Back\n{hourly(0, 336, "0.2,0.2")}")
-    _ = (job.test_probe("c", 0, 100), job.place("front", "c", 100))
-    expect counts(job.send(file, reading_as())) == (674, 0, 0)
-    expect refusal(job, file, reading_as(`{"c":"Front"}`, "-03:00"))
-      .starts_with("409 already_used file 1 ")
-    again = job.send(file, reading_as(`{"c":"Front"}`))
-    expect counts(again) == (237, 0, 100) and again.text_at("stage") == "issue_record"
   })
 }
 
