@@ -7,7 +7,9 @@ import ./model {
   Fault, Model, Outcome, Position, Probe, Schedule, Step, Tally, Values, convert, each_value, shown,
 }
 import ./protocol { Degrees }
-import ./scenes { Job, open_treatment, time_at }
+import ./scenes { Job, job_without_probes, open_treatment, time_at, with_server }
+
+with scenarios
 
 fn pick<T: Copy + Owned>(edit rng: random.Rng, choices: [T]) -> T {
   choices[rng.below(choices.size)]
@@ -297,7 +299,7 @@ fn check_readings(listed: Reply, model: Model) {
 
 // Opens another treatment beside `neighbor`, whose destination has the model's rules. Adds what
 // happened to `seen`, so that a test can tell what its histories reached.
-pub fn follow_one(neighbor: Job, edit rng: random.Rng, edit seen: Set<Text>) {
+fn follow_one(neighbor: Job, edit rng: random.Rng, edit seen: Set<Text>) {
   job = open_treatment(neighbor.inspector)
   var model = Model()
   for _ in 0..30 {
@@ -349,4 +351,45 @@ pub fn follow_one(neighbor: Job, edit rng: random.Rng, edit seen: Set<Text>) {
   expect json.decode<Guide>(job.guide().body) == guide_of(model)
   check_readings(job.readings(), model)
   expect json.decode<Files>(job.inspector.get("{job.path}/files").body) == files_of(model)
+}
+
+test "histories through the routes agree with the model, and reach each kind of ending" {
+  set_time_limit(5m)
+  with_server(() => {
+    job = job_without_probes(model.rules)
+    var rng = random.new(1), seen = Set<Text>()
+    for _ in 0..60 { follow_one(job, edit rng, edit seen) }
+    expect seen.keys().sorted() == [
+      "closed",
+      "cold record",
+      "differs",
+      "file that saves nothing",
+      "file that skips",
+      "mild record",
+      "no_break",
+      "not_complete",
+      "not_offered",
+      "not_placed",
+      "not_tested",
+      "onward switch that finishes",
+      "out_of_order",
+      "record after a merge",
+      "record after drift",
+      "record after invalid_probe",
+      "record after missing_data",
+      "record after warm_spell",
+      "record with a value between hundredths",
+      "slow record",
+      "switch back",
+      "undecided",
+      "warm record",
+    ]
+  })
+}
+
+test "any other history agrees with the model too" (seed: u64) {
+  with_server(() => {
+    var rng = random.new(seed), seen = Set<Text>()
+    follow_one(job_without_probes(model.rules), edit rng, edit seen)
+  })
 }

@@ -105,6 +105,9 @@ pub fn job_with_exact_probes(rules: Str = two_schedules) -> Job {
 
 pub const cold = `{"a":0.2,"b":0}`
 
+// With the default errors, this is 1.5 °C, which only breaks the coldest schedule.
+pub const mild = `{"a":1.7,"b":0}`
+
 // Unlike `usa`, this has no third schedule, and fruit is precooled once it's at the colder limit.
 pub const two_schedules = """
   \{"positions": ["front", "back"], "max_probe_error": 0.3, "lowest_plausible": -3,
@@ -122,6 +125,9 @@ pub const warm_first = """
      \{"name": "mild", "limit": 1.67, "days": 16}]}
   """
 
+// A day's schedule, which two readings can meet.
+pub fn quick_rules() -> Text { usa.replace("14", "1").replace("120", "1440") }
+
 // Each reading is an hour and its values.
 pub fn Job.submit_each(self, batch: [(Int, Text)]) -> Reply {
   readings = batch.map(((hour, values)) => "\{\"at\":\"{time_at(hour)}\",\"values\":{values}}")
@@ -131,6 +137,10 @@ pub fn Job.submit_each(self, batch: [(Int, Text)]) -> Reply {
 // A reading every hour, including the last.
 pub fn Job.submit(self, first: Int, last: Int, values: Str) -> Reply {
   @submit_each(List.filled_by(last - first + 1, i => (first + i, Text(values))))
+}
+
+pub fn Job.submit_at(self, at: Str, values: Str) -> Reply {
+  @post("readings", "\{\"readings\":[\{\"at\":\"{at}\",\"values\":{values}}]}")
 }
 
 pub fn Job.readings(self) -> Reply { @inspector.get("{@path}/readings?limit=1000") }
