@@ -1,51 +1,11 @@
 #!/usr/bin/env python3
 """Takes the largest treatment that the limits allow through the built server, and kills it twice."""
-import json
-import os
-import subprocess
-import time
-import urllib.error
-import urllib.request
 from datetime import datetime, timedelta, timezone
+
+from server import Server
 
 READINGS, BATCH, ICE_TESTS = 100_000, 5_000, 100
 BEGAN = datetime.now(timezone.utc).replace(microsecond=0) - timedelta(days=80)
-OFFICER = {"name": "olga", "password": "a long password"}
-token = None
-slowest = {}
-
-
-def start():
-    settings = {"OFFICER_NAME": OFFICER["name"], "OFFICER_PASSWORD": OFFICER["password"]}
-    started = subprocess.Popen(
-        [os.environ["PROGRAM"]], env=os.environ | settings, stdout=subprocess.PIPE
-    )
-    assert started.stdout.readline(), "the server didn't start"
-    return started
-
-
-def restart(running):
-    running.kill()
-    running.wait()
-    return start()
-
-
-def call(method, path, body=None, status=200):
-    headers = {"content-type": "application/json"}
-    if token:
-        headers["authorization"] = f"Bearer {token}"
-    data = None if body is None else json.dumps(body).encode()
-    request = urllib.request.Request(os.environ["URL"] + path, data, headers, method=method)
-    sent = time.monotonic()
-    try:
-        reply = urllib.request.urlopen(request, timeout=60)
-    except urllib.error.HTTPError as refusal:
-        reply = refusal
-    answer = json.load(reply)
-    route = f"{method} {path.split('?')[0].rsplit('/', 1)[1]}"
-    slowest[route] = max(slowest.get(route, 0), time.monotonic() - sent)
-    assert reply.status == status, (method, path, reply.status, answer)
-    return answer
 
 
 def name(kind, number):
@@ -56,9 +16,8 @@ def at(minute):
     return (BEGAN + timedelta(minutes=minute)).isoformat()
 
 
-server = start()
-try:
-    token = call("POST", "/login", OFFICER)["token"]
+with Server() as server:
+    call = server.call
     positions = [name("position", i) for i in range(12)]
     protocol = {
         "positions": positions,
@@ -95,7 +54,8 @@ try:
     batch = [{"at": at(minute), "values": added} for minute in range(BATCH)]
     call("POST", f"{path}/readings", {"readings": batch})
 
-    server = restart(server)
+    server.kill()
+    server.start()
     guide = call("GET", path)
     assert guide["stage"] == "decide" and len(guide["offers"]) == 10
     assert call("POST", f"{path}/restart")["credit"]["minutes"] == READINGS - 50_002
@@ -115,11 +75,7 @@ try:
     record = call("POST", f"{path}/record", status=201)
     assert record["minutes"] == 69 * 1440 and record["warmest"] == 1.4
 
-    server = restart(server)
-    assert call("GET", f"{path}/record") == record
-    server.terminate()
-    assert server.wait(30) == 0, "the server didn't stop cleanly"
-finally:
     server.kill()
-    for route, seconds in slowest.items():
-        print(f"{seconds:6.2f} s  {route}")
+    server.start()
+    assert call("GET", f"{path}/record") == record
+    server.stop()

@@ -2,46 +2,14 @@
 """Sends the built server the files that cost the most, within the limits on lines and bytes."""
 import hashlib
 import json
-import os
-import subprocess
-import time
-import urllib.error
-import urllib.request
 from datetime import datetime, timedelta, timezone
+
+from server import Server
 
 LINES, REQUEST_BYTES = 50_000, 4 << 20
 ROWS = LINES - 1
 BEGAN = datetime(2026, 1, 1, tzinfo=timezone.utc)
-OFFICER = {"name": "olga", "password": "a long password"}
 PROBES = [f"probe{i}".rjust(40, "x") for i in range(24)]
-token = None
-
-
-def start():
-    settings = {"OFFICER_NAME": OFFICER["name"], "OFFICER_PASSWORD": OFFICER["password"]}
-    started = subprocess.Popen(
-        [os.environ["PROGRAM"]], env=os.environ | settings, stdout=subprocess.PIPE
-    )
-    assert started.stdout.readline(), "the server didn't start"
-    return started
-
-
-def call(method, path, body=None, status=200):
-    headers = {"content-type": "application/json"}
-    if token:
-        headers["authorization"] = f"Bearer {token}"
-    data = None if body is None else json.dumps(body).encode()
-    request = urllib.request.Request(os.environ["URL"] + path, data, headers, method=method)
-    sent = time.monotonic()
-    try:
-        reply = urllib.request.urlopen(request, timeout=60)
-    except urllib.error.HTTPError as refusal:
-        reply = refusal
-    answer = json.load(reply)
-    if (seconds := time.monotonic() - sent) > 0.2:
-        print(f"{seconds:6.2f} s  {method} {path.rsplit('/', 1)[1]} {reply.status}")
-    assert reply.status == status, (method, path, reply.status, answer)
-    return answer
 
 
 def file_of(text, columns):
@@ -63,9 +31,8 @@ def filled(start, filler, end=""):
     return file_of(start + filler * (room // len(json.dumps(filler)[1:-1])) + end, [0])
 
 
-server = start()
-try:
-    token = call("POST", "/login", OFFICER)["token"]
+with Server() as server:
+    call = server.call
     positions = [f"position{i}".rjust(40, "x") for i in range(12)]
     protocol = {
         "positions": positions,
@@ -114,15 +81,11 @@ try:
     assert send(full)["stage"] == "issue_record"
 
     server.kill()
-    server.wait()
-    server = start()
+    server.start()
     record = call("POST", f"{path}/record", status=201)
     assert record["files"] == call("GET", f"{path}/files")["files"] and len(record["files"]) == 4
     for number, file in [(1, first), (3, last), (4, full)]:
         kept = call("GET", f"{path}/files/{number}")
         assert kept["text"] == file["text"] and kept["unit"] == file.get("unit", "C")
         assert kept["sha256"] == hashlib.sha256(file["text"].encode()).hexdigest()
-    server.terminate()
-    assert server.wait(30) == 0, "the server didn't stop cleanly"
-finally:
-    server.kill()
+    server.stop()
