@@ -13,7 +13,7 @@ import ./guide { Guide }
 import ./kept_file { FileName, KeptFile, Summary }
 import ./logger_file { Row }
 import ./paging
-import ./probes { Reading, Values }
+import ./probe_reading { Reading, Values }
 import ./protocol { Name }
 import ./readings
 import ./reuse

@@ -3,7 +3,7 @@ import format { Flat }
 import json
 import ./file_settings { Settings }
 import ./kept_file { FileName, KeptFile, Summary }
-import ./probes { Reading, Values }
+import ./probe_reading { Reading, Values }
 import ./protocol { Protocol }
 import ./signature { Signature }
 import ./treatment { Plan, Treatment }

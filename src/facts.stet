@@ -1,7 +1,8 @@
 // Says what's true of a treatment's saved readings, for the claims. None of this is ever run.
 part proofs/facts
 
-import ./probes { Placement, Probes, Reading }
+import ./probe_reading { Reading, includes }
+import ./probes { Placement, Probes }
 import ./protocol { Degrees, Protocol, Schedule }
 import ./record { Record }
 import ./samples

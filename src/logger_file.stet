@@ -2,7 +2,7 @@
 import error
 import ./above_header
 import ./file_settings { Settings, Unit }
-import ./probes { Reading, Values }
+import ./probe_reading { Reading, Values }
 import ./protocol { Celsius, Degrees, Name }
 import ./sheet { Sheet, bad_line, find_columns, is_value }
 import ./temperature { Fahrenheit, Temperature }

@@ -2,9 +2,10 @@
 import error
 import json { Json }
 import server/store
+import ./probe_reading { Reading, Values }
 import ./protocol { Celsius, Degrees, Name, Protocol, Tolerance }
 import ./signature { Signature }
-import ./temperature { Temperature, rounds_up_to, steps_in }
+import ./temperature { rounds_up_to, steps_in }
 
 const max_tests = 100
 
@@ -34,12 +35,6 @@ pub data Placement {
 }
 
 pub Placement is Json
-
-// What each probe reported, before correction. A probe that gave no value is none or left out.
-pub type Values = Map<Name, Temperature?> where 1 <= it.size <= 24, "must name 1 to 24 probes"
-
-pub data Reading { at: Moment, values: Values }
-pub Reading is Json
 
 pub type Probes {
   pub readonly tests: List<IceTest> = [],
@@ -460,13 +455,6 @@ pub spec fn vouches(placement: Placement, position: Str, at: Moment) -> Bool {
 spec fn Probes.counts(self, probe: Name, at: Moment) -> Bool {
   any placement in @placements {
     placement.probe == probe and vouches(placement, placement.position, at)
-  }
-}
-
-// Each value that a probe gave in `part` is in `whole`.
-pub spec fn includes(whole: Values, part: Values) -> Bool {
-  every probe: Name {
-    if part.get(probe) is some(some(value)) { whole.get(probe) == some(some(value)) }
   }
 }
 

@@ -7,7 +7,7 @@ import ./accounts
 import ./facts
 import ./guide
 import ./paging
-import ./probes { Reading, Values, includes }
+import ./probe_reading { Reading, Values, includes }
 import ./protocol { Degrees, Name }
 import ./signature { Signature }
 import ./state { Addition, AdditionTable, database, ReadingTable, SavedReading }

@@ -1,6 +1,7 @@
 // Turns readings, and what's known of the probes, into the samples that a schedule is checked on.
 // Samples don't depend on the schedule, and aren't stored.
-import ./probes { Probes, Reading, measured }
+import ./probe_reading { Reading }
+import ./probes { Probes, measured }
 import ./protocol { Degrees, Protocol }
 import ./stretch { Sample }
 import ./temperature { steps_in }

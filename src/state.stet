@@ -6,7 +6,8 @@ import server/store
 import ./accounts { Role }
 import ./facts
 import ./kept_file { KeptFile }
-import ./probes { Probes, Reading, Values, heed_retests }
+import ./probe_reading { Reading, Values }
+import ./probes { Probes, heed_retests }
 import ./protocol { Protocol }
 import ./record { Record }
 import ./samples

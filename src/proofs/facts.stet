@@ -106,7 +106,7 @@ pub proof fn reading_keeps_faults(before: Facts, after: Facts, reading: Reading)
   require before.explain_faults(), after.protocol == before.protocol
   require after.probes.takes_in(reading, before.protocol, before.probes)
   require identical(after.reading(reading.at), some(reading))
-  require if before.reading(reading.at) is some(was) { probes.includes(reading.values, was.values) }
+  require if before.reading(reading.at) is some(was) { includes(reading.values, was.values) }
   require every at: Moment {
     at == reading.at or identical(after.reading(at), before.reading(at))
   }
