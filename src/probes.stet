@@ -1,4 +1,6 @@
 // A treatment's probes: how each did in ice water, and where and when it was in the fruit.
+part probes/store_checks, probes/specs, proofs/probes
+
 import error
 import json { Json }
 import server/store
@@ -293,71 +295,6 @@ pub fn Probes.note_reading(edit self, protocol: Protocol, reading: Reading, now:
   }
 }
 
-// Whether tests and placements have only been added since `earlier`, no correction has been lowered
-// and no probe has become valid again.
-pub fn Probes.keeps_history(self, earlier: Probes) -> Bool {
-  earlier.tests == @tests.first_items(earlier.tests.size)
-    and earlier.placements.size <= @placements.size
-    and every index, was in earlier.placements { @placements[index].keeps_history(was) }
-}
-
-fn Placement.keeps_history(self, was: Placement) -> Bool {
-  self == Placement {
-    ..was,
-    correction: @correction,
-    removed_at: @removed_at,
-    faulty_from: @faulty_from,
-  }
-    and @correction >= was.correction
-    and (was.removed_at is none or @removed_at == was.removed_at)
-    and (if was.faulty_from is some(first_known) {
-      @faulty_from is some(fault) and fault <= max(first_known, was.at)
-    } else {
-      true
-    })
-}
-
-// Whether no stay is corrected more kindly than its probe's next test gives, if that passed.
-pub fn heed_retests(placements: [Placement], tests: [IceTest]) -> Bool {
-  every stay in 0..placements.size {
-    every index, test in tests {
-      if test.correction is some(found) and placements[stay].is_next_test(tests, index) {
-        placements[stay].correction >= found
-      } else {
-        true
-      }
-    }
-  }
-}
-
-// Whether that test is the probe's first since the one that it was placed on. This is for the
-// claims and the store's rules, so the code that corrects a stay mustn't share it.
-fn Placement.is_next_test(self, tests: [IceTest], index: Int) -> Bool {
-  @test < index < tests.size
-    and tests[index].probe == @probe
-    and every between in @test + 1..index { tests[between].probe != @probe }
-}
-
-// Whether the tests and placements since `earlier` are later than all of its readings, and none is
-// in the future.
-pub fn Probes.adds_in_time(self, earlier: Probes, now: Moment) -> Bool {
-  (every index in earlier.tests.size..@tests.size { earlier.is_timely(@tests[index].at, now) })
-    and every index in earlier.placements.size..@placements.size {
-      earlier.is_timely(@placements[index].at, now)
-    }
-}
-
-fn Probes.is_timely(self, at: Moment, now: Moment) -> Bool {
-  at <= now and not (@last_reading_at is some(latest) and at <= latest)
-}
-
-// Whether the tests since `earlier` were passed, failed and corrected by this protocol.
-pub fn Probes.tests_by(self, protocol: Protocol, earlier: Probes) -> Bool {
-  every index in earlier.tests.size..@tests.size {
-    @tests[index].correction == correction_from(@tests[index].readings, protocol.max_probe_error)
-  }
-}
-
 // What a reading shows of one position. A temperature is corrected, and rounded up to a hundredth.
 pub type Observation = measured(Degrees) | silent | invalid
 
@@ -441,162 +378,4 @@ fn Placement.observe(self, protocol: Protocol, tests: [IceTest], reading: Readin
   some(some(reported)) = reading.values.get(@probe) else return :silent
   if reported.is_below(protocol.lowest_plausible - @first_correction(tests)) { return :invalid }
   :measured(reported.rounded_up() + @correction)
-}
-
-// The probe was in that position then, and hasn't been found faulty as of that time.
-pub spec fn vouches(placement: Placement, position: Str, at: Moment) -> Bool {
-  placement.position == position
-    and placement.at <= at
-    and (if placement.removed_at is some(removed) { at < removed } else { true })
-    and (if placement.faulty_from is some(fault) { at < fault } else { true })
-}
-
-// The probe was valid in some position then.
-spec fn Probes.counts(self, probe: Name, at: Moment) -> Bool {
-  any placement in @placements {
-    placement.probe == probe and vouches(placement, placement.position, at)
-  }
-}
-
-// This is exact, so it's in steps.
-pub spec fn corrected_value(placement: Placement, values: Values) -> Int? {
-  some(some(reported)) = values.get(placement.probe) else return none
-  reported.steps + steps_in(placement.correction)
-}
-
-// Every position has a valid probe at that moment.
-pub spec fn Probes.cover(self, protocol: Protocol, at: Moment) -> Bool {
-  every position in protocol.positions {
-    any placement in @placements { vouches(placement, position, at) }
-  }
-}
-
-// Every position has a valid probe that gave a value.
-pub spec fn Probes.all_report(self, protocol: Protocol, reading: Reading) -> Bool {
-  every position in protocol.positions {
-    any placement in @placements {
-      vouches(placement, position, reading.at)
-        and corrected_value(placement, reading.values) is not none
-    }
-  }
-}
-
-// The corrected value, if the probe was valid then and in a required position.
-pub spec fn measured(placement: Placement, protocol: Protocol, reading: Reading) -> Int? {
-  is_required = protocol.positions.has(placement.position)
-  if not is_required or not vouches(placement, placement.position, reading.at) { return none }
-  corrected_value(placement, reading.values)
-}
-
-// By the test that the probe was placed on, its value is too cold to believe.
-pub spec fn Probes.is_too_cold(
-  self,
-  placement: Placement,
-  protocol: Protocol,
-  reading: Reading,
-) -> Bool {
-  reading.values.get(placement.probe) is some(some(reported))
-    and @tests.get(placement.test)?.correction is some(first)
-    and reported.steps + steps_in(first) < steps_in(protocol.lowest_plausible)
-}
-
-pub spec fn Probes.none_too_cold(self, protocol: Protocol, reading: Reading) -> Bool {
-  every placement in @placements {
-    measured(placement, protocol, reading) is none or not @is_too_cold(placement, protocol, reading)
-  }
-}
-
-pub spec fn Probes.none_above(self, high: Degrees, protocol: Protocol, reading: Reading) -> Bool {
-  every placement in @placements {
-    if measured(placement, protocol, reading) is some(value) { value <= steps_in(high) }
-  }
-}
-
-pub spec fn Probes.any_at(self, shown: Degrees, protocol: Protocol, reading: Reading) -> Bool {
-  any placement in @placements {
-    measured(placement, protocol, reading) is some(value) and rounds_up_to(value, shown)
-  }
-}
-
-// The probe was in the fruit for that reading, and its value is too cold to believe.
-pub spec fn Probes.is_implausible(
-  self,
-  placement: Placement,
-  protocol: Protocol,
-  reading: Reading,
-) -> Bool {
-  placement.at <= reading.at
-    and not is_marked_by(placement.removed_at, reading.at)
-    and @is_too_cold(placement, protocol, reading)
-}
-
-pub spec fn Probes.heed_retests(self) -> Bool { heed_retests(@placements, @tests) }
-
-pub spec fn Probes.failed_retest(self, placement: Placement) -> Bool {
-  any index, test in @tests {
-    index > placement.test and test.probe == placement.probe and test.correction is none
-  }
-}
-
-spec fn Probes.have_noted(self, at: Moment) -> Bool {
-  @last_reading_at is some(latest) and at <= latest
-}
-
-// Each probe that's implausible in this reading is faulty by then.
-pub spec fn Probes.have_marked(self, protocol: Protocol, reading: Reading) -> Bool {
-  @have_noted(reading.at) and every placement in @placements {
-    if @is_implausible(placement, protocol, reading) {
-      is_marked_by(placement.faulty_from, reading.at)
-    }
-  }
-}
-
-// The reading has been noted, and has made just the probes that it shows to be faulty so.
-pub spec fn Probes.takes_in(self, reading: Reading, protocol: Protocol, earlier: Probes) -> Bool {
-  @last_reading_at == max(earlier.last_reading_at else reading.at, reading.at)
-    and @tests == earlier.tests
-    and @placements.size == earlier.placements.size
-    and every index, was in earlier.placements {
-      is_new_fault = earlier.is_implausible(was, protocol, reading)
-        and not is_marked_by(was.faulty_from, reading.at)
-      @placements[index]
-        == if is_new_fault { Placement { ..was, faulty_from: reading.at } } else { was }
-    }
-}
-
-// No probe has gone in or out as of a reading that was noted, or become faulty but by a retest.
-pub spec fn Probes.leaves_readings_alone(self, earlier: Probes) -> Bool {
-  opaque
-  @last_reading_at == earlier.last_reading_at and every index, placement in @placements {
-    if earlier.placements.get(index) is some(was) {
-      (placement.removed_at == was.removed_at
-          or (placement.removed_at is some(removed) and not @have_noted(removed)))
-        and (placement.faulty_from == was.faulty_from or @failed_retest(placement))
-    } else {
-      placement.faulty_from is none and not @have_noted(placement.at)
-    }
-  }
-}
-
-spec fn is_marked_by(mark: Moment?, at: Moment) -> Bool { mark is some(marked) and marked <= at }
-
-proof fn cover_ends_at_a_mark(
-  probes: Probes,
-  protocol: Protocol,
-  marks: [Moment],
-  earlier: Moment,
-  later: Moment,
-) {
-  require earlier <= later, probes.cover(protocol, earlier), not probes.cover(protocol, later)
-  require every placement in probes.placements {
-    (if placement.removed_at is some(at) { marks.has(at) } else { true })
-      and (if placement.faulty_from is some(at) { marks.has(at) } else { true })
-  }
-
-  decreases later.micros() - earlier.micros()
-  claim any at in marks { earlier < at <= later and not probes.cover(protocol, at) }
-
-  if marks.first_where(at => earlier < at <= later) is some(at) and probes.cover(protocol, at) {
-    cover_ends_at_a_mark(probes, protocol, marks, at, later)
-  }
 }
