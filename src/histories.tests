@@ -221,7 +221,8 @@ fn guide_of(model: Model) -> Guide {
       schedule: Named { name: schedule.name },
       credit: credit_of(model.outcome(schedule)),
     }),
-    placements: model.corrections().map(stay => Placement { correction: Degrees.units(stay.last) }),
+    placements: model.corrections()
+      .map(placement => Placement { correction: Degrees.units(placement.last) }),
   }
 }
 
@@ -248,12 +249,12 @@ fn check_blame(instruction: Str, model: Model) {
 // Until the cold spell is complete, the guide gives each correction that was raised, and no other.
 fn check_drift(instruction: Str, model: Model) {
   is_met = model.outcome(model.schedule).is_met
-  raised = model.corrections().filter(stay => stay.last > stay.first and not is_met)
+  raised = model.corrections().filter(placement => placement.last > placement.first and not is_met)
   expect instruction.count("drifted") == raised.size
-  for stay in raised {
+  for found in raised {
     expect instruction.contains(
-      "Probe {stay.probe} drifted, so its retest raised the correction of its stay at "
-        + "{stay.position} from {Degrees.units(stay.first)} °C to {Degrees.units(stay.last)} °C."
+      "Probe {found.probe} drifted, so its retest raised the correction of its stay at "
+        + "{found.position} from {Degrees.units(found.first)} °C to {Degrees.units(found.last)} °C."
     )
   }
 }
@@ -321,7 +322,7 @@ fn follow_one(neighbor: Job, edit rng: random.Rng, edit seen: Set<Text>) {
           seen.add("record with a value between hundredths")
         }
 
-        if model.corrections().any(stay => stay.last > stay.first) {
+        if model.corrections().any(placement => placement.last > placement.first) {
           seen.add("record after drift")
         }
 

@@ -34,7 +34,7 @@ pub type Step =
   | record
 
 data Test { probe: Probe, error: Int, slot: Int }
-data Stay { position: Position, test: Int, slot: Int }
+data Placement { position: Position, test: Int, slot: Int }
 
 pub data Break { cause: Text, slot: Int }
 pub data Correction { probe: Probe, position: Position, first: Int, last: Int }
@@ -47,7 +47,7 @@ pub data Outcome { ends: (Int, Int)? = none, last_break: Break? = none, is_met: 
 
 pub type Model {
   tests: List<Test> = [],
-  stays: List<Stay> = [],
+  placements: List<Placement> = [],
   accepted: List<Break> = [],
   former: List<Schedule> = [],
   pub readonly readings: Map<Int, Values> = Map(),
@@ -69,7 +69,11 @@ pub fn Model.apply(edit self, step: Step) -> Str? {
     }
     :place(position, probe, slot) => {
       if slot < @earliest_step() { return "out_of_order" }
-      @stays.push(Stay { position, test: @spare_test(probe) else return "not_tested", slot })
+      @placements.push(Placement {
+        position,
+        test: @spare_test(probe) else return "not_tested",
+        slot,
+      })
     }
     :submit(batch) => return @take_batch(convert(batch, value => value * 9))
     :send_file(rows, is_fahrenheit) => return @take_file(convert(rows, value => if is_fahrenheit {
@@ -150,7 +154,7 @@ fn Model.take_file(edit self, rows: [(Int, Values)]) -> Str? {
 
 pub fn Model.earliest_step(self) -> Int {
   slots = @tests.map(test => test.slot)
-    + @stays.map(stay => stay.slot)
+    + @placements.map(placement => placement.slot)
     + @readings.map((slot, _) => slot + 1)
   slots.max() else 0
 }
@@ -159,59 +163,61 @@ fn Test.has_passed(self) -> Bool { @error.abs() <= 30 }
 
 fn Model.spare_test(self, probe: Probe) -> Int? {
   latest = try @tests.find_last_where(test => test.probe == probe)
-  is_spare = @tests[latest].has_passed() and @stays.all(stay => stay.test != latest)
+  is_spare = @tests[latest].has_passed() and @placements.all(placement => placement.test != latest)
   if is_spare { latest } else { none }
 }
 
 fn Model.was_placed(self, probe: Probe, slot: Int) -> Bool {
-  @stays.any(stay => stay.slot <= slot and @tests[stay.test].probe == probe)
+  @placements.any(placement => placement.slot <= slot and @tests[placement.test].probe == probe)
 }
 
-// The stay of the probe that's valid in that position then.
-fn Model.valid_stay(self, position: Position, slot: Int) -> Stay? {
-  stay = try @stays.last_where(stay => stay.position == position and stay.slot <= slot)
-  test = @tests[stay.test]
-  is_retested = @tests[stay.test + 1..].any(later => {
+// The placement of the probe that's valid in that position then.
+fn Model.valid_placement(self, position: Position, slot: Int) -> Placement? {
+  placement = try @placements.last_where(
+    placement => placement.position == position and placement.slot <= slot
+  )
+  test = @tests[placement.test]
+  is_retested = @tests[placement.test + 1..].any(later => {
     later.probe == test.probe and (later.slot <= slot or not later.has_passed())
   })
 
   is_faulty = @readings.any((at, values) => {
-    stay.slot <= at <= slot
+    placement.slot <= at <= slot
       and values.get(test.probe) is some(value)
       and value < (test.error - 300) * 9
   })
 
-  if is_retested or is_faulty { none } else { stay }
+  if is_retested or is_faulty { none } else { placement }
 }
 
-// Of the stay's test and its probe's next, if that passed, the error that's the worse for the
+// Of the placement's test and its probe's next, if that passed, the error that's the worse for the
 // fruit.
-fn Model.error_of(self, stay: Stay) -> Int {
-  test = @tests[stay.test]
-  retests = @tests[stay.test + 1..].filter(later => later.probe == test.probe)
+fn Model.error_of(self, placement: Placement) -> Int {
+  test = @tests[placement.test]
+  retests = @tests[placement.test + 1..].filter(later => later.probe == test.probe)
   if retests is [next, ..] and next.has_passed() { min(test.error, next.error) } else { test.error }
 }
 
-// How each stay is corrected, by its first test and in the end.
+// How each placement is corrected, by its first test and in the end.
 pub fn Model.corrections(self) -> List<Correction> {
-  @stays.map(stay => Correction {
-    probe: @tests[stay.test].probe,
-    position: stay.position,
-    first: -@tests[stay.test].error,
-    last: -@error_of(stay),
+  @placements.map(placement => Correction {
+    probe: @tests[placement.test].probe,
+    position: placement.position,
+    first: -@tests[placement.test].error,
+    last: -@error_of(placement),
   })
 }
 
 // Each probe that has been found faulty in the fruit, and how.
 pub fn Model.faults(self) -> List<(Probe, Fault)> {
   var found = List<(Probe, Fault)>()
-  for index, stay in @stays {
-    test = @tests[stay.test]
-    retests = @tests[stay.test + 1..].filter(later => later.probe == test.probe)
-    successors = @stays[index + 1..].filter(later => later.position == stay.position)
+  for index, placement in @placements {
+    test = @tests[placement.test]
+    retests = @tests[placement.test + 1..].filter(later => later.probe == test.probe)
+    successors = @placements[index + 1..].filter(later => later.position == placement.position)
     ends = retests.map(later => later.slot) + successors.map(later => later.slot)
     is_implausible = @readings.any((at, values) => {
-      stay.slot <= at
+      placement.slot <= at
         and ends.all(end => at < end)
         and values.get(test.probe) is some(value)
         and value < (test.error - 300) * 9
@@ -233,13 +239,14 @@ pub fn Model.has_just_failed(self, probe: Probe) -> Bool {
 
 // The probe that's valid in that position then, and the error that it was placed with.
 pub fn Model.probe_at(self, position: Position, slot: Int) -> (Probe, Int)? {
-  @valid_stay(position, slot).map(stay => (@tests[stay.test].probe, @tests[stay.test].error))
+  @valid_placement(position, slot)
+    .map(placement => (@tests[placement.test].probe, @tests[placement.test].error))
 }
 
 // The corrected value, multiplied by 9.
 pub fn Model.temperature(self, position: Position, slot: Int) -> Int? {
-  stay = try @valid_stay(position, slot)
-  (try (try @readings.get(slot)).get(@tests[stay.test].probe)) - @error_of(stay) * 9
+  placement = try @valid_placement(position, slot)
+  (try (try @readings.get(slot)).get(@tests[placement.test].probe)) - @error_of(placement) * 9
 }
 
 pub fn Model.outcome(self, schedule: Schedule) -> Outcome {

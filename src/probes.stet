@@ -28,7 +28,7 @@ pub data IceTest {
 
 pub IceTest is Json { writes_null = true }
 
-// One stay of a probe in the fruit.
+// One probe's time in one position. The guide's instruction calls this its stay.
 pub data Placement {
   position: Name,
   probe: Name,

@@ -37,7 +37,7 @@ test "a probe is placed only if its latest test passed, and once for each test" 
   expect probes.spares().is_empty() and probes.vacancies(usa_protocol()) == ["back"]
 }
 
-test "a retest takes a probe out, and a failed one discredits its whole stay" {
+test "a retest takes a probe out, and a failed one discredits its whole placement" {
   var probes = both_placed()
   probes.try_in_ice("a", [0, 0], at: 5)
   probes.try_in_ice("b", [-0.5, -0.5], at: 6)

@@ -10,24 +10,24 @@ const positions: List<Name> = ["front", "back"]
 
 // One probe's time in the fruit. Temperatures are in hundredths of a degree. `drift` is how much
 // lower it read in a passed retest.
-data Stay { probe: Name, error: Int, drift: Int = 0, has_failed: Bool = false }
+data Placement { probe: Name, error: Int, drift: Int = 0, has_failed: Bool = false }
 
-// The stay that each position has, and what its probe reports.
-data Slot { stays: List<Int?>, values: List<Int?> }
+// The placement that each position has, and what its probe reports.
+data Slot { placements: List<Int?>, values: List<Int?> }
 
-data History { stays: List<Stay> = [], slots: List<Slot> = [] }
+data History { placements: List<Placement> = [], slots: List<Slot> = [] }
 
 fn History.is_valid(self, slot: Int, position: Int) -> Bool {
-  stay = @slots[slot].stays[position] else return false
-  not @stays[stay].has_failed and @slots[..slot + 1].all(earlier => {
-    earlier.stays[position] != stay
-      or (earlier.values[position] else 0) - @stays[stay].error >= -300
+  placement = @slots[slot].placements[position] else return false
+  not @placements[placement].has_failed and @slots[..slot + 1].all(earlier => {
+    earlier.placements[position] != placement
+      or (earlier.values[position] else 0) - @placements[placement].error >= -300
   })
 }
 
 fn History.true_value(self, slot: Int, position: Int) -> Int? {
-  stay = @stays[try @slots[slot].stays[position]]
-  (try @slots[slot].values[position]) - stay.error + stay.drift
+  placement = @placements[try @slots[slot].placements[position]]
+  (try @slots[slot].values[position]) - placement.error + placement.drift
 }
 
 fn History.is_complete(self, slot: Int) -> Bool {
@@ -64,34 +64,50 @@ fn celsius(hundredths: Int) -> Celsius { Degrees.units(hundredths) }
 
 // Makes up a history, and takes its ice tests and placements in `probes`.
 fn make_history(edit rng: random.Rng, edit probes: Probes, protocol: Protocol) -> History {
-  var history = History {}, stays: List<Int?> = [none, none]
+  var history = History {}, placements: List<Int?> = [none, none]
   for slot in 0..slots {
     for index, position in positions {
-      if stays[index] is some(stay) and rng.below(25) == 0 {
+      if placements[index] is some(placement) and rng.below(25) == 0 {
         has_failed = rng.below(3) == 0
         ice = celsius(if has_failed { 31 } else { 0 })
-        probes.add_test(protocol, history.stays[stay].probe, [ice, ice], hour(slot * 6), ines)
-        history.stays[stay].has_failed = has_failed
+        probes.add_test(
+          protocol,
+          history.placements[placement].probe,
+          [ice, ice],
+          hour(slot * 6),
+          ines,
+        )
+        history.placements[placement].has_failed = has_failed
         if not has_failed {
-          history.stays[stay].drift = max(history.stays[stay].error, 0)
+          history.placements[placement].drift = max(history.placements[placement].error, 0)
         }
 
-        stays[index] = none
+        placements[index] = none
       }
 
-      if rng.below(10) < if stays[index] is none { 7 } else { 1 } {
-        stay = Stay { probe: "p{history.stays.size}", error: [-30, 0, 30][rng.below(3)] }
-        probes.add_test(protocol, stay.probe, [0.3, celsius(stay.error)], hour(slot * 6), ines)
-        probes.place(protocol, position, stay.probe, hour(slot * 6), ines)
-        stays[index] = history.stays.size
-        history.stays.push(stay)
+      if rng.below(10) < if placements[index] is none { 7 } else { 1 } {
+        placement = Placement {
+          probe: "p{history.placements.size}",
+          error: [-30, 0, 30][rng.below(3)],
+        }
+
+        probes.add_test(
+          protocol,
+          placement.probe,
+          [0.3, celsius(placement.error)],
+          hour(slot * 6),
+          ines,
+        )
+        probes.place(protocol, position, placement.probe, hour(slot * 6), ines)
+        placements[index] = history.placements.size
+        history.placements.push(placement)
       }
     }
 
     var values: List<Int?> = [none, none]
     is_read = rng.below(6) != 0
-    for index, stay in stays {
-      if not is_read or stay is none or rng.below(20) == 0 { continue }
+    for index, placement in placements {
+      if not is_read or placement is none or rng.below(20) == 0 { continue }
       values[index] = if rng.below(4) == 0 {
         [80, 81, 111, 141, 142, -290, -301][rng.below(7)]
       } else {
@@ -99,7 +115,7 @@ fn make_history(edit rng: random.Rng, edit probes: Probes, protocol: Protocol) -
       }
     }
 
-    history.slots.push(Slot { stays, values })
+    history.slots.push(Slot { placements, values })
   }
 
   history
@@ -108,8 +124,8 @@ fn make_history(edit rng: random.Rng, edit probes: Probes, protocol: Protocol) -
 fn History.reading(self, slot: Int) -> Reading? {
   var values = Map<Name, Temperature?>()
   for index, value in @slots[slot].values {
-    if value is some(reported) and @slots[slot].stays[index] is some(stay) {
-      values[@stays[stay].probe] = temperature.of_celsius(celsius(reported))
+    if value is some(reported) and @slots[slot].placements[index] is some(placement) {
+      values[@placements[placement].probe] = temperature.of_celsius(celsius(reported))
     }
   }
 

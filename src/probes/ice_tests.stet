@@ -56,7 +56,7 @@ pub fn Probes.add_test(
   @apply_retests()
 }
 
-// A probe may have drifted at any time between two tests. So its whole stay is corrected by
+// A probe may have drifted at any time between two tests. So its whole placement is corrected by
 // whichever of them makes the fruit look warmer.
 pub fn Probes.apply_retests(edit self) {
   claim @heed_retests()
@@ -79,7 +79,7 @@ pub fn Probes.apply_retests(edit self) {
   }
 }
 
-// The correction that the stay began with, whatever a retest has shown since.
+// The correction that the placement began with, whatever a retest has shown since.
 pub fn Placement.first_correction(self, tests: [IceTest]) -> Degrees {
   tests[@test].correction else panic("a probe is only placed after it passes")
 }

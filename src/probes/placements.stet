@@ -53,7 +53,7 @@ pub fn Probes.were_in_together(self, one: Name, other: Name, times: [Moment]) ->
 
   ones = @placements.filter(placement => placement.probe == one)
   others = @placements.filter(placement => placement.probe == other)
-  times.any(at => ones.any(stay => stay.is_in(at)) and others.any(stay => stay.is_in(at)))
+  times.any(at => ones.any(placed => placed.is_in(at)) and others.any(placed => placed.is_in(at)))
 }
 
 // The positions that have no valid probe now.

@@ -26,12 +26,12 @@ fn Placement.keeps_history(self, was: Placement) -> Bool {
     })
 }
 
-// Whether no stay is corrected more kindly than its probe's next test gives, if that passed.
+// Whether no placement is corrected more kindly than its probe's next test gives, if that passed.
 pub fn heed_retests(placements: [Placement], tests: [IceTest]) -> Bool {
-  every stay in 0..placements.size {
+  every placed in 0..placements.size {
     every index, test in tests {
-      if test.correction is some(found) and placements[stay].is_next_test(tests, index) {
-        placements[stay].correction >= found
+      if test.correction is some(found) and placements[placed].is_next_test(tests, index) {
+        placements[placed].correction >= found
       } else {
         true
       }

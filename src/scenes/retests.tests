@@ -75,7 +75,7 @@ test "a record uses whichever of a probe's two tests makes the fruit look warmer
   })
 }
 
-test "a retest corrects a stay that had already ended, and a later one doesn't" {
+test "a retest corrects a placement that had already ended, and a later one doesn't" {
   with_server(() => {
     job = job_with_probe_errors(0.3, 0, two_schedules)
     _ = job.submit(0, 99, `{"a":1.2,"b":0.2}`)
