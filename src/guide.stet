@@ -3,7 +3,7 @@ import json { Json }
 import ./probes { IceTest, Placement }
 import ./protocol { Protocol, Schedule }
 import ./stretch { Break, Cause, Progress, Sample, Terms }
-import ./treatment { Abandonment, Choice, Credit, Decision, Treatment }
+import ./treatment { Abandonment, AllowedSwitch, Choice, Credit, Decision, Treatment }
 
 pub type Stage =
   | test_probes
@@ -49,21 +49,24 @@ pub fn describe(id: Str, current: Treatment, samples: [Sample]) -> Guide {
     offer.credit == credit_under(current.plan.protocol, offer.schedule, samples)
   }
 
-  // After a break, it first offers a restart and each of the alternatives.
+  // After a break, it first offers a restart and each longer, warmer schedule.
+  spec warmer =
+    current.allowed_switches(found, samples).filter(allowed => allowed.is_longer_and_warmer)
   claim (result.stage is :decide)
     == (current.status is :open and current.open_break(found) is not none)
   claim if result.stage is :decide {
-    result.offers.size >= 1 + current.alternatives(found).size
+    result.offers.size >= 1 + warmer.size
       and result.offers[0].choice is :restart
       and result.offers[0].schedule == current.schedule()
-      and every index, schedule in current.alternatives(found) {
-        result.offers[index + 1].choice is :switch and result.offers[index + 1].schedule == schedule
+      and every index, allowed in warmer {
+        result.offers[index + 1].choice is :switch
+          and result.offers[index + 1].schedule == allowed.schedule
       }
   }
 
   // Any other offer is an allowed switch to a schedule that's been met.
   spec after_break = if current.status is :open and current.open_break(found) is not none {
-    1 + current.alternatives(found).size
+    1 + warmer.size
   } else {
     0
   }
@@ -71,7 +74,8 @@ pub fn describe(id: Str, current: Treatment, samples: [Sample]) -> Guide {
   claim every index in after_break..result.offers.size {
     current.status is :open
       and result.offers[index].choice is :switch
-      and current.ways_to_finish(found, samples).has(result.offers[index].schedule)
+      and current.may_switch_to(result.offers[index].schedule, found, samples)
+      and current.can_finish_on(result.offers[index].schedule, samples)
   }
 
   // It says to issue the record only after a full cold spell, and never asks for one to be
@@ -104,21 +108,16 @@ pub fn describe(id: Str, current: Treatment, samples: [Sample]) -> Guide {
     :open => steps_left(current, progress, current.terms())[0]
   }
 
-  ways_to_finish = if current.status is :open {
-    current.ways_to_finish(progress, samples)
-  } else {
-    []
-  }
-
+  switches = if current.status is :open { current.allowed_switches(progress, samples) } else { [] }
   Guide {
     id,
     stage,
     instruction: probe_notice(current, credit)
       + instruction(stage, current, credit, open_break)
-      + finish_notice(ways_to_finish),
+      + finish_notice(switches),
     credit,
     open_break,
-    offers: offers(stage, current, progress, ways_to_finish, samples),
+    offers: offers(stage, current, switches, samples),
     lot: plan.lot,
     fruit: plan.fruit,
     destination: plan.destination,
@@ -141,22 +140,24 @@ fn steps_left(current: Treatment, progress: Progress, terms: Terms) -> List<Stag
   steps + [:hold_cold, :issue_record]
 }
 
+// A switch that leaves more to do is only offered after a break, though it's allowed at any time.
 fn offers(
   stage: Stage,
   current: Treatment,
-  progress: Progress,
-  ways_to_finish: [Schedule],
+  switches: [AllowedSwitch],
   samples: [Sample],
 ) -> List<Offer> {
-  if stage is not :decide { return switches(current, ways_to_finish, samples) }
-  onward = current.alternatives(progress)
+  if stage is not :decide {
+    return switch_offers(current, switches.filter(allowed => allowed.is_met), samples)
+  }
+
   [offer(current, :restart, current.schedule(), samples)]
-    + switches(current, onward, samples)
-    + switches(current, ways_to_finish.filter(schedule => not onward.has(schedule)), samples)
+    + switch_offers(current, switches.filter(allowed => allowed.is_longer_and_warmer), samples)
+    + switch_offers(current, switches.filter(allowed => not allowed.is_longer_and_warmer), samples)
 }
 
-fn switches(current: Treatment, schedules: [Schedule], samples: [Sample]) -> List<Offer> {
-  schedules.map(schedule => offer(current, :switch, schedule, samples))
+fn switch_offers(current: Treatment, switches: [AllowedSwitch], samples: [Sample]) -> List<Offer> {
+  switches.map(allowed => offer(current, :switch, allowed.schedule, samples))
 }
 
 fn offer(current: Treatment, choice: Choice, schedule: Schedule, samples: [Sample]) -> Offer {
@@ -227,10 +228,11 @@ fn drift_notice(current: Treatment) -> Text {
   notice
 }
 
-fn finish_notice(ways_to_finish: [Schedule]) -> Text {
+fn finish_notice(switches: [AllowedSwitch]) -> Text {
   var notice = ""
-  for met in ways_to_finish {
-    notice.add(" The fruit has already met the schedule {met.name}, ")
+  for allowed in switches {
+    if not allowed.is_met { continue }
+    notice.add(" The fruit has already met the schedule {allowed.schedule.name}, ")
     notice.add("so a switch to it leaves only the record to issue.")
   }
 

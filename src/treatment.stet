@@ -94,37 +94,44 @@ pub fn Treatment.open_break(self, progress: Progress) -> Break? {
   if @decisions.any(decision => decision.accepts == latest) { none } else { latest }
 }
 
-// The longer, warmer schedules. There's none once the fruit has met its own.
-pub fn Treatment.alternatives(self, progress: Progress) -> List<Schedule> {
-  claim every other: Schedule {
-    result.has(other)
-      == (progress.minutes < @schedule().days * 1_440 and @plan.allows_switch(@schedule(), other))
+// A schedule that a treatment may switch to. One that isn't longer and warmer is a way back to one
+// that it has had, and is only allowed if it's met.
+pub data AllowedSwitch {
+  schedule: Schedule,
+  is_longer_and_warmer: Bool,
+  is_met: Bool,  // The readings meet it in full, so only the record would be left.
+}
+
+// These are in the destination's order. There's none once the fruit has met the schedule in force.
+pub fn Treatment.allowed_switches(
+  self,
+  progress: Progress,
+  samples: [Sample],
+) -> List<AllowedSwitch> {
+  claim every allowed in result {
+    @may_switch_to(allowed.schedule, progress, samples)
+      and allowed.is_longer_and_warmer == @plan.has_longer_and_warmer(@schedule(), allowed.schedule)
+      and allowed.is_met == @can_finish_on(allowed.schedule, samples)
+  }
+
+  claim every other in @plan.protocol.schedules {
+    if @may_switch_to(other, progress, samples) {
+      any allowed in result { allowed.schedule == other }
+    }
   }
 
   if progress.qualifies(@terms()) { return [] }
   current = @schedule()
-  @plan.protocol.schedules.filter(
-    other => other.limit > current.limit and other.days > current.days
-  )
-}
-
-// The schedules that it may switch to, and that its readings meet in full. Beside the alternatives,
-// those may be any that it has had. There's none once the fruit has met the one in force.
-pub fn Treatment.ways_to_finish(self, progress: Progress, samples: [Sample]) -> List<Schedule> {
-  claim every other: Schedule {
-    result.has(other)
-      == (progress.minutes < @schedule().days * 1_440
-        and @plan.protocol.schedules.has(other)
-        and @can_finish_on(other, samples))
-  }
-
-  if progress.qualifies(@terms()) { return [] }
-  onward = @alternatives(progress)
-  @plan.protocol.schedules.filter(other => {
+  @plan.protocol.schedules.filter_map(other => {
+    is_longer_and_warmer = other.limit > current.limit and other.days > current.days
     has_had =
       other == @plan.first_schedule or @decisions.any(decision => decision.schedule == other)
+    if not is_longer_and_warmer and not has_had { return none }
+
     terms = stretch.terms(@plan.protocol, other)
-    (has_had or onward.has(other)) and stretch.follow(samples, terms).qualifies(terms)
+    is_met = stretch.follow(samples, terms).qualifies(terms)
+    if not is_longer_and_warmer and not is_met { return none }
+    AllowedSwitch { schedule: other, is_longer_and_warmer, is_met }
   })
 }
 
@@ -145,33 +152,30 @@ pub fn Treatment.restart(edit self, samples: [Sample], entered: Signature) {
 }
 
 pub fn Treatment.switch_to(edit self, name: Str, samples: [Sample], entered: Signature) {
-  spec offered = (old self).alternatives((old self).progress(samples))
-  spec met = (old self).ways_to_finish((old self).progress(samples), samples)
+  spec before = (old self).progress(samples)
   claim if succeeds {
     @has_settled(old self, samples)
-      and (offered.has(@schedule()) or met.has(@schedule()))
+      and (old self).may_switch_to(@schedule(), before, samples)
       and @schedule().name == name
   }
 
-  // Choosing an offer by its name gives that very schedule.
-  claim every schedule in offered {
-    if schedule.name == name and old @decisions.size < max_decisions {
+  // Choosing an allowed switch by its name gives that very schedule. The limit on decisions doesn't
+  // bar one that's been met.
+  claim every schedule in (old self).plan.protocol.schedules {
+    if schedule.name == name
+        and (old self).may_switch_to(schedule, before, samples)
+        and (old @decisions.size < max_decisions or (old self).can_finish_on(schedule, samples)) {
       succeeds and @schedule() == schedule
     }
   }
 
-  // The limit on decisions doesn't bar a switch to a schedule that's been met.
-  claim every schedule in met {
-    if schedule.name == name { succeeds and @schedule() == schedule }
-  }
-
   progress = @progress(samples)
-  choices = @alternatives(progress) + @ways_to_finish(progress, samples)
-  schedule = choices.first_where(schedule => schedule.name == name) else fail error.conflict(
+  switches = @allowed_switches(progress, samples)
+  chosen = switches.first_where(allowed => allowed.schedule.name == name) else fail error.conflict(
     "an unfinished treatment can only switch to a longer, warmer schedule, or back to a met one",
     code: "not_offered",
   )
-  @decide(:switch, schedule, @open_break(progress), samples, entered)
+  @decide(:switch, chosen.schedule, @open_break(progress), samples, entered)
 }
 
 fn Treatment.decide(
@@ -203,16 +207,29 @@ spec fn Treatment.has_settled(self, earlier: Treatment, samples: [Sample]) -> Bo
     and @open_break(@progress(samples)) is none
 }
 
+// The schedule in force isn't met, and that one of the treatment's own is longer and warmer or
+// would finish it.
+pub spec fn Treatment.may_switch_to(
+  self,
+  schedule: Schedule,
+  progress: Progress,
+  samples: [Sample],
+) -> Bool {
+  progress.minutes < @schedule().days * 1_440
+    and @plan.protocol.schedules.has(schedule)
+    and (@plan.has_longer_and_warmer(@schedule(), schedule) or @can_finish_on(schedule, samples))
+}
+
 // The samples meet that schedule in full, and it's longer and warmer or the treatment has had it.
 pub spec fn Treatment.can_finish_on(self, schedule: Schedule, samples: [Sample]) -> Bool {
-  (@plan.allows_switch(@schedule(), schedule)
+  (@plan.has_longer_and_warmer(@schedule(), schedule)
       or schedule == @plan.first_schedule
       or any decision in @decisions { decision.schedule == schedule })
     and stretch.follow(samples, stretch.terms(@plan.protocol, schedule)).minutes
       >= schedule.days * 1_440
 }
 
-// Whether each decision from `first` on kept the schedule, switched as the plan allows, or went
+// Whether each decision from `first` on kept the schedule, moved to a longer, warmer one, or went
 // back to one that the treatment had had.
 pub fn Treatment.switches_fairly(self, first: Size) -> Bool {
   every index in first..@decisions.size {
@@ -220,20 +237,21 @@ pub fn Treatment.switches_fairly(self, first: Size) -> Bool {
     previous = if index == 0 { @plan.first_schedule } else { @decisions[index - 1].schedule }
     match choice {
       :restart => schedule == previous
-      :switch => @plan.allows_switch(previous, schedule)
+      :switch => @plan.has_longer_and_warmer(previous, schedule)
         or (schedule != previous and @had_before(index, schedule))
     }
   }
 }
 
-// This is for the store's rules. `ways_to_finish` mustn't share it.
+// This is for the store's rules. `allowed_switches` mustn't share it.
 fn Treatment.had_before(self, index: Size, schedule: Schedule) -> Bool {
   schedule == @plan.first_schedule
     or any earlier in 0..index { @decisions[earlier].schedule == schedule }
 }
 
-// This is for the claims and the store's rules. `alternatives` mustn't share it.
-fn Plan.allows_switch(self, from: Schedule, to: Schedule) -> Bool {
+// Whether `to` is one of the plan's own schedules, and is longer and warmer than `from`. This is
+// for the claims and the store's rules. `allowed_switches` mustn't share it.
+fn Plan.has_longer_and_warmer(self, from: Schedule, to: Schedule) -> Bool {
   @protocol.schedules.has(to) and to.days > from.days and to.limit > from.limit
 }
 

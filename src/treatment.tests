@@ -9,7 +9,8 @@ test "a schedule is only offered if it's both longer and warmer" {
     Schedule { name: "warmer", limit: 1.12, days: 14 },
     Schedule { name: "both", limit: 1.12, days: 15 },
   ]
-  expect treatment.alternatives(Progress {}).map(schedule => schedule.name) == ["both"]
+  expect treatment.allowed_switches(Progress {}, []).map(allowed => allowed.schedule.name)
+    == ["both"]
 }
 
 fn broken_at(start: Int) -> List<Sample> {
