@@ -15,7 +15,7 @@ import ./logger_file { Row }
 import ./paging
 import ./probe_reading { Reading, Values }
 import ./protocol { Name }
-import ./readings
+import ./readings { Refused }
 import ./reuse
 import ./sheet
 import ./signature { Signature }
@@ -51,6 +51,8 @@ fn submit(caller: SignedIn<Text>, request: Request, id: Str, new: NewFile) -> Re
   })
 }
 
+// Whether a file is kept depends on whether it saves a value, so the values are added first. If
+// anything then fails, `database.write` undoes the whole change, as `dry_run` does for a preview.
 fn take_file(edit state: State, edit tx: Tx, id: Str, new: NewFile, rows: [Row]) -> Reply {
   claim if new.preview { tx.saves_nothing() }
 
@@ -68,12 +70,8 @@ fn take_file(edit state: State, edit tx: Tx, id: Str, new: NewFile, rows: [Row])
   entered = accounts.sign(tx)
   file = add_values(edit state, edit treatment, id, new, rows, entered)
   if file.saved > 0 {
-    kept_before = state.files.all().under(id).values()
-    copies = kept_before.filter(earlier => earlier.summary.value.sha256 == file.sha256)
+    check_may_keep(state, id, treatment, new, rows, file)
     keep(edit state, id, new, file, entered)
-
-    // This comes last, since it's only for a file that nothing else refuses.
-    reuse.check(new.text, new.settings.value, rows, copies, treatment.probes)
   }
 
   state.treatments.put(id, treatment)
@@ -116,11 +114,9 @@ fn add_values(
     id,
     batch,
     entered,
-  ) catch refused {
+  ) catch Refused(refused) {
     fail sheet.on_line(lines[refused.index], refused.error)
   }
-
-  readings.check_count(state.readings, id)
 
   (times, taken) = (batch.map(reading => reading.at), batch.sum(reading => reading.values.size))
   Summary {
@@ -159,12 +155,26 @@ fn skip_early(rows: [Row], first_placed: Map<Name, Moment>) -> (List<Reading>, L
   (batch, lines)
 }
 
-fn keep(edit state: State, id: Str, new: NewFile, summary: Summary, entered: Signature) {
-  number = state.files.count_under(id) + 1
-  if number > max_files {
+// `already_used` comes last, since it's only for a file that nothing else refuses.
+fn check_may_keep(
+  state: State,
+  id: Str,
+  treatment: Treatment,
+  new: NewFile,
+  rows: [Row],
+  summary: Summary,
+) {
+  kept = state.files.all().under(id).values()
+  if kept.size >= max_files {
     fail error.conflict("a treatment keeps at most {max_files} files", code: "too_many")
   }
 
+  copies = kept.filter(earlier => earlier.summary.value.sha256 == summary.sha256)
+  reuse.check(new.text, new.settings.value, rows, copies, treatment.probes)
+}
+
+fn keep(edit state: State, id: Str, new: NewFile, summary: Summary, entered: Signature) {
+  number = state.files.count_under(id) + 1
   kept = KeptFile {
     number,
     name: new.name,

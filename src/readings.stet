@@ -38,26 +38,21 @@ fn submit(caller: SignedIn<Text>, request: Request, id: Str, new: NewReadings) -
       id,
       new.readings,
       entered,
-    ) catch refused {
+    ) catch Refused(refused) {
       fail refused.error
     }
 
-    check_count(state.readings, id)
     state.treatments.put(id, treatment)
     http.json_of(200, guide.describe(id, treatment, state.samples(id, treatment)))
   })
 }
 
-pub fn check_count(rows: ReadingTable, id: Str) {
-  if rows.count_under(id) > max_readings {
-    fail error.conflict("a treatment has at most {max_readings} readings", code: "too_many")
-  }
-}
-
 // Which of a batch's readings was refused, and why.
 pub data Refused { index: Size, error: error.Error }
 
-// Returns how many of the values were new.
+// Returns how many of the values were new. It fails with `Refused` if one reading is to blame, and
+// with a plain error if there would be too many. Either way, the change has to fail too, since some
+// rows may have been written.
 pub fn add_batch(
   edit rows: ReadingTable,
   edit additions: AdditionTable,
@@ -129,6 +124,10 @@ pub fn add_batch(
     prove if began_right { later.explain_faults() } by {
       facts.reading_keeps_faults(earlier, later, reading)
     }
+  }
+
+  if rows.count_under(id) > max_readings {
+    fail error.conflict("a treatment has at most {max_readings} readings", code: "too_many")
   }
 
   new_count

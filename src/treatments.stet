@@ -50,15 +50,15 @@ fn open(caller: SignedIn<Text>, request: Request, new: NewTreatment) -> Response
 }
 
 data Filter is http.Query { status: Status = :open }
-data Summary { id: Text, lot: Text, fruit: Text, destination: Text, opened: Signature }
-data Treatments is Json { treatments: List<Summary>, next: Text? }
+data ListedTreatment { id: Text, lot: Text, fruit: Text, destination: Text, opened: Signature }
+data Treatments is Json { treatments: List<ListedTreatment>, next: Text? }
 
 fn list(_: SignedIn<Text>, request: Request, filter: Filter, wanted: paging.Wanted) -> Treatments {
   database.read(request, state => {
     newest_first = state.treatments.all_with_key(it => it.status, filter.status.name).reversed()
     page = newest_first.page(wanted.from, wanted.limit, (id, treatment) => {
       Plan { lot, fruit, destination, opened, .. } = treatment.plan
-      Summary { id, lot, fruit, destination, opened }
+      ListedTreatment { id, lot, fruit, destination, opened }
     })
 
     Treatments { treatments: page.items, next: page.next }
