@@ -1,23 +1,36 @@
 # Fruit Cold Treatment Guide
 
-An HTTP service that leads export inspectors through probe checks, precooling and a required cold spell. It corrects each reading for its probe's error and finds the stretch that qualifies. When a warm spell, missing data or a faulty probe breaks the stretch, it offers a restart or a longer, warmer schedule, and at the end it issues a treatment record. [NOTES.md](NOTES.md) has the open questions and the finer rules.
+Some buyers of Chilean fruit require it to stay below a set temperature for many days in a row. This HTTP service leads export inspectors through that cold treatment, and issues a record when the fruit has had it.
 
-## Running it
+A compliance officer enters each destination's schedules. An inspector then opens a treatment for a lot, tests its probes in ice water, places them in the fruit, and sends their readings or a logger's file. The service corrects each reading for its probe's error, and answers each step with what to do next. If a warm spell, missing data or a faulty probe breaks the cold spell, it offers a restart or a longer, warmer schedule.
 
-    stet build
-    OFFICER_NAME=olga OFFICER_PASSWORD='a long password' tmp/main
+It's proved that a record is only issued if the saved readings show an unbroken cold spell that lasts the whole schedule, and that no submitted value or issued record is ever changed. Reading a logger's file, signing in and surviving a crash are only tested. A warm value that's misread from a file can still lead to a wrong record, so read the [known limits](#known-limits) before you rely on one. [The last section](#whats-proved-and-whats-tested) says exactly what's proved, and [NOTES.md](NOTES.md) has the finer rules.
 
-It listens on `HOST`:`PORT` (127.0.0.1:8080), and keeps its data in the folder `DATA` (data). The first start makes that officer's account. Starting with a new name makes another, which outranks all the earlier ones and so can close them. When you deploy it, set `HOSTS` to the names that it answers to. Take a backup before an upgrade, since an older build may not open the data afterward.
+## Trying it
 
-Data from an older build differs in a few ways. A record from before files were kept has no `files`, and a file from before there were units has no `unit`, in a record too. A treatment that was closed before retests could raise a correction keeps its corrections and its credit. Accounts that an older build made from different values of `OFFICER_NAME` may have equal rank, so neither can close the other, but a start with a new name makes one that can close both.
+You need Stet, bash, curl 7.82 or later, and jq. Run `stet build` in this folder, and then paste the examples into one shell, in order. What each prints is shown below it.
 
-## A whole treatment
+### Start the server
 
-This needs bash, curl and jq. The schedules are a day or two long, to keep it short.
+This starts it in a new, temporary folder, and makes the account of its first officer, olga.
 
 ```bash
-api() { curl -s -X "$1" "127.0.0.1:${PORT:-8080}$2" -H "Authorization: Bearer $token" ${3:+--json "$3"}; }
-log_in() { curl -s "127.0.0.1:${PORT:-8080}/login" --json "$1" | jq -r .token; }
+program=$PWD/tmp/main url=http://127.0.0.1:${PORT:-8080}
+cd "$(mktemp -d)"
+wait_for_server() { curl -s --retry 30 --retry-delay 1 --retry-connrefused -o /dev/null "$url/healthz"; }
+
+OFFICER_NAME=olga OFFICER_PASSWORD='a long password' "$program" > server.log 2>&1 &
+server=$!
+wait_for_server
+```
+
+### Take a lot through a treatment
+
+The schedules here are a day or two long, to keep it short.
+
+```bash
+api() { curl -s -X "$1" "$url$2" -H "Authorization: Bearer $token" ${3:+--json "$3"}; }
+log_in() { curl -s "$url/login" --json "$1" | jq -r .token; }
 
 # The officer enters a destination's schedules, and adds an inspector.
 token=$(log_in '{"name": "olga", "password": "a long password"}')
@@ -25,80 +38,135 @@ api PUT /destinations/demo '{
   "positions": ["front", "back"], "max_probe_error": 0.3, "lowest_plausible": -3,
   "precool_to": 0.5, "max_gap_minutes": 1440,
   "schedules": [{"name": "cold", "limit": 1.11, "days": 1}, {"name": "mild", "limit": 1.67, "days": 2}]
-}' | jq .name
-api POST /people '{"name": "ines", "password": "another long one", "role": "inspector"}' | jq .name
+}' | jq -r .name
+api POST /people '{"name": "ines", "password": "another long one", "role": "inspector"}' | jq -r .name
 
 # The inspector opens a treatment, tests two probes in ice water and places them.
 token=$(log_in '{"name": "ines", "password": "another long one"}')
 t=/treatments/$(api POST /treatments '{"lot": "MSCU-1", "fruit": "grapes", "destination": "demo", "schedule": "cold"}' | jq -r .id)
-api POST $t/ice-tests '{"probe": "a", "readings": [0.2, 0.2], "at": "2025-01-01T08:00:00Z"}' | jq .instruction
-api POST $t/ice-tests '{"probe": "b", "readings": [-0.1, 0], "at": "2025-01-01T08:00:00Z"}' | jq .instruction
-api POST $t/placements '{"position": "front", "probe": "a", "at": "2025-01-01T09:00:00Z"}' | jq .instruction
-api POST $t/placements '{"position": "back", "probe": "b", "at": "2025-01-01T09:00:00Z"}' | jq .instruction
+api POST $t/ice-tests '{"probe": "a", "readings": [0.2, 0.2], "at": "2025-01-01T08:00:00Z"}' | jq -r .instruction
+api POST $t/ice-tests '{"probe": "b", "readings": [-0.1, 0], "at": "2025-01-01T08:00:00Z"}' | jq -r .instruction
+api POST $t/placements '{"position": "front", "probe": "a", "at": "2025-01-01T09:00:00Z"}' | jq -r .instruction
+api POST $t/placements '{"position": "back", "probe": "b", "at": "2025-01-01T09:00:00Z"}' | jq -r .instruction
 
 # Probe b's 1.1 °C is really 1.2 °C, which is too warm. The milder schedule keeps the credit.
 api POST $t/readings '{"readings": [
   {"at": "2025-01-01T12:00:00Z", "values": {"a": 0.6, "b": 0.3}},
-  {"at": "2025-01-02T12:00:00Z", "values": {"a": 0.9, "b": 1.1}}]}' | jq -c '.instruction, .offers[]'
-api POST $t/switch '{"schedule": "mild"}' | jq .instruction
-api POST $t/readings '{"readings": [{"at": "2025-01-03T12:00:00Z", "values": {"a": 0.9, "b": 0.8}}]}' | jq .instruction
-api POST $t/record | jq '{schedule, from, through, minutes, warmest, issued}'
+  {"at": "2025-01-02T12:00:00Z", "values": {"a": 0.9, "b": 1.1}}]}' | jq -r '
+  .instruction, (.offers[] | "\(.choice) \(.schedule.name) keeps \(.credit.minutes) min")'
+api POST $t/switch '{"schedule": "mild"}' | jq -r .instruction
+api POST $t/readings '{"readings": [{"at": "2025-01-03T12:00:00Z", "values": {"a": 0.9, "b": 0.8}}]}' | jq -r .instruction
+api POST $t/record | jq -c '{schedule: .schedule.name, from, through, minutes}'
 ```
 
-## Sending a logger's file
+```text
+demo
+ines
+Test 1 probe in ice water, for front, back. Take at least two readings of each, which all have to be within 0.30 °C of zero.
+Place a probe at front, back. Ready: a, b.
+Place a probe at back. Ready: b.
+Precool the fruit, and submit readings. Credit begins once every probe is at or below 0.50 °C.
+The stretch was broken at 2025-01-02T12:00:00.000Z, because the fruit was warmer than the limit. Choose one of the offers.
+restart cold keeps 0 min
+switch mild keeps 1440 min
+Keep every probe at or below 1.67 °C for another 1 d 0 h 0 min. Readings have to be at most 1440 min apart.
+The cold spell is complete. Issue the treatment record.
+{"schedule":"mild","from":"2025-01-01T12:00:00.000Z","through":"2025-01-03T12:00:00.000Z","minutes":2880}
+```
 
-Send the download as it is, and say how to read it. Here `$t` is an open treatment whose probes a and b have been placed, and reefer.csv begins:
+### Send a logger's file
 
-    Contenedor;MSCU 40" HC
-    Fecha;Aire;USDA 1;USDA 2
-    31/12/2025 21:00;-1,0;0,4;0,6
+Send a download as it is, and say how to read it. The first treatment is closed now, so this opens another. The file's first row is from before the probes were placed, so its values are skipped.
 
 ```bash
+t=/treatments/$(api POST /treatments '{"lot": "MSCU-2", "fruit": "grapes", "destination": "demo", "schedule": "cold"}' | jq -r .id)
+api POST $t/ice-tests '{"probe": "a", "readings": [0, 0], "at": "2026-01-01T00:00:00Z"}' | jq -r .stage
+api POST $t/ice-tests '{"probe": "b", "readings": [0, 0], "at": "2026-01-01T00:00:00Z"}' | jq -r .stage
+api POST $t/placements '{"position": "front", "probe": "a", "at": "2026-01-01T00:00:00Z"}' | jq -r .stage
+api POST $t/placements '{"position": "back", "probe": "b", "at": "2026-01-01T00:00:00Z"}' | jq -r .stage
+
+cat > reefer.csv <<'EOF'
+Contenedor;MSCU 40" HC
+Fecha;Aire;USDA 1;USDA 2
+31/12/2025 20:00;-1,0;14,5;15,0
+31/12/2025 21:00;-1,0;0,4;0,5
+31/12/2025 22:00;-1,0;0,3;0,6
+EOF
+
+# This takes a file's name, and its settings as JSON.
 send_file() {
-  jq -n --arg name "$1" --rawfile text "$1" --argjson preview "$2" '{
-    $name, $text, $preview, time_column: "Fecha", probes: {a: "USDA 1", b: "USDA 2"},
-    date_order: "dmy", offset: "-03:00", separator: ";"
-  }' | curl -s "127.0.0.1:${PORT:-8080}$t/files" -H "Authorization: Bearer $token" --json @-
+  jq --arg name "$1" --rawfile text "$1" '. + {name: $name, text: $text}' <<< "$2" |
+    api POST $t/files @- | jq -c 'if .file then .file | del(.sha256) else . end'
 }
 
 # A wrong offset can't be undone, so check `from` and `through` in a preview first.
-send_file reefer.csv true | jq '.file // .'
-send_file reefer.csv false | jq '.file // .'
+chilean='"time_column": "Fecha", "probes": {"a": "USDA 1", "b": "USDA 2"},
+  "date_order": "dmy", "offset": "-03:00", "separator": ";"'
+send_file reefer.csv "{$chilean, \"preview\": true}"
+send_file reefer.csv "{$chilean}"
 ```
 
-The text has to be UTF-8, and `sha256` is then what `sha256sum` gives for the file. Convert any other encoding first, as with `iconv -f latin1 -t utf-8`.
+```text
+test_probes
+place_probes
+place_probes
+precool
+{"saved":4,"repeated":0,"skipped":2,"from":"2026-01-01T00:00:00.000Z","through":"2026-01-01T01:00:00.000Z"}
+{"saved":4,"repeated":0,"skipped":2,"from":"2026-01-01T00:00:00.000Z","through":"2026-01-01T01:00:00.000Z"}
+```
 
-If the logger is set to °F, send its download as it is too, and add `unit: "F"`. Check that first, since the unit is never guessed, and 33 °F that's saved as 33 °C can't be undone. Here export.csv begins:
-
-    Date,Air,USDA 1,USDA 2
-    01/01/2026 01:00,30.2,32.72,33.08
+If the logger is set to °F, add `"unit": "F"`. Check that first, since the unit is never guessed, and 33 °F that's saved as 33 °C can't be undone.
 
 ```bash
-jq -n --rawfile text export.csv '{
-  name: "export.csv", $text, unit: "F", time_column: "Date", probes: {a: "USDA 1", b: "USDA 2"},
-  date_order: "mdy", offset: "+00:00"
-}' | curl -s "127.0.0.1:${PORT:-8080}$t/files" -H "Authorization: Bearer $token" --json @- | jq '.file // .'
+cat > export.csv <<'EOF'
+Date,Air,USDA 1,USDA 2
+01/01/2026 02:00,30.2,32.72,33.08
+EOF
+
+send_file export.csv '{"unit": "F", "time_column": "Date", "probes": {"a": "USDA 1", "b": "USDA 2"},
+  "date_order": "mdy", "offset": "+00:00"}'
+api GET $t | jq -r .instruction
 ```
 
-- `time_column`, an optional `date_column` and each of 1 to 24 `probes` name different headings. The header is the first line that has them all. Its repeats, the other columns and rows with no value are ignored. A header belongs on one line, and one with a line break in a heading may be refused.
-- Above the header, a row with a good time and a digit in a probe's cell, going by the header's columns, gets `bad_file`. A CR ends a row there too, though lines are numbered by LF. All else above the header is ignored.
-- Downloads may be joined. Below the header, a line with no good time and a named heading in any cell is a header too. Unless it has every named heading in its original column, the file gets `bad_file`.
-- `date_order` is `ymd`, `dmy` or `mdy`, and `offset` is the logger clock's, written as in RFC 3339. `separator` is `","` (the default), `";"` or `"\t"`.
-- `unit` is `"C"` (the default) or `"F"`, and covers all of the file's probes. A value in °F is kept and judged as exactly (F − 32) × 5 / 9 °C, and replies round it up to two decimal places. So 34 °F is shown as 1.12, is above a limit of 1.11, and `differs` from a copy that was rounded by hand.
-- A time is a date with `-` or `/` and a four-digit year, a space or `T`, and 24-hour hours and minutes, with optional seconds. A probe's cell with no digit is no value. Any other has to be a temperature, with a point or a comma.
-- A value from before its probe's first placement is skipped, and the rest are treated as one batch. A probe that was never placed gets 409 `not_placed`, and a file that can't be read gets 400 `bad_file`. A refusal saves nothing. If a line caused it, the message begins with that, as in `line 8:`.
-- A file that would save a value gets 409 `already_used` if its treatment has kept the same text, and either of these holds. The message gives the kept file's number.
-  - One of these columns was given to another probe, and both probes were in the fruit at the time of any value in it. A replaced probe is out from the moment of the swap, so its spare can take over its column.
-  - One of these probe columns was read at other times, as by another offset or date order.
-- The reply is the guide with `file` added. That has the `sha256`, how many values were `saved`, `repeated` and `skipped`, and `from` and `through`, which span those that weren't skipped or are null.
+```text
+{"saved":2,"repeated":0,"skipped":0,"from":"2026-01-01T02:00:00.000Z","through":"2026-01-01T02:00:00.000Z"}
+Keep every probe at or below 1.11 °C for another 0 d 22 h 0 min. Readings have to be at most 1440 min apart.
+```
 
-These rules can't catch everything, so check for the following yourself:
+### Take a backup
 
-- **A later header with no named heading.** It's taken for a note, and its rows are read by the first header's columns.
-- **Earlier rows in other columns.** A row above the header is ignored if, by the header's columns, it has no good time or no digit for a probe.
-- **A file whose text differs at all.** With one more row or another line ending, it's a new file, and its values can count a second time.
+Stop the server cleanly with SIGTERM, wait for it to exit, and copy its whole data folder. To restore the backup, start the server with `DATA` set to the copy. This does both, and then stops the server for good.
 
-Wrong settings are put right by abandoning the treatment and entering it again, since a saved value is never changed or removed.
+```bash
+kill -TERM $server && wait $server
+cp -a data backup
+
+DATA=backup "$program" >> server.log 2>&1 &
+server=$!
+wait_for_server
+api GET $t/files/2 | jq -j .text
+kill -TERM $server && wait $server
+```
+
+```text
+Date,Air,USDA 1,USDA 2
+01/01/2026 02:00,30.2,32.72,33.08
+```
+
+## Running it
+
+The server takes its settings from the environment.
+
+| Setting | What it does |
+|-|-|
+| `HOST`, `PORT` | It listens there. The default is 127.0.0.1:8080. |
+| `DATA` | It keeps its data in that folder. The default is `data`. |
+| `OFFICER_NAME`, `OFFICER_PASSWORD` | The first start makes that officer's account. Starting with a new name makes another, which outranks all the earlier ones and so can close them. |
+| `HOSTS` | When you deploy it, set this to the names that it answers to. |
+
+[Take a backup](#take-a-backup) before an upgrade, since an older build may not open the data afterward. Don't copy the folder while the server runs or after it was killed, because such a copy may be accepted even if it has lost its last writes.
+
+Data from an older build differs in a few ways. A record from before files were kept has no `files`, and a file from before there were units has no `unit`, in a record too. A treatment that was closed before retests could raise a correction keeps its corrections and its credit. Accounts that an older build made from different values of `OFFICER_NAME` may have equal rank, so neither can close the other, but a start with a new name makes one that can close both.
 
 ## Routes
 
@@ -131,22 +199,67 @@ Each step before the record responds with **the guide**. That has an `instructio
 
 A list takes `limit` and `from`. While a page has a `next`, pass that as `from`. A write that repeats an `idempotency-key` header within a day isn't done again. It gets the first response, or 409 `already_done` if it added a person.
 
+## How a file is read
+
+The text has to be UTF-8, and `sha256` is then what `sha256sum` gives for the file. Convert any other encoding first, as with `iconv -f latin1 -t utf-8`.
+
+- `time_column`, an optional `date_column` and each of 1 to 24 `probes` name different headings. The header is the first line that has them all. Its repeats, the other columns and rows with no value are ignored. A header belongs on one line, and one with a line break in a heading may be refused.
+- Above the header, a row with a good time and a digit in a probe's cell, going by the header's columns, gets `bad_file`. A CR ends a row there too, though lines are numbered by LF. All else above the header is ignored.
+- Downloads may be joined. Below the header, a line with no good time and a named heading in any cell is a header too. Unless it has every named heading in its original column, the file gets `bad_file`.
+- `date_order` is `ymd`, `dmy` or `mdy`, and `offset` is the logger clock's, written as in RFC 3339. `separator` is `","` (the default), `";"` or `"\t"`.
+- `unit` is `"C"` (the default) or `"F"`, and covers all of the file's probes. A value in °F is kept and judged as exactly (F − 32) × 5 / 9 °C, and replies round it up to two decimal places. So 34 °F is shown as 1.12, is above a limit of 1.11, and `differs` from a copy that was rounded by hand.
+- A time is a date with `-` or `/` and a four-digit year, a space or `T`, and 24-hour hours and minutes, with optional seconds. A probe's cell with no digit is no value. Any other has to be a temperature, with a point or a comma.
+- A value from before its probe's first placement is skipped, and the rest are treated as one batch. A probe that was never placed gets 409 `not_placed`, and a file that can't be read gets 400 `bad_file`. A refusal saves nothing. If a line caused it, the message begins with that, as in `line 8:`.
+- A file that would save a value gets 409 `already_used` if its treatment has kept the same text, and either of these holds. The message gives the kept file's number.
+  - One of these columns was given to another probe, and both probes were in the fruit at the time of any value in it. A replaced probe is out from the moment of the swap, so its spare can take over its column.
+  - One of these probe columns was read at other times, as by another offset or date order.
+- The reply is the guide with `file` added. That has the `sha256`, how many values were `saved`, `repeated` and `skipped`, and `from` and `through`, which span those that weren't skipped or are null.
+
+## Known limits
+
+### What a file can hide
+
+The rules for files can't catch everything, so check for these yourself.
+
+- A warm value can be hidden by two stray quotes in one row, by a row that has the wrong separator or is quoted whole, by a cell such as `HI`, by decimal commas with no quotes in a file that's separated by commas, or by a file that's cut short.
+- A later header with no named heading is taken for a note, and its rows are read by the first header's columns.
+- A row above the header is ignored if, by the header's columns, it has no good time or no digit for a probe.
+- A file whose text differs at all, as by one more row or another line ending, is a new file, and its values can count a second time.
+- One file can certify several treatments, and a record doesn't mention its lot's other treatments.
+
+### Entering a treatment
+
+- A saved value is never changed or removed, so wrong settings can only be put right by abandoning the treatment and entering it again.
+- A file's `preview` and `unit` belong in the body. In the URL they're ignored, and the file is saved.
+- Loggers whose times differ, even by seconds, never give a complete reading.
+- A limit of exactly 34 °F can't be entered, since it lies between 1.11 and 1.12 °C.
+- An ice test or a placement with no `at` is dated now, so no earlier one can follow it.
+
+### Accounts
+
+- An ordinary restart with the same `OFFICER_NAME` logs a false warning that no working admin has the officer's name. Ignore it.
+- No route lists the accounts, so a closed officer may still use one that they added.
+
+### Sizes
+
 A destination has up to 12 positions and 10 schedules, with up to 365 days in a schedule and a day in a gap. A treatment has up to 100 ice tests, 1,000 decisions and 100,000 readings, sent up to 5,000 and 4 MiB at a time. A decision that leaves only the record to issue is allowed past that limit. Each step rechecks all of its readings while other writes wait, which takes about 1 s for the largest.
 
 A treatment also keeps up to 100 files, each of up to 50,000 lines in a request of 4 MiB. The largest, with 24 values in every row, holds up other writes for about 6 s, even as a preview, and takes the server to about 1.2 GB of memory. Megabytes of unmatched quotes above a header of hundreds of columns can take longer than a request may, and get 503.
 
 ## What's proved, and what's tested
 
-The proofs trust the store's library, and are about calls that return. They take the times and values that people enter as true, and know nothing of a reading or a test that was refused. Nor do they cover reading a file's text, or sending it twice, so a value that's missed, misread or counted twice there can still lead to a wrong record. [REVIEWS.md](REVIEWS.md) has such cases.
+`stet prove --thorough` checks the proofs, and `stet test --thorough --scripts` runs the tests.
 
-In an *unbroken stretch* of a treatment's saved readings ([src/facts.stet](src/facts.stet)):
+The proofs trust the store's library, and are about calls that return. They take the times and values that people enter as true, and know nothing of a reading or a test that was refused. Nor do they cover reading a file's text, or sending it twice, so a value that's missed, misread or counted twice there can still lead to a wrong record. The [known limits](#what-a-file-can-hide) list such cases.
+
+The proofs call a run of a treatment's saved readings an *unbroken stretch* if all of these hold ([src/facts.stet](src/facts.stet)):
 
 - The first and last readings are *complete*, with a value for every position, and the first is precooled.
 - Every position has a valid probe at every moment.
 - No valid probe's value is above the limit once it's corrected, or implausible by the test that it was placed on. Both go by the exact value.
 - No gap between complete readings is too long.
 
-Proved of every route, and also checked on every write:
+These are proved of every route, and are also checked on every write:
 
 - No submitted value, sender, record or closed treatment is changed or removed. A closed treatment takes no readings. A treatment is `recorded` just when it gets a record.
 - No kept file or its text is changed or removed, and a closed treatment keeps no new one.
@@ -154,14 +267,14 @@ Proved of every route, and also checked on every write:
 - A new test or placement is dated after the latest reading. No test, placement or reading is dated in the future.
 - Only an officer sets a destination's rules. A treatment begins with a copy of them, keeps it, and has its ice tests judged by it.
 - The schedule in force is one of the treatment's own, and only changes by a switch to one that's both longer and warmer, or to one that it has had. A record quotes that schedule, and its treatment's lot, rules, tests, placements and decisions.
-- No new record corrects a stay more kindly than that probe's next test gives, if that passed. This proof starts from an empty store. Another shows that an older build's open treatments get those corrections as they're read.
+- No new record corrects a placement more kindly than that probe's next test gives, if that passed. This proof starts from an empty store. Another shows that an older build's open treatments get those corrections as they're read.
 
-Proved of every route, but not checked as it runs:
+These are proved of every route, but aren't checked as it runs:
 
 - A new record's times are those of an unbroken stretch that lasts the schedule's days. Its `minutes` are that stretch's whole minutes, and its `warmest` is the highest corrected value that a valid probe gave during it, rounded up to a hundredth.
 - A probe is faulty from its first implausible value, in whatever order the readings arrive. Only that or a failed retest makes it faulty. This proof starts from an empty store, so it doesn't cover data that was edited by other means.
 
-Proved of the functions that the routes call:
+These are proved of the functions that the routes call:
 
 - A probe passes just when every ice reading is within tolerance, and its correction never makes the fruit look colder than any of them would. Every placement has a passed test of its own. It uses that correction, or a higher one from its probe's next test.
 - A probe is out of the fruit once it's replaced or retested, and not before. A failed retest makes it faulty from the start of each earlier placement.
@@ -174,9 +287,9 @@ Proved of the functions that the routes call:
 - If an open treatment hasn't met that schedule, but has met a longer, warmer one or one that it has had, the guide offers a switch to it with only the record left. The limit on decisions doesn't stop that switch. Any other switch that's offered or allowed is to a longer, warmer schedule.
 - At an open break, the guide offers a restart and, unless the schedule has been met, each longer, warmer one. An offer's credit is what choosing it gives. A decision leaves no break open, and changes nothing but the list of decisions.
 
-Checked on every write, but not proved: a new record lists just its treatment's kept files.
+That a new record lists just its treatment's kept files is checked on every write, but isn't proved.
 
-Only tested:
+The rest is only tested:
 
 - How a file's text becomes rows: finding its header and cells, and reading their times, and their temperatures in the unit that was sent. src/logger_file.tests reads back generated tables, and checks that stray quotes in one other column can't hide a value. Two in the same row, on either side of a value, can. It also draws joined downloads and rows above the header, and checks that no value is dropped or given to the wrong probe.
 - That sending a kept file again counts no value twice. src/reuse.tests draws swaps of probes and settings for one text, and checks each `already_used` against a separate model.
@@ -185,4 +298,4 @@ Only tested:
 - That the guide and the decisions are given all of the treatment's readings.
 - That tests and placements are in order of time, so that a probe's test is dated no later than its placement.
 - Which break is open, and its cause and time. That an unfinished stretch gets all of its credit, and not just no more than it earned. The stages before `issue_record`, that each switch that would finish is offered once and in order, and the corrected values and `added` in the list of readings. src/histories.tests takes random histories through the routes, with restarts, switches, retests, late readings, second loggers and files in both units, and compares all of these with a separate model.
-- The guide's words and `steps_left`, the JSON of replies, signatures, who can sign in, become an officer or close an account, opening an older build's data, the limits, races, and surviving crashes and disk faults. test/largest.py and test/largest_file.py run the largest treatment and files through the built server.
+- The guide's words and `steps_left`, the JSON of replies, signatures, who can sign in, become an officer or close an account, opening an older build's data, the limits, races, and surviving crashes and disk faults. test/largest.py and test/largest_file.py run the largest treatment and files through the built server. test/backup.py starts it on a backup, and test/readme.py runs the examples above.
