@@ -68,7 +68,7 @@ These add to what SPEC.md and README.md say.
 ### Switching schedules
 
 - Until the schedule in force is met, an open treatment may switch at any time to one that's both longer and warmer, or to one that it has had and that its readings now meet in full. Either is an ordinary decision, and rechecks all of the readings, including those from before a restart.
-- At a break, the guide offers the restart first, then the longer, warmer schedules, and then any other switch that would finish the treatment. Each schedule is offered once, and each group is in the destination's order. The instruction ends with a sentence for each switch that would finish, saying that the fruit has already met that schedule.
+- At a break, the guide offers the restart first, then the longer, warmer schedules, and then any other switch that would finish the treatment. At any other stage, it offers just those that would finish. Each schedule is offered once, and each group is in the destination's order. The instruction ends with a sentence for each switch that would finish, saying that the fruit has already met that schedule.
 
 ### Reading a file
 
